@@ -24,7 +24,7 @@ pub fn Water.new(
 pub fn seawater(volume: Amount) -> Water { Water(volume) }
 pub fn rainwater(volume: Amount) -> Water { Water(volume, salinity: 0, degrees: 12) }
 
-pub fn Water.amount(self, stuff: Stuff) -> Int {
+pub spec fn Water.amount(self, stuff: Stuff) -> Int {
   match stuff {
     :volume => @volume
     :salt => @salt

@@ -1,0 +1,51 @@
+import ./sample
+
+fn depths(coast: Shore) -> List<Int> {
+  coast.columns.map(one => (one.depth + cell_size / 2) / cell_size)
+}
+
+test "the ebb leaves each hollow full to its lip" {
+  coast = sample.stranded([0, 4, 2, 1, 6, 4, 4, 8])
+  expect depths(coast) == [1, 0, 2, 3, 0, 2, 2, 0]
+  expect coast.sea() == Pool { from: 0, to: 1 }
+  expect coast.pool_at(3) == Pool { from: 2, to: 4 }
+  expect coast.pool_at(4) == Pool { from: 4, to: 5 }
+}
+
+test "the flood doesn't reach a hollow until it tops the lip" {
+  var coast = Shore([0, 4 * cell_size, cell_size, 9 * cell_size])
+  sample.hold_tide(edit coast, 3)
+  expect depths(coast) == [3, 0, 0, 0]
+  sample.hold_tide(edit coast, 5)
+  expect depths(coast) == [5, 1, 4, 0]
+}
+
+test "a pool knows nothing of its neighbor until the wall is chipped away" {
+  var calm = sample.stranded([0, 6, 2, 2, 8, 2, 2, 9]), upset = copy calm
+  for x in 5..7 { upset.change(x, :evaporate(2 * cell_size)) }
+  sample.hold_tide(edit calm, 1)
+  sample.hold_tide(edit upset, 1)
+  expect upset.columns[..4] == calm.columns[..4]
+
+  upset.change(4, :reshape(2 * cell_size))
+  sample.hold_tide(edit upset, 1)
+  bottom = upset.columns[2].cells[0]
+  expect bottom.salt / bottom.volume >= 36
+}
+
+test "the returning sea rinses out a salt crust" {
+  var coast = sample.stranded([0, 3, 2, 4])
+  coast.change(2, :evaporate(9 * cell_size))
+  expect coast.columns[2].depth == 0 and coast.columns[2].salt() > 0
+  sample.hold_tide(edit coast, 5)
+  expect coast.columns[2].cells[0].salt / cell_size == 35
+}
+
+test "on any shore, still water lies level in each pool" (heights: List<u8>) {
+  floors = [Amount(0)] + heights[..min(heights.size, 8)].map(height => Amount(Int(height) % 8))
+  coast = sample.stranded(floors)
+  for x in 0..floors.size - 1 {
+    drop = coast.columns[x].level() - coast.columns[x + 1].level()
+    expect not coast.is_linked(x) or drop.abs() < cell_size / 50
+  }
+}
