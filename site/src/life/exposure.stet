@@ -1,0 +1,31 @@
+// What the sky and the rock do to stranded water. The rates are in drops for each step.
+import ../rules/shore { Shore }
+import ../rules/water { Amount }
+
+const air_contact = 250
+const rock_contact = 70
+const rock_degrees = 14
+const breeze_contact = 110
+const fastest_evaporation = 40
+const heaviest_rain = 120
+
+// What reaches one column from above. Each goes from 0 to 1.
+pub data Exposure { daylight: F32 = 0, sunshine: F32 = 0, rain: F32 = 0 }
+
+// A fraction of a rate, in whole drops.
+pub fn share(rate: Amount, fraction: F32) -> Amount {
+  (F32(rate) * fraction).to_int_clamped(0, rate)
+}
+
+pub fn Exposure.apply(self, edit coast: Shore, x: Int) {
+  coast.change(x, :rain(share(heaviest_rain, @rain)))
+  if coast.columns[x].depth == 0 { return }
+
+  (bottom, top) = (coast.columns[x].bottom_row(), coast.columns[x].top_row())
+  surface_degrees = 13 + share(5, @daylight) + share(26, @sunshine)
+  coast.change(x, :warm(top, surface_degrees, air_contact))
+  coast.change(x, :warm(bottom, rock_degrees, rock_contact))
+  coast.change(x, :aerate(top, 100, breeze_contact))
+  coast.change(x, :evaporate(share(fastest_evaporation, 0.1 + 0.9 * @sunshine)))
+  coast.change(x, :settle)
+}
