@@ -49,8 +49,9 @@ fn first_floor(x: F32) -> F32 {
   height
 }
 
-pub fn dry_shore() -> Shore {
-  Shore(List.filled_by(width, column => to_drops(first_floor(middle_of(column)))))
+// The slab as a falling tide leaves it, with each hollow full to its lip.
+pub fn shore_at_tide(tide: F32) -> Shore {
+  Shore(List.filled_by(width, column => to_drops(first_floor(middle_of(column)))), to_drops(tide))
 }
 
 // The height of the floor at any x, on a line between the middles of the columns.
@@ -61,4 +62,13 @@ pub fn ground(coast: Shore, x: F32) -> F32 {
     to_cells(coast.columns[right].floor),
     x - middle_of(left),
   )
+}
+
+pub fn slope(coast: Shore, x: F32) -> F32 { (ground(coast, x + 1) - ground(coast, x - 1)) / 2 }
+
+// The columns that are cut more than a cell below the rim.
+pub fn hollow_columns(coast: Shore) -> List<Int> {
+  List
+    .filled_by(width, column => column)
+    .filter(column => rim(middle_of(column)) - to_cells(coast.columns[column].floor) > 1)
 }

@@ -4,10 +4,7 @@ import ./water { Amount, cell_size }
 
 // A shore with these floors, in cells, after the sea has covered it and fallen to one cell deep.
 pub fn stranded(floors: [Amount]) -> Shore {
-  var coast = Shore(floors.map(floor => Amount(floor * cell_size)))
-  hold_tide(edit coast, (floors.max() else 0) + 1)
-  hold_tide(edit coast, 1)
-  coast
+  Shore(floors.map(floor => Amount(floor * cell_size)), cell_size)
 }
 
 // Keeps the sea at a height, in cells, until the water is still.

@@ -28,11 +28,20 @@ pub data Pool { from: Int, to: Int }
 
 pub fn Pool.has(self, x: Int) -> Bool { @from <= x < @to }
 
-// Makes a dry shore.
-pub fn Shore.new(floors: [Amount]) -> Shore {
+// Makes a shore that the sea has covered, and then left by falling to the height `tide`.
+pub fn Shore.new(floors: [Amount], tide: Amount) -> Shore {
   require floors.size >= 1
 
-  Shore { columns: floors.map(floor => Column(floor)), currents: List.filled(floors.size, 0) }
+  var columns = List<Column>(), lip = tide
+  for floor in floors {
+    lip = max(lip, floor)
+    var stack = Column(floor)
+    stack.pour(water.seawater(lip - floor))
+    columns.push(stack)
+  }
+
+  sea_salt = columns.sum(stack => stack.salt())
+  Shore { columns, currents: List.filled(floors.size, 0), sea_salt }
 }
 
 // ## Pools

@@ -4,8 +4,15 @@ fn depths(coast: Shore) -> List<Int> {
   coast.columns.map(one => (one.depth + cell_size / 2) / cell_size)
 }
 
+fn after_a_tide(floors: [Amount]) -> Shore {
+  var coast = sample.stranded(floors)
+  sample.hold_tide(edit coast, 9)
+  sample.hold_tide(edit coast, 1)
+  coast
+}
+
 test "the ebb leaves each hollow full to its lip" {
-  coast = sample.stranded([0, 4, 2, 1, 6, 4, 4, 8])
+  coast = after_a_tide([0, 4, 2, 1, 6, 4, 4, 8])
   expect depths(coast) == [1, 0, 2, 3, 0, 2, 2, 0]
   expect coast.sea() == Pool { from: 0, to: 1 }
   expect coast.pool_at(3) == Pool { from: 2, to: 4 }
@@ -13,7 +20,8 @@ test "the ebb leaves each hollow full to its lip" {
 }
 
 test "the flood doesn't reach a hollow until it tops the lip" {
-  var coast = Shore([0, 4 * cell_size, cell_size, 9 * cell_size])
+  var coast = Shore([0, 4 * cell_size, cell_size, 9 * cell_size], 0)
+  coast.change(2, :evaporate(9 * cell_size))
   sample.hold_tide(edit coast, 3)
   expect depths(coast) == [3, 0, 0, 0]
   sample.hold_tide(edit coast, 5)
@@ -43,7 +51,7 @@ test "the returning sea rinses out a salt crust" {
 
 test "on any shore, still water lies level in each pool" (heights: List<u8>) {
   floors = [Amount(0)] + heights[..min(heights.size, 8)].map(height => Amount(Int(height) % 8))
-  coast = sample.stranded(floors)
+  coast = after_a_tide(floors)
   for x in 0..floors.size - 1 {
     drop = coast.columns[x].level() - coast.columns[x + 1].level()
     expect not coast.is_linked(x) or drop.abs() < cell_size / 50

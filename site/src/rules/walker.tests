@@ -39,6 +39,6 @@ test "a crab on bare rock walks to the nearest pool" {
 }
 
 test "a crab with nowhere to go waits where it is" {
-  crab = walk(Shore([0, 0, 0]), 1, Spot { column: -5, row: 0 })
+  crab = walk(Shore([0, 0, 0], 0), 1, Spot { column: -5, row: 0 })
   expect crab.column() == 1 and crab.is_leaving
 }

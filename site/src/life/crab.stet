@@ -1,0 +1,146 @@
+// A crab's whims, and how its body follows them. Its Walker decides where it may really go.
+import random { Rng }
+import shading { Vec2, clamp, mix, vec2 }
+import ../rules/limits { Limits, Verdict }
+import ../rules/shore { Shore }
+import ../rules/walker { Spot, Walker }
+import ../rules/water { cell_size }
+import ./slab
+import ./weather { step_seconds }
+
+pub table Species | title: Str | least_salt: u8 | most_salt: u8 | most_degrees: u8
+    | least_oxygen: u8 {
+  green  | "Green crab"  | 18 | 52 | 32 | 30
+  purple | "Purple crab" | 24 | 47 | 29 | 60
+  red    | "Red crab"    | 30 | 43 | 26 | 45
+}
+
+pub fn Species.bounds(self) -> Limits {
+  Limits {
+    least_salt: @least_salt,
+    most_salt: @most_salt,
+    most_degrees: @most_degrees,
+    least_oxygen: @least_oxygen,
+  }
+}
+
+// How many drops a crab strips of oxygen in each step.
+const breath = 25
+
+// `y` is the height of its feet. `gait` grows as it moves, and swings its legs.
+pub type Crab {
+  pub readonly id: Int,
+  pub readonly species: Species,
+  pub readonly legs: Walker,
+  y: F32,
+  pub readonly tilt: F32 = 0,
+  pub readonly gait: F32 = 0,
+  fall_speed: F32 = 0,
+  steps_to_whim: Int = 0,
+}
+
+pub fn Crab.new(id: Int, at: Vec2) -> Crab {
+  species = Species.all[id % Species.all.size]
+  x = slab.to_drops(clamp(at.x, 0.5, F32(slab.width) - 0.5))
+  Crab { id, species, legs: Walker(species.bounds(), x), y: at.y }
+}
+
+pub fn Crab.at(self) -> Vec2 { vec2(slab.to_cells(@legs.x), @y) }
+fn Crab.row(self) -> Int { (@y + 0.5).to_int_clamped(0, 1000) }
+
+// What it thinks of the water that it's in.
+pub fn Crab.verdict(self, coast: Shore) -> Verdict {
+  stack = coast.columns[@legs.column()]
+  if stack.depth < shore.least_depth { return :dry }
+  @legs.bounds.judge(stack.cells[stack.nearest_index(@row())])
+}
+
+pub fn Crab.breathe(self, edit coast: Shore) {
+  coast.change(@legs.column(), :aerate(@row(), 0, breath))
+}
+
+// `flood` counts the tides that have come in, and `taken` has the spots that crabs have chosen.
+pub fn Crab.step(edit self, coast: Shore, flood: Int, taken: [Spot], edit rng: Rng) {
+  @move_body(coast)
+  if @fall_speed > 0 { return }
+
+  var wish = @legs.goal
+  @steps_to_whim -= 1
+  if @steps_to_whim <= 0 and not @legs.is_leaving {
+    @steps_to_whim = rng.between(60, 240)
+    wish = @whim(coast, flood, taken, edit rng)
+  }
+
+  before = @at().x
+  @legs.step(coast, wish, slab.to_drops(@pace(coast) * step_seconds))
+  @gait += (@at().x - before) * (1 + @tilt.abs())
+}
+
+// ## Whims
+
+// In the sea it follows the tide toward its haunt. In a pool it looks nearby for elbow room.
+fn Crab.whim(self, coast: Shore, flood: Int, taken: [Spot], edit rng: Rng) -> Spot {
+  pool = coast.pool_at(@legs.column())
+  around = if pool.from == 0 { min(@haunt(coast, flood), pool.to - 4) } else { @legs.column() }
+  var choices = List<Spot>()
+  for _ in 0..5 {
+    column = (around + rng.between(-5, 5)).clamp(pool.from, pool.to - 1)
+    if @lowest_refuge(coast, column) is some(spot) { choices.push(spot) }
+  }
+
+  choices.min_by(spot => discomfort(coast, spot, taken)) else @legs.goal
+}
+
+// With each flood it takes a fancy to a different hollow, which may be one that a child has made.
+fn Crab.haunt(self, coast: Shore, flood: Int) -> Int {
+  hollows = slab.hollow_columns(coast)
+  if hollows.is_empty() { return @legs.column() }
+  fancy = shading.fract(F32(@id) * 0.618 + F32(flood) * 0.37)
+  hollows[(fancy * F32(hollows.size)).to_int_clamped(0, hollows.size - 1)]
+}
+
+fn Crab.lowest_refuge(self, coast: Shore, column: Int) -> Spot? {
+  stack = coast.columns[column]
+  for row in stack.bottom_row()..=stack.top_row() {
+    spot = Spot { column, row }
+    if walker.is_refuge(coast, @legs.bounds, spot) { return spot }
+  }
+
+  none
+}
+
+// A crab would rather not be crowded, or have its back out of the water.
+fn discomfort(coast: Shore, spot: Spot, taken: [Spot]) -> Int {
+  crowding = taken.sum(other => max(3 - (other.column - spot.column).abs(), 0))
+  crowding + (if coast.columns[spot.column].depth < 3 * cell_size / 2 { 5 } else { 0 })
+}
+
+// ## The body
+
+// In cells a second. It hurries when it has far to go, and slows down on a slope.
+fn Crab.pace(self, coast: Shore) -> F32 {
+  is_hurrying = @legs.is_leaving or (@legs.goal.column - @legs.column()).abs() > 4
+  speed: F32 = if is_hurrying { 4.6 } else { 1.7 }
+  speed * (0.8 + shading.random(@id) * 0.5) / vec2(1, slab.slope(coast, @at().x)).length()
+}
+
+// It walks on the floor, paddles up to a goal that's above the floor, and falls through the air.
+fn Crab.move_body(edit self, coast: Shore) {
+  ground = slab.ground(coast, @at().x)
+  surface = max(slab.to_cells(coast.columns[@legs.column()].level()), ground)
+  if @y > surface + 1.5 or (@fall_speed > 0 and @y > surface) {
+    @fall_speed += 70 * step_seconds
+    @y = max(@y - @fall_speed * step_seconds, ground)
+    return
+  }
+
+  is_paddling =
+    @legs.goal.row > coast.columns[@legs.goal.column].bottom_row() and not @legs.is_leaving
+  wanted = if is_paddling { max(min(F32(@legs.goal.row), surface - 0.9), ground) } else { ground }
+  @fall_speed = 0
+  @y = max(@y + clamp((wanted - @y) * 0.5, -0.11, 0.05), ground)
+
+  is_afloat = @y > ground + 0.6
+  if is_afloat { @gait += 2 * step_seconds }
+  @tilt = mix(@tilt, if is_afloat { 0 } else { slab.slope(coast, @at().x).atan() }, 0.15)
+}

@@ -1,0 +1,44 @@
+fn after(seconds: Int, coast: Shore, take crab: Crab) -> Crab {
+  var rng = random.new(1)
+  for _ in 0..seconds * weather.steps_a_second { crab.step(coast, 0, [], edit rng) }
+  crab
+}
+
+test "every species can live in the sea" (species: Species) {
+  expect species.bounds().judge(water.seawater(1)) == :livable
+}
+
+test "a crab that's dropped over a pool sinks to its floor, and stays in it" {
+  coast = slab.shore_at_tide(10)
+  crab = after(20, coast, Crab(0, vec2(31, 50)))
+  expect coast.pool_at(31).has(crab.legs.column())
+  expect (crab.at().y - slab.ground(coast, crab.at().x)).abs() < 0.3
+}
+
+test "a crab that's dropped on bare rock finds water" {
+  coast = slab.shore_at_tide(10)
+  crab = Crab(1, vec2(70, 40))
+  expect crab.verdict(coast) == :dry
+  expect after(10, coast, crab).verdict(coast) == :livable
+}
+
+test "at high tide, crabs come up from the sea and spread over all the hollows" {
+  (flooded, drained) = (slab.shore_at_tide(30), slab.shore_at_tide(10))
+  columns = List.filled_by(8, id => after(40, flooded, Crab(id, vec2(3, 3))).legs.column())
+  for hollow in [31, 53, 88] {
+    expect columns.any(column => drained.pool_at(hollow).has(column))
+  }
+}
+
+test "a crab paddles up out of stale water" {
+  var coast = slab.shore_at_tide(10)
+  for column in 22..42 {
+    for row in coast.columns[column].bottom_row()..15 {
+      coast.change(column, :aerate(row, 0, cell_size))
+    }
+  }
+
+  crab = Crab(2, vec2(31, 10))
+  expect crab.verdict(coast) == :stale
+  expect after(3, coast, crab).verdict(coast) == :livable
+}
