@@ -2,8 +2,8 @@
 import ../rules/shore { Shore }
 import ../rules/water { Amount }
 
-const air_contact = 250
-const rock_contact = 70
+const air_contact = 200
+const rock_contact = 60
 const rock_degrees = 14
 const breeze_contact = 110
 const fastest_evaporation = 40

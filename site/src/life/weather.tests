@@ -10,7 +10,7 @@ test "the first three low tides fall in the sun, at night and in the rain" {
   expect first.sunshine() == 1 and first.rain() == 0
   expect second.daylight() == 0 and second.rain() == 0
   expect third.sunshine() == 0 and third.rain() == 1
-  expect [first, second, third].map(low => low.tides_past()) == [0, 1, 2]
+  expect [first, second, third].map(low => low.floods()) == [1, 2, 3]
 }
 
 test "a shower that's called comes, and passes" {

@@ -8,7 +8,7 @@ pub const least_depth = cell_size / 4
 
 // How many drops a cell swaps in a step with the one beside it, and with the sea when that covers
 // it.
-const sideways_trade = cell_size / 100
+const sideways_trade = cell_size / 170
 const surf_trade = cell_size / 80
 
 // `currents[x]` is how many drops ran from column x to the next in the last step. `sea_salt` is the

@@ -1,0 +1,41 @@
+import ./sample
+
+fn salt_between(world: World, from: Int, to: Int) -> Int {
+  world.coast.columns[from..to].sum(stack => stack.salt())
+}
+
+test "the shallow pool shrinks in the sun, and keeps every unit of its salt" {
+  var world = sample.after(20)
+  (salt, depth) = (salt_between(world, 80, 96), world.coast.columns[88].depth)
+  sample.run(edit world, 25)
+  expect salt_between(world, 80, 96) == salt
+  expect world.coast.columns[88].depth < depth * 2 / 3
+}
+
+test "boulders over the shallow pool keep it cool" {
+  var shaded = World { ..World(), boulders: [Boulder(84, 5), Boulder(92, 5)] }
+  sample.run(edit shaded, 30)
+  (cool, hot) = (shaded.coast.columns[88].cells[0], sample.after(30).coast.columns[88].cells[0])
+  expect cool.heat / cool.volume < 22 and hot.heat / hot.volume > 32
+}
+
+test "through sun, night and rain, no crab walks out of a pool that it could live in" {
+  set_time_limit(120s)
+  var world = World(), departures = 0
+  for _ in 0..220 * weather.steps_a_second {
+    before = world.crabs.map(one => one.legs.column())
+    world.step()
+    for index, one in world.crabs {
+      if one.legs.column() == before[index] { continue }
+      pool = world.coast.pool_at(before[index])
+      if pool.has(one.legs.column()) or pool.to - pool.from == 1 { continue }
+
+      departures += 1
+      for stack in world.coast.columns[pool.from..pool.to] {
+        expect stack.cells.all(cell => one.species.bounds().judge(cell) != :livable)
+      }
+    }
+  }
+
+  expect departures >= 5
+}
