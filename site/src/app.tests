@@ -1,0 +1,54 @@
+import shading { vec2 }
+import test_tabs { BrowserTab, css, open_blank_tab, open_tab, wait }
+import ./draw/framing
+
+with test_tabs
+
+data Color { r: Int, g: Int, b: Int }
+
+// The window is small and the frames are few, since a test's GPU is slow.
+fn open_shore() -> BrowserTab {
+  tab = open_blank_tab()
+  tab.add_gpu()
+  tab.resize(896, 560)
+  tab.visit("/")
+  tab.set_frame_rate(10)
+  run(tab, 200ms)
+  tab
+}
+
+// Lets time pass, and draws only the last frames.
+fn run(tab: BrowserTab, time: Duration) {
+  tab.set_gpu_drawing(false)
+  wait(time)
+  tab.set_gpu_drawing(true)
+  wait(200ms)
+}
+
+fn pixel_of(x: F32, y: F32) -> (F64, F64) {
+  place = framing.to_window(framing.camera(1.6, 0), vec2(x, y))
+  (F64(place.x) * 896.0, F64(place.y) * 560.0)
+}
+
+// The color at a place in the world.
+fn color(tab: BrowserTab, x: F32, y: F32) -> Color {
+  (across, down) = pixel_of(x, y)
+  found = tab.color_at(css("canvas"), across, down)
+  Color { r: found.r, g: found.g, b: found.b }
+}
+
+fn Color.brightness(self) -> Int { (@r + @g + @b) / 3 }
+
+test "a browser with no GPU is told so" {
+  tab = open_tab("/")
+  wait(100ms)
+  expect tab.is_visible("This shore needs a browser that has WebGPU.")
+}
+
+test "the sky is blue by day, and the lighthouse shines in the dark" {
+  set_time_limit(120s)
+  tab = open_shore()
+  expect color(tab, 45, 57).b > 200
+  run(tab, 95s)
+  expect color(tab, 45, 57).brightness() < 70 and color(tab, 17, 43.4).brightness() > 200
+}
