@@ -52,3 +52,13 @@ test "the sky is blue by day, and the lighthouse shines in the dark" {
   run(tab, 95s)
   expect color(tab, 45, 57).brightness() < 70 and color(tab, 17, 43.4).brightness() > 200
 }
+
+test "the slab is sandstone, and a gray boulder casts a shadow on it" {
+  set_time_limit(120s)
+  tab = open_shore()
+  run(tab, 25s)
+  (face, boulder) = (color(tab, 70, 19), color(tab, 73, 25))
+  expect face.r > face.b + 30
+  expect (boulder.r - boulder.b).abs() < 30 and boulder.b > boulder.r
+  expect color(tab, 36.5, 16.6).brightness() < color(tab, 27, 16.4).brightness() - 15
+}
