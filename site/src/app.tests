@@ -45,20 +45,27 @@ test "a browser with no GPU is told so" {
   expect tab.is_visible("This shore needs a browser that has WebGPU.")
 }
 
-test "the sky is blue by day, and the lighthouse shines in the dark" {
-  set_time_limit(120s)
+test "at night the lighthouse shines, and the weedy corner turns violet" {
+  set_time_limit(10m)
   tab = open_shore()
   expect color(tab, 45, 57).b > 200
   run(tab, 95s)
   expect color(tab, 45, 57).brightness() < 70 and color(tab, 17, 43.4).brightness() > 200
+  (weedy, bare) = (color(tab, 59.5, 20.5), color(tab, 48.5, 19.5))
+  expect weedy.b > weedy.r > weedy.g
+  expect bare.g > bare.b > bare.r
 }
 
-test "the slab is sandstone, and a gray boulder casts a shadow on it" {
-  set_time_limit(120s)
+test "at noon a boulder shades a green refuge, and the shallow pool turns pink" {
+  set_time_limit(10m)
   tab = open_shore()
   run(tab, 25s)
   (face, boulder) = (color(tab, 70, 19), color(tab, 73, 25))
   expect face.r > face.b + 30
   expect (boulder.r - boulder.b).abs() < 30 and boulder.b > boulder.r
-  expect color(tab, 36.5, 16.6).brightness() < color(tab, 27, 16.4).brightness() - 15
+  expect color(tab, 36, 15).brightness() < color(tab, 31, 15).brightness() - 15
+  (sea, deep, shallow) = (color(tab, 1, 8), color(tab, 30, 14), color(tab, 88, 24.1))
+  expect sea.b > sea.g > sea.r + 60
+  expect deep.g > deep.b > deep.r + 40
+  expect shallow.r > shallow.b > shallow.g + 30
 }

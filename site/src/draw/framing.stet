@@ -13,7 +13,7 @@ pub fn camera(aspect: F32, pan: F32) -> Camera2d {
   height = shading.clamp(F32(slab.width) / aspect, least_height, most_height)
   spare = F32(slab.width) - height * aspect
   left = spare * (if spare > 0 { pan } else { 0.5 })
-  bottom = -7 - (height - least_height) * 0.3
+  bottom = -5 - (height - least_height).powi(2) * 0.011
   Camera2d { top_left: vec2(left, bottom + height), size: vec2(height * aspect, -height) }
 }
 

@@ -1,6 +1,8 @@
 // The rock: the slab's cut face, the wall behind its hollows, and the boulders on top.
 import gpu
-import shading { Quad, Rgb, Rgba, Vec2, abs, floor, fract, gray, noise, rgb, saturate, sin, smoothstep, step, vec2 }
+import shading {
+  Quad, Rgb, Rgba, Vec2, abs, floor, fract, gray, noise, rgb, saturate, sin, smoothstep, step, vec2,
+}
 import ../life/boulder { Boulder, flatness }
 import ../life/weather { high_water }
 import ./light { Light }
@@ -61,7 +63,10 @@ pub fn face_color(point: Vec2, line: Outline, glow: Light) -> Rgba {
   skin = with_fossils(strata(point), point, glow)
     .mix(weathered, glow.cover(depth - 0.45 - noise(point * 0.7) * 0.7))
     .mix(rgb(0.1, 0.06, 0.06), glow.cover(depth - 0.14) * 0.8)
-    .mix(salt_white, glow.cover(depth - (0.3 + noise(point * 4) * 0.5) * line.crust) * saturate(line.crust * 4))
+    .mix(
+      salt_white,
+      glow.cover(depth - (0.3 + noise(point * 4) * 0.5) * line.crust) * saturate(line.crust * 4),
+    )
   (skin * glow.full().mix(gray(0.8), 0.14)).with_alpha(glow.cover(-depth))
 }
 
@@ -84,7 +89,8 @@ fn with_fossils(stone: Rgb, point: Vec2, glow: Light) -> Rgb {
   // An ammonite is a spiral that doubles in size with each turn.
   angle = offset.y.atan2(offset.x + 0.0001)
   turn = shading.log2(offset.length() + 0.01) - angle / 6.2832
-  shell = smoothstep(0, 0.2, fract(turn)) * smoothstep(1, 0.85, fract(turn)) * (0.8 + sin(angle * 20) * 0.2)
+  shell = smoothstep(0, 0.2, fract(turn)) * smoothstep(1, 0.85, fract(turn))
+    * (0.8 + sin(angle * 20) * 0.2)
   stone.mix(stone * (0.6 + shell * 1.3) + gray(shell * 0.02), glow.cover(turn))
 }
 
@@ -100,7 +106,10 @@ pub fn boulder_color(point: Vec2, rock: Boulder, glow: Light) -> Rgba {
   facing = place - facet.middle.offset * 0.55
   sun = saturate(0.5 + facing.dot(glow.toward_sun) * 0.65)
   lichen = smoothstep(0.66, 0.7, rough(place * 3 + seed) + place.y * 0.12)
-  stone = (rgb(0.4, 0.42, 0.48) * (0.85 + facet.middle.luck * 0.25)).mix(rgb(0.85, 0.55, 0.1), lichen * 0.85)
+  stone = (rgb(0.4, 0.42, 0.48) * (0.85 + facet.middle.luck * 0.25)).mix(
+    rgb(0.85, 0.55, 0.1),
+    lichen * 0.85,
+  )
   edge = (reach - 1) * rock.radius * flatness
   lit = stone * (glow.ambient * (0.6 + sun * 0.6) + glow.direct * sun)
   (lit * (0.4 + 0.6 * glow.cover(edge + 0.12))).with_alpha(glow.cover(edge))

@@ -1,30 +1,67 @@
 // Draws the world, from far to near.
 import browser
 import gpu
-import graphics { Frame }
-import shading { Camera2d }
+import graphics { Frame, Grid, RenderPass }
+import shading { Camera2d, vec2 }
+import ../life/boulder { Boulder }
+import ../life/slab
 import ../life/world { World }
 import ./backdrop
 import ./light { Light }
+import ./pools
 import ./rock
-import ./section { outline_at }
+import ./section { Outline, outline_at }
+import ./tint { Dye }
 
-pub fn draw(seen: World, canvas: HTMLCanvasElement, camera: Camera2d) {
+// What the layers of one frame share.
+type Stage { glow: Light, outlines: Grid<Outline>, boulders: gpu.Buffer<Boulder> }
+
+pub fn draw(seen: World, dye: Dye, canvas: HTMLCanvasElement, camera: Camera2d) {
   frame = Frame.new(canvas)
   glow = Light(seen.sky, camera.size.x / F32(frame.width))
-  outlines = section.outlines(seen.coast)
-  boulders = gpu.Buffer.of(seen.boulders)
+  stage = Stage {
+    glow,
+    outlines: section.outlines(seen.coast),
+    boulders: gpu.Buffer.of(seen.boulders),
+  }
+
   frame.render_to_screen(shading.black, (edit pass) => {
     pass.camera = camera
     pass.fill(pixel => backdrop.color_at(pixel.position_2d(), glow))
-    pass.fill_with_alpha(:alpha, pixel => {
-      point = pixel.position_2d()
-      rock.wall_color(point, outline_at(outlines, point.x), rock.sunlit(point, boulders, glow), glow)
-    })
-    pass.draw_quads(boulders, :alpha, one => rock.boulder_quad(one), (pixel, one) => rock.boulder_color(pixel.position_2d(), one, glow))
-    pass.fill_with_alpha(:alpha, pixel => {
-      point = pixel.position_2d()
-      rock.face_color(point, outline_at(outlines, point.x), glow)
-    })
+    stage.draw_wall(edit pass)
+    stage.draw_water(edit pass, dye)
+    stage.draw_face(edit pass)
+  })
+}
+
+fn Stage.draw_wall(self, edit pass: RenderPass) {
+  pass.fill_with_alpha(:alpha, pixel => {
+    point = pixel.position_2d()
+    sun = rock.sunlit(point, @boulders, @glow)
+    rock.wall_color(point, outline_at(@outlines, point.x), sun, @glow)
+  })
+
+  pass.draw_quads(
+    @boulders,
+    :alpha,
+    one => rock.boulder_quad(one),
+    (pixel, one) => rock.boulder_color(pixel.position_2d(), one, @glow),
+  )
+}
+
+fn Stage.draw_water(self, edit pass: RenderPass, dye: Dye) {
+  pass.fill_with_alpha(:alpha, pixel => {
+    point = pixel.position_2d()
+    color =
+      dye.shown.sample(point / vec2(F32(slab.width), F32(tint.rows)), (a, b, t) => a.mix(b, t))
+    sun = rock.sunlit(point, @boulders, @glow)
+    pools.color_at(point, outline_at(@outlines, point.x), color, sun, @glow)
+  })
+}
+
+fn Stage.draw_face(self, edit pass: RenderPass) {
+  pass.fill_with_alpha(:alpha, pixel => {
+    point = pixel.position_2d()
+    rock.face_color(point, outline_at(@outlines, point.x), @glow)
   })
 }
