@@ -69,3 +69,24 @@ test "at noon a boulder shades a green refuge, and the shallow pool turns pink" 
   expect deep.g > deep.b > deep.r + 40
   expect shallow.r > shallow.b > shallow.g + 30
 }
+
+test "weed and crabs are drawn where they are, and again after the GPU is lost" {
+  set_time_limit(10m)
+  tab = open_shore()
+  weed = color(tab, 3.5, 4)
+  expect weed.g > weed.b + 20 and weed.g > weed.r + 20
+  expect shows_red_crab(tab, 35, 12)
+
+  tab.lose_gpu(missing_for: 1s)
+  wait(2300ms)
+  expect color(tab, 3.5, 4).g > color(tab, 3.5, 4).b + 20
+}
+
+// Crabs fidget, so this looks a couple of cells around the place.
+fn shows_red_crab(tab: BrowserTab, x: F32, y: F32) -> Bool {
+  offsets: List<F32> = [0, 1, -1, 2, -2]
+  offsets.any(across => offsets.any(up => {
+    found = color(tab, x + across, y + up)
+    found.r > 170 and found.g < 110 and found.b < 80
+  }))
+}

@@ -7,11 +7,13 @@ import ../life/boulder { Boulder }
 import ../life/slab
 import ../life/world { World }
 import ./backdrop
+import ./crabs { Figure }
 import ./light { Light }
 import ./pools
 import ./rock
 import ./section { Outline, outline_at }
 import ./tint { Dye }
+import ./weeds { Tuft }
 
 // What the layers of one frame share.
 type Stage { glow: Light, outlines: Grid<Outline>, boulders: gpu.Buffer<Boulder> }
@@ -30,7 +32,9 @@ pub fn draw(seen: World, dye: Dye, canvas: HTMLCanvasElement, camera: Camera2d) 
     pass.fill(pixel => backdrop.color_at(pixel.position_2d(), glow))
     stage.draw_wall(edit pass)
     stage.draw_water(edit pass, dye)
+    stage.draw_weeds(edit pass, seen)
     stage.draw_face(edit pass)
+    stage.draw_crabs(edit pass, seen)
   })
 }
 
@@ -64,4 +68,14 @@ fn Stage.draw_face(self, edit pass: RenderPass) {
     point = pixel.position_2d()
     rock.face_color(point, outline_at(@outlines, point.x), @glow)
   })
+}
+
+fn Stage.draw_weeds(self, edit pass: RenderPass, seen: World) {
+  tufts = gpu.Buffer.of(seen.weeds.map(plant => Tuft(plant, seen.coast)))
+  pass.draw_quads(tufts, :alpha, tuft => tuft.quad(), (pixel, tuft) => tuft.color_at(pixel.position_2d(), @glow))
+}
+
+fn Stage.draw_crabs(self, edit pass: RenderPass, seen: World) {
+  figures = gpu.Buffer.of(seen.crabs.map(one => Figure(one)))
+  pass.draw_quads(figures, :alpha, figure => figure.quad(), (pixel, figure) => figure.color_at(pixel.position_2d(), @glow))
 }
