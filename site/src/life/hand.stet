@@ -1,0 +1,102 @@
+// What a child can do to the world.
+import shading { Vec2, clamp }
+import ./crab { Crab }
+import ./slab
+import ./weed { Weed }
+import ./world { World }
+
+pub const crab_supply = 24
+
+// Nobody can cut right through the slab, or dam the place where the sea comes in.
+const lowest_floor: F32 = 5
+const first_workable_column = 8
+
+pub type Tool = chisel | mortar | boulders | weed | bucket
+
+// What a press goes on doing until it's let go.
+pub type Grip = idle | chipping | filling | carrying(index: Int) | planting | pulling
+
+pub fn crabs_in_bucket(seashore: World) -> Int { crab_supply - seashore.crabs.size }
+
+pub fn press(edit seashore: World, tool: Tool, at: Vec2) -> Grip {
+  grip: Grip = match tool {
+    :chisel => :chipping
+    :mortar => :filling
+    :boulders => grasp(seashore, at)
+    :weed => if seashore.weeds.any(plant => is_near(plant, at, 1.2)) { :pulling } else { :planting }
+    :bucket => :idle
+  }
+
+  if tool == :bucket { use_bucket(edit seashore, at) }
+
+  // A quick tap does as much as a short hold.
+  for _ in 0..6 { grip.work(edit seashore, at) }
+  grip
+}
+
+// One step's work.
+pub fn Grip.work(self, edit seashore: World, at: Vec2) {
+  match self {
+    :idle => return
+    :chipping => chip(edit seashore, at)
+    :filling => fill(edit seashore, at)
+    :carrying(index) => seashore.boulders[index].carry_toward(at)
+    :planting => sow(edit seashore, at)
+    :pulling => seashore.weeds.retain(plant => not is_near(plant, at, 1.2))
+  }
+}
+
+// The floor of the bowl that a chisel at this place cuts, in the end.
+pub fn bowl(at: Vec2, x: F32) -> F32 {
+  max(at.y - 1.8, lowest_floor) + ((x - at.x).abs() / 3.1).powi(3)
+}
+
+fn chip(edit seashore: World, at: Vec2) {
+  for column in first_workable_column..slab.width {
+    floor = slab.to_cells(seashore.coast.columns[column].floor)
+    cut = min(floor - bowl(at, slab.middle_of(column)), 0.16)
+    if cut > 0.01 {
+      seashore.coast.change(column, :reshape(slab.to_drops(floor - cut)))
+    }
+  }
+}
+
+// Mortar builds the floor back up, but never above the uncut rock.
+fn fill(edit seashore: World, at: Vec2) {
+  for column in first_workable_column..slab.width {
+    (x, floor) = (slab.middle_of(column), slab.to_cells(seashore.coast.columns[column].floor))
+    added = min(slab.rim(x) - floor, 0.12 * shading.smoothstep(3.5, 0.5, (x - at.x).abs()))
+    if added > 0.01 {
+      seashore.coast.change(column, :reshape(slab.to_drops(floor + added)))
+    }
+  }
+}
+
+fn grasp(seashore: World, at: Vec2) -> Grip {
+  index = seashore.boulders.find_last_where(rock => rock.is_under(at)) else return :idle
+  :carrying(index)
+}
+
+fn is_near(plant: Weed, at: Vec2, reach: F32) -> Bool {
+  (slab.middle_of(plant.column) - clamp(at.x, 0, F32(slab.width))).abs() < reach
+}
+
+fn sow(edit seashore: World, at: Vec2) {
+  if seashore.weeds.any(plant => is_near(plant, at, 1.5)) { return }
+  seashore.weeds.push(Weed { column: slab.column_at(at.x) })
+}
+
+// Scoops up the crab that's here, or else lets one out.
+fn use_bucket(edit seashore: World, at: Vec2) {
+  if seashore.crabs.find_last_where(one => (one.at() + shading.vec2(0, 1) - at).length() < 1.8)
+      is some(index) {
+    _ = seashore.crabs.remove(index)
+    return
+  }
+
+  for id in 0..crab_supply {
+    if seashore.crabs.any(one => one.id == id) { continue }
+    seashore.crabs.push(Crab(id, at))
+    return
+  }
+}
