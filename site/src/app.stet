@@ -1,16 +1,43 @@
 // The page: the shore fills the window, and the signs and controls float over it.
 import browser
+import shading { Vec2, vec2 }
+import widgets/shortcuts
+import widgets/tooltips
+import ./controls
 import ./play
 
+fn place_of(event: PointerEvent) -> Vec2 {
+  vec2(F32(event.x / max(event.width, 1.0)), F32(event.y / max(event.height, 1.0)))
+}
+
 view Page() {
-  <main>
+  var keys = shortcuts.Listener()
+
+  <main
+    class="dark"
+    on.keydown={if @keys.press(event, controls.commands) is some(tool) { play.choose_tool(tool) }}
+  >
     <canvas
       role="img"
       aria-label="A slab of rocky coast, cut open to show its tide pools and the crabs in them."
+      class="with-{play.tool.name}"
       on.mount={play.show_on(element)}
+      on.pointerdown={if event.button == 0 { play.press(place_of(event)) }}
+      on.pointermove={play.point_at(place_of(event))}
+      on.pointerup={play.let_go()}
+      on.pointercancel={play.let_go()}
+      on.pointerleave={play.point_at(none)}
     ></canvas>
     if play.has_gpu == false {
       <p class="no-gpu">"This shore needs a browser that has WebGPU."</p>
+    } else {
+      <controls.Time/>
+      <footer class="dock">
+        <controls.Pan/>
+        <controls.Tools/>
+        <controls.Dyes/>
+      </footer>
     }
+    <tooltips.Tooltips/>
   </main>
 }

@@ -39,6 +39,14 @@ fn color(tab: BrowserTab, x: F32, y: F32) -> Color {
 
 fn Color.brightness(self) -> Int { (@r + @g + @b) / 3 }
 
+fn is_red_shell(found: Color) -> Bool { found.r > 170 and found.g < 110 and found.b < 80 }
+
+// Crabs fidget, and stand in front of things, so this looks a couple of cells around a place.
+fn shows_near(tab: BrowserTab, x: F32, y: F32, is_wanted: fn(Color) -> Bool) -> Bool {
+  offsets: List<F32> = [0, 1, -1, 2, -2]
+  offsets.any(across => offsets.any(up => is_wanted(color(tab, x + across, y + up))))
+}
+
 test "a browser with no GPU is told so" {
   tab = open_tab("/")
   wait(100ms)
@@ -51,9 +59,9 @@ test "at night the lighthouse shines, and the weedy corner turns violet" {
   expect color(tab, 45, 57).b > 200
   run(tab, 95s)
   expect color(tab, 45, 57).brightness() < 70 and color(tab, 17, 43.4).brightness() > 200
-  (weedy, bare) = (color(tab, 59.5, 20.5), color(tab, 48.5, 19.5))
+  weedy = color(tab, 59.5, 20.5)
   expect weedy.b > weedy.r > weedy.g
-  expect bare.g > bare.b > bare.r
+  expect shows_near(tab, 48.5, 19.5, bare => bare.g > bare.b > bare.r + 40)
 }
 
 test "at noon a boulder shades a green refuge, and the shallow pool turns pink" {
@@ -68,6 +76,11 @@ test "at noon a boulder shades a green refuge, and the shallow pool turns pink" 
   expect sea.b > sea.g > sea.r + 60
   expect deep.g > deep.b > deep.r + 40
   expect shallow.r > shallow.b > shallow.g + 30
+
+  tab.click("Heat")
+  run(tab, 1s)
+  (cool, hot) = (color(tab, 31, 14), color(tab, 88, 24.1))
+  expect cool.b > cool.r + 20 and hot.r > hot.b + 100
 }
 
 test "weed and crabs are drawn where they are, and again after the GPU is lost" {
@@ -75,18 +88,52 @@ test "weed and crabs are drawn where they are, and again after the GPU is lost" 
   tab = open_shore()
   weed = color(tab, 3.5, 4)
   expect weed.g > weed.b + 20 and weed.g > weed.r + 20
-  expect shows_red_crab(tab, 35, 12)
+  expect shows_near(tab, 35, 12, is_red_shell)
 
   tab.lose_gpu(missing_for: 1s)
   wait(2300ms)
   expect color(tab, 3.5, 4).g > color(tab, 3.5, 4).b + 20
 }
 
-// Crabs fidget, so this looks a couple of cells around the place.
-fn shows_red_crab(tab: BrowserTab, x: F32, y: F32) -> Bool {
-  offsets: List<F32> = [0, 1, -1, 2, -2]
-  offsets.any(across => offsets.any(up => {
-    found = color(tab, x + across, y + up)
-    found.r > 170 and found.g < 110 and found.b < 80
-  }))
+fn point_at(tab: BrowserTab, x: F32, y: F32) {
+  (across, down) = pixel_of(x, y)
+  tab.point_at(css("canvas"), across, down)
+}
+
+fn hold(tab: BrowserTab, x: F32, y: F32) {
+  point_at(tab, x, y)
+  tab.pointer_down()
+  run(tab, 1s)
+  tab.pointer_up()
+}
+
+test "the chisel lets water into the rock, and mortar fills it in again" {
+  set_time_limit(10m)
+  tab = open_shore()
+  expect color(tab, 43, 14).r > color(tab, 43, 14).b
+  hold(tab, 43, 12)
+  expect color(tab, 43, 14).b > color(tab, 43, 14).r + 30
+  tab.click("Fill")
+  hold(tab, 43, 12)
+  expect color(tab, 43, 14).r > color(tab, 43, 14).b
+}
+
+test "a boulder follows the hand, and a crab comes out of the bucket" {
+  set_time_limit(10m)
+  tab = open_shore()
+  tab.click("Pause")
+  tab.press("3")
+  point_at(tab, 73, 25)
+  tab.pointer_down()
+  point_at(tab, 45, 30)
+  run(tab, 1s)
+  tab.pointer_up()
+  expect (color(tab, 45, 29.5).b - color(tab, 45, 29.5).r).abs() < 30
+
+  tab.click("Crabs")
+  for x in [10, 20, 30] { hold(tab, F32(x), 29) }
+  expect tab.texts(css(".count")) == ["9"]
+  expect shows_near(tab, 30, 30, is_red_shell)
+  tab.click("Start over")
+  expect tab.texts(css(".count")) == ["12"]
 }

@@ -2,23 +2,54 @@
 import browser
 import gpu
 import graphics
+import shading { Vec2 }
 import ./draw/framing
 import ./draw/scene
 import ./draw/tint { Dye, Lens }
+import ./life/hand { Grip, Tool }
+import ./life/slab
 import ./life/weather
 import ./life/world { World }
 
 const step_ms = 1000.0 / F64(weather.steps_a_second)
 
+pub table Pace | steps: Int { paused | 0; steady | 1; hurried | 4 }
+
 pub var seashore = World()
+pub var tool = Tool.chisel
+pub var pace = Pace.steady
+pub var pan_percent = 30
 pub var lens = Lens.refuges
 pub var has_gpu: Bool? = none
 var screen: HTMLCanvasElement? = none
 var aspect: F32 = 1.6
+pub var grip = Grip.idle
 
-pub live camera = framing.camera(@aspect, 0.3)
+// The pointer's place in the window.
+pub var pointer: Vec2? = none
+
+pub live camera = framing.camera(@aspect, F32(@pan_percent) / 100)
+pub live is_cropped = @camera.size.x < F32(slab.width) - 1
+pub live hand_at = @pointer.map(place => framing.to_world(@camera, place))
+
+// ## Input
 
 pub fn show_on(canvas: HTMLCanvasElement) { @screen = canvas }
+pub fn choose_tool(chosen: Tool) { @tool = chosen }
+pub fn choose_lens(chosen: Lens) { @lens = chosen }
+pub fn toggle_pace(chosen: Pace) { @pace = if @pace == chosen { :steady } else { chosen } }
+pub fn pan_to(percent: Int) { @pan_percent = percent }
+pub fn call_shower() { @seashore.sky.call_shower() }
+pub fn start_over() { @seashore = World() }
+pub fn point_at(place: Vec2?) { @pointer = place }
+pub fn let_go() { @grip = :idle }
+
+pub fn press(place: Vec2) {
+  @pointer = place
+  @grip = hand.press(edit @seashore, @tool, framing.to_world(@camera, place))
+}
+
+// ## The loop
 
 // A browser may take its GPU away, as after a long sleep. The world waits, and loses nothing.
 task find_gpu {
@@ -55,7 +86,11 @@ task animate {
   }
 }
 
-fn step() { @seashore.step() }
+// The tools work at the same rate however fast time runs, and even while it's paused.
+fn step() {
+  for _ in 0..@pace.steps { @seashore.step() }
+  if @hand_at is some(at) { @grip.work(edit @seashore, at) }
+}
 
 fn draw(canvas: HTMLCanvasElement, dye: Dye) {
   graphics.resize_to_display(canvas, most_pixels: 2_600_000)

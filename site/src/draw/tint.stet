@@ -33,7 +33,7 @@ const hot = Ramp(0xffd23f, 0xff9a26, 0xf5541f)
 const briny = Ramp(0xffa6d6, 0xff70bd, 0xeb3a9c)
 const fresh = Ramp(0x9fd0ff, 0xc8e2ff, 0xf0f6ff)
 const stale = Ramp(0xa48cf5, 0x7c55e0, 0x5527b0)
-const heat = Ramp(0x2b7bf0, 0xffe27a, 0xf03a1a)
+const heat = Ramp(0x2b7bf0, 0xf4f0e6, 0xf03a1a)
 const salt = Ramp(0xf0f6ff, 0x2b9bf0, 0xeb3a9c)
 const oxygen = Ramp(0x5527b0, 0x2b9bf0, 0xb4ff6b)
 
