@@ -31,6 +31,25 @@ canvas.with-boulders { cursor: grab; }
 .dyes { justify-items: end; }
 .pan { flex: 1 0 100%; accent-color: var(--sand); pointer-events: auto; }
 
+/* Signs */
+.heading { position: fixed; top: 14px; left: 14px; display: grid; gap: 2px; width: 19rem; padding: 10px 14px; border-radius: 16px; background: var(--slate); font-size: 0.875rem; }
+.heading h1 { margin: 0; color: var(--sand); font: 700 1.3rem/1.3 Georgia, serif; }
+.heading svg { width: 100%; height: auto; }
+.heading polyline { fill: none; stroke: #6cc4f0; stroke-width: 1.5; stroke-linecap: round; }
+.heading circle { fill: var(--sand); }
+.species { display: flex; justify-content: space-between; font-size: 0.75rem; white-space: nowrap; }
+.crab { display: inline-block; width: 13px; height: 9px; margin-right: 4px; border-radius: 50%; }
+.crab-green { background: #89b338; }
+.crab-purple { background: #a255c4; }
+.crab-red { background: #f35030; }
+
+.signs { margin: 0; padding: 0; list-style: none; }
+.signs li, .probe { position: fixed; padding: 3px 9px; border-top: 3px solid var(--dye); border-radius: 8px; background: var(--slate); font-size: 0.8rem; line-height: 1.35; white-space: nowrap; pointer-events: none; }
+.signs li { display: grid; margin: 0; text-align: center; translate: -50% 0; }
+.signs strong { color: var(--dye); }
+.signs small { color: var(--shell); font-size: 0.72rem; }
+.probe { left: clamp(8rem, var(--x), 100% - 8rem); translate: -50% -5.5rem; }
+
 /* These are the dyes of draw/tint.stet. */
 .livable { --dye: #0ae0c8; }
 .hot { --dye: #ffb02e; }
@@ -48,5 +67,10 @@ canvas.with-boulders { cursor: grab; }
   .dock { inset-inline: 6px; justify-content: center; text-align: center; }
   .dock section { justify-items: center; }
   .tray button { gap: 3px; padding: 0 7px; font-size: 0.75rem; }
+  .heading { top: 8px; left: 8px; }
   .time { top: 8px; right: 8px; flex-direction: column; }
+}
+
+@media (max-height: 480px) {
+  .heading svg, .species, .signs small, .hint { display: none; }
 }

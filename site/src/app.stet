@@ -5,6 +5,7 @@ import widgets/shortcuts
 import widgets/tooltips
 import ./controls
 import ./play
+import ./signs
 
 fn place_of(event: PointerEvent) -> Vec2 {
   vec2(F32(event.x / max(event.width, 1.0)), F32(event.y / max(event.height, 1.0)))
@@ -31,6 +32,9 @@ view Page() {
     if play.has_gpu == false {
       <p class="no-gpu">"This shore needs a browser that has WebGPU."</p>
     } else {
+      <signs.PoolSigns/>
+      <signs.Probe/>
+      <signs.Heading/>
       <controls.Time/>
       <footer class="dock">
         <controls.Pan/>

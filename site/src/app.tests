@@ -77,6 +77,10 @@ test "at noon a boulder shades a green refuge, and the shallow pool turns pink" 
   expect deep.g > deep.b > deep.r + 40
   expect shallow.r > shallow.b > shallow.g + 30
 
+  expect tab.texts(css(".tide")) == ["12 pm · Low tide"]
+  expect tab.texts(css(".signs strong")) == ["Refuge · 3 crabs", "Hot · 9 crabs", "Briny · 0 crabs"]
+  expect tab.texts(css(".signs small")) == ["All can stay", "All can stay", "None can stay"]
+
   tab.click("Heat")
   run(tab, 1s)
   (cool, hot) = (color(tab, 31, 14), color(tab, 88, 24.1))
@@ -136,4 +140,17 @@ test "a boulder follows the hand, and a crab comes out of the bucket" {
   expect shows_near(tab, 30, 30, is_red_shell)
   tab.click("Start over")
   expect tab.texts(css(".count")) == ["12"]
+}
+
+test "the probe reads water and not rock, and a crab's card gives its limits" {
+  set_time_limit(10m)
+  tab = open_shore()
+  tab.set_gpu_drawing(false)
+  point_at(tab, 15, 18)
+  expect tab.texts(css(".probe")) == ["14°C · 35‰ salt · 100% oxygen"]
+  point_at(tab, 70, 15)
+  expect tab.count(css(".probe")) == 0
+  tab.hover("Red crab")
+  wait(300ms)
+  expect tab.is_visible("It needs 30 to 43‰ salt, at most 26°C, and at least 45% oxygen.")
 }

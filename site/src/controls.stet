@@ -6,27 +6,27 @@ import ./life/hand { Tool }
 import ./play
 
 table tool_label(tool: Tool) -> Str {
-  :chisel => "Chip"
-  :mortar => "Fill"
+  :chisel   => "Chip"
+  :mortar   => "Fill"
   :boulders => "Rocks"
-  :weed => "Weed"
-  :bucket => "Crabs"
+  :weed     => "Weed"
+  :bucket   => "Crabs"
 }
 
 table tool_hint(tool: Tool) -> Str {
-  :chisel => "Press into the rock to chip a hollow. Deep pools stay cool."
-  :mortar => "Hold over a hollow to fill it in, or to wall a pool in two."
+  :chisel   => "Press into the rock to chip a hollow. Deep pools stay cool."
+  :mortar   => "Hold over a hollow to fill it in, or to wall a pool in two."
   :boulders => "Drag a boulder over a pool to shade it."
-  :weed => "Press to plant weed or pull it up. It makes oxygen by day, and uses it at night."
-  :bucket => "Press to let a crab out of the bucket, or on a crab to scoop it up."
+  :weed     => "Press to plant weed or pull it up. It makes oxygen by day, and uses it at night."
+  :bucket   => "Press to let a crab out of the bucket, or on a crab to scoop it up."
 }
 
 table tool_icon(tool: Tool) -> icons.Drawing {
-  :chisel => icons.pickaxe
-  :mortar => icons.shovel
+  :chisel   => icons.pickaxe
+  :mortar   => icons.shovel
   :boulders => icons.hand
-  :weed => icons.sprout
-  :bucket => icons.paint_bucket
+  :weed     => icons.sprout
+  :bucket   => icons.paint_bucket
 }
 
 pub const commands: List<Command<Tool>> = [
@@ -71,11 +71,15 @@ pub view Dyes() {
         <span class="stale">"Stale"</span>
       </p>
     } else {
-      <p class="legend">{play.lens.low}<i class="ramp ramp-{play.lens.name}"></i>{play.lens.high}</p>
+      <p class="legend">
+        {play.lens.low}<i class="ramp ramp-{play.lens.name}"></i>{play.lens.high}
+      </p>
     }
     <div class="tray">
       for lens in Lens.all {
-        <button aria-pressed={play.lens == lens} on.click={play.choose_lens(lens)}>{lens.title}</button>
+        <button aria-pressed={play.lens == lens} on.click={play.choose_lens(lens)}>
+          {lens.title}
+        </button>
       }
     </div>
   </section>
@@ -85,9 +89,24 @@ pub view Time() {
   live is_showery = play.seashore.sky.is_showery()
 
   <section class="time tray" aria-label="Time and weather">
-    <IconButton label="Call a shower" icon={icons.cloud_rain} disabled={@is_showery} on.click={play.call_shower()}/>
-    <IconButton label="Pause" icon={icons.pause} aria-pressed={play.pace == :paused} on.click={play.toggle_pace(:paused)}/>
-    <IconButton label="Hurry" icon={icons.fast_forward} aria-pressed={play.pace == :hurried} on.click={play.toggle_pace(:hurried)}/>
+    <IconButton
+      label="Call a shower"
+      icon={icons.cloud_rain}
+      disabled={@is_showery}
+      on.click={play.call_shower()}
+    />
+    <IconButton
+      label="Pause"
+      icon={icons.pause}
+      aria-pressed={play.pace == :paused}
+      on.click={play.toggle_pace(:paused)}
+    />
+    <IconButton
+      label="Hurry"
+      icon={icons.fast_forward}
+      aria-pressed={play.pace == :hurried}
+      on.click={play.toggle_pace(:hurried)}
+    />
     <IconButton label="Start over" icon={icons.rotate_ccw} on.click={play.start_over()}/>
   </section>
 }
@@ -99,6 +118,14 @@ view IconButton(label: Str, icon: icons.Drawing, ...button) {
 // A narrow window shows only part of the slab.
 pub view Pan() {
   if play.is_cropped {
-    <input class="pan" type="range" aria-label="Look along the shore" min="0" max="100" value={play.pan_percent} on.input={play.pan_to(value)}/>
+    <input
+      class="pan"
+      type="range"
+      aria-label="Look along the shore"
+      min="0"
+      max="100"
+      value={play.pan_percent}
+      on.input={play.pan_to(value)}
+    />
   }
 }

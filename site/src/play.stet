@@ -8,14 +8,20 @@ import ./draw/scene
 import ./draw/tint { Dye, Lens }
 import ./life/hand { Grip, Tool }
 import ./life/slab
+import ./life/survey { Report }
 import ./life/weather
 import ./life/world { World }
 
 const step_ms = 1000.0 / F64(weather.steps_a_second)
 
-pub table Pace | steps: Int { paused | 0; steady | 1; hurried | 4 }
+pub table Pace | steps: Int {
+  paused       | 0
+  steady       | 1
+  hurried      | 4
+}
 
 pub var seashore = World()
+pub var reports: List<Report> = []
 pub var tool = Tool.chisel
 pub var pace = Pace.steady
 pub var pan_percent = 30
@@ -37,7 +43,11 @@ pub live hand_at = @pointer.map(place => framing.to_world(@camera, place))
 pub fn show_on(canvas: HTMLCanvasElement) { @screen = canvas }
 pub fn choose_tool(chosen: Tool) { @tool = chosen }
 pub fn choose_lens(chosen: Lens) { @lens = chosen }
-pub fn toggle_pace(chosen: Pace) { @pace = if @pace == chosen { :steady } else { chosen } }
+
+pub fn toggle_pace(chosen: Pace) {
+  @pace = if @pace == chosen { :steady } else { chosen }
+}
+
 pub fn pan_to(percent: Int) { @pan_percent = percent }
 pub fn call_shower() { @seashore.sky.call_shower() }
 pub fn start_over() { @seashore = World() }
@@ -61,6 +71,14 @@ task find_gpu {
     }
 
     await sleep(2s)
+  }
+}
+
+// The signs change only a few times a second, so that they can be read.
+task survey_pools {
+  loop {
+    @reports = survey.reports(@seashore)
+    await sleep(400ms)
   }
 }
 

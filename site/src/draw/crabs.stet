@@ -1,13 +1,16 @@
 // Crabs face the viewer and walk sideways, as crabs should.
-import shading { Quad, Rgb, Rgba, Vec2, abs, cos, direction, fract, gray, noise, rgb, sign, sin, smoothstep, step, vec2 }
+import shading {
+  Quad, Rgb, Rgba, Vec2, abs, cos, direction, fract, gray, noise, rgb, sign, sin, smoothstep, step,
+  vec2,
+}
 import ../life/crab { Crab, Species }
 import ./light { Light }
 import ./shapes { oval, stroke }
 
 table shell_color(species: Species) -> Rgb {
-  :green => rgb(0.25, 0.45, 0.04)
+  :green  => rgb(0.25, 0.45, 0.04)
   :purple => rgb(0.36, 0.09, 0.55)
-  :red => rgb(0.9, 0.08, 0.03)
+  :red    => rgb(0.9, 0.08, 0.03)
 }
 
 // `alarm` is 1 for a crab that's looking for a new pool, which waves its claws in the air.
@@ -55,7 +58,10 @@ fn Figure.legs(self, half: Vec2, side: F32) -> F32 {
     swing = @gait + leg * 2.1 + side * 1.6
     knee = vec2(0.85 + leg * 0.24, 0.36 + leg * 0.16 + sin(swing) * 0.07)
     foot = vec2(0.8 + leg * 0.38 - cos(swing) * 0.17 * side, max(sin(swing), 0) * 0.2)
-    nearest = min(nearest, min(stroke(half, vec2(0.55, 0.55), knee) - 0.06, stroke(half, knee, foot) - 0.04))
+    nearest = min(
+      nearest,
+      min(stroke(half, vec2(0.55, 0.55), knee) - 0.06, stroke(half, knee, foot) - 0.04),
+    )
   }
 
   nearest
@@ -65,5 +71,8 @@ fn Figure.claw(self, half: Vec2, side: F32, glow: Light) -> F32 {
   wave = sin(glow.seconds * (1.7 + @alarm * 9) + @phase + side)
   hand = vec2(1.12, 1.3 + @alarm * 0.5 + wave * 0.13)
   gap = stroke(half, hand + vec2(-0.03, 0.1), hand + vec2(-0.2, 0.6)) - 0.07 - wave * 0.03
-  min(max(oval(half - hand, vec2(0.29, 0.38)), -gap), stroke(half, vec2(0.7, 0.8), hand - vec2(0, 0.25)) - 0.08)
+  min(
+    max(oval(half - hand, vec2(0.29, 0.38)), -gap),
+    stroke(half, vec2(0.7, 0.8), hand - vec2(0, 0.25)) - 0.08,
+  )
 }

@@ -72,10 +72,20 @@ fn Stage.draw_face(self, edit pass: RenderPass) {
 
 fn Stage.draw_weeds(self, edit pass: RenderPass, seen: World) {
   tufts = gpu.Buffer.of(seen.weeds.map(plant => Tuft(plant, seen.coast)))
-  pass.draw_quads(tufts, :alpha, tuft => tuft.quad(), (pixel, tuft) => tuft.color_at(pixel.position_2d(), @glow))
+  pass.draw_quads(
+    tufts,
+    :alpha,
+    tuft => tuft.quad(),
+    (pixel, tuft) => tuft.color_at(pixel.position_2d(), @glow),
+  )
 }
 
 fn Stage.draw_crabs(self, edit pass: RenderPass, seen: World) {
   figures = gpu.Buffer.of(seen.crabs.map(one => Figure(one)))
-  pass.draw_quads(figures, :alpha, figure => figure.quad(), (pixel, figure) => figure.color_at(pixel.position_2d(), @glow))
+  pass.draw_quads(
+    figures,
+    :alpha,
+    figure => figure.quad(),
+    (pixel, figure) => figure.color_at(pixel.position_2d(), @glow),
+  )
 }

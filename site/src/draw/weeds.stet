@@ -28,12 +28,18 @@ pub fn Tuft.color_at(self, point: Vec2, glow: Light) -> Rgba {
   for index in 0..5 {
     lean = F32(index * 2 % 5) / 2 - 1
     grown = along / (1 - abs(lean) * 0.25)
-    middle = @root.x + lean * @spread * grown + sin(glow.seconds * 1.5 - @root.x * 0.3 - grown * 2.5 + lean) * @sway * grown
-    width = saturate(grown * (1 - grown)).sqrt() * (0.72 + sin(grown * @height * 5 + lean * 7) * 0.12)
+    middle = @root.x
+      + lean * @spread * grown
+      + sin(glow.seconds * 1.5 - @root.x * 0.3 - grown * 2.5 + lean) * @sway * grown
+    width =
+      saturate(grown * (1 - grown)).sqrt() * (0.72 + sin(grown * @height * 5 + lean * 7) * 0.12)
     edge = abs(point.x - middle) - width + glow.pixel * (1 - saturate(width * 9))
-    leaf = rgb(0.02, 0.16, 0.03).mix(rgb(0.2, 0.48, 0.03), saturate(grown) * (0.4 + F32(index) * 0.15))
+    leaf =
+      rgb(0.02, 0.16, 0.03).mix(rgb(0.2, 0.48, 0.03), saturate(grown) * (0.4 + F32(index) * 0.15))
     cover = glow.cover(edge)
-    color = color.rgb().mix(leaf * (0.4 + 0.6 * smoothstep(0, -0.16, edge)), cover).with_alpha(max(color.a, cover))
+    color = color.rgb()
+      .mix(leaf * (0.4 + 0.6 * smoothstep(0, -0.16, edge)), cover)
+      .with_alpha(max(color.a, cover))
   }
 
   (color.rgb() * glow.full().mix(gray(1), 0.25)).with_alpha(color.a * 0.92)

@@ -1,4 +1,5 @@
 // What a warden would note down about each pool.
+import shading { Vec2 }
 import ../rules/limits { Verdict }
 import ../rules/shore { Pool, Shore }
 import ../rules/water { Water }
@@ -58,4 +59,12 @@ fn commonest_trouble(cells: [Water]) -> Verdict {
   troubles = cells.map(cell => trouble_in(cell).verdict).filter(verdict => verdict != :livable)
   if troubles.size * 5 < cells.size { return :livable }
   Verdict.all.max_by(verdict => troubles.count(other => other == verdict)) else :livable
+}
+
+// The cell at a point, if the point is under water.
+pub fn water_at(world: World, point: Vec2) -> Water? {
+  stack = world.coast.columns[slab.column_at(point.x)]
+  if not (slab.to_cells(stack.floor) < point.y < slab.to_cells(stack.level())) { return none }
+  cell = try stack.cell_at(point.y.to_int_clamped())
+  if cell.volume > 0 { cell } else { none }
 }
