@@ -25,6 +25,15 @@ fn run(tab: BrowserTab, time: Duration) {
   wait(200ms)
 }
 
+// The same in a quarter of the frames.
+fn hurry(tab: BrowserTab, time: Duration) {
+  tab.set_gpu_drawing(false)
+  tab.click("Hurry")
+  wait(time / 4)
+  tab.click("Hurry")
+  run(tab, 0s)
+}
+
 fn pixel_of(x: F32, y: F32) -> (F64, F64) {
   place = framing.to_window(framing.camera(1.6, 0), vec2(x, y))
   (F64(place.x) * 896.0, F64(place.y) * 560.0)
@@ -57,7 +66,7 @@ test "at night the lighthouse shines, and the weedy corner turns violet" {
   set_time_limit(10m)
   tab = open_shore()
   expect color(tab, 45, 57).b > 200
-  run(tab, 95s)
+  hurry(tab, 95s)
   expect color(tab, 45, 57).brightness() < 70 and color(tab, 17, 43.4).brightness() > 200
   weedy = color(tab, 59.5, 20.5)
   expect weedy.b > weedy.r > weedy.g
@@ -67,7 +76,7 @@ test "at night the lighthouse shines, and the weedy corner turns violet" {
 test "at noon a boulder shades a green refuge, and the shallow pool turns pink" {
   set_time_limit(10m)
   tab = open_shore()
-  run(tab, 25s)
+  hurry(tab, 25s)
   (face, boulder) = (color(tab, 70, 19), color(tab, 73, 25))
   expect face.r > face.b + 30
   expect (boulder.r - boulder.b).abs() < 30 and boulder.b > boulder.r
@@ -135,7 +144,14 @@ test "a boulder follows the hand, and a crab comes out of the bucket" {
   expect (color(tab, 45, 29.5).b - color(tab, 45, 29.5).r).abs() < 30
 
   tab.click("Crabs")
-  for x in [10, 20, 30] { hold(tab, F32(x), 29) }
+  tab.set_gpu_drawing(false)
+  for x in [10, 20, 30] {
+    point_at(tab, F32(x), 29)
+    tab.pointer_down()
+    tab.pointer_up()
+  }
+
+  run(tab, 0s)
   expect tab.texts(css(".count")) == ["9"]
   expect shows_near(tab, 30, 30, is_red_shell)
   tab.click("Start over")
@@ -153,4 +169,16 @@ test "the probe reads water and not rock, and a crab's card gives its limits" {
   tab.hover("Red crab")
   wait(300ms)
   expect tab.is_visible("It needs 30 to 43‰ salt, at most 26°C, and at least 45% oxygen.")
+}
+
+test "a shower grays the sky, streaks the air and floats on the shallow pool" {
+  set_time_limit(10m)
+  tab = open_shore()
+  tab.click("Call a shower")
+  hurry(tab, 8s)
+  expect tab.is_disabled("Call a shower")
+  sky = color(tab, 45, 57)
+  expect sky.b - sky.r < 50
+  expect tab.texts(css(".signs strong")).any(sign => sign.starts_with("Fresh"))
+  expect shows_near(tab, 45, 57, drop => drop.brightness() > sky.brightness() + 15)
 }

@@ -29,14 +29,14 @@ pub var lens = Lens.refuges
 pub var has_gpu: Bool? = none
 var screen: HTMLCanvasElement? = none
 var aspect: F32 = 1.6
-pub var grip = Grip.idle
+var grip = Grip.idle
 
 // The pointer's place in the window.
 pub var pointer: Vec2? = none
 
 pub live camera = framing.camera(@aspect, F32(@pan_percent) / 100)
 pub live is_cropped = @camera.size.x < F32(slab.width) - 1
-pub live hand_at = @pointer.map(place => framing.to_world(@camera, place))
+live hand_at = @pointer.map(place => framing.to_world(@camera, place))
 
 // ## Input
 
@@ -113,5 +113,6 @@ fn step() {
 fn draw(canvas: HTMLCanvasElement, dye: Dye) {
   graphics.resize_to_display(canvas, most_pixels: 2_600_000)
   @aspect = F32(max(canvas.width, 1)) / F32(max(canvas.height, 1))
-  scene.draw(@seashore, dye, canvas, @camera)
+  chisel = if @grip == :chipping { @hand_at } else { none }
+  scene.draw(@seashore, dye, chisel, canvas, @camera)
 }

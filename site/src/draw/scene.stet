@@ -2,7 +2,7 @@
 import browser
 import gpu
 import graphics { Frame, Grid, RenderPass }
-import shading { Camera2d, vec2 }
+import shading { Camera2d, Vec2, vec2 }
 import ../life/boulder { Boulder }
 import ../life/slab
 import ../life/world { World }
@@ -12,13 +12,14 @@ import ./light { Light }
 import ./pools
 import ./rock
 import ./section { Outline, outline_at }
+import ./specks
 import ./tint { Dye }
 import ./weeds { Tuft }
 
 // What the layers of one frame share.
 type Stage { glow: Light, outlines: Grid<Outline>, boulders: gpu.Buffer<Boulder> }
 
-pub fn draw(seen: World, dye: Dye, canvas: HTMLCanvasElement, camera: Camera2d) {
+pub fn draw(seen: World, dye: Dye, chisel: Vec2?, canvas: HTMLCanvasElement, camera: Camera2d) {
   frame = Frame.new(canvas)
   glow = Light(seen.sky, camera.size.x / F32(frame.width))
   stage = Stage {
@@ -35,6 +36,7 @@ pub fn draw(seen: World, dye: Dye, canvas: HTMLCanvasElement, camera: Camera2d) 
     stage.draw_weeds(edit pass, seen)
     stage.draw_face(edit pass)
     stage.draw_crabs(edit pass, seen)
+    stage.draw_specks(edit pass, seen, chisel)
   })
 }
 
@@ -87,5 +89,15 @@ fn Stage.draw_crabs(self, edit pass: RenderPass, seen: World) {
     :alpha,
     figure => figure.quad(),
     (pixel, figure) => figure.color_at(pixel.position_2d(), @glow),
+  )
+}
+
+fn Stage.draw_specks(self, edit pass: RenderPass, seen: World, chisel: Vec2?) {
+  flying = gpu.Buffer.of(specks.gather(seen, chisel))
+  pass.draw_quads(
+    flying,
+    :alpha,
+    speck => speck.quad(),
+    (pixel, speck) => speck.color_at(pixel.position_2d(), @glow),
   )
 }
