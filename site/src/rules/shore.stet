@@ -51,6 +51,12 @@ fn sill(a: Column, b: Column) -> Int { max(a.floor, b.floor) }
 
 // Whether standing water reaches from column x to the next.
 pub fn Shore.is_linked(self, x: Int) -> Bool {
+  claim result == every wet in x..=x + 1 {
+    every rock in x..=x + 1 {
+      @columns[wet].floor + @columns[wet].depth >= @columns[rock].floor + least_depth
+    }
+  }
+
   (a, b) = (@columns[x], @columns[x + 1])
   min(a.level(), b.level()) - sill(a, b) >= least_depth
 }
@@ -140,7 +146,9 @@ fn exchange(edit a: Column, edit b: Column, current: Int) -> Int {
 // that it has reached. `levels` has its height at each one.
 pub fn Shore.wash(edit self, levels: [Int]) {
   claim @columns.size == old @columns.size
-  claim every x in (old self).sea().to..@columns.size { identical(@columns[x], (old @columns)[x]) }
+  claim every x in (old self).pool_at(0).to..@columns.size {
+    identical(@columns[x], (old @columns)[x])
+  }
 
   for x in 0..@sea().to {
     edit washed = @columns[x]
@@ -166,6 +174,10 @@ pub fn Shore.change(edit self, x: Int, change: Change) {
   require 0 <= x < @columns.size
   claim @columns.size == old @columns.size
   claim @columns[x].amount(:salt) == (old @columns)[x].amount(:salt)
+  claim if change is :evaporate(volume) {
+    @columns[x].depth == max((old @columns)[x].depth - volume, 0)
+  }
+
   claim every other in 0..@columns.size {
     other == x or identical(@columns[other], (old @columns)[other])
   }

@@ -72,8 +72,8 @@ pub fn Walker.step(edit self, coast: Shore, wish: Spot, stride: Amount) {
     home.has(@x / cell_size) and home.has(@goal.column) and is_refuge(coast, @bounds, @goal)
   }
 
-  // It never walks off the shore.
-  claim @x / cell_size < coast.columns.size
+  // It never walks off the shore, or lowers its standards.
+  claim @x / cell_size < coast.columns.size and @bounds == old @bounds
 
   pool = coast.pool_at(@column())
   here = Spot { column: @column(), row: @goal.row }
