@@ -37,6 +37,7 @@ canvas.with-boulders { cursor: grab; }
 .heading svg { width: 100%; height: auto; }
 .heading polyline { fill: none; stroke: #6cc4f0; stroke-width: 1.5; stroke-linecap: round; }
 .heading circle { fill: var(--sand); }
+.score { color: var(--sand); }
 .species { display: flex; justify-content: space-between; font-size: 0.75rem; white-space: nowrap; }
 .crab { display: inline-block; width: 13px; height: 9px; margin-right: 4px; border-radius: 50%; }
 .crab-green { background: #89b338; }

@@ -87,6 +87,7 @@ test "at noon a boulder shades a green refuge, and the shallow pool turns pink" 
   expect shallow.r > shallow.b > shallow.g + 30
 
   expect tab.texts(css(".tide")) == ["12 pm · Low tide"]
+  expect tab.texts(css(".score")) == ["5 crabs driven out"]
   expect tab.texts(css(".signs strong")) == ["Refuge · 3 crabs", "Hot · 9 crabs", "Briny · 0 crabs"]
   expect tab.texts(css(".signs small")) == ["All can stay", "All can stay", "None can stay"]
 

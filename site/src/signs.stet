@@ -29,6 +29,12 @@ fn clock_and_tide(sky: Weather) -> Text {
   "{(hour + 11) % 12 + 1} {if hour < 12 { "am" } else { "pm" }} · {tide}"
 }
 
+fn score(driven_out: Int, last_tide: Int?) -> Text {
+  so_far = "{driven_out.with_noun("crab", "crabs")} driven out"
+  if last_tide is some(count) { return "{so_far} · {count} last tide" }
+  if driven_out == 0 { "Can every crab keep its pool?" } else { so_far }
+}
+
 pub view Heading() {
   live phase = play.seashore.sky.tide_phase()
 
@@ -39,6 +45,7 @@ pub view Heading() {
       <TideCurve/>
       <circle cx={F64(@phase) * 200.0} cy={-F64(weather.tide_at(@phase))} r="4"/>
     </svg>
+    <p class="score">{score(play.seashore.driven_out.size, play.seashore.last_driven_out)}</p>
     <p class="species">
       for species in Species.all { <SpeciesCard species={species}/> }
     </p>

@@ -61,6 +61,8 @@ pub fn Weather.toward_sun(self) -> Vec2 { vec2(@sun().x * 0.6, 1).normalize_or_z
 // How many times the tide has turned to come in.
 pub fn Weather.floods(self) -> Int { (@steps + first_ebb_steps + tide_steps / 2) / tide_steps }
 
+pub fn Weather.is_high_water(self) -> Bool { (@steps + first_ebb_steps) % tide_steps == 0 }
+
 // Goes from 0 at high water, through 0.5 at low water, to 1 at the next high water.
 pub fn Weather.tide_phase(self) -> F32 {
   F32((@steps + first_ebb_steps) % tide_steps) / F32(tide_steps)

@@ -9,12 +9,16 @@ import ./slab
 import ./weather { Weather }
 import ./weed { Weed }
 
+// `driven_out` has the crabs whose pool has failed them since high water, and `last_driven_out` is
+// how many there were in the tide before.
 pub data World {
   coast: Shore,
   sky: Weather,
   crabs: List<Crab>,
   weeds: List<Weed>,
   boulders: List<Boulder>,
+  driven_out: Set<Int> = Set(),
+  last_driven_out: Int? = none,
   rng: Rng = random.new(1),
 }
 
@@ -46,6 +50,7 @@ pub fn World.step(edit self) {
   for edit plant in @weeds { plant.step(edit @coast, @sky.daylight()) }
   for edit rock in @boulders { rock.fall() }
   @move_crabs()
+  @keep_score()
 }
 
 fn World.move_water(edit self) {
@@ -67,4 +72,15 @@ fn World.move_crabs(edit self) {
   taken = @crabs.map(one => one.legs.goal)
   for one in @crabs { one.breathe(edit @coast) }
   for edit one in @crabs { one.step(@coast, @sky.floods(), taken, edit @rng) }
+}
+
+// A crab that's left on bare rock doesn't count, since no pool has failed it.
+fn World.keep_score(edit self) {
+  for one in @crabs {
+    if one.legs.is_leaving and one.verdict(@coast) is not :dry | :livable {
+      _ = @driven_out.add(one.id)
+    }
+  }
+
+  if @sky.is_high_water() { @last_driven_out = replace(edit @driven_out, Set()).size }
 }

@@ -39,3 +39,13 @@ test "through sun, night and rain, no crab walks out of a pool that it could liv
 
   expect departures >= 5
 }
+
+test "the first tide drives crabs out, unless the child shades their pools" {
+  set_time_limit(120s)
+  expect sample.after(30).driven_out.size == 5
+  expect sample.after(70).driven_out.size == 0
+
+  var shaded = World { ..World(), boulders: [Boulder(32, 9), Boulder(53, 9), Boulder(88, 9)] }
+  sample.run(edit shaded, 70)
+  expect shaded.last_driven_out == 0
+}
