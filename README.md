@@ -2,7 +2,7 @@
 
 A slab of rocky coast, cut open so that you can see into its tide pools. It runs in a browser that has WebGPU.
 
-Every 80 seconds the tide goes out and strands the pools. The sun turns shallow ones hot and briny, rain floats on top, and weedy corners grow stale at night. Stranded water is tinted: turquoise is a refuge for all three kinds of crab, and each other color is a trouble, which deepens with each kind that it drives out. The crabs crowd into what's left until the sea returns. None ever dies. Left alone, the first low tide falls at noon, the second at night and the third in the rain.
+Every 80 seconds the tide goes out and strands the pools. The sun turns shallow ones hot and briny, rain floats on top, and weedy corners grow stale at night. Stranded water is tinted: turquoise is a refuge for all three kinds of crab, and each other color is a trouble, which deepens with each kind that it drives out. The crabs crowd into what's left until the sea returns. None ever dies, but the page counts those that each tide drives out. Left alone, the first low tide falls at noon, the second at night and the third in the rain.
 
 - **Chip** a hollow, or **fill** one in. A hollow that's chipped above the tide stays dry until water reaches it.
 - Drag the **rocks** to shade a pool, plant or pull **weed**, and let more **crabs** out of the bucket. The keys 1 to 5 choose these tools.
@@ -36,4 +36,4 @@ It isn't proved that no sum overflows. The rates are chosen to show in a minute 
 
 It's all in site/src. rules/ has the water and the crab's rule, with their claims. life/ has the weather, the living things and the tools, and can change the water only through the rules. draw/ has the shaders, starting from scene.stet. play.stet has the page's state and its loop, and app.stet, controls.stet and signs.stet have its views.
 
-The page uses Stet's look, icons, tooltips and shortcuts.
+The page uses Stet's look, icons, tooltips and shortcuts. It leaves out extra/zoomable, because a drag belongs to the tools. A narrow window gets a slider to look along the shore.

@@ -23,6 +23,7 @@ fn clear_sky(point: Vec2, glow: Light) -> Rgb {
   air = glow.zenith.mix(glow.haze, exp((horizon - point.y) * 0.13))
   from_sun = (point - sun_place(glow)).length()
   sun = sun_color(glow) * (glow.cover(from_sun - 2.1) * 1.5 + exp(-from_sun * 0.3) * 0.8)
+    * smoothstep(-0.4, -0.1, glow.sun.y)
 
   from_moon = point - moon_place(glow)
   crescent = max(from_moon.length() - 1.8, 1.6 - (from_moon - vec2(0.85, 0.45)).length())
@@ -94,12 +95,15 @@ fn open_sea(point: Vec2, glow: Light) -> Rgb {
   place = vec2((point.x - 56) / (2.2 + below * 0.16), shading.ln(below + 1.5) * 15)
   ripple = noise(place + vec2(glow.seconds * 0.25, -glow.seconds * 0.5)) * 0.6
     + noise(place * 1.9 - vec2(glow.seconds * 0.5, 0)) * 0.4
-  deep = rgb(0.03, 0.25, 0.46) * glow.full()
+  deep = rgb(0.03, 0.25, 0.46) * glow.full() * (0.35 + 0.65 * glow.day)
   sea = deep.mix(glow.haze, 0.07 + exp(-below * 0.16) * 0.3 + smoothstep(0.58, 0.68, ripple) * 0.12)
   sparkle = smoothstep(0.56, 0.72, ripple) * (1 - glow.cloud) * exp(-below * 0.07)
   sun_path = exp(-((point.x - sun_place(glow).x) / (3 + below * 0.5)).powi(2))
     * smoothstep(-0.15, 0, glow.sun.y)
   moon_path = exp(-((point.x - moon_place(glow).x) / (2 + below * 0.4)).powi(2))
     * smoothstep(0, -0.15, glow.sun.y)
-  sea + (sun_color(glow) * sun_path * 0.8 + moonlight * moon_path * 0.4) * sparkle
+  surface = sea + (sun_color(glow) * sun_path * 0.8 + moonlight * moon_path * 0.4) * sparkle
+
+  // The ripples stop at the waterline, or they would show through the water in front.
+  surface.mix(deep, smoothstep(-0.3, -1.2, point.y - glow.tide))
 }

@@ -13,7 +13,9 @@ pub fn camera(aspect: F32, pan: F32) -> Camera2d {
   height = shading.clamp(F32(slab.width) / aspect, least_height, most_height)
   spare = F32(slab.width) - height * aspect
   left = spare * (if spare > 0 { pan } else { 0.5 })
-  bottom = -5 - (height - least_height).powi(2) * 0.011
+
+  // A tall window stacks its controls, so it needs more rock under the pools.
+  bottom = -5 - (height - least_height).powi(3) * 0.00044
   Camera2d { top_left: vec2(left, bottom + height), size: vec2(height * aspect, -height) }
 }
 

@@ -14,7 +14,8 @@ pub fn color_at(point: Vec2, line: Outline, dye: Rgba, sun: F32, glow: Light) ->
   // The dye glows a little, so that it can be read at night.
   lit = glow.ambient + glow.direct * sun
   sea = deeps.mix(shallows, exp(-depth * 0.15)) * (lit + 0.1)
-  dyed = dye.rgb() * (0.2 + lit.g * 0.7) * (0.65 + 0.35 * exp(-depth * 0.3))
+  dyed = dye.rgb() * (0.2 + (1 - glow.day) * 0.22 + glow.cloud * 0.2 + lit.g * 0.7)
+    * (0.65 + 0.35 * exp(-depth * 0.3))
   body = sea.mix(dyed, dye.a) * (1 + sunbeams(point, depth, glow) * sun * glow.sunshine)
     + plankton(point, glow) * (1 - dye.a)
 
