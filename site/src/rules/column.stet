@@ -75,10 +75,6 @@ pub fn Column.skim(edit self, volume: Amount) -> Water {
 
   var taken = Water {}
   while @cells.size > 1 and taken.volume + @cells[@cells.size - 1].volume <= volume {
-    invariant every stuff: Stuff {
-      @amount(stuff) + taken.amount(stuff) == (old self).amount(stuff)
-    }
-
     taken.add(@cells.remove(@cells.size - 1))
   }
 
@@ -102,13 +98,7 @@ pub fn Column.reshape(edit self, floor: Amount) {
   claim every stuff: Stuff { @amount(stuff) == (old self).amount(stuff) }
 
   before = replace(edit self, Column(floor))
-  for done, cell in before.cells {
-    invariant every stuff: Stuff {
-      @amount(stuff) == before.cells[..done].sum(poured => poured.amount(stuff))
-    }
-
-    @pour(cell)
-  }
+  for cell in before.cells { @pour(cell) }
 }
 
 // Each cell trades with the one above. Heavy water sinks quickly, but light water stays on top and
@@ -117,8 +107,6 @@ pub fn Column.settle(edit self) {
   claim every stuff: Stuff { @amount(stuff) == (old self).amount(stuff) }
 
   for upper in 1..@cells.size {
-    invariant every stuff: Stuff { @amount(stuff) == (old self).amount(stuff) }
-
     is_top_heavy = @cells[upper].is_denser_than(@cells[upper - 1])
     volume = if is_top_heavy { cell_size / 8 } else { layered_trade }
     water.trade(edit @cells[upper - 1], edit @cells[upper], volume)
@@ -133,10 +121,6 @@ pub fn mingle(edit a: Column, edit b: Column, volume: Amount) {
 
   (a_bottom, b_bottom) = (a.bottom_row(), b.bottom_row())
   for row in max(a_bottom, b_bottom)..=min(a.top_row(), b.top_row()) {
-    invariant every stuff: Stuff {
-      a.amount(stuff) + b.amount(stuff) == (old a).amount(stuff) + (old b).amount(stuff)
-    }
-
     water.trade(edit a.cells[row - a_bottom], edit b.cells[row - b_bottom], volume)
   }
 }
