@@ -28,7 +28,8 @@ These are only tested:
 - Water does flow and mix where it's joined, pools lie level, and the sea rinses them.
 - Rain floats and brine sinks. Shallow pools overheat, shade saves them, and weed uses up oxygen at night.
 - A crab that has given up finds other water, and its body paddles to the depth of the cell that it chose.
-- The tools, the signs, and all that's drawn.
+- The tools, the signs and the count of crabs driven out.
+- The sky, rock, shadows, tints, weed and crabs show in the picture. Ornaments such as bubbles and gulls have only been looked at.
 
 It isn't proved that no sum overflows. The rates are chosen to show in a minute what takes hours, and aren't measurements.
 
