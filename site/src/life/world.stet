@@ -56,7 +56,7 @@ pub fn World.step(edit self) {
 fn World.move_water(edit self) {
   levels =
     List.filled_by(slab.width, column => Int(slab.to_drops(@sky.sea_level(slab.middle_of(column)))))
-  @coast.wash(levels)
+  _ = @coast.wash(levels)
   @coast.trade()
 }
 

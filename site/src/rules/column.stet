@@ -26,6 +26,10 @@ pub fn Column.bottom_row(self) -> Int { @floor / cell_size }
 pub fn Column.top_row(self) -> Int { @bottom_row() + @cells.size - 1 }
 pub fn Column.cell_at(self, row: Int) -> Water? { @cells.get(row - @bottom_row()) }
 
+pub spec fn Column.is_within(self, least: u16, most: u16) -> Bool {
+  every cell in @cells { cell.is_within(least, most) }
+}
+
 pub fn Column.salt(self) -> Int {
   claim result == @amount(:salt)
 
@@ -48,8 +52,20 @@ pub fn Column.pour(edit self, poured: Water) {
     @amount(stuff) == (old self).amount(stuff) + poured.amount(stuff)
   }
 
+  claim every least: u16, most: u16 {
+    if (old self).is_within(least, most) and poured.is_within(least, most) {
+      @is_within(least, most)
+    }
+  }
+
   var rest = poured
   loop {
+    invariant every least: u16, most: u16 {
+      if (old self).is_within(least, most) and poured.is_within(least, most) {
+        @is_within(least, most) and rest.is_within(least, most)
+      }
+    }
+
     invariant every stuff: Stuff {
       @amount(stuff) + rest.amount(stuff) == (old self).amount(stuff) + poured.amount(stuff)
     }
@@ -73,8 +89,20 @@ pub fn Column.skim(edit self, volume: Amount) -> Water {
     @amount(stuff) + result.amount(stuff) == (old self).amount(stuff)
   }
 
+  claim every least: u16, most: u16 {
+    if (old self).is_within(least, most) {
+      @is_within(least, most) and result.is_within(least, most)
+    }
+  }
+
   var taken = Water {}
   while @cells.size > 1 and taken.volume + @cells[@cells.size - 1].volume <= volume {
+    invariant every least: u16, most: u16 {
+      if (old self).is_within(least, most) {
+        @is_within(least, most) and taken.is_within(least, most)
+      }
+    }
+
     taken.add(@cells.remove(@cells.size - 1))
   }
 
@@ -125,13 +153,57 @@ pub fn mingle(edit a: Column, edit b: Column, volume: Amount) {
   }
 }
 
-// Each cell trades with the open sea.
-pub fn Column.flush(edit self, volume: Amount) {
-  for edit cell in @cells {
-    var sea = water.seawater(cell_size)
-    water.trade(edit cell, edit sea, volume)
+// ## The sea
+
+// What has passed between the shore and the sea: the drops of seawater that came in, and the water
+// that went out.
+pub data Traffic { drops_in: Amount = 0, water_out: Water = Water {} }
+
+// What the shore has gained by it.
+pub spec fn Traffic.gain(self, stuff: Stuff) -> Int {
+  brought = match stuff {
+    :volume => @drops_in
+    :salt => @drops_in * water.sea_salinity
+    :heat => @drops_in * water.sea_degrees
+    :oxygen => @drops_in * water.sea_oxygen
   }
+
+  brought - @water_out.amount(stuff)
 }
+
+// The sea raises or lowers the water by `rise` drops, and then swaps up to `surf` with each cell.
+pub fn Column.wash(edit self, rise: Int, surf: Amount) -> Traffic {
+  claim @floor == old @floor and @depth == max(old @depth + rise, 0)
+  claim every stuff: Stuff {
+    @amount(stuff) == (old self).amount(stuff) + result.gain(stuff)
+  }
+
+  // No water that it leaves or takes is saltier or fresher than both the sea and what was here.
+  claim every least: u16, most: u16 {
+    if least <= water.sea_salinity <= most and (old self).is_within(least, most) {
+      @is_within(least, most) and result.water_out.is_within(least, most)
+    }
+  }
+
+  var traffic = Traffic { drops_in: max(rise, 0) }
+  if rise > 0 { @pour(water.seawater(rise)) } else { traffic.water_out = @skim(-rise) }
+  for edit cell in @cells {
+    invariant every least: u16, most: u16 {
+      if least <= water.sea_salinity <= most and (old self).is_within(least, most) {
+        @is_within(least, most) and traffic.water_out.is_within(least, most)
+      }
+    }
+
+    swapped = min(surf, cell.volume / 2)
+    traffic.water_out.add(cell.draw_off(swapped))
+    cell.add(water.seawater(swapped))
+    traffic.drops_in += swapped
+  }
+
+  traffic
+}
+
+// ## The air and the rock
 
 // Warms or cools the cell that's nearest to a row.
 pub fn Column.warm_toward(edit self, row: Int, degrees: Amount, contact: Amount) {

@@ -44,6 +44,19 @@ test "neighbors trade only in the rows that they share" {
   expect salinities(ledge) == [7, 0]
 }
 
+test "a rising sea brings its own salt, and a falling one takes the column's" {
+  var risen = filled(0, Water(50_000, salinity: 60)), fallen = copy risen
+
+  // The 50,000 new drops make it 47.5 parts per thousand, and then 1,000 are swapped.
+  flood = risen.wash(50_000, 1000)
+  expect (flood.drops_in, flood.water_out.volume, flood.water_out.salt) == (51_000, 1000, 47_500)
+  expect risen.salt() == 50_000 * 60 + 51_000 * 35 - 47_500
+
+  ebb = fallen.wash(-10_000, 1000)
+  expect ebb == Traffic { drops_in: 1000, water_out: Water(11_000, salinity: 60) }
+  expect fallen.salt() == 39_000 * 60 + 1000 * 35
+}
+
 type Change = pour(u16) | skim(u16) | evaporate(u16) | reshape(u16)
 
 test "every cell but the top one is always exactly full" (changes: List<Change>) {

@@ -10,7 +10,7 @@ pub fn stranded(floors: [Amount]) -> Shore {
 // Keeps the sea at a height, in cells, until the water is still.
 pub fn hold_tide(edit coast: Shore, height: Int) {
   for _ in 0..600 {
-    coast.wash(List.filled(coast.columns.size, height * cell_size))
+    _ = coast.wash(List.filled(coast.columns.size, height * cell_size))
     coast.trade()
   }
 }

@@ -1,6 +1,6 @@
 // The whole shore: a row of columns, with the open sea at the first one. Other modules can change
 // it only through these methods, so its rules hold whatever the weather or a child does.
-import ./column { Column }
+import ./column { Column, Traffic }
 import ./water { Amount, Stuff, cell_size }
 
 // Water that's thinner than this is a trickle, and not part of any pool.
@@ -12,7 +12,8 @@ const sideways_trade = cell_size / 170
 const surf_trade = cell_size / 80
 
 // `currents[x]` is how many drops ran from column x to the next in the last step. `sea_salt` is the
-// salt that the sea has brought, less what it has taken away.
+// salt that the sea has brought, less what it has taken away. It's counted from the water that
+// passes between them, and never from the columns that it's compared with.
 pub type Shore {
   pub readonly columns: List<Column>,
   pub readonly currents: List<Int>,
@@ -32,16 +33,16 @@ pub fn Pool.has(self, x: Int) -> Bool { @from <= x < @to }
 pub fn Shore.new(floors: [Amount], tide: Amount) -> Shore {
   require floors.size >= 1
 
-  var columns = List<Column>(), lip = tide
+  var columns = List<Column>(), lip = tide, drops_in = 0
   for floor in floors {
     lip = max(lip, floor)
     var stack = Column(floor)
     stack.pour(water.seawater(lip - floor))
     columns.push(stack)
+    drops_in += lip - floor
   }
 
-  sea_salt = columns.sum(stack => stack.salt())
-  Shore { columns, currents: List.filled(floors.size, 0), sea_salt }
+  Shore { columns, currents: List.filled(floors.size, 0), sea_salt: drops_in * water.sea_salinity }
 }
 
 // ## Pools
@@ -144,20 +145,41 @@ fn exchange(edit a: Column, edit b: Column, current: Int) -> Int {
 
 // The sea lies behind the slab as well as beside it, so it lifts, lowers and rinses each column
 // that it has reached. `levels` has its height at each one.
-pub fn Shore.wash(edit self, levels: [Int]) {
+pub fn Shore.wash(edit self, levels: [Int]) -> Traffic {
   claim @columns.size == old @columns.size
   claim every x in (old self).pool_at(0).to..@columns.size {
     identical(@columns[x], (old @columns)[x])
   }
 
+  // The shore gains just the seawater that came in, and loses just the water that went out.
+  claim every stuff: Stuff {
+    total(@columns, stuff) == total(old @columns, stuff) + result.gain(stuff)
+  }
+
+  // The tide neither makes salt nor loses it. No water that it leaves or takes is saltier or
+  // fresher than both the sea and the water that it found.
+  claim every least: u16, most: u16 {
+    if least <= water.sea_salinity <= most
+        and is_within(old @columns, (old self).pool_at(0).to, least, most) {
+      is_within(@columns, (old self).pool_at(0).to, least, most)
+        and result.water_out.is_within(least, most)
+    }
+  }
+
+  var traffic = Traffic {}
   for x in 0..@sea().to {
     edit washed = @columns[x]
-    salt_before = washed.salt()
-    rise = (levels[x] - washed.level()) / 8
-    if rise > 0 { washed.pour(water.seawater(rise)) } else { _ = washed.skim(-rise) }
-    washed.flush(surf_trade)
-    @sea_salt += washed.salt() - salt_before
+    passed = washed.wash((levels[x] - washed.level()) / 8, surf_trade)
+    traffic.drops_in += passed.drops_in
+    traffic.water_out.add(passed.water_out)
   }
+
+  @sea_salt += traffic.drops_in * water.sea_salinity - traffic.water_out.salt
+  traffic
+}
+
+spec fn is_within(columns: [Column], to: Int, least: u16, most: u16) -> Bool {
+  every stack in columns[..to] { stack.is_within(least, most) }
 }
 
 // All else that can happen to a column.

@@ -5,6 +5,11 @@
 // is also this wide and this tall.
 pub const cell_size = 100_000
 
+// What each drop of the open sea carries.
+pub const sea_salinity = 35
+pub const sea_degrees = 14
+pub const sea_oxygen = 100
+
 pub type Amount = Int where it >= 0
 pub type Stuff = volume | salt | heat | oxygen
 
@@ -14,9 +19,9 @@ pub data Water { volume: Amount = 0, salt: Amount = 0, heat: Amount = 0, oxygen:
 
 pub fn Water.new(
   volume: Amount,
-  salinity: Amount = 35,
-  degrees: Amount = 14,
-  oxygen: Amount = 100,
+  salinity: Amount = sea_salinity,
+  degrees: Amount = sea_degrees,
+  oxygen: Amount = sea_oxygen,
 ) -> Water {
   Water { volume, salt: volume * salinity, heat: volume * degrees, oxygen: volume * oxygen }
 }
@@ -31,6 +36,11 @@ pub spec fn Water.amount(self, stuff: Stuff) -> Int {
     :heat => @heat
     :oxygen => @oxygen
   }
+}
+
+// Whether it has from `least` to `most` parts per thousand of salt.
+pub spec fn Water.is_within(self, least: u16, most: u16) -> Bool {
+  Int(least) * @volume <= @salt <= Int(most) * @volume
 }
 
 pub fn Water.add(edit self, other: Water) {
@@ -51,8 +61,26 @@ pub fn Water.draw_off(edit self, volume: Amount) -> Water {
     @amount(stuff) + result.amount(stuff) == (old self).amount(stuff)
   }
 
+  // Neither part is saltier or fresher than the whole was.
+  claim every least: u16, most: u16 {
+    if (old self).is_within(least, most) {
+      @is_within(least, most) and result.is_within(least, most)
+    }
+  }
+
   if volume == 0 or @volume == 0 { return Water {} }
   if volume >= @volume { return replace(edit self, Water {}) }
+
+  prove every least: u16, most: u16 {
+    if @is_within(least, most) {
+      Int(least) * volume <= @salt * volume / @volume <= Int(most) * volume
+        and Int(least) * (@volume - volume)
+          <= @salt - @salt * volume / @volume
+          <= Int(most) * (@volume - volume)
+    }
+  } by {
+    share_is_fair(@salt, @volume, volume, least, most)
+  }
 
   part = Water {
     volume,
@@ -66,6 +94,12 @@ pub fn Water.draw_off(edit self, volume: Amount) -> Water {
   @heat -= part.heat
   @oxygen -= part.oxygen
   part
+}
+
+proof fn share_is_fair(salt: Int, whole: Int, part: Int, least: Int, most: Int) {
+  require 0 < part < whole and 0 <= salt and least * whole <= salt <= most * whole
+  claim least * part <= salt * part / whole <= most * part
+  claim least * (whole - part) <= salt - salt * part / whole <= most * (whole - part)
 }
 
 // Two cells swap equal volumes. Neither gives more than half of itself, so they never overshoot.
