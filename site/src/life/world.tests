@@ -1,4 +1,6 @@
+import ../rules/water
 import ./sample
+import ./survey
 
 fn salt_between(world: World, from: Int, to: Int) -> Int {
   world.coast.columns[from..to].sum(stack => stack.salt())
@@ -10,6 +12,32 @@ test "the shallow pool shrinks in the sun, and keeps every unit of its salt" {
   sample.run(edit world, 25)
   expect salt_between(world, 80, 96) == salt
   expect world.coast.columns[88].depth < depth * 2 / 3
+}
+
+// The world ten seconds on, if a cell's worth of water were boiled off each column in a stretch.
+fn after_boiling(start: World, from: Int, to: Int) -> World {
+  var world = World { ..start, crabs: [] }
+  for x in from..to { world.coast.change(x, :evaporate(water.cell_size)) }
+  sample.run(edit world, 10)
+  world
+}
+
+test "in the rain, a pool overflows into the one below, and gets nothing back" {
+  set_time_limit(120s)
+  rainy = sample.after(189)
+  expect rainy.coast.columns.all(stack => stack.depth > 0)
+  pools = survey.reports(rainy).map(report => report.pool)
+  expect pools.size == 3
+
+  calm = after_boiling(rainy, 0, 0)
+  for index in 1..3 {
+    (lower, upper) = (pools[index - 1], pools[index])
+    upset_below = after_boiling(rainy, lower.from, lower.to)
+    expect upset_below.coast.columns[upper.from..] == calm.coast.columns[upper.from..]
+    upset_above = after_boiling(rainy, upper.from, upper.to)
+    expect salt_between(upset_above, lower.from, lower.to)
+      != salt_between(calm, lower.from, lower.to)
+  }
 }
 
 test "boulders over the shallow pool keep it cool" {

@@ -143,6 +143,7 @@ pub fn Column.settle(edit self) {
 
 // Each cell trades with the one beside it, in the rows where both columns have water.
 pub fn mingle(edit a: Column, edit b: Column, volume: Amount) {
+  claim a.amount(:volume) == (old a).amount(:volume)
   claim every stuff: Stuff {
     a.amount(stuff) + b.amount(stuff) == (old a).amount(stuff) + (old b).amount(stuff)
   }

@@ -90,8 +90,15 @@ spec fn is_dam(rock: Column, other: Column) -> Bool {
   rock.depth == 0 and other.floor + other.depth <= rock.floor
 }
 
+// How far a column's water stands above the rock that it has to clear to reach a neighbor. It's 0
+// for water that's held behind a lip, however wet that is.
+pub spec fn overflow(source: Column, neighbor: Column) -> Int {
+  max(min(source.depth, source.floor + source.depth - neighbor.floor), 0)
+}
+
 // Water runs downhill, and neighboring cells trade heat, salt and oxygen.
 pub fn Shore.trade(edit self) {
+  claim @columns.size == old @columns.size and @sea_salt == old @sea_salt
   claim every stuff: Stuff { total(@columns, stuff) == total(old @columns, stuff) }
 
   // Separate pools trade nothing until water joins them.
@@ -103,41 +110,65 @@ pub fn Shore.trade(edit self) {
     }
   }
 
-  is_joined = List.filled_by(@columns.size - 1, x => are_joined(@columns[x], @columns[x + 1]))
-  drops = List.filled_by(@columns.size - 1, x => @columns[x].level() - @columns[x + 1].level())
+  // That's silent in the rain, when no rock is bare. This holds at every lip, wet or dry.
+  claim every x in 1..@columns.size { keeps_lip(old @columns, @columns, x) }
+
+  sills = List.filled_by(@columns.size - 1, x => Sill(@columns[x], @columns[x + 1]))
   for x in 0..@columns.size - 1 {
-    invariant every dam in 1..@columns.size {
-      is_joined[dam - 1] or every stuff: Stuff {
-        total(@columns[..dam], stuff) == total((old @columns)[..dam], stuff)
+    invariant every lip in 1..@columns.size {
+      if lip <= x {
+        keeps_lip(old @columns, @columns, lip)
+      } else {
+        every stuff: Stuff {
+          total(@columns[..lip], stuff) == total((old @columns)[..lip], stuff)
+        }
       }
     }
 
-    @currents[x] = if is_joined[x] {
-      // A current keeps most of its speed, so that pools slosh.
-      exchange(edit @columns[x], edit @columns[x + 1], @currents[x] * 96 / 100 + drops[x] / 16)
-    } else {
-      0
-    }
+    @currents[x] = sills[x].pass(edit @columns[x], edit @columns[x + 1], @currents[x])
   }
 }
 
-fn are_joined(a: Column, b: Column) -> Bool { head(a, b) > 0 or head(b, a) > 0 }
+// Whether only overflow has crossed between column x and the one before. No more water has left
+// either side than stood over the lip, and nothing at all has left a side that stood no higher.
+spec fn keeps_lip(before: [Column], after: [Column], x: Int) -> Bool {
+  (landward, seaward) = (overflow(before[x - 1], before[x]), overflow(before[x], before[x - 1]))
+  -landward <= total(after[..x], :volume) - total(before[..x], :volume) <= seaward
+    and every stuff: Stuff {
+      gain = total(after[..x], stuff) - total(before[..x], stuff)
+      (landward > 0 or gain >= 0) and (seaward > 0 or gain <= 0)
+    }
+}
 
-// How far a column's water stands above the sill that it shares with a neighbor.
-fn head(source: Column, neighbor: Column) -> Amount {
-  max(source.level() - sill(source, neighbor), 0)
+// The water over the rock between two neighbors, as a step begins. `landward` and `seaward` are the
+// most drops that may run each way, and `drop` is how much lower the landward water lies.
+data Sill { landward: Amount, seaward: Amount, drop: Int }
+
+fn Sill.new(a: Column, b: Column) -> Sill {
+  rock = sill(a, b)
+  Sill {
+    landward: max(a.level() - rock, 0).ceil_div(4),
+    seaward: max(b.level() - rock, 0).ceil_div(4),
+    drop: a.level() - b.level(),
+  }
 }
 
 // Runs as much of a current from a to b as the water over the sill allows, and returns that much.
-fn exchange(edit a: Column, edit b: Column, current: Int) -> Int {
+fn Sill.pass(self, edit a: Column, edit b: Column, current: Int) -> Int {
+  claim -@seaward <= (old a).amount(:volume) - a.amount(:volume) <= @landward
   claim every stuff: Stuff {
     a.amount(stuff) + b.amount(stuff) == (old a).amount(stuff) + (old b).amount(stuff)
+      and (@landward > 0 or a.amount(stuff) >= (old a).amount(stuff))
+      and (@seaward > 0 or b.amount(stuff) >= (old b).amount(stuff))
   }
 
-  allowed = current.clamp(-head(b, a).ceil_div(4), head(a, b).ceil_div(4))
+  // A current keeps most of its speed, so that pools slosh.
+  allowed = (current * 96 / 100 + @drop / 16).clamp(-@seaward, @landward)
   if allowed > 0 { b.pour(a.skim(allowed)) }
   if allowed < 0 { a.pour(b.skim(-allowed)) }
-  column.mingle(edit a, edit b, sideways_trade)
+
+  // Two waters mix only if they meet over the sill. A film that drips into a pool doesn't touch it.
+  if @landward > 0 and @seaward > 0 { column.mingle(edit a, edit b, sideways_trade) }
   allowed
 }
 

@@ -41,6 +41,22 @@ test "a pool knows nothing of its neighbor until the wall is chipped away" {
   expect bottom.salt / bottom.volume >= 36
 }
 
+test "salt doesn't climb over a wall through the rain that's lying on it" {
+  // Brine and fresh water lie just under the top of the wall between them.
+  var coast = Shore([0, 2 * cell_size, 590_000, 4 * cell_size, 9 * cell_size], 0)
+  coast.change(0, :reshape(9 * cell_size))
+  coast.change(1, :rain(330_000))
+  coast.change(3, :evaporate(60_000))
+  brine = coast.columns[3].salt()
+  for _ in 0..100 {
+    coast.change(2, :rain(120))
+    coast.trade()
+  }
+
+  expect coast.columns[2].depth > 0 and coast.columns[1].level() > 530_000
+  expect coast.columns.map(one => one.salt()) == [0, 0, 0, brine, 0]
+}
+
 test "the returning sea rinses out a salt crust" {
   var coast = sample.stranded([0, 3, 2, 4])
   coast.change(2, :evaporate(9 * cell_size))
