@@ -7,12 +7,20 @@ pub data Spot { column: Int, row: Int }
 
 // Whether a spot is a cell of some pool, and is within these limits.
 pub fn is_refuge(coast: Shore, bounds: Limits, spot: Spot) -> Bool {
+  claim result
+    == (0 <= spot.column < coast.columns.size
+      and coast.columns[spot.column].depth >= shore.least_depth
+      and any index, cell in coast.columns[spot.column].cells {
+        spot.row == coast.columns[spot.column].floor / cell_size + index
+          and bounds.judge(cell) == :livable
+      })
+
   stack = coast.columns.get(spot.column) else return false
   cell = stack.cell_at(spot.row) else return false
   stack.depth >= shore.least_depth and bounds.judge(cell) == :livable
 }
 
-spec fn has_refuge(coast: Shore, bounds: Limits, pool: Pool) -> Bool {
+pub spec fn has_refuge(coast: Shore, bounds: Limits, pool: Pool) -> Bool {
   any x in pool.from..pool.to {
     coast.columns[x].depth >= shore.least_depth
       and any cell in coast.columns[x].cells { bounds.judge(cell) == :livable }
@@ -53,10 +61,17 @@ pub type Walker {
 }
 
 pub fn Walker.new(bounds: Limits, x: Amount) -> Walker {
+  claim result.bounds == bounds and result.x == x
+
   Walker { bounds, x, goal: Spot { column: x / cell_size, row: 0 } }
 }
 
 pub fn Walker.column(self) -> Int { @x / cell_size }
+
+// How far it is from the middle of a spot's column.
+pub spec fn Walker.distance_to(self, spot: Spot) -> Int {
+  (spot.column * cell_size + cell_size / 2 - @x).abs()
+}
 
 // Chooses a goal, which is `wish` if that will do, and walks up to `stride` toward it.
 pub fn Walker.step(edit self, coast: Shore, wish: Spot, stride: Amount) {
@@ -70,6 +85,23 @@ pub fn Walker.step(edit self, coast: Shore, wish: Spot, stride: Amount) {
   // cell where it can.
   claim if has_refuge(coast, @bounds, home) {
     home.has(@x / cell_size) and home.has(@goal.column) and is_refuge(coast, @bounds, @goal)
+  }
+
+  // It goes a whole stride nearer to its goal, or arrives. It never goes farther than that, even
+  // when it has given up.
+  claim @distance_to(@goal) == max((old self).distance_to(@goal) - stride, 0)
+  claim (@x - old @x).abs() <= stride
+
+  // Once it has given up, it makes for a refuge elsewhere, or waits if the shore has none.
+  claim if has_refuge(coast, @bounds, Pool { from: 0, to: coast.columns.size }) {
+    is_refuge(coast, @bounds, @goal)
+  } else {
+    @goal.column == old @x / cell_size and @x / cell_size == @goal.column
+  }
+
+  // It doesn't dither, so a crab that goes on wishing for the same refuge gets there.
+  claim if is_refuge(coast, @bounds, wish) and (@is_leaving or home.has(wish.column)) {
+    @goal == wish
   }
 
   // It never walks off the shore, or lowers its standards.

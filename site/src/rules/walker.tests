@@ -33,6 +33,16 @@ test "a crab stays for one last cell, and leaves when that goes" {
   expect crab.is_leaving and crab.goal == next_pool
 }
 
+test "a crab walks a stride at a time to the middle of its cell, and stops there" {
+  var crab = Walker(bounds, 250_000), places = List<Int>()
+  for _ in 0..4 {
+    crab.step(two_pools(), Spot { column: 4, row: 3 }, 80_000)
+    places.push(crab.x)
+  }
+
+  expect places == [330_000, 410_000, 450_000, 450_000]
+}
+
 test "a crab on bare rock walks to the nearest pool" {
   crab = walk(two_pools(), 8, Spot { column: 8, row: 8 })
   expect crab.column() == 7 and not crab.is_leaving
