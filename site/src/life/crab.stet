@@ -60,9 +60,10 @@ pub fn Crab.breathe(self, edit coast: Shore) {
 }
 
 // `flood` counts the tides that have come in, and `taken` has the spots that crabs have chosen.
-pub fn Crab.step(edit self, coast: Shore, flood: Int, taken: [Spot], edit rng: Rng) {
+// Returns true at the moment when it's driven out of its home.
+pub fn Crab.step(edit self, coast: Shore, flood: Int, taken: [Spot], edit rng: Rng) -> Bool {
   @move_body(coast)
-  if @fall_speed > 0 { return }
+  if @fall_speed > 0 { return false }
 
   var wish = @legs.goal
   @steps_to_whim -= 1
@@ -72,8 +73,9 @@ pub fn Crab.step(edit self, coast: Shore, flood: Int, taken: [Spot], edit rng: R
   }
 
   before = @at().x
-  @legs.step(coast, wish, slab.to_drops(@pace(coast) * step_seconds))
+  is_driven_out = @legs.step(coast, wish, slab.to_drops(@pace(coast) * step_seconds))
   @gait += (@at().x - before) * (1 + @tilt.abs())
+  is_driven_out
 }
 
 // ## Whims

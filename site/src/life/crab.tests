@@ -1,6 +1,6 @@
 fn after(seconds: Int, coast: Shore, take crab: Crab) -> Crab {
   var rng = random.new(1)
-  for _ in 0..seconds * weather.steps_a_second { crab.step(coast, 0, [], edit rng) }
+  for _ in 0..seconds * weather.steps_a_second { _ = crab.step(coast, 0, [], edit rng) }
   crab
 }
 

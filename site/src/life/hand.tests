@@ -25,6 +25,76 @@ test "mortar divides a pool in two" {
   expect survey.reports(seashore).count(report => report.pool.to < 42) == 2
 }
 
+fn crabs_between(seashore: World, from: Int, to: Int) -> List<Int> {
+  seashore.crabs.filter(one => from <= one.legs.column() < to).map(one => one.id).sorted()
+}
+
+fn counted(seashore: World) -> List<Int> {
+  List.filled_by(crab_supply, id => id).filter(id => seashore.driven_out.has(id))
+}
+
+test "filling in the shallow pool at the second low tide counts its three crabs" {
+  set_time_limit(120s)
+  var seashore = sample.after(100)
+  residents = crabs_between(seashore, 80, 96)
+  expect residents.size == 3 and counted(seashore) == []
+  for x in [83, 86, 89, 92, 95, 81] {
+    hold(edit seashore, :mortar, vec2(F32(x), 24), vec2(F32(x), 24))
+  }
+
+  sample.run(edit seashore, 12)
+  expect crabs_between(seashore, 80, 96) == []
+  expect counted(seashore) == residents
+}
+
+// Chips a channel from one place to another, and waits for the water and the crabs to follow.
+fn after_channel(start: World, from: Vec2, to: Vec2) -> World {
+  var seashore = start
+  for tenths in 0..=10 {
+    at = from.mix(to, F32(tenths) / 10)
+    hold(edit seashore, :chisel, at, at, steps: 20)
+  }
+
+  sample.run(edit seashore, 8)
+  seashore
+}
+
+test "draining a pool counts its crabs, unless it's joined to another that they can stay in" {
+  set_time_limit(120s)
+  var night = sample.after(100)
+  residents = crabs_between(night, 80, 96)
+  joined = after_channel(night, vec2(60, 22.6), vec2(90, 24.7))
+  expect crabs_between(joined, 80, 96) == [] and counted(joined) == []
+
+  hold(edit night, :chisel, vec2(75, 12), vec2(75, 12), steps: 90)
+  drained = after_channel(night, vec2(78, 22.6), vec2(92, 24.7))
+  expect crabs_between(drained, 83, 96) == [] and counted(drained) == residents
+}
+
+test "deepening a pool or walling it in two drives nobody out" {
+  set_time_limit(120s)
+  var seashore = sample.after(100)
+  expect not crabs_between(seashore, 28, 35).is_empty()
+  hold(edit seashore, :chisel, vec2(88, 18), vec2(88, 18))
+  hold(edit seashore, :mortar, vec2(31, 12), vec2(31, 12), steps: 90)
+  sample.run(edit seashore, 10)
+  expect survey.reports(seashore).size == 4 and counted(seashore) == []
+}
+
+test "a crab that only walks through the briny pool isn't counted" {
+  var seashore = sample.after(30)
+  before = counted(seashore)
+  _ = press(edit seashore, :bucket, vec2(102, 32))
+  var has_waded = false
+  for _ in 0..900 {
+    seashore.step()
+    if seashore.crabs[12].verdict(seashore.coast) == :briny { has_waded = true }
+  }
+
+  expect has_waded and seashore.crabs[12].legs.column() < 62
+  expect counted(seashore) == before
+}
+
 test "a boulder is moved only by a press that lands on it" {
   var seashore = World()
   expect press(edit seashore, :boulders, vec2(55, 40)) == :idle

@@ -50,7 +50,7 @@ pub fn World.step(edit self) {
   for edit plant in @weeds { plant.step(edit @coast, @sky.daylight()) }
   for edit rock in @boulders { rock.fall() }
   @move_crabs()
-  @keep_score()
+  if @sky.is_high_water() { @last_driven_out = replace(edit @driven_out, Set()).size }
 }
 
 fn World.move_water(edit self) {
@@ -71,16 +71,7 @@ fn World.exposure_at(self, column: Int) -> Exposure {
 fn World.move_crabs(edit self) {
   taken = @crabs.map(one => one.legs.goal)
   for one in @crabs { one.breathe(edit @coast) }
-  for edit one in @crabs { one.step(@coast, @sky.floods(), taken, edit @rng) }
-}
-
-// A crab that's left on bare rock doesn't count, since no pool has failed it.
-fn World.keep_score(edit self) {
-  for one in @crabs {
-    if one.legs.is_leaving and one.verdict(@coast) is not :dry | :livable {
-      _ = @driven_out.add(one.id)
-    }
+  for edit one in @crabs {
+    if one.step(@coast, @sky.floods(), taken, edit @rng) { _ = @driven_out.add(one.id) }
   }
-
-  if @sky.is_high_water() { @last_driven_out = replace(edit @driven_out, Set()).size }
 }

@@ -77,3 +77,36 @@ test "the first tide drives crabs out, unless the child shades their pools" {
   sample.run(edit shaded, 70)
   expect shaded.last_driven_out == 0
 }
+
+// The sign under the pool that a crab is in, if there is one, and whether it says that it can stay.
+fn sign_lets_stay(signs: [survey.Report], one: Crab) -> Bool? {
+  signs
+    .first_where(sign => sign.pool.has(one.legs.column()))
+    .map(sign => sign.suits.has(one.species))
+}
+
+test "each tide's count is of the crabs whose sign stopped saying that they can stay" {
+  set_time_limit(120s)
+  var world = World(), was_welcome = Set<Int>(), failed = Set<Int>(), counts = List<Int>()
+  while counts.size < 3 {
+    before = copy world.crabs
+    world.step()
+    signs = survey.reports(world)
+    for one in before {
+      match sign_lets_stay(signs, one) {
+        some(true) => _ = was_welcome.add(one.id)
+        some(false) => if was_welcome.has(one.id) { _ = failed.add(one.id) }
+        none => if world.coast.sea().has(one.legs.column()) { _ = was_welcome.swap_remove(one.id) }
+      }
+    }
+
+    if world.sky.is_high_water() {
+      expect world.last_driven_out == failed.size
+      counts.push(replace(edit failed, Set()).size)
+    }
+
+    expect world.driven_out == failed
+  }
+
+  expect counts == [7, 0, 4]
+}

@@ -78,6 +78,24 @@ pub fn Shore.pool_at(self, x: Int) -> Pool {
 
 pub fn Shore.sea(self) -> Pool { @pool_at(0) }
 
+// Whether rock walls a column in on both sides, high enough to hold a pool over it. Water on a
+// ledge or a slope may be as deep for a moment, but it's only running off.
+pub fn Shore.is_hollow(self, x: Int) -> Bool {
+  floor = @columns[x].floor
+  (seaward, landward) = (@columns[..x], @columns[x + 1..])
+  sea_end = seaward.find_last_where(other => ends_hollow(floor, other)) else return false
+  if seaward[sea_end].floor < floor { return false }
+
+  // The slab's own end is a wall.
+  land_end = landward.find_where(other => ends_hollow(floor, other)) else return true
+  landward[land_end].floor > floor
+}
+
+// Water over a floor spreads until it comes to a drop or a wall.
+fn ends_hollow(floor: Amount, other: Column) -> Bool {
+  other.floor < floor or other.floor - floor >= least_depth
+}
+
 // ## Trading
 
 // Whether there's bare rock between column x and the one before: the water on one side lies no

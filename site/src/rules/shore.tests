@@ -19,6 +19,13 @@ test "the ebb leaves each hollow full to its lip" {
   expect coast.pool_at(4) == Pool { from: 4, to: 5 }
 }
 
+test "a hollow needs a wall on each side, and a ledge or a slight dip isn't one" {
+  floors =
+    [0, 50, 20, 20, 60, 58, 60, 70, 70, 90, 80, 75, 90, 30].map(tenths => Amount(tenths * 10_000))
+  coast = Shore(floors, 0)
+  expect List.filled_by(14, x => x).filter(x => coast.is_hollow(x)) == [2, 3, 11, 13]
+}
+
 test "the flood doesn't reach a hollow until it tops the lip" {
   var coast = Shore([0, 4 * cell_size, cell_size, 9 * cell_size], 0)
   coast.change(2, :evaporate(9 * cell_size))

@@ -51,17 +51,19 @@ pub fn nearest_refuge(coast: Shore, bounds: Limits, stretch: Pool, near: Spot) -
   nearest
 }
 
-// A crab's place along the shore, and the spot that it's making for. It `is_leaving` once it has
-// given up on the pool that it's in.
+// A crab's place along the shore, and the spot that it's making for. It `is_leaving` while it has
+// no refuge in the water that it's in. `home` is the stranded pool that it has settled in, as that
+// was when it last had a refuge there.
 pub type Walker {
   pub readonly bounds: Limits,
   pub readonly x: Amount,
   pub readonly goal: Spot,
   pub readonly is_leaving: Bool = false,
+  pub readonly home: Pool? = none,
 }
 
 pub fn Walker.new(bounds: Limits, x: Amount) -> Walker {
-  claim result.bounds == bounds and result.x == x
+  claim result.bounds == bounds and result.x == x and result.home is none
 
   Walker { bounds, x, goal: Spot { column: x / cell_size, row: 0 } }
 }
@@ -73,18 +75,37 @@ pub spec fn Walker.distance_to(self, spot: Spot) -> Int {
   (spot.column * cell_size + cell_size / 2 - @x).abs()
 }
 
-// Chooses a goal, which is `wish` if that will do, and walks up to `stride` toward it.
-pub fn Walker.step(edit self, coast: Shore, wish: Spot, stride: Amount) {
+// Whether it had settled in a pool, and has no refuge left, either there or where it stands.
+pub spec fn Walker.is_driven_out(self, coast: Shore) -> Bool {
+  @home is some(home)
+    and not has_refuge(coast, @bounds, home)
+    and not has_refuge(coast, @bounds, coast.pool_at(@x / cell_size))
+}
+
+spec fn Walker.home_after_settling(self, coast: Shore, pool: Pool) -> Pool? {
+  if pool.from == 0 { return none }
+  if any x in pool.from..pool.to { coast.is_hollow(x) } { some(pool) } else { @home }
+}
+
+// Chooses a goal, which is `wish` if that will do, and walks up to `stride` toward it. Returns true
+// at the moment when it's driven out of its home.
+pub fn Walker.step(edit self, coast: Shore, wish: Spot, stride: Amount) -> Bool {
   require @column() < coast.columns.size
-  spec home = coast.pool_at(old @x / cell_size)
+  require if @home is some(home) { 0 <= home.from and home.to <= coast.columns.size } else { true }
+  spec pool = coast.pool_at(old @x / cell_size)
 
   // A crab abandons its pool when no cell there is within its limits, and only then.
-  claim @is_leaving == not has_refuge(coast, @bounds, home)
+  claim @is_leaving == not has_refuge(coast, @bounds, pool)
 
   // Whatever it wishes, it never sets foot outside a pool that it could live in, and it makes for a
   // cell where it can.
-  claim if has_refuge(coast, @bounds, home) {
-    home.has(@x / cell_size) and home.has(@goal.column) and is_refuge(coast, @bounds, @goal)
+  claim if has_refuge(coast, @bounds, pool) {
+    pool.has(@x / cell_size) and pool.has(@goal.column) and is_refuge(coast, @bounds, @goal)
+  }
+
+  // Nor does it abandon a pool that has only shrunk, and left it dry at the edge.
+  claim if @is_leaving and old @home is some(home) and has_refuge(coast, @bounds, home) {
+    home.has(@goal.column) and @home == home
   }
 
   // It goes a whole stride nearer to its goal, or arrives. It never goes farther than that, even
@@ -100,23 +121,69 @@ pub fn Walker.step(edit self, coast: Shore, wish: Spot, stride: Amount) {
   }
 
   // It doesn't dither, so a crab that goes on wishing for the same refuge gets there.
-  claim if is_refuge(coast, @bounds, wish) and (@is_leaving or home.has(wish.column)) {
+  claim if is_refuge(coast, @bounds, wish)
+      and (pool.has(wish.column)
+        or (@is_leaving and (@home is none or (@home is some(home) and home.has(wish.column))))) {
     @goal == wish
+  }
+
+  // It settles wherever it has a refuge in a hollow, until the sea comes or it's driven out. So
+  // water that it only wades through is never its home, and it's driven out of each home just once.
+  claim result == (old self).is_driven_out(coast)
+  claim if result { @home is none }
+  claim if not result {
+    @home == if @is_leaving { old @home } else { (old self).home_after_settling(coast, pool) }
   }
 
   // It never walks off the shore, or lowers its standards.
   claim @x / cell_size < coast.columns.size and @bounds == old @bounds
 
-  pool = coast.pool_at(@column())
+  around = coast.pool_at(@column())
   here = Spot { column: @column(), row: @goal.row }
-  in_pool = choose(coast, @bounds, pool, wish, here)
-  everywhere = Pool { from: 0, to: coast.columns.size }
+  in_pool = choose(coast, @bounds, around, wish, here)
+  in_reach = if in_pool is none and @home is some(home) {
+    choose(coast, @bounds, home, wish, here)
+  } else {
+    in_pool
+  }
+
+  is_driven_out = in_reach is none and @home is not none
   @is_leaving = in_pool is none
-  @goal = in_pool else choose(coast, @bounds, everywhere, wish, here) else here
+  if is_driven_out { @home = none }
+  if not @is_leaving { @settle(coast, around) }
+
+  everywhere = Pool { from: 0, to: coast.columns.size }
+  @goal = in_reach else choose(coast, @bounds, everywhere, wish, here) else here
   @x += (@goal.column * cell_size + cell_size / 2 - @x).clamp(-stride, stride)
+  is_driven_out
+}
+
+fn Walker.settle(edit self, coast: Shore, pool: Pool) {
+  claim self == Walker { ..old self, home: @home }
+  claim @home == (old self).home_after_settling(coast, pool)
+
+  if pool.from == 0 {
+    @home = none
+    return
+  }
+
+  for x in pool.from..pool.to {
+    if coast.is_hollow(x) {
+      @home = pool
+      return
+    }
+  }
 }
 
 fn choose(coast: Shore, bounds: Limits, stretch: Pool, wish: Spot, here: Spot) -> Spot? {
+  require 0 <= stretch.from and stretch.to <= coast.columns.size
+  claim (result is none) == not has_refuge(coast, bounds, stretch)
+  claim if result is some(found) {
+    stretch.has(found.column) and is_refuge(coast, bounds, found)
+  }
+
+  claim if stretch.has(wish.column) and is_refuge(coast, bounds, wish) { result == wish }
+
   if stretch.has(wish.column) and is_refuge(coast, bounds, wish) { return wish }
   nearest_refuge(coast, bounds, stretch, here)
 }
