@@ -2,7 +2,7 @@
 import random { Rng }
 import shading { Vec2, clamp, mix, vec2 }
 import ../rules/limits { Limits, Verdict }
-import ../rules/shore { Shore }
+import ../rules/shore { Pool, Shore }
 import ../rules/walker { Spot, Walker }
 import ../rules/water { cell_size }
 import ./slab
@@ -27,6 +27,10 @@ pub fn Species.bounds(self) -> Limits {
 // How many drops a crab strips of oxygen in each step.
 const breath = 25
 
+// How many drops it walks in a step, from the steepest climb to the greatest hurry.
+const shortest_stride = cell_size / 1000
+const longest_stride = cell_size / 10
+
 // `y` is the height of its feet. `gait` grows as it moves, and swings its legs.
 pub type Crab {
   pub readonly id: Int,
@@ -38,14 +42,22 @@ pub type Crab {
   fall_speed: F32 = 0,
   steps_to_whim: Int = 0,
 }
+  // A crab walks by its own species' limits.
+  claim @legs.bounds.least_salt == @species.least_salt
+    and @legs.bounds.most_salt == @species.most_salt
+  claim @legs.bounds.most_degrees == @species.most_degrees
+  claim @legs.bounds.least_oxygen == @species.least_oxygen
 
 pub fn Crab.new(id: Int, at: Vec2) -> Crab {
+  claim result.id == id and result.legs.home is none
+
   species = Species.all[id % Species.all.size]
   x = slab.to_drops(clamp(at.x, 0.5, F32(slab.width) - 0.5))
   Crab { id, species, legs: Walker(species.bounds(), x), y: at.y }
 }
 
 pub fn Crab.at(self) -> Vec2 { vec2(slab.to_cells(@legs.x), @y) }
+pub fn Crab.is_falling(self) -> Bool { @fall_speed > 0 }
 fn Crab.row(self) -> Int { (@y + 0.5).to_int_clamped(0, 1000) }
 
 // What it thinks of the water that it's in.
@@ -59,11 +71,37 @@ pub fn Crab.breathe(self, edit coast: Shore) {
   coast.change(@legs.column(), :aerate(@row(), 0, breath))
 }
 
+// The crab's rule, for one step on this coast. It stays in a pool that has a cell for its species,
+// and it walks nearer to such a cell without leaping. While it's in the air it only drops.
+pub spec fn is_fair_step(before: Crab, after: Crab, coast: Shore) -> Bool {
+  if after.id != before.id or after.species != before.species { return false }
+  if after.is_falling() { return after.legs == before.legs }
+
+  (bounds, legs) = (before.species.bounds(), after.legs)
+  pool = coast.pool_at(before.legs.x / cell_size)
+  can_stay = walker.has_refuge(coast, bounds, pool)
+  legs.is_leaving == not can_stay
+    and (if can_stay { pool.has(legs.x / cell_size) and pool.has(legs.goal.column) })
+    and (if not can_stay
+        and before.legs.home is some(home)
+        and walker.has_refuge(coast, bounds, home) {
+          home.has(legs.goal.column)
+        })
+    and (if walker.has_refuge(coast, bounds, Pool { from: 0, to: coast.columns.size }) {
+      walker.is_refuge(coast, bounds, legs.goal)
+    })
+    and legs.distance_to(legs.goal) <= max(before.legs.distance_to(legs.goal) - shortest_stride, 0)
+    and (legs.x - before.legs.x).abs() <= longest_stride
+}
+
 // `flood` counts the tides that have come in, and `taken` has the spots that crabs have chosen.
 // Returns true at the moment when it's driven out of its home.
 pub fn Crab.step(edit self, coast: Shore, flood: Int, taken: [Spot], edit rng: Rng) -> Bool {
+  claim is_fair_step(old self, self, coast)
+  claim result == (not @is_falling() and (old @legs).is_driven_out(coast))
+
   @move_body(coast)
-  if @fall_speed > 0 { return false }
+  if @is_falling() { return false }
 
   var wish = @legs.goal
   @steps_to_whim -= 1
@@ -73,7 +111,8 @@ pub fn Crab.step(edit self, coast: Shore, flood: Int, taken: [Spot], edit rng: R
   }
 
   before = @at().x
-  is_driven_out = @legs.step(coast, wish, slab.to_drops(@pace(coast) * step_seconds))
+  stride = slab.to_drops(@pace(coast) * step_seconds).clamp(shortest_stride, longest_stride)
+  is_driven_out = @legs.step(coast, wish, stride)
   @gait += (@at().x - before) * (1 + @tilt.abs())
   is_driven_out
 }

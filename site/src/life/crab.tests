@@ -8,6 +8,22 @@ test "every species can live in the sea" (species: Species) {
   expect species.bounds().judge(water.seawater(1)) == :livable
 }
 
+test "in the same water, each species stays or leaves by its own limits" {
+  var coast = slab.shore_at_tide(10)
+  var leavers = List<List<Species>>()
+  for degrees in [26, 27, 30, 33] {
+    for column in 78..98 {
+      for row in 22..27 { coast.change(column, :warm(row, degrees, cell_size)) }
+    }
+
+    var rng = random.new(1), crabs = List.filled_by(3, id => Crab(id, vec2(88, 24)))
+    for edit one in crabs { _ = one.step(coast, 0, [], edit rng) }
+    leavers.push(crabs.filter(one => one.legs.is_leaving).map(one => one.species))
+  }
+
+  expect leavers == [[], [:red], [:purple, :red], [:green, :purple, :red]]
+}
+
 test "a crab that's dropped over a pool sinks to its floor, and stays in it" {
   coast = slab.shore_at_tide(10)
   crab = after(20, coast, Crab(0, vec2(31, 50)))
