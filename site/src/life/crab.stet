@@ -68,6 +68,8 @@ pub fn Crab.verdict(self, coast: Shore) -> Verdict {
 }
 
 pub fn Crab.breathe(self, edit coast: Shore) {
+  claim shore.keeps_salt(old coast, coast)
+
   coast.change(@legs.column(), :aerate(@row(), 0, breath))
 }
 
@@ -76,6 +78,7 @@ pub fn Crab.breathe(self, edit coast: Shore) {
 pub spec fn is_fair_step(before: Crab, after: Crab, coast: Shore) -> Bool {
   if after.id != before.id or after.species != before.species { return false }
   if after.is_falling() { return after.legs == before.legs }
+  if before.legs.x / cell_size >= coast.columns.size { return false }
 
   (bounds, legs) = (before.species.bounds(), after.legs)
   pool = coast.pool_at(before.legs.x / cell_size)

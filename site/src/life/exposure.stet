@@ -18,6 +18,8 @@ pub fn share(rate: Amount, fraction: F32) -> Amount {
 }
 
 pub fn Exposure.apply(self, edit coast: Shore, x: Int) {
+  claim shore.keeps_salt(old coast, coast)
+
   coast.change(x, :rain(share(heaviest_rain, @rain)))
   if coast.columns[x].depth == 0 { return }
 

@@ -1,7 +1,7 @@
 // Everything on the slab, and the order in which it moves. None of it lives on the GPU.
 import random { Rng }
 import shading { vec2 }
-import ../rules/shore { Shore }
+import ../rules/shore { Shore, overflow, total }
 import ./boulder { Boulder }
 import ./crab { Crab }
 import ./exposure { Exposure }
@@ -44,20 +44,64 @@ pub fn World.new() -> World {
 
 // Moves the world on by a sixtieth of a second.
 pub fn World.step(edit self) {
+  // Water passes between columns in one wash and one trade. All else touches one column at a time.
+  claim Shore.wash.calls.size == 1 and Shore.trade.calls.size == 1
+
+  // Whatever the weather and the living things do, only the tide changes how much salt there is,
+  // and beyond the sea's edge only overflow takes any past a lip.
+  claim any Shore.wash(_, _) returned traffic {
+    total(@coast.columns, :salt) == total(old @coast.columns, :salt) + traffic.gain(:salt)
+  }
+
+  claim if (old @coast).pool_at(0) returns sea { lips_hold_salt(old @coast, @coast, sea.to) }
+
+  // Every crab keeps its rule, in the water as the step leaves it.
+  claim @crabs.size == old @crabs.size
+  claim every index, one in @crabs { crab.is_fair_step((old @crabs)[index], one, @coast) }
+
   @sky.step()
   @move_water()
-  for column in 0..slab.width { @exposure_at(column).apply(edit @coast, column) }
-  for edit plant in @weeds { plant.step(edit @coast, @sky.daylight()) }
+  spec flowed = @coast
+  @weather_water()
+  proof sums_agree(flowed, @coast)
   for edit rock in @boulders { rock.fall() }
   @move_crabs()
   if @sky.is_high_water() { @last_driven_out = replace(edit @driven_out, Set()).size }
 }
 
+// Whether no salt has left any water that stood no higher than its lip, at each lip that the sea
+// hasn't reached. So a pool that's held at both ends loses none, and gains only what spills in.
+spec fn lips_hold_salt(before: Shore, after: Shore, sea_edge: Size) -> Bool {
+  after.columns.size == before.columns.size and every x in sea_edge + 1..before.columns.size {
+    inland_gain = total(after.columns[x..], :salt) - total(before.columns[x..], :salt)
+    (overflow(before.columns[x - 1], before.columns[x]) > 0 or inland_gain <= 0)
+      and (overflow(before.columns[x], before.columns[x - 1]) > 0 or inland_gain >= 0)
+  }
+}
+
+proof fn sums_agree(before: Shore, after: Shore) {
+  require shore.keeps_salt(before, after)
+  claim every x in 0..=before.columns.size {
+    total(after.columns[x..], :salt) == total(before.columns[x..], :salt)
+  }
+}
+
 fn World.move_water(edit self) {
+  claim if (old @coast).pool_at(0) returns sea { lips_hold_salt(old @coast, @coast, sea.to) }
+
   levels =
     List.filled_by(slab.width, column => Int(slab.to_drops(@sky.sea_level(slab.middle_of(column)))))
   _ = @coast.wash(levels)
   @coast.trade()
+}
+
+// The sky, the weed and the crabs work on the water where it lies.
+fn World.weather_water(edit self) {
+  claim shore.keeps_salt(old @coast, @coast)
+
+  for column in 0..slab.width { @exposure_at(column).apply(edit @coast, column) }
+  for edit plant in @weeds { plant.step(edit @coast, @sky.daylight()) }
+  for one in @crabs { one.breathe(edit @coast) }
 }
 
 fn World.exposure_at(self, column: Int) -> Exposure {
@@ -69,8 +113,11 @@ fn World.exposure_at(self, column: Int) -> Exposure {
 }
 
 fn World.move_crabs(edit self) {
+  claim identical(@coast, old @coast)
+  claim @crabs.size == old @crabs.size
+  claim every index, one in @crabs { crab.is_fair_step((old @crabs)[index], one, @coast) }
+
   taken = @crabs.map(one => one.legs.goal)
-  for one in @crabs { one.breathe(edit @coast) }
   for edit one in @crabs {
     if one.step(@coast, @sky.floods(), taken, edit @rng) { _ = @driven_out.add(one.id) }
   }

@@ -24,6 +24,13 @@ pub type Shore {
 
 pub spec fn total(columns: [Column], stuff: Stuff) -> Int { columns.sum(one => one.amount(stuff)) }
 
+// Whether each column has just the salt that it had.
+pub spec fn keeps_salt(before: Shore, after: Shore) -> Bool {
+  after.columns.size == before.columns.size and every x in 0..before.columns.size {
+    after.columns[x].amount(:salt) == before.columns[x].amount(:salt)
+  }
+}
+
 // The columns from `from` up to, but not including, `to`.
 pub data Pool { from: Int, to: Int }
 

@@ -22,7 +22,8 @@ pub fn is_refuge(coast: Shore, bounds: Limits, spot: Spot) -> Bool {
 
 pub spec fn has_refuge(coast: Shore, bounds: Limits, pool: Pool) -> Bool {
   any x in pool.from..pool.to {
-    coast.columns[x].depth >= shore.least_depth
+    0 <= x < coast.columns.size
+      and coast.columns[x].depth >= shore.least_depth
       and any cell in coast.columns[x].cells { bounds.judge(cell) == :livable }
   }
 }
