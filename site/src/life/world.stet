@@ -59,14 +59,33 @@ pub fn World.step(edit self) {
   claim @crabs.size == old @crabs.size
   claim every index, one in @crabs { crab.is_fair_step((old @crabs)[index], one, @coast) }
 
+  // The count gains just the crabs that are driven out in this step, and starts again at high
+  // water.
+  claim every id: Int {
+    @driven_out.has(id)
+      == ((old @driven_out.has(id) and not @sky.is_high_water())
+        or drove_out(old @crabs, @crabs, @coast, id))
+  }
+
+  claim @last_driven_out
+    == if @sky.is_high_water() { some(old @driven_out.size) } else { old @last_driven_out }
+
   @sky.step()
+  if @sky.is_high_water() { @last_driven_out = replace(edit @driven_out, Set()).size }
   @move_water()
   spec flowed = @coast
   @weather_water()
   proof sums_agree(flowed, @coast)
   for edit rock in @boulders { rock.fall() }
   @move_crabs()
-  if @sky.is_high_water() { @last_driven_out = replace(edit @driven_out, Set()).size }
+}
+
+spec fn drove_out(before: [Crab], after: [Crab], coast: Shore, id: Int) -> Bool {
+  any index in 0..min(before.size, after.size) {
+    before[index].id == id
+      and not after[index].is_falling()
+      and before[index].legs.is_driven_out(coast)
+  }
 }
 
 // Whether no salt has left any water that stood no higher than its lip, at each lip that the sea
@@ -116,6 +135,9 @@ fn World.move_crabs(edit self) {
   claim identical(@coast, old @coast)
   claim @crabs.size == old @crabs.size
   claim every index, one in @crabs { crab.is_fair_step((old @crabs)[index], one, @coast) }
+  claim every id: Int {
+    @driven_out.has(id) == (old @driven_out.has(id) or drove_out(old @crabs, @crabs, @coast, id))
+  }
 
   taken = @crabs.map(one => one.legs.goal)
   for edit one in @crabs {

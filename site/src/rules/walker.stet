@@ -79,6 +79,7 @@ pub spec fn Walker.distance_to(self, spot: Spot) -> Int {
 // Whether it had settled in a pool, and has no refuge left, either there or where it stands.
 pub spec fn Walker.is_driven_out(self, coast: Shore) -> Bool {
   @home is some(home)
+    and @x / cell_size < coast.columns.size
     and not has_refuge(coast, @bounds, home)
     and not has_refuge(coast, @bounds, coast.pool_at(@x / cell_size))
 }
