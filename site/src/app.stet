@@ -4,8 +4,18 @@ import shading { Vec2, vec2 }
 import widgets/shortcuts
 import widgets/tooltips
 import ./controls
+import ./life/hand
+import ./life/world
 import ./play
+import ./rules/shore
+import ./rules/walker
 import ./signs
+
+// No handler or task goes around the steps and strokes that are proved to keep the rules.
+claim never uses shore.Shore.wash except [world.World.step]
+claim never uses shore.Shore.trade except [world.World.step]
+claim never uses shore.Shore.change except [world.World.step, hand.press, hand.Grip.work]
+claim never uses walker.Walker.step except [world.World.step]
 
 fn place_of(event: PointerEvent) -> Vec2 {
   vec2(F32(event.x / max(event.width, 1.0)), F32(event.y / max(event.height, 1.0)))

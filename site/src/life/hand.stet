@@ -1,5 +1,7 @@
 // What a child can do to the world.
 import shading { Vec2, clamp }
+import ../rules/shore { Shore }
+import ../rules/water { Stuff }
 import ./crab { Crab }
 import ./slab
 import ./weed { Weed }
@@ -18,7 +20,37 @@ pub type Grip = idle | chipping | filling | carrying(index: Int) | planting | pu
 
 pub fn crabs_in_bucket(seashore: World) -> Int { crab_supply - seashore.crabs.size }
 
+// Whether each column has just the water, salt, heat and oxygen that it had. So no tool makes or
+// loses any, or carries any from pool to pool.
+spec fn keeps_water(before: Shore, after: Shore) -> Bool {
+  after.columns.size == before.columns.size and every x in 0..before.columns.size {
+    every stuff: Stuff {
+      after.columns[x].amount(stuff) == before.columns[x].amount(stuff)
+    }
+  }
+}
+
+// Whether at most one crab was scooped up or let out, and no other was touched. A new one has an id
+// of its own and no home yet, so that it's counted fairly.
+spec fn is_bucketful(before: [Crab], after: [Crab]) -> Bool {
+  identical(after, before)
+    or (any index in 0..before.size { identical(after, before[..index] + before[index + 1..]) })
+    or (after.size == before.size + 1
+      and identical(after[..before.size], before)
+      and after[before.size].legs.home is none
+      and every one in before { one.id != after[before.size].id })
+}
+
 pub fn press(edit seashore: World, tool: Tool, at: Vec2) -> Grip {
+  claim keeps_water(old seashore.coast, seashore.coast)
+  claim if tool == :bucket {
+    is_bucketful(old seashore.crabs, seashore.crabs)
+  } else {
+    identical(seashore.crabs, old seashore.crabs)
+  }
+
+  claim identical(seashore.driven_out, old seashore.driven_out)
+
   grip: Grip = match tool {
     :chisel => :chipping
     :mortar => :filling
@@ -36,6 +68,10 @@ pub fn press(edit seashore: World, tool: Tool, at: Vec2) -> Grip {
 
 // One step's work.
 pub fn Grip.work(self, edit seashore: World, at: Vec2) {
+  claim keeps_water(old seashore.coast, seashore.coast)
+  claim identical(seashore.crabs, old seashore.crabs)
+  claim identical(seashore.driven_out, old seashore.driven_out)
+
   match self {
     :idle => return
     :chipping => chip(edit seashore, at)

@@ -256,6 +256,10 @@ pub fn Shore.change(edit self, x: Int, change: Change) {
     @columns[x].depth == max((old @columns)[x].depth - volume, 0)
   }
 
+  claim if change is :reshape(_) {
+    every stuff: Stuff { @columns[x].amount(stuff) == (old @columns)[x].amount(stuff) }
+  }
+
   claim every other in 0..@columns.size {
     other == x or identical(@columns[other], (old @columns)[other])
   }
