@@ -93,14 +93,8 @@ view PoolSign(report: Report) {
     <strong>
       "{verdict_label(report.verdict)} · {report.crab_count.with_noun("crab", "crabs")}"
     </strong>
-    <small>{who_can_stay(report.suits)}</small>
+    <small>{report.who_can_stay()}</small>
   </li>
-}
-
-fn who_can_stay(suits: [Species]) -> Text {
-  if suits.is_empty() { return "None can stay" }
-  if suits.size == Species.all.size { return "All can stay" }
-  "Only {suits.map(species => Text(species.name)).join(" and ")} can stay"
 }
 
 pub view Probe() {

@@ -2,6 +2,7 @@
 import shading { Vec2 }
 import ../rules/limits { Verdict }
 import ../rules/shore { Pool, Shore }
+import ../rules/walker { Spot }
 import ../rules/water { Water }
 import ./crab { Species }
 import ./slab
@@ -14,6 +15,11 @@ const narrowest_pool = 3
 pub data Trouble { verdict: Verdict = :livable, species_count: Int = 0 }
 
 pub fn trouble_in(cell: Water) -> Trouble {
+  claim result.species_count
+    == Species.all.count(species => species.bounds().judge(cell) != :livable)
+  claim (result.verdict == :livable)
+    == every species: Species { species.bounds().judge(cell) == :livable }
+
   var found = Trouble {}
   for species in Species.all {
     verdict = species.bounds().judge(cell)
@@ -28,8 +34,26 @@ pub fn trouble_in(cell: Water) -> Trouble {
 // `verdict` is the pool's commonest trouble, and `suits` has the species that could stay in it.
 pub data Report { pool: Pool, verdict: Verdict, suits: List<Species>, crab_count: Int, bottom: F32 }
 
+// Whether a report names just the species that the crabs' own rule would keep in its pool.
+spec fn agrees_with_crabs(report: Report, coast: Shore) -> Bool {
+  every species: Species {
+    report.suits.has(species) == walker.has_refuge(coast, species.bounds(), report.pool)
+  }
+}
+
 // The pools that are cut off from the sea, from the lowest to the highest.
 pub fn reports(world: World) -> List<Report> {
+  claim every report in result { agrees_with_crabs(report, world.coast) }
+
+  // Each is about a whole pool, which is the one that a crab anywhere in it goes by.
+  claim every report in result {
+    0 < report.pool.from
+      and report.pool.to <= world.coast.columns.size
+      and every x in report.pool.from..report.pool.to {
+        if world.coast.pool_at(x) returns pool { pool == report.pool }
+      }
+  }
+
   var found = List<Report>(), column = world.coast.sea().to
   while column < slab.width {
     pool = world.coast.pool_at(column)
@@ -41,17 +65,32 @@ pub fn reports(world: World) -> List<Report> {
 }
 
 fn report_on(world: World, pool: Pool) -> Report {
+  claim result.pool == pool and agrees_with_crabs(result, world.coast)
+
   columns = world.coast.columns[pool.from..pool.to]
   cells = columns.flat_map(stack => stack.cells)
   Report {
     pool,
     verdict: commonest_trouble(cells),
     suits: Species.all.filter(
-      species => cells.any(cell => species.bounds().judge(cell) == :livable)
+      species => walker.nearest_refuge(world.coast, species.bounds(), pool, Spot {
+        column: pool.from,
+        row: 0,
+      }) is not none
     ),
     crab_count: world.crabs.count(one => pool.has(one.legs.column())),
     bottom: slab.to_cells(columns.map(stack => stack.floor).min() else 0),
   }
+}
+
+// The words on a pool's sign.
+pub fn Report.who_can_stay(self) -> Text {
+  claim (result == "All can stay") == every species: Species { @suits.has(species) }
+  claim (result == "None can stay") == @suits.is_empty()
+
+  if @suits.is_empty() { return "None can stay" }
+  if Species.all.all(species => @suits.has(species)) { return "All can stay" }
+  "Only {@suits.map(species => Text(species.name)).join(" and ")} can stay"
 }
 
 // A pool counts as livable until a fifth of its cells are in trouble.

@@ -1,3 +1,5 @@
+import shading { vec2 }
+import ./crab { Crab }
 import ./sample
 
 fn verdicts(world: World) -> List<Verdict> { reports(world).map(report => report.verdict) }
@@ -21,4 +23,26 @@ test "rain freshens every pool, but leaves a refuge under it in the deep one" {
   rainy = sample.after(196)
   expect verdicts(rainy) == [:fresh, :fresh, :fresh]
   expect reports(rainy).map(report => report.suits.has(:red)) == [true, true, false]
+}
+
+test "a sign names just the crabs that stay in its pool" {
+  var world = World { ..World(), coast: slab.shore_at_tide(10) }, signs = List<Text>()
+  for degrees in [26, 27, 30, 33] {
+    for column in 78..98 {
+      for row in 22..27 {
+        world.coast.change(column, :warm(row, degrees, water.cell_size))
+      }
+    }
+
+    shallow = reports(world)[2]
+    signs.push(shallow.who_can_stay())
+    for id in 0..3 {
+      var one = Crab(id, vec2(88, 24))
+      _ = one.step(world.coast, 0, [], edit world.rng)
+      expect one.legs.is_leaving == not shallow.suits.has(one.species)
+    }
+  }
+
+  expect signs
+    == ["All can stay", "Only green and purple can stay", "Only green can stay", "None can stay"]
 }
