@@ -7,10 +7,10 @@ with test_tabs
 data Color { r: Int, g: Int, b: Int }
 
 // The window is small and the frames are few, since a test's GPU is slow.
-fn open_shore() -> BrowserTab {
+fn open_shore(width: Int = 896, height: Int = 560) -> BrowserTab {
   tab = open_blank_tab()
   tab.add_gpu()
-  tab.resize(896, 560)
+  tab.resize(width, height)
   tab.visit("/")
   tab.set_frame_rate(10)
   run(tab, 200ms)
@@ -39,16 +39,27 @@ fn pixel_of(x: F32, y: F32) -> (F64, F64) {
   (F64(place.x) * 896.0, F64(place.y) * 560.0)
 }
 
+fn pixel_color(tab: BrowserTab, across: F64, down: F64) -> Color {
+  found = tab.color_at(css("canvas"), across, down)
+  Color { r: found.r, g: found.g, b: found.b }
+}
+
 // The color at a place in the world.
 fn color(tab: BrowserTab, x: F32, y: F32) -> Color {
   (across, down) = pixel_of(x, y)
-  found = tab.color_at(css("canvas"), across, down)
-  Color { r: found.r, g: found.g, b: found.b }
+  pixel_color(tab, across, down)
 }
 
 fn Color.brightness(self) -> Int { (@r + @g + @b) / 3 }
 
 fn is_red_shell(found: Color) -> Bool { found.r > 170 and found.g < 110 and found.b < 80 }
+fn is_green_shell(found: Color) -> Bool { found.g > found.r > found.b + 40 }
+fn is_purple_shell(found: Color) -> Bool { found.b > found.r > found.g + 40 }
+
+// How many pixels from the left the middle of each sign is.
+fn sign_places(tab: BrowserTab) -> List<F64> {
+  tab.bounding_boxes(css(".signs li")).map(box => box.x + box.width / 2.0)
+}
 
 // Crabs fidget, and stand in front of things, so this looks a couple of cells around a place.
 fn shows_near(tab: BrowserTab, x: F32, y: F32, is_wanted: fn(Color) -> Bool) -> Bool {
@@ -85,16 +96,38 @@ test "at noon a boulder shades a green refuge, and the shallow pool turns pink" 
   expect sea.b > sea.g > sea.r + 60
   expect deep.g > deep.b > deep.r + 40
   expect shallow.r > shallow.b > shallow.g + 30
+  warm = color(tab, 48, 19.8)
+  expect warm.r > warm.b + 60 and warm.g > warm.b + 40
+
+  // The deep pool's surface is at about 16.7, and there's bare rock above it.
+  (under, over) = (color(tab, 28, 16.1), color(tab, 28, 17.2))
+  expect under.g > under.r + 40 and over.r > over.g > over.b
 
   expect tab.texts(css(".tide")) == ["12 pm · Low tide"]
   expect tab.texts(css(".score")) == ["5 crabs driven out"]
   expect tab.texts(css(".signs strong")) == ["Refuge · 3 crabs", "Hot · 9 crabs", "Briny · 0 crabs"]
   expect tab.texts(css(".signs small")) == ["All can stay", "All can stay", "None can stay"]
+  for index, place in sign_places(tab) {
+    expect (place / 8.0 - [31.0, 53.0, 88.0][index]).abs() < 1.5
+  }
 
   tab.click("Heat")
   run(tab, 1s)
   (cool, hot) = (color(tab, 31, 14), color(tab, 88, 24.1))
   expect cool.b > cool.r + 20 and hot.r > hot.b + 100
+}
+
+fn is_salt(found: Color) -> Bool { min(found.r, min(found.g, found.b)) > 225 }
+
+test "the shallow pool dries to a white crust, which the next tide washes away" {
+  set_time_limit(10m)
+  tab = open_shore()
+  expect not is_salt(color(tab, 89.5, 23.3))
+  hurry(tab, 50s)
+  expect is_salt(color(tab, 89.5, 23.3))
+  expect not is_salt(color(tab, 89.5, 22)) and not is_salt(color(tab, 105.5, 31.6))
+  hurry(tab, 16s)
+  expect not is_salt(color(tab, 89.5, 23.3))
 }
 
 test "weed and crabs are drawn where they are, and again after the GPU is lost" {
@@ -154,6 +187,8 @@ test "a boulder follows the hand, and a crab comes out of the bucket" {
 
   run(tab, 0s)
   expect tab.texts(css(".count")) == ["9"]
+  expect shows_near(tab, 10, 30, is_green_shell)
+  expect shows_near(tab, 20, 30, is_purple_shell)
   expect shows_near(tab, 30, 30, is_red_shell)
   tab.click("Start over")
   expect tab.texts(css(".count")) == ["12"]
@@ -182,4 +217,44 @@ test "a shower grays the sky, streaks the air and floats on the shallow pool" {
   expect sky.b - sky.r < 50
   expect tab.texts(css(".signs strong")).any(sign => sign.starts_with("Fresh"))
   expect shows_near(tab, 45, 57, drop => drop.brightness() > sky.brightness() + 15)
+
+  // A cloud may be as bright as a drop, but it has no edge so sharp.
+  row = List.filled_by(200, across => pixel_color(tab, F64(across + 350), 60.0).brightness())
+  expect List.filled_by(196, at => row[at + 2] - max(row[at], row[at + 4])).any(rise => rise > 10)
+
+  // The crabs have left the pool's shallow end, so none is in the way.
+  (fresh, refuge) = (color(tab, 93, 25), color(tab, 49, 19.5))
+  expect fresh.b > fresh.g > fresh.r > 140 and refuge.g > refuge.r + 60
+}
+
+// A phone shows 53.5 of the slab's 112 columns, at 7.3 pixels each. Its pixel (100, 380) is in the
+// sea at one end of the slider, and in the rock of column 72 at the other.
+test "a narrow window has a slider, which moves the picture, the signs and the tools together" {
+  set_time_limit(10m)
+  tab = open_shore(390, 700)
+  tab.click("Pause")
+  tab.type("Look along the shore", "0")
+  run(tab, 0s)
+  sea = pixel_color(tab, 100.0, 380.0)
+  tab.point_at(css("canvas"), 100.0, 380.0)
+  expect sea.b > sea.r + 60 and tab.count(css(".probe")) == 1
+  expect sign_places(tab).all(place => place > 390.0)
+
+  tab.type("Look along the shore", "100")
+  run(tab, 0s)
+  rock = pixel_color(tab, 100.0, 380.0)
+  tab.point_at(css("canvas"), 100.0, 380.0)
+  expect rock.r > rock.b + 30 and tab.count(css(".probe")) == 0
+  expect sign_places(tab).all(place => 200.0 < place < 220.0)
+
+  tab.click("Crabs")
+  tab.point_at(css("canvas"), 100.0, 240.0)
+  tab.pointer_down()
+  tab.pointer_up()
+  run(tab, 0s)
+  expect [-4.0, 0.0, 4.0].any(across => is_green_shell(pixel_color(tab, 100.0 + across, 234.0)))
+
+  tab.resize(896, 560)
+  run(tab, 0s)
+  expect tab.count(css(".pan")) == 0
 }
