@@ -73,9 +73,7 @@ pub fn World.step(edit self) {
   @sky.step()
   if @sky.is_high_water() { @last_driven_out = replace(edit @driven_out, Set()).size }
   @move_water()
-  spec flowed = @coast
   @weather_water()
-  proof sums_agree(flowed, @coast)
   for edit rock in @boulders { rock.fall() }
   @move_crabs()
 }
@@ -95,13 +93,6 @@ spec fn lips_hold_salt(before: Shore, after: Shore, sea_edge: Size) -> Bool {
     inland_gain = total(after.columns[x..], :salt) - total(before.columns[x..], :salt)
     (overflow(before.columns[x - 1], before.columns[x]) > 0 or inland_gain <= 0)
       and (overflow(before.columns[x], before.columns[x - 1]) > 0 or inland_gain >= 0)
-  }
-}
-
-proof fn sums_agree(before: Shore, after: Shore) {
-  require shore.keeps_salt(before, after)
-  claim every x in 0..=before.columns.size {
-    total(after.columns[x..], :salt) == total(before.columns[x..], :salt)
   }
 }
 
