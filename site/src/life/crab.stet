@@ -1,7 +1,7 @@
 // A crab's whims, and how its body follows them. Its Walker decides where it may really go.
 import random { Rng }
 import shading { Vec2, clamp, mix, vec2 }
-import ../rules/limits { Limits, Verdict }
+import ../rules/limits { Limits }
 import ../rules/shore { Pool, Shore }
 import ../rules/walker { Spot, Walker }
 import ../rules/water { cell_size }
@@ -60,13 +60,6 @@ pub fn Crab.at(self) -> Vec2 { vec2(slab.to_cells(@legs.x), @y) }
 pub fn Crab.is_falling(self) -> Bool { @fall_speed > 0 }
 fn Crab.row(self) -> Int { (@y + 0.5).to_int_clamped(0, 1000) }
 
-// What it thinks of the water that it's in.
-pub fn Crab.verdict(self, coast: Shore) -> Verdict {
-  stack = coast.columns[@legs.column()]
-  if stack.depth < shore.least_depth { return :dry }
-  @legs.bounds.judge(stack.cells[stack.nearest_index(@row())])
-}
-
 pub fn Crab.breathe(self, edit coast: Shore) {
   claim shore.keeps_salt(old coast, coast)
 
@@ -84,6 +77,7 @@ pub spec fn is_fair_step(before: Crab, after: Crab, coast: Shore) -> Bool {
   pool = coast.pool_at(before.legs.x / cell_size)
   can_stay = walker.has_refuge(coast, bounds, pool)
   legs.is_leaving == not can_stay
+    and legs.home == before.legs.next_home(coast, pool)
     and (if can_stay { pool.has(legs.x / cell_size) and pool.has(legs.goal.column) })
     and (if not can_stay
         and before.legs.home is some(home)

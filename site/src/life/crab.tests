@@ -1,3 +1,12 @@
+import ../rules/limits { Verdict }
+
+// What a crab thinks of the water that it's in.
+pub fn verdict(one: Crab, coast: Shore) -> Verdict {
+  stack = coast.columns[one.legs.column()]
+  if stack.depth < shore.least_depth { return :dry }
+  one.legs.bounds.judge(stack.cells[stack.nearest_index(one.row())])
+}
+
 fn after(seconds: Int, coast: Shore, take crab: Crab) -> Crab {
   var rng = random.new(1)
   for _ in 0..seconds * weather.steps_a_second { _ = crab.step(coast, 0, [], edit rng) }
@@ -34,8 +43,8 @@ test "a crab that's dropped over a pool sinks to its floor, and stays in it" {
 test "a crab that's dropped on bare rock finds water" {
   coast = slab.shore_at_tide(10)
   crab = Crab(1, vec2(70, 40))
-  expect crab.verdict(coast) == :dry
-  expect after(10, coast, crab).verdict(coast) == :livable
+  expect verdict(crab, coast) == :dry
+  expect verdict(after(10, coast, crab), coast) == :livable
 }
 
 test "at high tide, crabs come up from the sea and spread over all the hollows" {
@@ -55,6 +64,6 @@ test "a crab paddles up out of stale water" {
   }
 
   crab = Crab(2, vec2(31, 10))
-  expect crab.verdict(coast) == :stale
-  expect after(3, coast, crab).verdict(coast) == :livable
+  expect verdict(crab, coast) == :stale
+  expect verdict(after(3, coast, crab), coast) == :livable
 }

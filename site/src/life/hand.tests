@@ -88,7 +88,7 @@ test "a crab that only walks through the briny pool isn't counted" {
   var has_waded = false
   for _ in 0..900 {
     seashore.step()
-    if seashore.crabs[12].verdict(seashore.coast) == :briny { has_waded = true }
+    if crab.verdict(seashore.crabs[12], seashore.coast) == :briny { has_waded = true }
   }
 
   expect has_waded and seashore.crabs[12].legs.column() < 62

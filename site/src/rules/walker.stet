@@ -89,6 +89,13 @@ spec fn Walker.home_after_settling(self, coast: Shore, pool: Pool) -> Pool? {
   if any x in pool.from..pool.to { coast.is_hollow(x) } { some(pool) } else { @home }
 }
 
+// It settles wherever it has a refuge in a hollow, until the sea comes or it's driven out. So water
+// that it only wades through is never its home, and it's driven out of each home just once.
+pub spec fn Walker.next_home(self, coast: Shore, pool: Pool) -> Pool? {
+  if has_refuge(coast, @bounds, pool) { return @home_after_settling(coast, pool) }
+  if @home is some(home) and has_refuge(coast, @bounds, home) { some(home) } else { none }
+}
+
 // Chooses a goal, which is `wish` if that will do, and walks up to `stride` toward it. Returns true
 // at the moment when it's driven out of its home.
 pub fn Walker.step(edit self, coast: Shore, wish: Spot, stride: Amount) -> Bool {
@@ -129,13 +136,8 @@ pub fn Walker.step(edit self, coast: Shore, wish: Spot, stride: Amount) -> Bool 
     @goal == wish
   }
 
-  // It settles wherever it has a refuge in a hollow, until the sea comes or it's driven out. So
-  // water that it only wades through is never its home, and it's driven out of each home just once.
   claim result == (old self).is_driven_out(coast)
-  claim if result { @home is none }
-  claim if not result {
-    @home == if @is_leaving { old @home } else { (old self).home_after_settling(coast, pool) }
-  }
+  claim @home == (old self).next_home(coast, pool)
 
   // It never walks off the shore, or lowers its standards.
   claim @x / cell_size < coast.columns.size and @bounds == old @bounds
