@@ -15,26 +15,42 @@ Run it with:
     stet prove   # proves the rules
     stet test    # runs the tests, which takes a few minutes
 
+## Open questions
+
+The spec leaves these open, and this is what the page does.
+
+- **Does a trickle join two pools?** Only in the direction that it runs. A pool that overflows spills into the one below, and gets nothing back. But if both waters stand over the rock between them, however thinly, they mix, though the page gives them separate signs until a quarter of a cell covers it.
+- **Who counts as driven out?** A crab that had settled in a hollow, at the moment when no cell is left for it there, whether the water went bad, dried up or was filled in. It counts once a tide. A crab that only wades through bad water doesn't count, nor one that the ebb leaves on a ledge, nor one whose pool is joined to the sea or to another that suits it.
+
 ## The rules
 
-These are proved, of whole numbers, for every call that returns:
+Water under a quarter of a cell deep isn't a pool. These are proved, of whole numbers, for every call that returns:
 
-- **Evaporation removes water and leaves every unit of salt behind.** It takes just the water that's asked for, or all that there is. The salt on the whole shore, dry crusts included, always equals what the sea has brought less what it has taken. Rain, sun, weed and the chisel never change the salt in a column of water.
-- **Separate pools trade nothing until water joins them.** Where there's bare rock between two waters, a step of flowing and mixing leaves exactly as much water, salt, heat and oxygen on each side. The tide touches no column that isn't joined to the sea, and any other change touches one column alone. A trickle over a lip counts as joining.
-- **A crab abandons its pool only when no cell there is within its limits.** While there's such a cell, the crab makes for one, and its step never ends outside the pool. Once there's none, it gives the pool up. Water under a quarter of a cell deep isn't a pool.
+- **Evaporation removes water and leaves every unit of salt behind.** It takes just the water that's asked for, or all that there is. Rain, sun, weed and crabs never change the salt in a column, dry crusts included.
+- **Only the tide changes how much salt the shore has.** In each step of the world, the shore gains 35 parts for each drop of seawater that came in, and loses what was in the water that went out. No water that the tide leaves or takes is saltier or fresher than both the sea and the water that it found.
+- **Separate pools trade nothing until water joins them.** When water flows and mixes, nothing crosses bare rock. Only overflow crosses any lip, even in the rain: no more water leaves a side than stood above the lip, and no water, salt, heat or oxygen leaves a side that stood no higher. The tide touches no column that isn't joined to the sea, and any other change touches one column alone.
+  - A whole step has one wash of the tide and one such flow, and is proved to keep that rule for salt at each lip beyond the sea's edge. The weather adds and removes the other three, so for those it's only tested that a whole step sends nothing uphill.
+- **A crab abandons its pool only when no cell there is within its limits.** In each step of the world, every crab goes by its own species' limits. While its pool has a cell for it, its step never ends outside that pool. If the pool shrinks and leaves it dry, it heads back there. Once there's no such cell, it gives the pool up.
+- **A crab walks toward a cell that suits it,** if the shore has one. Each step takes it at least a thousandth of a cell nearer to the middle of that cell's column, until it's there. It never moves more than a tenth of a cell in a step, even when it has given up. A crab that's falling only drops.
+- **No tool changes any column's water, salt, heat or oxygen,** or the count. Only the bucket touches crabs, one at a time. The page runs the tide, the flow and the crabs only by steps of the world, and changes a column only by those and the tools.
+- **A sign names just the species that the crabs' own rule would keep in its pool,** and says "All can stay" just when that's all three. A cell is judged free of trouble just when it suits all three.
+- **The count gains just the crabs that have lost the pool that they'd settled in,** and starts again at high water. Telling a hollow from a ledge is only tested.
 
 These are only tested:
 
 - Water does flow and mix where it's joined, pools lie level, and the sea rinses them.
 - Rain floats and brine sinks. Shallow pools overheat, shade saves them, and weed uses up oxygen at night.
-- A crab that has given up finds other water, and its body paddles to the depth of the cell that it chose.
-- The tools, the signs and the count of crabs driven out.
-- The sky, rock, shadows, tints, weed and crabs show in the picture. Ornaments such as bubbles and gulls have only been looked at.
+- A falling crab lands. A crab keeps to a goal for long enough to get there, at a lively pace, and its body paddles to the depth of the cell that it chose.
+- What the tools do to the rock, the boulders and the weed.
+- Every pool that's three columns wide gets a sign, with the right heading and number of crabs. The page shows the signs and the count that were worked out, though a sign may be 0.4 seconds old.
+- The sky, rock, shadows, waterline, tints, salt crusts, rain, weed and crabs show in the picture, and a narrow window's slider moves the picture, the signs and the tools together. Steam, bubbles, chips and the salt and oxygen tints are tested without the GPU. Other ornaments, such as gulls, have only been looked at.
 
-It isn't proved that no sum overflows. The rates are chosen to show in a minute what takes hours, and aren't measurements.
+slow/plant_mistakes.py plants 26 mistakes in the picture, one at a time, and expects a test to catch each. It takes about five minutes, so run it by hand after changing those tests.
+
+Indexes and sums are checked as the page runs, so it isn't proved that a step never panics or that no sum overflows. The rates are chosen to show in a minute what takes hours, and aren't measurements.
 
 ## The code
 
-It's all in site/src. rules/ has the water and the crab's rule, with their claims. life/ has the weather, the living things and the tools, and can change the water only through the rules. draw/ has the shaders, starting from scene.stet. play.stet has the page's state and its loop, and app.stet, controls.stet and signs.stet have its views.
+It's all in site/src. rules/ has the water and the crab's rule, with their claims. life/ has the weather, the living things and the tools, and can change the water only through the rules. The claims about a whole step are in its world.stet, and those about the tools in hand.stet. draw/ has the shaders, starting from scene.stet. play.stet has the page's state and its loop, and app.stet, controls.stet and signs.stet have its views.
 
 The page uses Stet's look, icons, tooltips and shortcuts. It leaves out extra/zoomable, because a drag belongs to the tools. A narrow window gets a slider to look along the shore.
