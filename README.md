@@ -32,7 +32,7 @@ Water under a quarter of a cell deep isn't a pool. These are proved, of whole nu
   - A whole step has one wash of the tide and one such flow, and is proved to keep that rule for salt at each lip beyond the sea's edge. The weather adds and removes the other three, so for those it's only tested that a whole step sends nothing uphill.
 - **A crab abandons its pool only when no cell there is within its limits.** In each step of the world, every crab goes by its own species' limits. While its pool has a cell for it, its step never ends outside that pool. If the pool shrinks and leaves it dry, it heads back there. Once there's no such cell, it gives the pool up.
 - **A crab walks toward a cell that suits it,** if the shore has one. Each step takes it at least a thousandth of a cell nearer to the middle of that cell's column, until it's there. It never moves more than a tenth of a cell in a step, even when it has given up. A crab that's falling only drops.
-- **No tool changes any column's water, salt, heat or oxygen,** or the count. Only the bucket touches crabs, one at a time. The page runs the tide, the flow and the crabs only by steps of the world, and changes a column only by those and the tools.
+- **No tool changes any column's water, salt, heat or oxygen,** or the count. Only the bucket touches crabs, one at a time. The page runs the tide, the flow and the crabs only by steps of the world, and changes a column only by those and the tools, short of putting a whole new shore in its place, as Start over does.
 - **A sign names just the species that the crabs' own rule would keep in its pool,** and says "All can stay" just when that's all three. A cell is judged free of trouble just when it suits all three.
 - **The count gains just the crabs that have lost the pool that they'd settled in,** and starts again at high water. Telling a hollow from a ledge is only tested.
 
@@ -42,7 +42,7 @@ These are only tested:
 - Rain floats and brine sinks. Shallow pools overheat, shade saves them, and weed uses up oxygen at night.
 - A falling crab lands. A crab keeps to a goal for long enough to get there, at a lively pace, and its body paddles to the depth of the cell that it chose.
 - What the tools do to the rock, the boulders and the weed.
-- Every pool that's three columns wide gets a sign, with the right heading and number of crabs. The page shows the signs and the count that were worked out, though a sign may be 0.4 seconds old.
+- Which pools get a sign, and its heading and number of crabs. The page shows the signs and the count that were worked out, though a sign may be 0.4 seconds old.
 - The sky, rock, shadows, waterline, tints, salt crusts, rain, weed and crabs show in the picture, and a narrow window's slider moves the picture, the signs and the tools together. Steam, bubbles, chips and the salt and oxygen tints are tested without the GPU. Other ornaments, such as gulls, have only been looked at.
 
 slow/plant_mistakes.py plants 26 mistakes in the picture, one at a time, and expects a test to catch each. It takes about five minutes, so run it by hand after changing those tests.
