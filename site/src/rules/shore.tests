@@ -64,6 +64,18 @@ test "salt doesn't climb over a wall through the rain that's lying on it" {
   expect coast.columns.map(one => one.salt()) == [0, 0, 0, brine, 0]
 }
 
+test "two pools that lie level don't mix through a film on the wall between them" {
+  // Brine and fresh water both stand a tenth of a cell over the wall.
+  var coast = Shore([0, 2 * cell_size, 590_000, 4 * cell_size, 9 * cell_size], 0)
+  coast.change(0, :reshape(9 * cell_size))
+  for (x, drops) in [(1, 400_000), (2, 10_000), (3, 10_000)] { coast.change(x, :rain(drops)) }
+  expect coast.pool_at(1) != coast.pool_at(3)
+  before = copy coast.columns
+  for _ in 0..600 { coast.trade() }
+  expect coast.columns.map(one => one.salt()) == before.map(one => one.salt())
+  expect coast.columns == before
+}
+
 test "the returning sea rinses out a salt crust" {
   var coast = sample.stranded([0, 3, 2, 4])
   coast.change(2, :evaporate(9 * cell_size))
