@@ -86,8 +86,8 @@ spec fn drove_out(before: [Crab], after: [Crab], coast: Shore, id: Int) -> Bool 
   }
 }
 
-// Whether no salt has left any water that stood no higher than its lip, at each lip that the sea
-// hasn't reached. So a pool that's held at both ends loses none, and gains only what spills in.
+// Whether no salt has left any water that had no overflow, at each lip that the sea hasn't
+// reached. So a pool that's held at both ends loses none, and gains only what spills in.
 spec fn lips_hold_salt(before: Shore, after: Shore, sea_edge: Size) -> Bool {
   after.columns.size == before.columns.size and every x in sea_edge + 1..before.columns.size {
     inland_gain = total(after.columns[x..], :salt) - total(before.columns[x..], :salt)

@@ -116,9 +116,14 @@ spec fn is_dam(rock: Column, other: Column) -> Bool {
 }
 
 // How far a column's water stands above the rock that it has to clear to reach a neighbor. It's 0
-// for water that's held behind a lip, however wet that is.
+// for water that's held behind a lip, however wet that is, and for a trickle that has no fall.
 pub spec fn overflow(source: Column, neighbor: Column) -> Int {
-  max(min(source.depth, source.floor + source.depth - neighbor.floor), 0)
+  over_rock = max(min(source.depth, source.floor + source.depth - neighbor.floor), 0)
+  if over_rock >= least_depth or lies_above(source, neighbor) { over_rock } else { 0 }
+}
+
+spec fn lies_above(upper: Column, lower: Column) -> Bool {
+  upper.floor + upper.depth > lower.floor + lower.depth
 }
 
 // Water runs downhill, and neighboring cells trade heat, salt and oxygen.
@@ -137,6 +142,11 @@ pub fn Shore.trade(edit self) {
 
   // That's silent in the rain, when no rock is bare. This holds at every lip, wet or dry.
   claim every x in 1..@columns.size { keeps_lip(old @columns, @columns, x) }
+
+  // Wherever the signs and the crabs see one pool end, nothing passes but what spills downhill.
+  claim every x in 1..@columns.size {
+    if not (old self).is_linked(x - 1) { only_spills(old @columns, @columns, x) }
+  }
 
   sills = List.filled_by(@columns.size - 1, x => Sill(@columns[x], @columns[x + 1]))
   for x in 0..@columns.size - 1 {
@@ -163,6 +173,16 @@ spec fn keeps_lip(before: [Column], after: [Column], x: Int) -> Bool {
       gain = total(after[..x], stuff) - total(before[..x], stuff)
       (landward > 0 or gain >= 0) and (seaward > 0 or gain <= 0)
     }
+}
+
+// Whether all that has crossed between column x and the one before went from the higher water to
+// the lower. So if they lay level, nothing has.
+spec fn only_spills(before: [Column], after: [Column], x: Int) -> Bool {
+  every stuff: Stuff {
+    gain = total(after[..x], stuff) - total(before[..x], stuff)
+    (gain >= 0 or lies_above(before[x - 1], before[x]))
+      and (gain <= 0 or lies_above(before[x], before[x - 1]))
+  }
 }
 
 // The water over the rock between two neighbors, as a step begins. `landward` and `seaward` are the
