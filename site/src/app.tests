@@ -119,15 +119,15 @@ test "at noon a boulder shades a green refuge, and the shallow pool turns pink" 
 
 fn is_salt(found: Color) -> Bool { min(found.r, min(found.g, found.b)) > 225 }
 
-test "the shallow pool dries to a white crust, which the next tide washes away" {
+test "the shallow pool's edge dries to a white crust, which the next tide washes away" {
   set_time_limit(10m)
   tab = open_shore()
-  expect not is_salt(color(tab, 89.5, 23.3))
+  expect not is_salt(color(tab, 93.5, 24.3))
   hurry(tab, 50s)
-  expect is_salt(color(tab, 89.5, 23.3))
-  expect not is_salt(color(tab, 89.5, 22)) and not is_salt(color(tab, 105.5, 31.6))
+  expect is_salt(color(tab, 93.5, 24.3))
+  expect not is_salt(color(tab, 93.5, 23)) and not is_salt(color(tab, 105.5, 31.6))
   hurry(tab, 16s)
-  expect not is_salt(color(tab, 89.5, 23.3))
+  expect not is_salt(color(tab, 93.5, 24.3))
 }
 
 test "weed and crabs are drawn where they are, and again after the GPU is lost" {

@@ -108,5 +108,5 @@ test "each tide's count is of the crabs whose sign stopped saying that they can 
     expect world.driven_out == failed
   }
 
-  expect counts == [7, 0, 4]
+  expect counts == [5, 0, 4]
 }

@@ -190,12 +190,14 @@ spec fn only_spills(before: [Column], after: [Column], x: Int) -> Bool {
 data Sill { landward: Amount, seaward: Amount, drop: Int }
 
 fn Sill.new(a: Column, b: Column) -> Sill {
-  rock = sill(a, b)
-  Sill {
-    landward: max(a.level() - rock, 0).ceil_div(4),
-    seaward: max(b.level() - rock, 0).ceil_div(4),
-    drop: a.level() - b.level(),
-  }
+  Sill { landward: most_to_run(a, b), seaward: most_to_run(b, a), drop: a.level() - b.level() }
+}
+
+// A pool sloshes both ways, but water that's too thin to be one only runs downhill.
+fn most_to_run(source: Column, neighbor: Column) -> Amount {
+  over_rock = max(source.level() - sill(source, neighbor), 0)
+  if over_rock < least_depth and source.level() <= neighbor.level() { return 0 }
+  over_rock.ceil_div(4)
 }
 
 // Runs as much of a current from a to b as the water over the sill allows, and returns that much.
@@ -212,7 +214,7 @@ fn Sill.pass(self, edit a: Column, edit b: Column, current: Int) -> Int {
   if allowed > 0 { b.pour(a.skim(allowed)) }
   if allowed < 0 { a.pour(b.skim(-allowed)) }
 
-  // Two waters mix only if they meet over the sill. A film that drips into a pool doesn't touch it.
+  // Two waters mix only if they're one pool, which is when water may run both ways between them.
   if @landward > 0 and @seaward > 0 { column.mingle(edit a, edit b, sideways_trade) }
   allowed
 }
