@@ -19,6 +19,13 @@ test "the ebb leaves each hollow full to its lip" {
   expect coast.pool_at(4) == Pool { from: 4, to: 5 }
 }
 
+test "a sea that's far below a hollow's lip doesn't draw it down past the lip" {
+  var coast = Shore([0, 8 * cell_size, 7 * cell_size, 9 * cell_size], 830_000)
+  expect coast.sea().has(2)
+  sample.hold_tide(edit coast, 1)
+  expect coast.columns[2].level() >= 8 * cell_size
+}
+
 test "a hollow needs a wall on each side, and a ledge or a slight dip isn't one" {
   floors =
     [0, 50, 20, 20, 60, 58, 60, 70, 70, 90, 80, 75, 90, 30].map(tenths => Amount(tenths * 10_000))
