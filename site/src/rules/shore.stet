@@ -229,6 +229,18 @@ pub fn Shore.wash(edit self, levels: [Int]) -> Traffic {
     identical(@columns[x], (old @columns)[x])
   }
 
+  // It takes no water from behind a lip, and lifts none above the sea.
+  claim every x, before in old @columns {
+    level = @columns[x].floor + @columns[x].depth
+    level <= before.floor + before.depth or level <= levels[x]
+  }
+
+  claim every x, before in old @columns {
+    every lip in (old @columns)[..x] {
+      @columns[x].depth >= min(before.depth, lip.floor - before.floor)
+    }
+  }
+
   // The shore gains just the seawater that came in, and loses just the water that went out.
   claim every stuff: Stuff {
     total(@columns, stuff) == total(old @columns, stuff) + result.gain(stuff)
