@@ -256,10 +256,20 @@ pub fn Shore.wash(edit self, levels: [Int]) -> Traffic {
     }
   }
 
-  var traffic = Traffic {}
+  var traffic = Traffic {}, lip = 0
   for x in 0..@sea().to {
+    invariant every rock in (old @columns)[..x] { rock.floor <= lip }
+    invariant every done in 0..x {
+      every rock in (old @columns)[..done] {
+        @columns[done].depth
+          >= min((old @columns)[done].depth, rock.floor - (old @columns)[done].floor)
+      }
+    }
+
     edit washed = @columns[x]
-    passed = washed.wash((levels[x] - washed.level()) / 8, surf_trade)
+    lip = max(lip, washed.floor)
+    over_lip = max(washed.level() - lip, 0)
+    passed = washed.wash(max((levels[x] - washed.level()) / 8, -over_lip), surf_trade)
     traffic.drops_in += passed.drops_in
     traffic.water_out.add(passed.water_out)
   }
