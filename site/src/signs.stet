@@ -100,15 +100,13 @@ view PoolSign(report: Report) {
 pub view Probe() {
   place = play.pointer else return
   cell = survey.water_at(play.seashore, framing.to_world(play.camera, place)) else return
+  reading = survey.Reading(cell)
 
   <p
     class="probe {survey.trouble_in(cell).verdict.name}"
     style.--x="{F64(place.x) * 100.0}%"
     style.top="{F64(place.y) * 100.0}%"
   >
-    "{reading(cell.heat, cell.volume)}°C · {reading(cell.salt, cell.volume)}‰ salt · "
-    "{reading(cell.oxygen, cell.volume)}% oxygen"
+    "{reading.degrees}°C · {reading.salinity}‰ salt · {reading.oxygen}% oxygen"
   </p>
 }
-
-fn reading(amount: Int, volume: Int) -> Int { (amount + volume / 2) / volume }

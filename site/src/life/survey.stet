@@ -107,3 +107,18 @@ pub fn water_at(world: World, point: Vec2) -> Water? {
   cell = try stack.cell_at(point.y.to_int_clamped())
   if cell.volume > 0 { cell } else { none }
 }
+
+// What the probe says of a cell, in whole degrees, parts per thousand and percent.
+pub data Reading { degrees: Int, salinity: Int, oxygen: Int }
+
+pub fn Reading.new(cell: Water) -> Reading {
+  require cell.volume > 0
+
+  Reading {
+    degrees: nearest(cell.heat, cell.volume),
+    salinity: nearest(cell.salt, cell.volume),
+    oxygen: nearest(cell.oxygen, cell.volume),
+  }
+}
+
+fn nearest(amount: Int, volume: Int) -> Int { (amount + volume / 2) / volume }

@@ -46,3 +46,14 @@ test "a sign names just the crabs that stay in its pool" {
   expect signs
     == ["All can stay", "Only green and purple can stay", "Only green can stay", "None can stay"]
 }
+
+test "the probe rounds to the nearest figure, but never back inside a crab's limits" {
+  expect Reading(Water { volume: 10, heat: 144, salt: 346, oxygen: 995 })
+    == Reading { degrees: 14, salinity: 35, oxygen: 100 }
+
+  // A red crab's card says 30 to 43 parts of salt, at most 26 degrees and at least 45% oxygen.
+  expect Reading(Water { volume: 10, heat: 264, salt: 434, oxygen: 446 })
+    == Reading { degrees: 27, salinity: 44, oxygen: 44 }
+  expect Reading(Water { volume: 10, heat: 260, salt: 296, oxygen: 450 })
+    == Reading { degrees: 26, salinity: 29, oxygen: 45 }
+}
