@@ -114,6 +114,19 @@ pub data Reading { degrees: Int, salinity: Int, oxygen: Int }
 pub fn Reading.new(cell: Water) -> Reading {
   require cell.volume > 0
 
+  // Each figure is less than one away from the truth.
+  claim (result.degrees * cell.volume - cell.heat).abs() < cell.volume
+  claim (result.salinity * cell.volume - cell.salt).abs() < cell.volume
+  claim (result.oxygen * cell.volume - cell.oxygen).abs() < cell.volume
+
+  // A child who holds the figures against a crab's card gets the same answer as the crab.
+  claim every species: Species {
+    (species.least_salt <= result.salinity <= species.most_salt
+        and result.degrees <= species.most_degrees
+        and result.oxygen >= species.least_oxygen)
+      == (species.bounds().judge(cell) == :livable)
+  }
+
   Reading {
     degrees: nearest(cell.heat, cell.volume),
     salinity: nearest(cell.salt, cell.volume),
