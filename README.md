@@ -34,6 +34,7 @@ Water under a quarter of a cell deep isn't a pool. These are proved, of whole nu
 - **A crab walks toward a cell that suits it,** if the shore has one. Each step takes it at least a thousandth of a cell nearer to the middle of that cell's column, until it's there. It never moves more than a tenth of a cell in a step, even when it has given up. A crab that's falling only drops.
 - **No tool changes any column's water, salt, heat or oxygen,** or the count. Only the bucket touches crabs, one at a time. The page runs the tide, the flow and the crabs only by steps of the world, and changes a column only by those and the tools, short of putting a whole new shore in its place, as Start over does.
 - **A sign names just the species that the crabs' own rule would keep in its pool,** and says "All can stay" just when that's all three. A cell is judged free of trouble just when it suits all three.
+- **The probe's figures are within a crab's limits just when the cell is,** and each is less than one from the truth.
 - **The count gains just the crabs that have lost the pool that they'd settled in,** and starts again at high water. Telling a hollow from a ledge is only tested.
 
 These are only tested:

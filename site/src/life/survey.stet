@@ -127,11 +127,22 @@ pub fn Reading.new(cell: Water) -> Reading {
       == (species.bounds().judge(cell) == :livable)
   }
 
-  Reading {
-    degrees: nearest(cell.heat, cell.volume),
-    salinity: nearest(cell.salt, cell.volume),
-    oxygen: nearest(cell.oxygen, cell.volume),
+  (degrees, salinity, oxygen) = (
+    nearest(cell.heat, cell.volume),
+    nearest(cell.salt, cell.volume),
+    nearest(cell.oxygen, cell.volume),
+  )
+
+  // A figure that would be rounded back onto a limit is rounded the other way.
+  var reading = Reading { degrees, salinity, oxygen }
+  for species in Species.all {
+    if degrees == species.most_degrees { reading.degrees = cell.heat.ceil_div(cell.volume) }
+    if salinity == species.most_salt { reading.salinity = cell.salt.ceil_div(cell.volume) }
+    if salinity == species.least_salt { reading.salinity = cell.salt / cell.volume }
+    if oxygen == species.least_oxygen { reading.oxygen = cell.oxygen / cell.volume }
   }
+
+  reading
 }
 
 fn nearest(amount: Int, volume: Int) -> Int { (amount + volume / 2) / volume }
