@@ -110,6 +110,12 @@ test "one press plants weed, and the next pulls it up" {
   expect seashore.weeds == World().weeds
 }
 
+test "a press at the edge of a plant pulls it up" {
+  var seashore = World()
+  _ = press(edit seashore, :weed, vec2(28.8, 12))
+  expect seashore.weeds.map(plant => plant.column) == [3, 6, 10, 54, 56, 58]
+}
+
 test "the bucket runs out, and a crab can be scooped back into it" {
   var seashore = World()
   for turn in 0..15 { _ = press(edit seashore, :bucket, vec2(F32(turn) * 5, 50)) }
