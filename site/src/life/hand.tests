@@ -116,6 +116,19 @@ test "a press at the edge of a plant pulls it up" {
   expect seashore.weeds.map(plant => plant.column) == [3, 6, 10, 54, 56, 58]
 }
 
+test "wherever it lands, a press plants one weed or pulls up some" (places: List<u8>) {
+  var seashore = World()
+  for place in places {
+    before = copy seashore.weeds
+    grip = press(edit seashore, :weed, vec2(F32(place) * 0.47 - 4, 20))
+    if grip == :planting {
+      expect seashore.weeds.size == before.size + 1 and seashore.weeds[..before.size] == before
+    } else {
+      expect seashore.weeds.size < before.size and seashore.weeds.all(plant => before.has(plant))
+    }
+  }
+}
+
 test "the bucket runs out, and a crab can be scooped back into it" {
   var seashore = World()
   for turn in 0..15 { _ = press(edit seashore, :bucket, vec2(F32(turn) * 5, 50)) }
