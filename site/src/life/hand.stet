@@ -55,7 +55,7 @@ pub fn press(edit seashore: World, tool: Tool, at: Vec2) -> Grip {
     :chisel => :chipping
     :mortar => :filling
     :boulders => grasp(seashore, at)
-    :weed => if seashore.weeds.any(plant => is_near(plant, at, 1.2)) { :pulling } else { :planting }
+    :weed => if seashore.weeds.any(plant => is_near(plant, at)) { :pulling } else { :planting }
     :bucket => :idle
   }
 
@@ -78,7 +78,7 @@ pub fn Grip.work(self, edit seashore: World, at: Vec2) {
     :filling => fill(edit seashore, at)
     :carrying(index) => seashore.boulders[index].carry_toward(at)
     :planting => sow(edit seashore, at)
-    :pulling => seashore.weeds.retain(plant => not is_near(plant, at, 1.2))
+    :pulling => seashore.weeds.retain(plant => not is_near(plant, at))
   }
 }
 
@@ -113,12 +113,13 @@ fn grasp(seashore: World, at: Vec2) -> Grip {
   :carrying(index)
 }
 
-fn is_near(plant: Weed, at: Vec2, reach: F32) -> Bool {
-  (slab.middle_of(plant.column) - clamp(at.x, 0, F32(slab.width))).abs() < reach
+// Whether a press would pull this plant up, and so can't plant another.
+fn is_near(plant: Weed, at: Vec2) -> Bool {
+  (slab.middle_of(plant.column) - clamp(at.x, 0, F32(slab.width))).abs() < 1.5
 }
 
 fn sow(edit seashore: World, at: Vec2) {
-  if seashore.weeds.any(plant => is_near(plant, at, 1.5)) { return }
+  if seashore.weeds.any(plant => is_near(plant, at)) { return }
   seashore.weeds.push(Weed { column: slab.column_at(at.x) })
 }
 
