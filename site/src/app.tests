@@ -194,6 +194,36 @@ test "a boulder follows the hand, and a crab comes out of the bucket" {
   expect tab.texts(css(".count")) == ["12"]
 }
 
+fn finger_down(tab: BrowserTab, finger: Int, x: F32, y: F32) {
+  (across, down) = pixel_of(x, y)
+  tab.finger_down(css("canvas"), across, down, finger: finger)
+}
+
+fn finger_move(tab: BrowserTab, finger: Int, x: F32, y: F32) {
+  (across, down) = pixel_of(x, y)
+  tab.finger_move(css("canvas"), across, down, finger: finger)
+}
+
+// Whether a boulder hangs here, in front of the blue sea.
+fn shows_boulder(tab: BrowserTab, x: F32, y: F32) -> Bool {
+  found = color(tab, x, y - 0.5)
+  (found.b - found.r).abs() < 30
+}
+
+test "a second finger's tap doesn't take a boulder out of the first one's hold" {
+  set_time_limit(10m)
+  tab = open_shore()
+  tab.set_gpu_drawing(false)
+  tab.click("Pause")
+  tab.click("Rocks")
+  finger_down(tab, 1, 73, 25)
+  finger_down(tab, 2, 10, 30)
+  tab.finger_up(finger: 2)
+  finger_move(tab, 1, 45, 30)
+  run(tab, 1s)
+  expect shows_boulder(tab, 45, 30)
+}
+
 test "the probe reads water and not rock, and a crab's card gives its limits" {
   set_time_limit(10m)
   tab = open_shore()
