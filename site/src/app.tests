@@ -224,6 +224,38 @@ test "a second finger's tap doesn't take a boulder out of the first one's hold" 
   expect shows_boulder(tab, 45, 30)
 }
 
+// Every order in which two fingers can each land, move and lift, with the first landing first.
+const turn_orders = [
+  "111222", "112122", "112212", "112221", "121122", "121212", "121221", "122112", "122121",
+  "122211",
+]
+
+test "in whatever order two fingers act, each carries its own boulder" {
+  set_time_limit(10m)
+  tab = open_shore()
+  tab.click("Pause")
+  tab.click("Rocks")
+  var from = [vec2(73, 25), vec2(38, 20)]
+  for round, order in turn_orders {
+    to = if round % 2 == 0 { [vec2(45, 30), vec2(10, 30)] } else { [vec2(60, 30), vec2(25, 30)] }
+    tab.set_gpu_drawing(false)
+    for turn, digit in order.bytes {
+      hand = if digit == '1' { 0 } else { 1 }
+      match order.bytes[..turn].count(earlier => earlier == digit) {
+        0 => finger_down(tab, hand + 1, from[hand].x, from[hand].y)
+        1 => finger_move(tab, hand + 1, to[hand].x, to[hand].y)
+        else => tab.finger_up(finger: hand + 1)
+      }
+
+      wait(300ms)
+    }
+
+    run(tab, 0s)
+    expect to.all(place => shows_boulder(tab, place.x, place.y))
+    from = to
+  }
+}
+
 test "the probe reads water and not rock, and a crab's card gives its limits" {
   set_time_limit(10m)
   tab = open_shore()
