@@ -33,11 +33,11 @@ view Page() {
       aria-label="A slab of rocky coast, cut open to show its tide pools and the crabs in them."
       class="with-{play.tool.name}"
       on.mount={play.show_on(element)}
-      on.pointerdown={if event.button == 0 { play.press(place_of(event)) }}
-      on.pointermove={play.point_at(place_of(event))}
-      on.pointerup={play.let_go()}
-      on.pointercancel={play.let_go()}
-      on.pointerleave={play.point_at(none)}
+      on.pointerdown={if event.button == 0 { play.press(event.id, place_of(event)) }}
+      on.pointermove={play.point_at(event.id, place_of(event))}
+      on.pointerup={play.let_go(event.id)}
+      on.pointercancel={play.let_go(event.id)}
+      on.pointerleave={play.point_away()}
     ></canvas>
     if play.has_gpu == false {
       <p class="no-gpu">"This shore needs a browser that has WebGPU."</p>

@@ -29,14 +29,16 @@ pub var lens = Lens.refuges
 pub var has_gpu: Bool? = none
 var screen: HTMLCanvasElement? = none
 var aspect: F32 = 1.6
-var grip = Grip.idle
 
-// The pointer's place in the window.
+// Each pointer that's down has a hold of its own, since several children may touch the screen.
+data Hold { place: Vec2, grip: Grip }
+var holds = Map<Int, Hold>()
+
+// The place in the window that was last pointed at.
 pub var pointer: Vec2? = none
 
 pub live camera = framing.camera(@aspect, F32(@pan_percent) / 100)
 pub live is_cropped = @camera.size.x < F32(slab.width) - 1
-live hand_at = @pointer.map(place => framing.to_world(@camera, place))
 
 // ## Input
 
@@ -51,12 +53,18 @@ pub fn toggle_pace(chosen: Pace) {
 pub fn pan_to(percent: Int) { @pan_percent = percent }
 pub fn call_shower() { @seashore.sky.call_shower() }
 pub fn start_over() { @seashore = World() }
-pub fn point_at(place: Vec2?) { @pointer = place }
-pub fn let_go() { @grip = :idle }
+pub fn point_away() { @pointer = none }
+pub fn let_go(id: Int) { _ = @holds.swap_remove(id) }
 
-pub fn press(place: Vec2) {
+pub fn point_at(id: Int, place: Vec2) {
   @pointer = place
-  @grip = hand.press(edit @seashore, @tool, framing.to_world(@camera, place))
+  if edit @holds.get(id) is some(hold) { hold.place = place }
+}
+
+pub fn press(id: Int, place: Vec2) {
+  @pointer = place
+  grip = hand.press(edit @seashore, @tool, framing.to_world(@camera, place))
+  @holds[id] = Hold { place, grip }
 }
 
 // ## The loop
@@ -107,12 +115,12 @@ task animate {
 // The tools work at the same rate however fast time runs, and even while it's paused.
 fn step() {
   for _ in 0..@pace.steps { @seashore.step() }
-  if @hand_at is some(at) { @grip.work(edit @seashore, at) }
+  for _, hold in @holds { hold.grip.work(edit @seashore, framing.to_world(@camera, hold.place)) }
 }
 
 fn draw(canvas: HTMLCanvasElement, dye: Dye) {
   graphics.resize_to_display(canvas, most_pixels: 2_600_000)
   @aspect = F32(max(canvas.width, 1)) / F32(max(canvas.height, 1))
-  chisel = if @grip == :chipping { @hand_at } else { none }
-  scene.draw(@seashore, dye, chisel, canvas, @camera)
+  chisels = @holds.values().filter(hold => hold.grip == :chipping).map(hold => framing.to_world(@camera, hold.place))
+  scene.draw(@seashore, dye, chisels, canvas, @camera)
 }

@@ -19,7 +19,7 @@ import ./weeds { Tuft }
 // What the layers of one frame share.
 type Stage { glow: Light, outlines: Grid<Outline>, boulders: gpu.Buffer<Boulder> }
 
-pub fn draw(seen: World, dye: Dye, chisel: Vec2?, canvas: HTMLCanvasElement, camera: Camera2d) {
+pub fn draw(seen: World, dye: Dye, chisels: [Vec2], canvas: HTMLCanvasElement, camera: Camera2d) {
   frame = Frame.new(canvas)
   glow = Light(seen.sky, camera.size.x / F32(frame.width))
   stage = Stage {
@@ -36,7 +36,7 @@ pub fn draw(seen: World, dye: Dye, chisel: Vec2?, canvas: HTMLCanvasElement, cam
     stage.draw_weeds(edit pass, seen)
     stage.draw_face(edit pass)
     stage.draw_crabs(edit pass, seen)
-    stage.draw_specks(edit pass, seen, chisel)
+    stage.draw_specks(edit pass, seen, chisels)
   })
 }
 
@@ -92,8 +92,8 @@ fn Stage.draw_crabs(self, edit pass: RenderPass, seen: World) {
   )
 }
 
-fn Stage.draw_specks(self, edit pass: RenderPass, seen: World, chisel: Vec2?) {
-  flying = gpu.Buffer.of(specks.gather(seen, chisel))
+fn Stage.draw_specks(self, edit pass: RenderPass, seen: World, chisels: [Vec2]) {
+  flying = gpu.Buffer.of(specks.gather(seen, chisels))
   pass.draw_quads(
     flying,
     :alpha,

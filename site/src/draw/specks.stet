@@ -16,9 +16,9 @@ pub data Speck {
   blur: F32 = 0,
 }
 
-// `chisel` is where the rock is being chipped, if it is.
-pub fn gather(seen: World, chisel: Vec2?) -> List<Speck> {
-  rain(seen) + steam(seen) + bubbles(seen) + (chisel.map(at => chips(seen, at)) else [])
+// `chisels` are the places where the rock is being chipped.
+pub fn gather(seen: World, chisels: [Vec2]) -> List<Speck> {
+  rain(seen) + steam(seen) + bubbles(seen) + chisels.flat_map(at => chips(seen, at))
 }
 
 // Runs from 0 to 1 over and over, and each seed is out of step with the others.

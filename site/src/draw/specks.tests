@@ -21,9 +21,9 @@ fn shows(speck: Speck, seen: World) -> Bool {
 
 test "steam, bubbles and chips are all among the specks that show" {
   noon = sample.after(25)
-  drawn = gather(noon, vec2(43, 20)).filter(speck => shows(speck, noon))
+  drawn = gather(noon, [vec2(43, 20)]).filter(speck => shows(speck, noon))
   expect drawn.any(speck => speck.blur > 0 and 84 < speck.at.x < 92)
   expect drawn.any(speck => speck.is_hollow and speck.at.x < 12)
   expect drawn.count(speck => speck.blur == 0 and not speck.is_hollow and 37 < speck.at.x < 49) > 10
-  expect gather(noon, none).all(speck => speck.blur > 0 or speck.is_hollow)
+  expect gather(noon, []).all(speck => speck.blur > 0 or speck.is_hollow)
 }
