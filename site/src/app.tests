@@ -256,6 +256,23 @@ test "in whatever order two fingers act, each carries its own boulder" {
   }
 }
 
+test "Start over asks first, and a no keeps what was made" {
+  set_time_limit(10m)
+  tab = open_shore()
+  tab.set_gpu_drawing(false)
+  tab.click("Crabs")
+  point_at(tab, 10, 40)
+  tab.pointer_down()
+  tab.pointer_up()
+  tab.click("Start over")
+  expect tab.texts(css(".count")) == ["11"]
+  tab.click("Keep this one")
+  expect tab.texts(css(".count")) == ["11"]
+  tab.click("Start over")
+  tab.click("Get a new shore")
+  expect tab.texts(css(".count")) == ["12"]
+}
+
 test "the probe reads water and not rock, and a crab's card gives its limits" {
   set_time_limit(10m)
   tab = open_shore()
