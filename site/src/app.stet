@@ -1,6 +1,7 @@
 // The page: the shore fills the window, and the signs and controls float over it.
 import browser
 import shading { Vec2, vec2 }
+import widgets/dialog
 import widgets/shortcuts
 import widgets/tooltips
 import ./controls
@@ -16,6 +17,9 @@ claim never uses shore.Shore.wash except [world.World.step]
 claim never uses shore.Shore.trade except [world.World.step]
 claim never uses shore.Shore.change except [world.World.step, hand.press, hand.Grip.work]
 claim never uses walker.Walker.step except [world.World.step]
+
+// No handler or task starts over without asking.
+claim before play.start_over() { dialog.confirm returned true }
 
 fn place_of(event: PointerEvent) -> Vec2 {
   vec2(F32(event.x / max(event.width, 1.0)), F32(event.y / max(event.height, 1.0)))
