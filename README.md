@@ -32,7 +32,7 @@ Water under a quarter of a cell deep isn't a pool. These are proved, of whole nu
   - A whole step has one wash of the tide and one such flow, and is proved to keep that rule for salt at each lip beyond the sea's edge. The weather adds and removes the other three, so for those it's only tested that a whole step sends nothing uphill.
 - **A crab abandons its pool only when no cell there is within its limits.** In each step of the world, every crab goes by its own species' limits. While its pool has a cell for it, its step never ends outside that pool. If the pool shrinks and leaves it dry, it heads back there. Once there's no such cell, it gives the pool up.
 - **A crab walks toward a cell that suits it,** if the shore has one. Each step takes it at least a thousandth of a cell nearer to the middle of that cell's column, until it's there. It never moves more than a tenth of a cell in a step, even when it has given up. A crab that's falling only drops.
-- **No tool changes any column's water, salt, heat or oxygen,** or the count. Only the bucket touches crabs, one at a time. The page runs the tide, the flow and the crabs only by steps of the world, and changes a column only by those and the tools, short of putting a whole new shore in its place, as Start over does.
+- **No tool changes any column's water, salt, heat or oxygen,** or the count. Only the bucket touches crabs, one at a time. The page runs the tide, the flow and the crabs only by steps of the world, and changes a column only by those and the tools, short of putting a whole new shore in its place, as Start over does. That's never called without a yes.
 - **A sign names just the species that the crabs' own rule would keep in its pool,** and says "All can stay" just when that's all three. A cell is judged free of trouble just when it suits all three.
 - **The probe's figures are within a crab's limits just when the cell is,** and each is less than one from the truth.
 - **The count gains just the crabs that have lost the pool that they'd settled in,** and starts again at high water. Telling a hollow from a ledge is only tested.
@@ -54,4 +54,4 @@ Indexes and sums are checked as the page runs, so it isn't proved that a step ne
 
 It's all in site/src. rules/ has the water and the crab's rule, with their claims. life/ has the weather, the living things and the tools, and can change the water only through the rules. The claims about a whole step are in its world.stet, and those about the tools in hand.stet. draw/ has the shaders, starting from scene.stet. play.stet has the page's state and its loop, and app.stet, controls.stet and signs.stet have its views.
 
-The page uses Stet's look, icons, tooltips and shortcuts. It leaves out extra/zoomable, because a drag belongs to the tools. A narrow window gets a slider to look along the shore.
+The page uses Stet's look, icons, dialog, tooltips and shortcuts. It leaves out extra/zoomable, because a drag belongs to the tools. A narrow window gets a slider to look along the shore.

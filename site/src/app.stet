@@ -56,6 +56,7 @@ view Page() {
         <controls.Dyes/>
       </footer>
     }
+    <dialog.ConfirmDialog/>
     <tooltips.Tooltips/>
   </main>
 }

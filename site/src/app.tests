@@ -191,6 +191,7 @@ test "a boulder follows the hand, and a crab comes out of the bucket" {
   expect shows_near(tab, 20, 30, is_purple_shell)
   expect shows_near(tab, 30, 30, is_red_shell)
   tab.click("Start over")
+  tab.click("Get a new shore")
   expect tab.texts(css(".count")) == ["12"]
 }
 

@@ -1,5 +1,6 @@
 // The tools, the dyes, and the buttons for time and weather.
 import icons { Icon }
+import widgets/dialog
 import widgets/shortcuts { Command }
 import ./draw/tint { Lens }
 import ./life/hand { Tool }
@@ -85,6 +86,20 @@ pub view Dyes() {
   </section>
 }
 
+action ask_to_start_over() {
+  skip if running
+
+  is_sure = await dialog.confirm(
+    "Start over?",
+    detail: "The pools that you've made will be gone.",
+    accept: "Get a new shore",
+    decline: "Keep this one",
+    is_destructive: true,
+  )
+
+  if is_sure { play.start_over() }
+}
+
 pub view Time() {
   live is_showery = play.seashore.sky.is_showery()
 
@@ -107,7 +122,7 @@ pub view Time() {
       aria-pressed={play.pace == :hurried}
       on.click={play.toggle_pace(:hurried)}
     />
-    <IconButton label="Start over" icon={icons.rotate_ccw} on.click={play.start_over()}/>
+    <IconButton label="Start over" icon={icons.rotate_ccw} on.click={ask_to_start_over()}/>
   </section>
 }
 

@@ -115,12 +115,16 @@ task animate {
 // The tools work at the same rate however fast time runs, and even while it's paused.
 fn step() {
   for _ in 0..@pace.steps { @seashore.step() }
-  for _, hold in @holds { hold.grip.work(edit @seashore, framing.to_world(@camera, hold.place)) }
+  for _, hold in @holds {
+    hold.grip.work(edit @seashore, framing.to_world(@camera, hold.place))
+  }
 }
 
 fn draw(canvas: HTMLCanvasElement, dye: Dye) {
   graphics.resize_to_display(canvas, most_pixels: 2_600_000)
   @aspect = F32(max(canvas.width, 1)) / F32(max(canvas.height, 1))
-  chisels = @holds.values().filter(hold => hold.grip == :chipping).map(hold => framing.to_world(@camera, hold.place))
+  chisels = @holds.values()
+    .filter(hold => hold.grip == :chipping)
+    .map(hold => framing.to_world(@camera, hold.place))
   scene.draw(@seashore, dye, chisels, canvas, @camera)
 }
