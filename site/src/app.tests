@@ -287,6 +287,33 @@ test "the probe reads water and not rock, and a crab's card gives its limits" {
   expect tab.is_visible("It needs 30 to 43‰ salt, at most 26°C, and at least 45% oxygen.")
 }
 
+// The keys' hand starts in the middle of the window, at about (56, 29), and moves a cell at a time.
+fn steer(tab: BrowserTab, across: Int, up: Int) {
+  tab.set_gpu_drawing(false)
+  for _ in 0..across.abs() {
+    tab.press(if across < 0 { "left" } else { "right" })
+  }
+
+  for _ in 0..up.abs() {
+    tab.press(if up < 0 { "down" } else { "up" })
+  }
+}
+
+test "the arrow keys point at water, and stop at the window's edge" {
+  set_time_limit(10m)
+  tab = open_shore()
+  tab.press("tab")
+  steer(tab, -41, -11)
+  expect tab.texts(css(".probe")) == ["14°C · 35‰ salt · 100% oxygen"]
+  mark = tab.bounding_box(css(".cursor"))
+  expect (mark.x + mark.width / 2.0 - pixel_of(15, 18).0).abs() < 4.0
+  expect (mark.y + mark.height / 2.0 - pixel_of(15, 18).1).abs() < 4.0
+
+  steer(tab, -20, 0)
+  steer(tab, 44, 0)
+  expect tab.count(css(".probe")) == 0
+}
+
 test "a shower grays the sky, streaks the air and floats on the shallow pool" {
   set_time_limit(10m)
   tab = open_shore()
