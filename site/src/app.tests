@@ -1,6 +1,7 @@
 import shading { vec2 }
 import test_tabs { BrowserTab, css, open_blank_tab, open_tab, wait }
 import ./draw/framing
+import ./life/hand { Tool }
 
 with test_tabs
 
@@ -241,11 +242,11 @@ test "in whatever order two fingers act, each carries its own boulder" {
     to = if round % 2 == 0 { [vec2(45, 30), vec2(10, 30)] } else { [vec2(60, 30), vec2(25, 30)] }
     tab.set_gpu_drawing(false)
     for turn, digit in order.bytes {
-      hand = if digit == '1' { 0 } else { 1 }
+      side = if digit == '1' { 0 } else { 1 }
       match order.bytes[..turn].count(earlier => earlier == digit) {
-        0 => finger_down(tab, hand + 1, from[hand].x, from[hand].y)
-        1 => finger_move(tab, hand + 1, to[hand].x, to[hand].y)
-        else => tab.finger_up(finger: hand + 1)
+        0 => finger_down(tab, side + 1, from[side].x, from[side].y)
+        1 => finger_move(tab, side + 1, to[side].x, to[side].y)
+        else => tab.finger_up(finger: side + 1)
       }
 
       wait(300ms)
@@ -312,6 +313,59 @@ test "the arrow keys point at water, and stop at the window's edge" {
   steer(tab, -20, 0)
   steer(tab, 44, 0)
   expect tab.count(css(".probe")) == 0
+}
+
+fn hold_key(tab: BrowserTab, key: Str) {
+  tab.key_down(key)
+  run(tab, 1s)
+  tab.key_up(key)
+}
+
+test "every tool can be used with the keyboard alone" {
+  set_time_limit(10m)
+  tab = open_shore()
+  tab.press("tab")
+  for tool in Tool.all {
+    tab.press("{Int(tool) + 1}")
+    match tool {
+      :chisel => {
+        steer(tab, -13, -17)
+        hold_key(tab, "space")
+        expect color(tab, 43, 14).b > color(tab, 43, 14).r + 30
+      }
+      :mortar => {
+        hold_key(tab, "enter")
+        expect color(tab, 43, 14).r > color(tab, 43, 14).b
+      }
+      :boulders => {
+        steer(tab, 30, 13)
+        tab.key_down("space")
+        steer(tab, -28, 5)
+        run(tab, 500ms)
+        expect shows_boulder(tab, 45, 30)
+
+        // A key that's let go elsewhere is never heard, so losing the focus has to let go.
+        tab.focus("Pause")
+        tab.focus(css("canvas"))
+        run(tab, 1s)
+        expect not shows_boulder(tab, 45, 30)
+        tab.key_up("space")
+      }
+      :weed => {
+        steer(tab, -42, -26)
+        expect color(tab, 3.5, 4).g > color(tab, 3.5, 4).b + 20
+        hold_key(tab, "space")
+        expect color(tab, 3.5, 4).g < color(tab, 3.5, 4).b
+      }
+      :bucket => {
+        steer(tab, 0, 30)
+        tab.key_down("space")
+        tab.key_repeat("space")
+        tab.key_up("space")
+        expect tab.texts(css(".count")) == ["11"]
+      }
+    }
+  }
 }
 
 test "a shower grays the sky, streaks the air and floats on the shallow pool" {
