@@ -7,6 +7,7 @@ Every 80 seconds the tide goes out and strands the pools. The sun turns shallow 
 - **Chip** a hollow, or **fill** one in. A hollow that's chipped above the tide stays dry until water reaches it.
 - Drag the **rocks** to shade a pool, plant or pull **weed**, and let more **crabs** out of the bucket. The keys 1 to 5 choose these tools.
 - Point at water to read it, or tint the pools by heat, salt or oxygen alone.
+- With a keyboard, Tab to the shore, point with the arrows and hold Space or Enter to press. On a touch screen, each finger works by itself.
 - Call a shower, pause, or hurry time along.
 
 Run it with:

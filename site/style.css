@@ -13,6 +13,9 @@ main { color: var(--shell); user-select: none; }
 main p { margin: 0; }
 canvas { position: fixed; inset: 0; width: 100%; height: 100%; touch-action: none; cursor: crosshair; }
 canvas.with-boulders { cursor: grab; }
+.cursor { position: fixed; display: none; width: 22px; height: 22px; border: 3px solid var(--sand); border-radius: 50%; outline: 2px solid var(--slate); translate: -50% -50%; pointer-events: none; }
+.cursor small { position: absolute; top: 26px; left: 50%; padding: 0 6px; border-radius: 8px; background: var(--slate); color: var(--shell); white-space: nowrap; translate: -50% 0; }
+canvas:focus ~ .cursor { display: block; }
 .no-gpu { position: fixed; inset: 45% 1rem auto; text-align: center; }
 
 /* Buttons */

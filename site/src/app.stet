@@ -25,6 +25,19 @@ fn place_of(event: PointerEvent) -> Vec2 {
   vec2(F32(event.x / max(event.width, 1.0)), F32(event.y / max(event.height, 1.0)))
 }
 
+fn is_press(event: KeyEvent) -> Bool { event.key == " " or event.key == "Enter" }
+
+fn hear_key(event: KeyEvent) {
+  if event.alt or event.ctrl or event.meta { return }
+  match event.key {
+    "ArrowLeft" => play.move_cursor(vec2(-1, 0))
+    "ArrowRight" => play.move_cursor(vec2(1, 0))
+    "ArrowUp" => play.move_cursor(vec2(0, 1))
+    "ArrowDown" => play.move_cursor(vec2(0, -1))
+    else => if is_press(event) and not event.repeat { play.press_cursor() }
+  }
+}
+
 view Page() {
   var keys = shortcuts.Listener()
 
@@ -32,8 +45,10 @@ view Page() {
     class="dark"
     on.keydown={if @keys.press(event, controls.commands) is some(tool) { play.choose_tool(tool) }}
   >
+    // A click doesn't give it the focus, so that the keyboard's cursor stays out of a mouse's way.
     <canvas
-      role="img"
+      role="application"
+      tabindex="0"
       aria-label="A slab of rocky coast, cut open to show its tide pools and the crabs in them."
       class="with-{play.tool.name}"
       on.mount={play.show_on(element)}
@@ -42,12 +57,20 @@ view Page() {
       on.pointerup={play.let_go(event.id)}
       on.pointercancel={play.let_go(event.id)}
       on.pointerleave={play.point_away()}
+      on.mousedown={event.prevent_default()}
+      on.keydown={hear_key(event)}
+      on.keyup={if is_press(event) { play.let_go_cursor() }}
+      on.blur={
+        play.let_go_cursor()
+        play.point_away()
+      }
     ></canvas>
     if play.has_gpu == false {
       <p class="no-gpu">"This shore needs a browser that has WebGPU."</p>
     } else {
       <signs.PoolSigns/>
       <signs.Probe/>
+      <controls.Cursor/>
       <signs.Heading/>
       <controls.Time/>
       <footer class="dock">

@@ -2,7 +2,7 @@
 import browser
 import gpu
 import graphics
-import shading { Vec2 }
+import shading { Vec2, vec2 }
 import ./draw/framing
 import ./draw/scene
 import ./draw/tint { Dye, Lens }
@@ -37,6 +37,10 @@ var holds = Map<Int, Hold>()
 // The place in the window that was last pointed at.
 pub var pointer: Vec2? = none
 
+// The keyboard is one more pointer, which is at `cursor`. No browser gives a pointer this id.
+const keyboard = -9
+pub var cursor = vec2(0.5, 0.5)
+
 pub live camera = framing.camera(@aspect, F32(@pan_percent) / 100)
 pub live is_cropped = @camera.size.x < F32(slab.width) - 1
 
@@ -65,6 +69,14 @@ pub fn press(id: Int, place: Vec2) {
   @pointer = place
   grip = hand.press(edit @seashore, @tool, framing.to_world(@camera, place))
   @holds[id] = Hold { place, grip }
+}
+
+pub fn press_cursor() { press(keyboard, @cursor) }
+pub fn let_go_cursor() { let_go(keyboard) }
+
+pub fn move_cursor(cells: Vec2) {
+  @cursor = (@cursor + cells / @camera.size).map(shading.saturate)
+  point_at(keyboard, @cursor)
 }
 
 // ## The loop
