@@ -419,3 +419,21 @@ test "a narrow window has a slider, which moves the picture, the signs and the t
   run(tab, 0s)
   expect tab.count(css(".pan")) == 0
 }
+
+// The shore, paused when the ebb has stranded all three pools.
+fn open_at_low_tide() -> BrowserTab {
+  tab = open_shore()
+  hurry(tab, 14s)
+  tab.set_gpu_drawing(false)
+  tab.click("Pause")
+  tab
+}
+
+test "the hint leaves the deep pool's sign clear, and a small phone shows every tool" {
+  set_time_limit(10m)
+  tab = open_at_low_tide()
+  expect not tab.bounding_boxes(css(".signs li"))[0].overlaps(tab.bounding_box(css(".hint")))
+  tab.resize(300, 600)
+  tray = tab.bounding_box(css(".tools .tray"))
+  expect 0.0 <= tray.x and tray.x + tray.width <= 300.0
+}
