@@ -437,3 +437,25 @@ test "the hint leaves the deep pool's sign clear, and a small phone shows every 
   tray = tab.bounding_box(css(".tools .tray"))
   expect 0.0 <= tray.x and tray.x + tray.width <= 300.0
 }
+
+test "in any window, the controls are all in view, and clear of each other and of the signs" {
+  set_time_limit(10m)
+  tab = open_at_low_tide()
+  for width in [300, 360, 640, 641, 896, 1366] {
+    for height in [360, 481, 560, 800] {
+      tab.resize(width, height)
+      wait(200ms)
+      parts = tab.bounding_boxes(css(".heading, .tray, .hint, .legend, .pan"))
+      signs = tab.bounding_boxes(css(".signs li"))
+      dock = tab.bounding_box(css(".dock"))
+      expect signs.size == 3 and signs.all(sign => not sign.overlaps(dock))
+      for index, part in parts {
+        expect 0.0 <= part.x and part.x + part.width <= F64(width)
+        expect 0.0 <= part.y and part.y + part.height <= F64(height)
+        expect parts[..index].all(other => not other.overlaps(part))
+      }
+
+      expect not tab.overflows_horizontally(css(".heading, .tray"))
+    }
+  }
+}
