@@ -9,7 +9,7 @@
 }
 
 html, body { height: 100%; margin: 0; overflow: hidden; background: #161426; }
-main { color: var(--shell); user-select: none; }
+main { position: fixed; inset: 0; display: grid; grid-template: 1fr auto / 100%; color: var(--shell); user-select: none; }
 main p { margin: 0; }
 canvas { position: fixed; inset: 0; width: 100%; height: 100%; touch-action: none; cursor: crosshair; }
 canvas.with-boulders { cursor: grab; }
@@ -27,7 +27,7 @@ canvas:focus ~ .cursor { display: block; }
 .count { min-width: 1.6em; border-radius: 1em; background: #c93a24; color: white; font-size: 0.75rem; line-height: 1.6; }
 .time { position: fixed; top: 14px; right: 14px; }
 
-.dock { position: fixed; inset: auto 14px 12px; display: flex; flex-wrap: wrap; align-items: end; justify-content: space-between; gap: 8px 16px; pointer-events: none; }
+.dock { position: relative; margin: 0 14px 12px; display: flex; flex-wrap: wrap; align-items: end; justify-content: space-between; gap: 8px 16px; pointer-events: none; }
 .dock section { display: grid; gap: 6px; }
 .dock p { padding: 0 6px; font-size: 0.875rem; text-shadow: 0 1px 3px #000c; }
 .tools { flex: 1 1 26rem; }
@@ -41,15 +41,22 @@ canvas:focus ~ .cursor { display: block; }
 .heading polyline { fill: none; stroke: #6cc4f0; stroke-width: 1.5; stroke-linecap: round; }
 .heading circle { fill: var(--sand); }
 .score { color: var(--sand); }
-.species { display: flex; justify-content: space-between; font-size: 0.75rem; white-space: nowrap; }
+.species { display: flex; flex-wrap: wrap; justify-content: space-between; font-size: 0.75rem; white-space: nowrap; }
 .crab { display: inline-block; width: 13px; height: 9px; margin-right: 4px; border-radius: 50%; }
 .crab-green { background: #89b338; }
 .crab-purple { background: #a255c4; }
 .crab-red { background: #f35030; }
 
-.signs { margin: 0; padding: 0; list-style: none; }
-.signs li, .probe { position: fixed; padding: 3px 9px; border-top: 3px solid var(--dye); border-radius: 8px; background: var(--slate); font-size: 0.8rem; line-height: 1.35; white-space: nowrap; pointer-events: none; }
-.signs li { display: grid; margin: 0; text-align: center; translate: -50% 0; }
+.signs { --height: 2.75rem; position: relative; margin: 0; padding: 0; list-style: none; pointer-events: none; }
+.signs li, .probe { position: absolute; padding: 3px 9px; border-top: 3px solid var(--dye); border-radius: 8px; background: var(--slate); font-size: 0.8rem; line-height: 1.35; white-space: nowrap; pointer-events: none; }
+
+/* A sign hangs under its pool, or floats over it once the dock leaves no room there. */
+.signs li {
+  --lowest: calc(100% - var(--height));
+  --floating: min(var(--over) - var(--height), var(--lowest));
+  top: clamp(var(--floating), var(--under) + (var(--lowest) - var(--under)) * 1000, var(--under));
+  display: grid; margin: 0; text-align: center; translate: -50% 0;
+}
 .signs strong { color: var(--dye); }
 .signs small { color: var(--shell); font-size: 0.72rem; }
 .probe { left: clamp(8rem, var(--x), 100% - 8rem); translate: -50% -5.5rem; }
@@ -68,13 +75,19 @@ canvas:focus ~ .cursor { display: block; }
 .legend span::before { content: ""; display: inline-block; width: 10px; height: 10px; margin-right: 4px; border-radius: 50%; background: var(--dye); }
 
 @media (max-width: 640px) {
-  .dock { inset-inline: 6px; justify-content: center; text-align: center; }
+  .dock { margin-inline: 6px; justify-content: center; text-align: center; }
   .dock section { justify-items: center; }
   .tray button { gap: 3px; padding: 0 7px; font-size: 0.75rem; }
-  .heading { top: 8px; left: 8px; }
+  .heading { top: 8px; left: 8px; max-width: calc(100% - 68px); }
   .time { top: 8px; right: 8px; flex-direction: column; }
 }
 
+@media (max-width: 385px) {
+  .tools svg { display: none; }
+  .dock p { gap: 6px; padding: 0; font-size: 0.75rem; }
+}
+
 @media (max-height: 480px) {
+  .signs { --height: 1.75rem; }
   .heading svg, .species, .signs small, .hint { display: none; }
 }

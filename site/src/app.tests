@@ -441,6 +441,7 @@ test "the hint leaves the deep pool's sign clear, and a small phone shows every 
 test "in any window, the controls are all in view, and clear of each other and of the signs" {
   set_time_limit(10m)
   tab = open_at_low_tide()
+  tab.click("Weed")  // It has the longest hint.
   for width in [300, 360, 640, 641, 896, 1366] {
     for height in [360, 481, 560, 800] {
       tab.resize(width, height)

@@ -80,15 +80,15 @@ pub view PoolSigns() {
 }
 
 view PoolSign(report: Report) {
-  place = framing.to_window(
-    play.camera,
-    vec2(F32(report.pool.from + report.pool.to) / 2, report.bottom - 1.4),
-  )
+  middle = F32(report.pool.from + report.pool.to) / 2
+  place = framing.to_window(play.camera, vec2(middle, report.bottom - 1.4))
+  over_pool = framing.to_window(play.camera, vec2(middle, report.surface + 1.4))
 
   <li
     class="{report.verdict.name}"
     style.left="{F64(place.x) * 100.0}%"
-    style.top="{F64(place.y) * 100.0}%"
+    style.--under="{F64(place.y) * 100.0}dvh"
+    style.--over="{F64(over_pool.y) * 100.0}dvh"
   >
     <strong>
       "{verdict_label(report.verdict)} · {report.crab_count.with_noun("crab", "crabs")}"

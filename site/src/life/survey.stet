@@ -32,7 +32,14 @@ pub fn trouble_in(cell: Water) -> Trouble {
 }
 
 // `verdict` is the pool's commonest trouble, and `suits` has the species that could stay in it.
-pub data Report { pool: Pool, verdict: Verdict, suits: List<Species>, crab_count: Int, bottom: F32 }
+pub data Report {
+  pool: Pool,
+  verdict: Verdict,
+  suits: List<Species>,
+  crab_count: Int,
+  bottom: F32,
+  surface: F32,
+}
 
 // Whether a report names just the species that the crabs' own rule would keep in its pool.
 spec fn agrees_with_crabs(report: Report, coast: Shore) -> Bool {
@@ -80,6 +87,7 @@ fn report_on(world: World, pool: Pool) -> Report {
     ),
     crab_count: world.crabs.count(one => pool.has(one.legs.column())),
     bottom: slab.to_cells(columns.map(stack => stack.floor).min() else 0),
+    surface: slab.to_cells(columns[0].level()),
   }
 }
 
