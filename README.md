@@ -2,7 +2,7 @@
 
 A slab of rocky coast, cut open so that you can see into its tide pools. It runs in a browser that has WebGPU.
 
-Every 80 seconds the tide goes out and strands the pools. The sun turns shallow ones hot and briny, rain floats on top, and weedy corners grow stale at night. Stranded water is tinted: turquoise is a refuge for all three kinds of crab, and each other color is a trouble, which deepens with each kind that it drives out. The crabs crowd into what's left until the sea returns. None ever dies, but the page counts those that each tide drives out. Left alone, the first low tide falls at noon, the second at night and the third in the rain.
+Every 80 seconds the tide goes out and strands the pools. The sun turns shallow ones hot and briny, rain floats on top, and weedy corners grow stale at night. Stranded water is tinted: turquoise is a refuge for all three kinds of crab, and each other color names one of its troubles, and deepens with each kind that can't stay there, for whatever reason. The crabs crowd into what's left until the sea returns. None ever dies, but the page counts those that each tide drives out. Left alone, the first low tide falls at noon, the second at night and the third in the rain.
 
 - **Chip** a hollow, or **fill** one in. A hollow that's chipped above the tide stays dry until water reaches it.
 - Drag the **rocks** to shade a pool, plant or pull **weed**, and let more **crabs** out of the bucket. The keys 1 to 5 choose these tools.
@@ -21,7 +21,10 @@ Run it with:
 The spec leaves these open, and this is what the page does.
 
 - **Does a trickle join two pools?** Only in the direction that it runs. Two waters are one pool, for mixing, for the signs and for the crabs, once both stand a quarter of a cell over the rock between them. Until then the higher spills into the lower, and gets nothing back. So a pool's thin edge doesn't mix with it, and leaves a crust as it dries.
-- **Who counts as driven out?** A crab that had settled in a hollow, at the moment when no cell is left for it there, whether the water went bad, dried up or was filled in. It counts once a tide. A crab that only wades through bad water doesn't count, nor one that the ebb leaves on a ledge, nor one whose pool is joined to the sea or to another that suits it.
+- **Who counts as driven out?** A crab that had settled in a hollow, at the moment when no cell is left for it there, whether the water went bad, dried up or was filled in. It counts once a tide. A crab that only wades through bad water doesn't count, nor one that the ebb leaves on a ledge, nor one whose pool is joined to the sea or to another that suits it. It does count if its pool drains away into another, or if its corner is cut off and then fails, even though the rest of the old pool still suits it.
+- **How small can a refuge be?** Any size. A cell that the floor or the surface cuts to a sliver keeps a crab in its pool, and the sign says that it can stay, though there may be too little turquoise to see.
+- **Should a shore outlast a reload?** It doesn't, so each visitor finds a new one, and a child who reloads by mistake loses theirs.
+- **What if two signs don't fit side by side?** They overlap, as they can when a pool is walled in two or the window is small.
 
 ## The rules
 
@@ -29,11 +32,11 @@ Water under a quarter of a cell deep isn't a pool. These are proved, of whole nu
 
 - **Evaporation removes water and leaves every unit of salt behind.** It takes just the water that's asked for, or all that there is. Rain, sun, weed and crabs never change the salt in a column, dry crusts included.
 - **Only the tide changes how much salt the shore has.** In each step of the world, the shore gains 35 parts for each drop of seawater that came in, and loses what was in the water that went out. No water that the tide leaves or takes is saltier or fresher than both the sea and the water that it found.
-- **Separate pools trade nothing until water joins them.** When water flows and mixes, nothing crosses bare rock. Only overflow crosses any lip, even in the rain: no more water leaves a side than stood above the lip, and no water, salt, heat or oxygen leaves a side that stood no higher. Where a pool ends, all four pass only from the higher water to the lower, and none passes if they lie level. The tide touches no column that isn't joined to the sea, lifts none above the sea, and draws none down past a lip. Any other change touches one column alone.
+- **Separate pools trade nothing until water joins them.** When water flows and mixes, nothing crosses bare rock. Only overflow crosses any lip, even in the rain: no more water leaves a side than stood above the lip, and no water, salt, heat or oxygen leaves a side that stood no higher. Where a pool ends, all four pass only from the higher water to the lower, and none passes if they lie level. The tide touches no column that isn't joined to the sea, lifts none above the sea, and draws none down past a lip. Any other change touches one column alone. How much two joined waters mix, and the sea's height, are only tested.
   - A whole step has one wash of the tide and one such flow, and is proved to keep that rule for salt at each lip beyond the sea's edge. The weather adds and removes the other three, so for those it's only tested that a whole step sends nothing uphill.
 - **A crab abandons its pool only when no cell there is within its limits.** In each step of the world, every crab goes by its own species' limits. While its pool has a cell for it, its step never ends outside that pool. If the pool shrinks and leaves it dry, it heads back there. Once there's no such cell, it gives the pool up.
-- **A crab walks toward a cell that suits it,** if the shore has one. Each step takes it at least a thousandth of a cell nearer to the middle of that cell's column, until it's there. It never moves more than a tenth of a cell in a step, even when it has given up. A crab that's falling only drops.
-- **No tool changes any column's water, salt, heat or oxygen,** or the count. Only the bucket touches crabs, one at a time. The page runs the tide, the flow and the crabs only by steps of the world, and changes a column only by those and the tools, short of putting a whole new shore in its place, as Start over does. That's never called without a yes.
+- **A crab walks toward a cell that suits it,** if the shore has one. Each step takes it at least a thousandth of a cell nearer to the middle of that cell's column, until it's there. It never moves more than a tenth of a cell in a step, even when it has given up. A crab that's falling doesn't walk, and isn't held to these rules until it lands.
+- **No tool changes any column's water, salt, heat or oxygen,** or the count. Only the bucket touches crabs, one at a time. The page runs the tide, the flow and the crabs only by steps of the world, and changes a column only by those and the tools, short of putting a whole new shore in its place, as Start over does. Start over always asks first.
 - **A sign names just the species that the crabs' own rule would keep in its pool,** and says "All can stay" just when that's all three. A cell is judged free of trouble just when it suits all three.
 - **The probe's figures are within a crab's limits just when the cell is,** and each is less than one from the truth.
 - **The count gains just the crabs that have lost the pool that they'd settled in,** and starts again at high water. Telling a hollow from a ledge is only tested.
@@ -43,8 +46,9 @@ These are only tested:
 - Water does flow and mix where it's joined, pools lie level, and the sea rinses them.
 - Rain floats and brine sinks. Shallow pools overheat, shade saves them, and weed uses up oxygen at night.
 - A falling crab lands. A crab keeps to a goal for long enough to get there, at a lively pace, and its body paddles to the depth of the cell that it chose.
-- What the tools do to the rock, the boulders and the weed.
-- Which pools get a sign, and its heading and number of crabs. The page shows the signs and the count that were worked out, though a sign may be 0.4 seconds old.
+- What the tools do to the rock, the boulders and the weed, whether by a mouse, the keys or two fingers at once.
+- Which pools get a sign, and its heading and number of crabs. Which cell the probe reads. The page shows the signs, the probe's figures and the count that were worked out, though a sign may be 0.4 seconds old.
+- In windows from 300 pixels wide, the controls are all in view, and no sign runs into those at the bottom.
 - The sky, rock, shadows, waterline, tints, salt crusts, rain, weed and crabs show in the picture, and a narrow window's slider moves the picture, the signs and the tools together. Steam, bubbles, chips and the salt and oxygen tints are tested without the GPU. Other ornaments, such as gulls, have only been looked at.
 
 slow/plant_mistakes.py plants 26 mistakes in the picture, one at a time, and expects a test to catch each. It takes about five minutes, so run it by hand after changing those tests.

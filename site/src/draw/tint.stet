@@ -47,7 +47,7 @@ fn Lens.color(self, cell: Water) -> Rgb {
   }
 }
 
-// A trouble's color deepens with each species that it drives out.
+// A trouble's color deepens with each species that can't live in the cell.
 fn trouble_color(cell: Water) -> Rgb {
   trouble = survey.trouble_in(cell)
   severity = F32(trouble.species_count - 1) / 2

@@ -11,7 +11,7 @@ import ./world { World }
 // Anything narrower is a puddle, and gets no sign.
 const narrowest_pool = 3
 
-// How many species a cell drives out, and why.
+// How many species a cell drives out, and why it drives out the last of them.
 pub data Trouble { verdict: Verdict = :livable, species_count: Int = 0 }
 
 pub fn trouble_in(cell: Water) -> Trouble {
