@@ -275,6 +275,19 @@ test "Start over asks first, and a no keeps what was made" {
   expect tab.texts(css(".count")) == ["12"]
 }
 
+test "a finger that lifts while the question is open doesn't go on chipping the new shore" {
+  set_time_limit(10m)
+  tab = open_shore()
+  tab.set_gpu_drawing(false)
+  finger_down(tab, 1, 43, 12)
+  tab.press_in("Start over", "enter")
+  wait(200ms)
+  tab.finger_up()
+  tab.click("Get a new shore")
+  run(tab, 1s)
+  expect color(tab, 43, 14).r > color(tab, 43, 14).b
+}
+
 test "the probe reads water and not rock, and a crab's card gives its limits" {
   set_time_limit(10m)
   tab = open_shore()
