@@ -16,15 +16,13 @@ Run it with:
     stet prove   # proves the rules
     stet test    # runs the tests, which takes a few minutes
 
-## Open questions
+## Settled rules
 
-The spec leaves these open, and this is what the page does.
-
-- **Does a trickle join two pools?** Only in the direction that it runs. Two waters are one pool, for mixing, for the signs and for the crabs, once both stand a quarter of a cell over the rock between them. Until then the higher spills into the lower, and gets nothing back. So a pool's thin edge doesn't mix with it, and leaves a crust as it dries.
-- **Who counts as driven out?** A crab that had settled in a hollow, at the moment when no cell is left for it there, whether the water went bad, dried up or was filled in. It counts once a tide. A crab that only wades through bad water doesn't count, nor one that the ebb leaves on a ledge, nor one whose pool is joined to the sea or to another that suits it. It does count if its pool drains away into another, or if its corner is cut off and then fails, even though the rest of the old pool still suits it.
-- **How small can a refuge be?** Any size. A cell that the floor or the surface cuts to a sliver keeps a crab in its pool, and the sign says that it can stay, though there may be too little turquoise to see.
-- **Should a shore outlast a reload?** It doesn't, so each visitor finds a new one, and a child who reloads by mistake loses theirs.
-- **What if two signs don't fit side by side?** They overlap, as they can when a pool is walled in two or the window is small.
+- **A trickle joins pools only in the direction that it runs.** Two waters are one pool, for mixing, for the signs and for the crabs, once both stand a quarter of a cell over the rock between them. Until then the higher spills into the lower, and gets nothing back. So a pool's thin edge doesn't mix with it, and leaves a crust as it dries.
+- **A crab is driven out** if it had settled in a hollow, and no cell is left for it there, whether the water went bad, dried up, drained away or was filled in. It counts once a tide. A crab that only wades through bad water doesn't count, nor one that the ebb leaves on a ledge.
+- **A crab whose pool is joined to the sea, or to one that suits it, isn't counted.**
+- **A cell of any size is a refuge,** even one that the floor or the surface cuts to a sliver.
+- **A reload gives a new shore.**
 
 ## The rules
 
