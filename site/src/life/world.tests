@@ -110,3 +110,17 @@ test "each tide's count is of the crabs whose sign stopped saying that they can 
 
   expect counts == [5, 0, 4]
 }
+
+test "a crab whose pool fails it for three steps, and that never leaves, isn't counted" {
+  set_time_limit(120s)
+  var world = sample.after(203)
+  [green] = world.crabs.filter(one => one.legs.column() >= 80) else panic("one should be left")
+  var steps_without = 0
+  while not world.sky.is_high_water() {
+    expect not world.driven_out.has(green.id)
+    world.step()
+    if world.crabs[green.id].legs.is_leaving { steps_without += 1 }
+  }
+
+  expect steps_without == 3 and world.last_driven_out == 3
+}
