@@ -1,4 +1,5 @@
 // Worlds for tests.
+import ./slab
 import ./weather
 import ./world { World }
 
@@ -11,4 +12,13 @@ pub fn after(seconds: Int) -> World {
   var untouched = World()
   run(edit untouched, seconds)
   untouched
+}
+
+// A new shore, on the ebb of the second night. All of its water suits every crab, and five have
+// settled in the shallow pool.
+pub fn calm_night() -> World {
+  var night = World { ..World(), coast: slab.shore_at_tide(12) }
+  for _ in 0..100 * weather.steps_a_second { night.sky.step() }
+  night.step()
+  night
 }

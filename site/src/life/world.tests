@@ -85,19 +85,27 @@ fn sign_lets_stay(signs: [survey.Report], one: Crab) -> Bool? {
     .map(sign => sign.suits.has(one.species))
 }
 
-test "each tide's count is of the crabs whose sign stopped saying that they can stay" {
+test "each tide's count is of the crabs whose sign has said for a second that they can't stay" {
   set_time_limit(120s)
   var world = World(), was_welcome = Set<Int>(), failed = Set<Int>(), counts = List<Int>()
+  var unwelcome_since = Map<Int, Int>()
   while counts.size < 3 {
     before = copy world.crabs
     world.step()
     signs = survey.reports(world)
     for one in before {
       match sign_lets_stay(signs, one) {
-        some(true) => _ = was_welcome.add(one.id)
-        some(false) => if was_welcome.has(one.id) { _ = failed.add(one.id) }
+        some(true) => {
+          _ = was_welcome.add(one.id)
+          _ = unwelcome_since.swap_remove(one.id)
+        }
+        some(false) => if was_welcome.swap_remove(one.id) {
+          unwelcome_since[one.id] = world.sky.steps
+        }
         none => if world.coast.sea().has(one.legs.column()) { _ = was_welcome.swap_remove(one.id) }
       }
+
+      if unwelcome_since.get(one.id) == world.sky.steps - 60 { _ = failed.add(one.id) }
     }
 
     if world.sky.is_high_water() {
@@ -108,7 +116,7 @@ test "each tide's count is of the crabs whose sign stopped saying that they can 
     expect world.driven_out == failed
   }
 
-  expect counts == [5, 0, 4]
+  expect counts == [5, 0, 3]
 }
 
 test "a crab whose pool fails it for three steps, and that never leaves, isn't counted" {

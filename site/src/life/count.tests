@@ -1,0 +1,154 @@
+// The count of the crabs that are driven out, which gives each a second's grace.
+import shading { vec2 }
+import ../rules/shore { Pool }
+import ../rules/water { cell_size }
+import ./crab { Crab }
+import ./hand
+import ./sample
+import ./world { World }
+
+fn run_to(edit world: World, step: Int) {
+  while world.sky.steps < step { world.step() }
+}
+
+fn leavers(world: World) -> List<Crab> {
+  world.crabs.filter(one => one.legs.is_leaving and one.legs.column() >= 80)
+}
+
+test "the first two crabs set off just after nine seconds, and count a second later" {
+  var world = sample.after(9)
+  expect leavers(world).is_empty()
+  run_to(edit world, 552)
+  expect leavers(world).map(one => one.species) == [:red, :red]
+  run_to(edit world, 594)
+  expect world.driven_out.size == 0
+  run_to(edit world, 630)
+  expect world.driven_out.size == 2
+}
+
+test "a crab that's scooped up within its second isn't counted, even if it's let out again" {
+  var world = World()
+  run_to(edit world, 570)
+  [other, scooped] = leavers(world) else panic("two should be leaving")
+  _ = hand.press(edit world, :bucket, scooped.at() + vec2(0, 1))
+  expect world.crabs.all(one => one.id != scooped.id)
+  _ = hand.press(edit world, :bucket, vec2(70, 30))
+  expect world.crabs.any(one => one.id == scooped.id)
+  run_to(edit world, 630)
+  expect world.driven_out == Set.of([other.id])
+}
+
+fn heat(edit world: World, from: Int, to: Int, degrees: u8) {
+  for column in from..to {
+    for row in 0..36 { world.coast.change(column, :warm(row, degrees, cell_size)) }
+  }
+}
+
+test "a pool has to fail for more than 60 steps, and its crabs then count in the 61st" {
+  bad_steps = each(1, 3, 30, 59, 60, 61, 62, 90)
+  var world = sample.calm_night()
+  for step in 1..=120 {
+    heat(edit world, 78, 98, if step <= bad_steps { 40 } else { 14 })
+    world.step()
+    expect world.driven_out.size == (if bad_steps > 60 and step > 60 { 5 } else { 0 })
+  }
+}
+
+test "a crab whose cut-off corner fails isn't counted if it's soon back in the rest of the pool" {
+  var world = World { ..sample.calm_night(), crabs: [Crab(0, vec2(88.5, 23))] }
+  world.coast.change(87, :reshape(26 * cell_size))
+  world.coast.change(89, :reshape(26 * cell_size))
+  sample.run(edit world, 3)
+  expect world.crabs[0].legs.home == Pool { from: 88, to: 89 }
+
+  is_rest_good = each(true, false)
+  for _ in 0..120 {
+    if is_rest_good { heat(edit world, 88, 89, 40) } else { heat(edit world, 78, 98, 40) }
+    world.step()
+  }
+
+  expect world.crabs[0].legs.column() != 88
+  expect world.driven_out.size == (if is_rest_good { 0 } else { 1 })
+}
+
+test "a crab counts in the tide in which its second ends" {
+  // High water is at step 4140. These walls keep it out of the deep pool.
+  var world = sample.after(60)
+  for wall in [22, 40] { world.coast.change(wall, :reshape(60 * cell_size)) }
+  world.crabs = [Crab(0, vec2(31, 9))]
+  first_bad_step = each(4079, 4080, 4139)
+  run_to(edit world, first_bad_step - 1)
+  before = copy world.driven_out
+  for _ in 0..=60 {
+    heat(edit world, 22, 41, 40)
+    world.step()
+  }
+
+  run_to(edit world, 4200)
+  expect not before.has(0)
+  expect world.last_driven_out == before.size + (if first_bad_step == 4079 { 1 } else { 0 })
+  expect world.driven_out.has(0) == (first_bad_step != 4079)
+}
+
+// ## A slow model, from the rule's words
+
+data Loss { pool: Pool, step: Int }
+data Tally { losses: Map<Int, Loss> = Map(), counted: Set<Int> = Set() }
+
+// Whether the water that's over a column has a cell for a crab, there or wherever it's joined.
+fn has_cell(world: World, column: Int, one: Crab) -> Bool {
+  pool = world.coast.pool_at(column)
+  world.coast.columns[pool.from..pool.to].any(
+    stack => stack.depth >= shore.least_depth
+      and stack.cells.any(cell => one.species.bounds().judge(cell) == :livable)
+  )
+}
+
+// Steps the world, and expects it to count as the model does.
+fn Tally.check_step(edit self, edit world: World) {
+  homes = world.crabs.map(one => one.legs.home)
+  world.step()
+  if world.sky.is_high_water() { @counted = Set() }
+  for index, one in world.crabs {
+    if homes[index] is some(pool) and one.legs.home is none and one.legs.is_leaving {
+      @losses[one.id] = Loss { pool, step: world.sky.steps }
+    }
+
+    loss = copy @losses.get(one.id) else continue
+    var is_spared = not one.is_falling() and has_cell(world, one.legs.column(), one)
+    for column in loss.pool.from..loss.pool.to {
+      if has_cell(world, column, one) { is_spared = true }
+    }
+
+    is_due = world.sky.steps == loss.step + 60
+    if is_due and not is_spared { _ = @counted.add(one.id) }
+    if is_due or is_spared { _ = @losses.swap_remove(one.id) }
+  }
+
+  expect world.driven_out == @counted
+}
+
+type Mishap = scald | cool | fill | chip
+data Spell { mishap: Mishap, place: u8, reach: u8, steps: u8 }
+
+test "whatever befalls the pools, and for however long, the count is the model's" (
+  spells: [Spell; 4],
+) {
+  set_time_limit(5m)
+  var world = sample.calm_night(), tally = Tally {}
+  for spell in spells {
+    (middle, reach) = (20 + Int(spell.place) % 76, 1 + Int(spell.reach) % 16)
+    for _ in 0..Int(spell.steps) % 80 {
+      match spell.mishap {
+        :scald => heat(edit world, middle - reach, middle + reach, 40)
+        :cool => heat(edit world, middle - reach, middle + reach, 14)
+        :fill => hand.Grip.filling.work(edit world, vec2(F32(middle), 20))
+        :chip => hand.Grip.chipping.work(edit world, vec2(F32(middle), F32(reach + 5)))
+      }
+
+      tally.check_step(edit world)
+    }
+  }
+
+  for _ in 0..61 { tally.check_step(edit world) }
+}
