@@ -19,7 +19,8 @@ Run it with:
 ## Settled rules
 
 - **A trickle joins pools only in the direction that it runs.** Two waters are one pool, for mixing, for the signs and for the crabs, once both stand a quarter of a cell over the rock between them. Until then the higher spills into the lower, and gets nothing back. So a pool's thin edge doesn't mix with it, and leaves a crust as it dries.
-- **A crab is driven out** if it had settled in a hollow, and no cell is left for it there, whether the water went bad, dried up, drained away or was filled in. It counts once a tide. A crab that only wades through bad water doesn't count, nor one that the ebb leaves on a ledge.
+- **A crab is driven out** if it had settled in a hollow, and no cell is left for it there, whether the water went bad, dried up, drained away or was filled in. A crab that only wades through bad water doesn't count, nor one that the ebb leaves on a ledge.
+- **It counts after a second's grace,** which is 60 steps of the world, unless by then that pool has had a cell for it again, it has reached other water that has one, or it has been scooped up. That goes for a cut-off corner too. If that cell is in water that's only running off, as from a pool that's being filled in, a new second starts when it's gone. A crab counts once a tide at most, in the tide in which its second ends. The grace delays only the count, and the crab sets off at once.
 - **A crab whose pool is joined to the sea, or to one that suits it, isn't counted.**
 - **A cell of any size is a refuge,** even one that the floor or the surface cuts to a sliver.
 - **A reload gives a new shore.**
@@ -37,7 +38,7 @@ Water under a quarter of a cell deep isn't a pool. These are proved, of whole nu
 - **No tool changes any column's water, salt, heat or oxygen,** or the count. Only the bucket touches crabs, one at a time. The page runs the tide, the flow and the crabs only by steps of the world, and changes a column only by those and the tools, short of putting a whole new shore in its place, as Start over does. Start over always asks first.
 - **A sign names just the species that the crabs' own rule would keep in its pool,** and says "All can stay" just when that's all three. A cell is judged free of trouble just when it suits all three.
 - **The probe's figures are within a crab's limits just when the cell is,** and each is less than one from the truth.
-- **The count gains just the crabs that have lost the pool that they'd settled in,** and starts again at high water. Telling a hollow from a ledge is only tested.
+- **The count gains just the crabs that lost the pool that they'd settled in, and whose second of grace has run out,** and starts again at high water. Telling a hollow from a ledge is only tested.
 
 These are only tested:
 

@@ -1,10 +1,12 @@
 // The count of the crabs that are driven out, which gives each a second's grace.
 import shading { vec2 }
+import ../rules/column { Column }
 import ../rules/shore { Pool }
 import ../rules/water { cell_size }
 import ./crab { Crab }
 import ./hand
 import ./sample
+import ./slab
 import ./world { World }
 
 fn run_to(edit world: World, step: Int) {
@@ -71,6 +73,22 @@ test "a crab whose cut-off corner fails isn't counted if it's soon back in the r
   expect world.driven_out.size == (if is_rest_good { 0 } else { 1 })
 }
 
+test "a crab's second runs on while it falls" {
+  var world = World { ..sample.calm_night(), crabs: [Crab(0, vec2(88.5, 23))] }
+  world.step()
+  for step in 1..=61 {
+    expect world.driven_out.size == 0
+    if step == 50 {
+      for column in 78..98 { world.coast.change(column, :reshape(5 * cell_size)) }
+    }
+
+    heat(edit world, 70, 105, 40)
+    world.step()
+  }
+
+  expect world.crabs[0].is_falling() and world.driven_out.size == 1
+}
+
 test "a crab counts in the tide in which its second ends" {
   // High water is at step 4140. These walls keep it out of the deep pool.
   var world = sample.after(60)
@@ -95,13 +113,24 @@ test "a crab counts in the tide in which its second ends" {
 data Loss { pool: Pool, step: Int }
 data Tally { losses: Map<Int, Loss> = Map(), counted: Set<Int> = Set() }
 
-// Whether the water that's over a column has a cell for a crab, there or wherever it's joined.
-fn has_cell(world: World, column: Int, one: Crab) -> Bool {
-  pool = world.coast.pool_at(column)
-  world.coast.columns[pool.from..pool.to].any(
-    stack => stack.depth >= shore.least_depth
-      and stack.cells.any(cell => one.species.bounds().judge(cell) == :livable)
-  )
+// The columns of all the water that lies over any of these, or is joined to it.
+fn water_over(world: World, from: Int, to: Int) -> List<Int> {
+  var columns = List.filled_by(to - from, x => from + x)
+  while columns[0] > 0 and world.coast.is_linked(columns[0] - 1) {
+    columns.insert(0, columns[0] - 1)
+  }
+
+  for x in to..slab.width {
+    if not world.coast.is_linked(x - 1) { break }
+    columns.push(x)
+  }
+
+  columns
+}
+
+fn has_cell(stack: Column, one: Crab) -> Bool {
+  stack.depth >= shore.least_depth
+    and stack.cells.any(cell => one.species.bounds().judge(cell) == :livable)
 }
 
 // Steps the world, and expects it to count as the model does.
@@ -115,14 +144,20 @@ fn Tally.check_step(edit self, edit world: World) {
     }
 
     loss = copy @losses.get(one.id) else continue
-    var is_spared = not one.is_falling() and has_cell(world, one.legs.column(), one)
-    for column in loss.pool.from..loss.pool.to {
-      if has_cell(world, column, one) { is_spared = true }
+    var waters: List<List<Int>> = [water_over(world, loss.pool.from, loss.pool.to)]
+    if not one.is_falling() {
+      waters.push(water_over(world, one.legs.column(), one.legs.column() + 1))
     }
 
-    is_due = world.sky.steps == loss.step + 60
-    if is_due and not is_spared { _ = @counted.add(one.id) }
-    if is_due or is_spared { _ = @losses.swap_remove(one.id) }
+    waters.retain(columns => columns.any(x => has_cell(world.coast.columns[x], one)))
+    if waters.any(columns => columns.any(x => x == 0 or world.coast.is_hollow(x))) {
+      _ = @losses.swap_remove(one.id)
+    } else if not waters.is_empty() {
+      @losses[one.id] = Loss { ..loss, step: world.sky.steps + 1 }
+    } else if world.sky.steps == loss.step + 60 {
+      _ = @counted.add(one.id)
+      _ = @losses.swap_remove(one.id)
+    }
   }
 
   expect world.driven_out == @counted

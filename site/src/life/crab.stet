@@ -31,11 +31,19 @@ const breath = 25
 const shortest_stride = cell_size / 1000
 const longest_stride = cell_size / 10
 
-// `y` is the height of its feet. `gait` grows as it moves, and swings its legs.
+// How long a crab has to be without its pool before it counts as driven out.
+const grace_steps = weather.steps_a_second
+
+// The pool that a crab has lost, and for how many steps in a row it has had no cell.
+pub data Loss { pool: Pool, steps: Int = 0 }
+
+// `y` is the height of its feet. `gait` grows as it moves, and swings its legs. It has a `loss`
+// only while its grace lasts.
 pub type Crab {
   pub readonly id: Int,
   pub readonly species: Species,
   pub readonly legs: Walker,
+  pub readonly loss: Loss? = none,
   y: F32,
   pub readonly tilt: F32 = 0,
   pub readonly gait: F32 = 0,
@@ -49,7 +57,7 @@ pub type Crab {
   claim @legs.bounds.least_oxygen == @species.least_oxygen
 
 pub fn Crab.new(id: Int, at: Vec2) -> Crab {
-  claim result.id == id and result.legs.home is none
+  claim result.id == id and result.legs.home is none and result.loss is none
 
   species = Species.all[id % Species.all.size]
   x = slab.to_drops(clamp(at.x, 0.5, F32(slab.width) - 0.5))
@@ -91,10 +99,87 @@ pub spec fn is_fair_step(before: Crab, after: Crab, coast: Shore) -> Bool {
     and (legs.x - before.legs.x).abs() <= longest_stride
 }
 
+// The loss that a step has to judge: a new one, or the one that the crab already had.
+spec fn loss_to_judge(before: Crab, after: Crab, coast: Shore) -> Loss? {
+  if not after.is_falling()
+      and before.legs.is_driven_out(coast)
+      and before.legs.home is some(pool) {
+    return Loss { pool }
+  }
+
+  before.loss
+}
+
+// Whether there's a cell for it in the pool that it lost, with all that's now joined to that, or in
+// water that it has reached.
+spec fn has_shelter(one: Crab, lost: Pool, coast: Shore, must_last: Bool) -> Bool {
+  if not (0 <= lost.from < lost.to <= coast.columns.size) { return false }
+  joined = Pool { from: coast.pool_at(lost.from).from, to: coast.pool_at(lost.to - 1).to }
+  is_shelter(one, joined, coast, must_last)
+    or (not one.is_falling()
+      and one.legs.x / cell_size < coast.columns.size
+      and is_shelter(one, coast.pool_at(one.legs.x / cell_size), coast, must_last))
+}
+
+spec fn is_shelter(one: Crab, pool: Pool, coast: Shore, must_last: Bool) -> Bool {
+  walker.has_refuge(coast, one.species.bounds(), pool) and (if must_last { coast.is_lasting(pool) })
+}
+
+// A crab counts 60 steps after it loses its pool, if it has had no cell in any of them.
+pub spec fn is_counted(before: Crab, after: Crab, coast: Shore) -> Bool {
+  loss_to_judge(before, after, coast) is some(loss)
+    and loss.steps == 60
+    and not has_shelter(after, loss.pool, coast, false)
+}
+
+// Its second runs on in each step, even while it falls. A cell in a pool or the sea ends that. One
+// in water that's only running off starts it again, since the crab is about to lose that too.
+pub spec fn is_fair_grace(before: Crab, after: Crab, coast: Shore) -> Bool {
+  loss = loss_to_judge(before, after, coast) else return after.loss is none
+  if has_shelter(after, loss.pool, coast, true) or is_counted(before, after, coast) {
+    return after.loss is none
+  }
+
+  steps = if has_shelter(after, loss.pool, coast, false) { 0 } else { loss.steps + 1 }
+  after.loss is some(kept) and kept.pool == loss.pool and kept.steps == steps
+}
+
 // `flood` counts the tides that have come in, and `taken` has the spots that crabs have chosen.
-// Returns true at the moment when it's driven out of its home.
+// Returns true at the moment when it counts as driven out.
 pub fn Crab.step(edit self, coast: Shore, flood: Int, taken: [Spot], edit rng: Rng) -> Bool {
-  claim is_fair_step(old self, self, coast)
+  claim is_fair_step(old self, self, coast) and is_fair_grace(old self, self, coast)
+  claim result == is_counted(old self, self, coast)
+
+  home = copy @legs.home
+  if @walk(coast, flood, taken, edit rng) and home is some(pool) { @loss = Loss { pool } }
+
+  loss = @loss.take() else return false
+  if @finds_shelter(coast, loss.pool, true) { return false }
+  steps = if @finds_shelter(coast, loss.pool, false) { 0 } else { loss.steps + 1 }
+  if steps == grace_steps + 1 { return true }
+  @loss = Loss { ..loss, steps }
+  false
+}
+
+fn Crab.finds_shelter(self, coast: Shore, lost: Pool, must_last: Bool) -> Bool {
+  require 0 <= lost.from < lost.to <= coast.columns.size
+  claim result == has_shelter(self, lost, coast, must_last)
+
+  joined = Pool { from: coast.pool_at(lost.from).from, to: coast.pool_at(lost.to - 1).to }
+  @can_shelter_in(coast, joined, must_last)
+    or (not @is_falling() and @can_shelter_in(coast, coast.pool_at(@legs.column()), must_last))
+}
+
+fn Crab.can_shelter_in(self, coast: Shore, pool: Pool, must_last: Bool) -> Bool {
+  claim result == is_shelter(self, pool, coast, must_last)
+
+  walker.nearest_refuge(coast, @legs.bounds, pool, @legs.goal) is not none
+    and (not must_last or coast.is_lasting(pool))
+}
+
+// Returns true at the moment when it loses its home.
+fn Crab.walk(edit self, coast: Shore, flood: Int, taken: [Spot], edit rng: Rng) -> Bool {
+  claim is_fair_step(old self, self, coast) and @loss == old @loss
   claim result == (not @is_falling() and (old @legs).is_driven_out(coast))
 
   @move_body(coast)

@@ -31,13 +31,14 @@ spec fn keeps_water(before: Shore, after: Shore) -> Bool {
 }
 
 // Whether at most one crab was scooped up or let out, and no other was touched. A new one has an id
-// of its own and no home yet, so that it's counted fairly.
+// of its own and no home or loss yet, so that it's counted fairly.
 spec fn is_bucketful(before: [Crab], after: [Crab]) -> Bool {
   identical(after, before)
     or (any index in 0..before.size { identical(after, before[..index] + before[index + 1..]) })
     or (after.size == before.size + 1
       and identical(after[..before.size], before)
       and after[before.size].legs.home is none
+      and after[before.size].loss is none
       and every one in before { one.id != after[before.size].id })
 }
 

@@ -9,8 +9,8 @@ import ./slab
 import ./weather { Weather }
 import ./weed { Weed }
 
-// `driven_out` has the crabs whose pool has failed them since high water, and `last_driven_out` is
-// how many there were in the tide before.
+// `driven_out` has the crabs that have counted as driven out since high water, and
+// `last_driven_out` is how many there were in the tide before.
 pub data World {
   coast: Shore,
   sky: Weather,
@@ -59,8 +59,9 @@ pub fn World.step(edit self) {
   claim @crabs.size == old @crabs.size
   claim every index, one in @crabs { crab.is_fair_step((old @crabs)[index], one, @coast) }
 
-  // The count gains just the crabs that are driven out in this step, and starts again at high
+  // The count gains just the crabs whose grace runs out in this step, and starts again at high
   // water.
+  claim every index, one in @crabs { crab.is_fair_grace((old @crabs)[index], one, @coast) }
   claim every id: Int {
     @driven_out.has(id)
       == ((old @driven_out.has(id) and not @sky.is_high_water())
@@ -80,9 +81,7 @@ pub fn World.step(edit self) {
 
 spec fn drove_out(before: [Crab], after: [Crab], coast: Shore, id: Int) -> Bool {
   any index in 0..min(before.size, after.size) {
-    before[index].id == id
-      and not after[index].is_falling()
-      and before[index].legs.is_driven_out(coast)
+    before[index].id == id and crab.is_counted(before[index], after[index], coast)
   }
 }
 
@@ -126,12 +125,21 @@ fn World.move_crabs(edit self) {
   claim identical(@coast, old @coast)
   claim @crabs.size == old @crabs.size
   claim every index, one in @crabs { crab.is_fair_step((old @crabs)[index], one, @coast) }
+  claim every index, one in @crabs { crab.is_fair_grace((old @crabs)[index], one, @coast) }
   claim every id: Int {
     @driven_out.has(id) == (old @driven_out.has(id) or drove_out(old @crabs, @crabs, @coast, id))
   }
 
   taken = @crabs.map(one => one.legs.goal)
-  for edit one in @crabs {
+  for done, edit one in @crabs {
+    invariant every id: Int {
+      @driven_out.has(id)
+        == (old @driven_out.has(id) or any index in 0..done {
+          (old @crabs)[index].id == id
+            and crab.is_counted((old @crabs)[index], @crabs[index], @coast)
+        })
+    }
+
     if one.step(@coast, @sky.floods(), taken, edit @rng) { _ = @driven_out.add(one.id) }
   }
 }

@@ -98,6 +98,18 @@ pub fn Shore.is_hollow(self, x: Int) -> Bool {
   landward[land_end].floor > floor
 }
 
+// Whether a pool is the sea or lies in a hollow, and so isn't only running off.
+pub fn Shore.is_lasting(self, pool: Pool) -> Bool {
+  claim result == (pool.from == 0 or any x in pool.from..pool.to { @is_hollow(x) })
+
+  if pool.from == 0 { return true }
+  for x in pool.from..pool.to {
+    if @is_hollow(x) { return true }
+  }
+
+  false
+}
+
 // Water over a floor spreads until it comes to a drop or a wall.
 fn ends_hollow(floor: Amount, other: Column) -> Bool {
   other.floor < floor or other.floor - floor >= least_depth
