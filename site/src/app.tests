@@ -106,7 +106,8 @@ test "at noon a boulder shades a green refuge, and the shallow pool turns pink" 
 
   expect tab.texts(css(".tide")) == ["12 pm · Low tide"]
   expect tab.texts(css(".score")) == ["5 crabs driven out"]
-  expect tab.texts(css(".signs strong")) == ["Refuge · 3 crabs", "Hot · 9 crabs", "Briny · 0 crabs"]
+  expect tab.texts(css(".signs strong"))
+    == ["Refuge · 3 crabs", "Mostly hot · 9 crabs", "Briny · 0 crabs"]
   expect tab.texts(css(".signs small")) == ["All can stay", "All can stay", "None can stay"]
   for index, place in sign_places(tab) {
     expect (place / 8.0 - [31.0, 53.0, 88.0][index]).abs() < 1.5
@@ -116,6 +117,16 @@ test "at noon a boulder shades a green refuge, and the shallow pool turns pink" 
   run(tab, 1s)
   (cool, hot) = (color(tab, 31, 14), color(tab, 88, 24.1))
   expect cool.b > cool.r + 20 and hot.r > hot.b + 100
+}
+
+test "in the rain, each heading says how much of its pool is fresh" {
+  set_time_limit(10m)
+  tab = open_shore()
+  hurry(tab, 188800ms)
+  expect tab.texts(css(".signs strong"))
+    == ["Partly fresh · 4 crabs", "Mostly fresh · 6 crabs", "Fresh · 2 crabs"]
+  expect tab.texts(css(".signs small"))
+    == ["All can stay", "All can stay", "Only green and purple can stay"]
 }
 
 fn is_salt(found: Color) -> Bool { min(found.r, min(found.g, found.b)) > 225 }
