@@ -6,16 +6,6 @@ import ./life/crab { Species }
 import ./life/survey { Report }
 import ./life/weather { Weather }
 import ./play
-import ./rules/limits { Verdict }
-
-table verdict_label(verdict: Verdict) -> Str {
-  :livable => "Refuge"
-  :hot     => "Hot"
-  :briny   => "Briny"
-  :fresh   => "Fresh"
-  :stale   => "Stale"
-  :dry     => "Dry"
-}
 
 fn clock_and_tide(sky: Weather) -> Text {
   hour = sky.hour().to_int_clamped(0, 23)
@@ -91,7 +81,7 @@ view PoolSign(report: Report) {
     style.--over="{F64(over_pool.y) * 100.0}dvh"
   >
     <strong>
-      "{verdict_label(report.verdict)} · {report.crab_count.with_noun("crab", "crabs")}"
+      "{report.heading()} · {report.crab_count.with_noun("crab", "crabs")}"
     </strong>
     <small>{report.who_can_stay()}</small>
   </li>

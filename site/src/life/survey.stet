@@ -31,9 +31,14 @@ pub fn trouble_in(cell: Water) -> Trouble {
   found
 }
 
-// `verdict` is the pool's commonest trouble, and `suits` has the species that could stay in it.
+// How much of a pool's water doesn't suit all three species.
+pub type Extent = little | part | most | all
+
+// `verdict` is the pool's commonest trouble, unless it has little, and `suits` has the species that
+// could stay in it.
 pub data Report {
   pool: Pool,
+  extent: Extent,
   verdict: Verdict,
   suits: List<Species>,
   crab_count: Int,
@@ -48,9 +53,32 @@ spec fn agrees_with_crabs(report: Report, coast: Shore) -> Bool {
   }
 }
 
+// Whether an extent is true of these cells, by their volume.
+spec fn is_true_of(extent: Extent, cells: [Water]) -> Bool {
+  whole = cells.sum(cell => cell.volume)
+  troubled = cells.sum(cell => if suits_all(cell) { 0 } else { cell.volume })
+  match extent {
+    :little => troubled * 5 < whole
+    :part => whole <= troubled * 5 and troubled * 2 <= whole
+    :most => whole < troubled * 2 and troubled < whole
+    :all => troubled == whole
+  }
+}
+
+spec fn suits_all(cell: Water) -> Bool {
+  every species: Species { species.bounds().judge(cell) == :livable }
+}
+
 // The pools that are cut off from the sea, from the lowest to the highest.
 pub fn reports(world: World) -> List<Report> {
   claim every report in result { agrees_with_crabs(report, world.coast) }
+  claim every report in result {
+    0 <= report.pool.from <= report.pool.to <= world.coast.columns.size
+      and is_true_of(
+        report.extent,
+        world.coast.columns[report.pool.from..report.pool.to].flat_map(stack => stack.cells),
+      )
+  }
 
   // Each is about a whole pool, which is the one that a crab anywhere in it goes by.
   claim every report in result {
@@ -73,11 +101,16 @@ pub fn reports(world: World) -> List<Report> {
 
 fn report_on(world: World, pool: Pool) -> Report {
   claim result.pool == pool and agrees_with_crabs(result, world.coast)
+  claim is_true_of(
+    result.extent,
+    world.coast.columns[pool.from..pool.to].flat_map(stack => stack.cells),
+  )
 
   columns = world.coast.columns[pool.from..pool.to]
   cells = columns.flat_map(stack => stack.cells)
   Report {
     pool,
+    extent: extent_of_trouble(cells),
     verdict: commonest_trouble(cells),
     suits: Species.all.filter(
       species => walker.nearest_refuge(world.coast, species.bounds(), pool, Spot {
@@ -91,7 +124,23 @@ fn report_on(world: World, pool: Pool) -> Report {
   }
 }
 
+fn extent_of_trouble(cells: [Water]) -> Extent {
+  claim is_true_of(result, cells)
+
+  if commonest_trouble(cells) == :livable { :little } else { :all }
+}
+
 // The words on a pool's sign.
+pub fn Report.heading(self) -> Text {
+  trouble = @verdict.name
+  match @extent {
+    :little => "Refuge"
+    :part => "Partly {trouble}"
+    :most => "Mostly {trouble}"
+    :all => trouble[..1].upper_ascii() + trouble[1..]
+  }
+}
+
 pub fn Report.who_can_stay(self) -> Text {
   claim (result == "All can stay") == every species: Species { @suits.has(species) }
   claim (result == "None can stay") == @suits.is_empty()

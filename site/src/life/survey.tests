@@ -1,4 +1,5 @@
 import shading { vec2 }
+import ../rules/water { Amount }
 import ./crab { Crab }
 import ./sample
 
@@ -45,6 +46,36 @@ test "a sign names just the crabs that stay in its pool" {
 
   expect signs
     == ["All can stay", "Only green and purple can stay", "Only green can stay", "None can stay"]
+}
+
+// The heading of a pool that has these cells.
+fn heading_of(cells: [Water]) -> Text {
+  Report {
+    ..reports(sample.calm_night())[0],
+    extent: extent_of_trouble(cells),
+    verdict: commonest_trouble(cells),
+  }.heading()
+}
+
+test "a heading goes by the share of the water that's in trouble, to the drop" {
+  headings = [0, 199, 200, 500, 501, 999, 1000].map(
+    drops => heading_of(
+      [Water(Amount(drops), degrees: 27), Water(Amount(1000 - drops))].filter(
+        cell => cell.volume > 0
+      )
+    )
+  )
+
+  expect headings
+    == ["Refuge", "Refuge", "Partly hot", "Partly hot", "Mostly hot", "Mostly hot", "Hot"]
+}
+
+test "a heading's share is by volume, and its trouble is the one that most cells have" {
+  (briny, stale) = (Water(1, salinity: 44), Water(30, oxygen: 50))
+  expect heading_of([briny, briny, briny, Water(100)]) == "Refuge"
+  expect heading_of([briny, briny, stale, Water(100)]) == "Partly briny"
+  expect heading_of([stale, Water(1), Water(1), Water(1), Water(1), Water(1)]) == "Mostly stale"
+  expect heading_of([stale, Water(1, salinity: 9), Water(1, salinity: 9)]) == "Fresh"
 }
 
 test "the probe rounds to the nearest figure, but never back inside a crab's limits" {
