@@ -23,6 +23,7 @@ Run it with:
 - **It counts after a second's grace,** which is 60 steps of the world, unless by then that pool has had a cell for it again, it has reached other water that has one, or it has been scooped up. That goes for a cut-off corner too. If that cell is in water that's only running off, as from a pool that's being filled in, a new second starts when it's gone. A crab counts once a tide at most, in the tide in which its second ends. The grace delays only the count, and the crab sets off at once.
 - **A crab whose pool is joined to the sea, or to one that suits it, isn't counted.**
 - **A cell of any size is a refuge,** even one that the floor or the surface cuts to a sliver.
+- **A sign's heading goes by the share of its pool's water, by volume, that doesn't suit all three kinds.** Under a fifth is "Refuge", from a fifth to a half is "Partly hot", over a half is "Mostly hot", and only all of it is "Hot". Likewise for briny, fresh and stale, whichever the most cells have.
 - **A reload gives a new shore.**
 
 ## The rules
@@ -36,7 +37,7 @@ Water under a quarter of a cell deep isn't a pool. These are proved, of whole nu
 - **A crab abandons its pool only when no cell there is within its limits.** In each step of the world, every crab goes by its own species' limits. While its pool has a cell for it, its step never ends outside that pool. If the pool shrinks and leaves it dry, it heads back there. Once there's no such cell, it gives the pool up.
 - **A crab walks toward a cell that suits it,** if the shore has one. Each step takes it at least a thousandth of a cell nearer to the middle of that cell's column, until it's there. It never moves more than a tenth of a cell in a step, even when it has given up. A crab that's falling doesn't walk, and isn't held to these rules until it lands.
 - **No tool changes any column's water, salt, heat or oxygen,** or the count. Only the bucket touches crabs, one at a time. The page runs the tide, the flow and the crabs only by steps of the world, and changes a column only by those and the tools, short of putting a whole new shore in its place, as Start over does. Start over always asks first.
-- **A sign names just the species that the crabs' own rule would keep in its pool,** and says "All can stay" just when that's all three. A cell is judged free of trouble just when it suits all three.
+- **A sign names just the species that the crabs' own rule would keep in its pool,** and says "All can stay" just when that's all three. Its heading gives the true share of the pool that's in trouble. A cell is judged free of trouble just when it suits all three.
 - **The probe's figures are within a crab's limits just when the cell is,** and each is less than one from the truth.
 - **The count gains just the crabs that lost the pool that they'd settled in, and whose second of grace has run out,** and starts again at high water. Telling a hollow from a ledge is only tested.
 
@@ -46,7 +47,7 @@ These are only tested:
 - Rain floats and brine sinks. Shallow pools overheat, shade saves them, and weed uses up oxygen at night.
 - A falling crab lands. A crab keeps to a goal for long enough to get there, at a lively pace, and its body paddles to the depth of the cell that it chose.
 - What the tools do to the rock, the boulders and the weed, whether by a mouse, the keys or two fingers at once.
-- Which pools get a sign, and its heading and number of crabs. Which cell the probe reads. The page shows the signs, the probe's figures and the count that were worked out, though a sign may be 0.4 seconds old.
+- Which pools get a sign, the words of its heading and the trouble that they name, and its number of crabs. Which cell the probe reads. The page shows the signs, the probe's figures and the count that were worked out, though a sign may be 0.4 seconds old.
 - In windows from 300 pixels wide, the controls are all in view, and no sign runs into those at the bottom.
 - The sky, rock, shadows, waterline, tints, salt crusts, rain, weed and crabs show in the picture, and a narrow window's slider moves the picture, the signs and the tools together. Steam, bubbles, chips and the salt and oxygen tints are tested without the GPU. Other ornaments, such as gulls, have only been looked at.
 

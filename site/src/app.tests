@@ -400,7 +400,7 @@ test "a shower grays the sky, streaks the air and floats on the shallow pool" {
   expect tab.is_disabled("Call a shower")
   sky = color(tab, 45, 57)
   expect sky.b - sky.r < 50
-  expect tab.texts(css(".signs strong")).any(sign => sign.starts_with("Fresh"))
+  expect tab.texts(css(".signs strong")).any(sign => sign.starts_with("Mostly fresh"))
   expect shows_near(tab, 45, 57, drop => drop.brightness() > sky.brightness() + 15)
 
   // A cloud may be as bright as a drop, but it has no edge so sharp.

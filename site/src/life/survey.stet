@@ -108,10 +108,11 @@ fn report_on(world: World, pool: Pool) -> Report {
 
   columns = world.coast.columns[pool.from..pool.to]
   cells = columns.flat_map(stack => stack.cells)
+  extent = extent_of_trouble(cells)
   Report {
     pool,
-    extent: extent_of_trouble(cells),
-    verdict: commonest_trouble(cells),
+    extent,
+    verdict: if extent == :little { :livable } else { commonest_trouble(cells) },
     suits: Species.all.filter(
       species => walker.nearest_refuge(world.coast, species.bounds(), pool, Spot {
         column: pool.from,
@@ -127,7 +128,11 @@ fn report_on(world: World, pool: Pool) -> Report {
 fn extent_of_trouble(cells: [Water]) -> Extent {
   claim is_true_of(result, cells)
 
-  if commonest_trouble(cells) == :livable { :little } else { :all }
+  whole = cells.sum(cell => cell.volume)
+  troubled = cells.sum(cell => if trouble_in(cell).verdict == :livable { 0 } else { cell.volume })
+  if troubled == whole { return :all }
+  if troubled * 2 > whole { return :most }
+  if troubled * 5 >= whole { :part } else { :little }
 }
 
 // The words on a pool's sign.
@@ -150,10 +155,9 @@ pub fn Report.who_can_stay(self) -> Text {
   "Only {@suits.map(species => Text(species.name)).join(" and ")} can stay"
 }
 
-// A pool counts as livable until a fifth of its cells are in trouble.
+// The trouble that most cells have, whatever their size.
 fn commonest_trouble(cells: [Water]) -> Verdict {
   troubles = cells.map(cell => trouble_in(cell).verdict).filter(verdict => verdict != :livable)
-  if troubles.size * 5 < cells.size { return :livable }
   Verdict.all.max_by(verdict => troubles.count(other => other == verdict)) else :livable
 }
 
