@@ -35,9 +35,9 @@ fn hurry(tab: BrowserTab, time: Duration) {
   run(tab, 0s)
 }
 
-fn pixel_of(x: F32, y: F32) -> (F64, F64) {
+fn pixel_of(x: F32, y: F32, width: F64 = 896.0) -> (F64, F64) {
   place = framing.to_window(framing.camera(1.6, 0), vec2(x, y))
-  (F64(place.x) * 896.0, F64(place.y) * 560.0)
+  (F64(place.x) * width, F64(place.y) * width / 1.6)
 }
 
 fn pixel_color(tab: BrowserTab, across: F64, down: F64) -> Color {
@@ -46,8 +46,8 @@ fn pixel_color(tab: BrowserTab, across: F64, down: F64) -> Color {
 }
 
 // The color at a place in the world.
-fn color(tab: BrowserTab, x: F32, y: F32) -> Color {
-  (across, down) = pixel_of(x, y)
+fn color(tab: BrowserTab, x: F32, y: F32, width: F64 = 896.0) -> Color {
+  (across, down) = pixel_of(x, y, width: width)
   pixel_color(tab, across, down)
 }
 
@@ -117,6 +117,25 @@ test "at noon a boulder shades a green refuge, and the shallow pool turns pink" 
   run(tab, 1s)
   (cool, hot) = (color(tab, 31, 14), color(tab, 88, 24.1))
   expect cool.b > cool.r + 20 and hot.r > hot.b + 100
+}
+
+fn is_turquoise(found: Color) -> Bool { found.g > 190 and found.b > 160 and found.r < 70 }
+
+test "the middle pool's thin refuge shows through its crabs, and the shallow pool has none" {
+  set_time_limit(10m)
+  tab = open_shore(1280, 800)
+  for time in [28400ms, 10800ms] {
+    hurry(tab, time)
+    for (x, y) in [(49.5, 15.97), (50.5, 15.6), (51.5, 15.7), (52.5, 15.92)] {
+      expect is_turquoise(color(tab, F32(x), F32(y), width: 1280.0))
+    }
+
+    for x in 81..95 {
+      for quarter in 92..100 {
+        expect not is_turquoise(color(tab, F32(x) + 0.5, F32(quarter) / 4, width: 1280.0))
+      }
+    }
+  }
 }
 
 test "in the rain, each heading says how much of its pool is fresh" {
