@@ -2,6 +2,10 @@ import shading { vec2 }
 import test_tabs { BrowserTab, css, open_blank_tab, open_tab, wait }
 import ./draw/framing
 import ./life/hand { Tool }
+import ./life/sample
+import ./life/slab
+import ./life/survey
+import ./life/world { World }
 
 with test_tabs
 
@@ -136,6 +140,51 @@ test "the middle pool's thin refuge shows through its crabs, and the shallow poo
       }
     }
   }
+}
+
+// The row of the lowest cell in a column that suits all three kinds.
+fn lowest_refuge(seen: World, x: Int) -> Int? {
+  stack = seen.coast.columns[x]
+  stack.cells
+    .find_where(cell => survey.trouble_in(cell).verdict == :livable)
+    .map(index => stack.bottom_row() + index)
+}
+
+test "in sun, dark and rain, each column's refuge shows, and a pool that has none shows none" {
+  set_time_limit(10m)
+  tab = open_shore()
+  var before = World(), shown = 0, barren = 0
+  for seconds in [22, 24, 72, 71] {
+    // The page's clock is only known to within a second, so this goes by what holds for longer.
+    hurry(tab, 1s * seconds - 200ms)
+    sample.run(edit before, seconds - 1)
+    var after = copy before
+    sample.run(edit after, 2)
+    for report in survey.reports(before) {
+      columns = List.filled_by(report.pool.to - report.pool.from, x => report.pool.from + x)
+      is_barren =
+        columns.all(x => lowest_refuge(before, x) is none and lowest_refuge(after, x) is none)
+      if is_barren { barren += 1 }
+      for x in columns {
+        floor = slab.to_cells(before.coast.columns[x].floor)
+        if is_barren {
+          expect not is_turquoise(color(tab, slab.middle_of(x), floor + 0.1))
+        }
+
+        row = lowest_refuge(before, x) else continue
+        if lowest_refuge(after, x) != row { continue }
+        expect is_turquoise(color(tab, slab.middle_of(x), max(F32(row), floor) + 0.1))
+        shown += 1
+      }
+    }
+
+    sample.run(edit before, 1)
+  }
+
+  expect shown > 80 and barren >= 3
+  tab.click("Salt")
+  run(tab, 1s)
+  expect not is_turquoise(color(tab, 31.5, 8.4))
 }
 
 test "in the rain, each heading says how much of its pool is fresh" {
