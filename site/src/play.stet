@@ -138,5 +138,5 @@ fn draw(canvas: HTMLCanvasElement, dye: Dye) {
   chisels = @holds.values()
     .filter(hold => hold.grip == :chipping)
     .map(hold => framing.to_world(@camera, hold.place))
-  scene.draw(@seashore, dye, chisels, canvas, @camera)
+  scene.draw(@seashore, @lens, dye, chisels, canvas, @camera)
 }

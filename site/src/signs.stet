@@ -80,9 +80,7 @@ view PoolSign(report: Report) {
     style.--under="{F64(place.y) * 100.0}dvh"
     style.--over="{F64(over_pool.y) * 100.0}dvh"
   >
-    <strong>
-      "{report.heading()} · {report.crab_count.with_noun("crab", "crabs")}"
-    </strong>
+    <strong>"{report.heading()} · {report.crab_count.with_noun("crab", "crabs")}"</strong>
     <small>{report.who_can_stay()}</small>
   </li>
 }

@@ -9,17 +9,25 @@ import ../life/world { World }
 import ./backdrop
 import ./crabs { Figure }
 import ./light { Light }
+import ./marks
 import ./pools
 import ./rock
 import ./section { Outline, outline_at }
 import ./specks
-import ./tint { Dye }
+import ./tint { Dye, Lens }
 import ./weeds { Tuft }
 
 // What the layers of one frame share.
 type Stage { glow: Light, outlines: Grid<Outline>, boulders: gpu.Buffer<Boulder> }
 
-pub fn draw(seen: World, dye: Dye, chisels: [Vec2], canvas: HTMLCanvasElement, camera: Camera2d) {
+pub fn draw(
+  seen: World,
+  lens: Lens,
+  dye: Dye,
+  chisels: [Vec2],
+  canvas: HTMLCanvasElement,
+  camera: Camera2d,
+) {
   frame = Frame.new(canvas)
   glow = Light(seen.sky, camera.size.x / F32(frame.width))
   stage = Stage {
@@ -37,6 +45,7 @@ pub fn draw(seen: World, dye: Dye, chisels: [Vec2], canvas: HTMLCanvasElement, c
     stage.draw_face(edit pass)
     stage.draw_crabs(edit pass, seen)
     stage.draw_specks(edit pass, seen, chisels)
+    stage.draw_marks(edit pass, seen, lens)
   })
 }
 
@@ -99,5 +108,14 @@ fn Stage.draw_specks(self, edit pass: RenderPass, seen: World, chisels: [Vec2]) 
     :alpha,
     speck => speck.quad(),
     (pixel, speck) => speck.color_at(pixel.position_2d(), @glow),
+  )
+}
+
+fn Stage.draw_marks(self, edit pass: RenderPass, seen: World, lens: Lens) {
+  pass.draw_quads(
+    gpu.Buffer.of(marks.gather(seen, lens)),
+    :alpha,
+    mark => mark.quad(),
+    (pixel, mark) => mark.color_at(pixel.position_2d(), @glow),
   )
 }

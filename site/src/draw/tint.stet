@@ -28,7 +28,7 @@ fn Ramp.at(self, place: F32) -> Rgb {
   @low.mix(@middle, saturate(place * 2)).mix(@high, saturate(place * 2 - 1))
 }
 
-const refuge = srgb(0x0ae0c8)
+pub const refuge = srgb(0x0ae0c8)
 const hot = Ramp(0xffd23f, 0xff9a26, 0xf5541f)
 const briny = Ramp(0xffa6d6, 0xff70bd, 0xeb3a9c)
 const fresh = Ramp(0x9fd0ff, 0xc8e2ff, 0xf0f6ff)

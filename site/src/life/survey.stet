@@ -161,6 +161,55 @@ fn commonest_trouble(cells: [Water]) -> Verdict {
   Verdict.all.max_by(verdict => troubles.count(other => other == verdict)) else :livable
 }
 
+// Whether a spot is a refuge for all three species, by the crabs' own rule.
+spec fn is_refuge_for_all(coast: Shore, spot: Spot) -> Bool {
+  every species: Species { walker.is_refuge(coast, species.bounds(), spot) }
+}
+
+spec fn is_refuge_bottom(coast: Shore, column: Int, row: Int) -> Bool {
+  is_refuge_for_all(coast, Spot { column, row })
+    and not is_refuge_for_all(coast, Spot { column, row: row - 1 })
+}
+
+// The cells of a pool that suit all three species, and have no such cell just under them.
+pub fn refuge_bottoms(coast: Shore, pool: Pool) -> List<Spot> {
+  require 0 <= pool.from and pool.to <= coast.columns.size
+  claim every spot in result { pool.has(spot.column) and is_refuge_for_all(coast, spot) }
+  claim every column in pool.from..pool.to {
+    every row in 0..=coast.columns[column].top_row() {
+      if is_refuge_bottom(coast, column, row) { result.has(Spot { column, row }) }
+    }
+  }
+
+  var found = List<Spot>()
+  for column in pool.from..pool.to {
+    invariant every done in pool.from..column {
+      every row in 0..=coast.columns[done].top_row() {
+        if is_refuge_bottom(coast, done, row) { found.has(Spot { column: done, row }) }
+      }
+    }
+
+    stack = coast.columns[column]
+    if stack.depth < shore.least_depth { continue }
+    for index, cell in stack.cells {
+      invariant every done in pool.from..=column {
+        every row in 0..=coast.columns[done].top_row() {
+          if (done < column or row < stack.floor / water.cell_size + index)
+              and is_refuge_bottom(coast, done, row) {
+            found.has(Spot { column: done, row })
+          }
+        }
+      }
+
+      if trouble_in(cell).verdict != :livable { continue }
+      if index > 0 and trouble_in(stack.cells[index - 1]).verdict == :livable { continue }
+      found.push(Spot { column, row: stack.bottom_row() + index })
+    }
+  }
+
+  found
+}
+
 // The cell at a point, if the point is under water.
 pub fn water_at(world: World, point: Vec2) -> Water? {
   stack = world.coast.columns[slab.column_at(point.x)]
