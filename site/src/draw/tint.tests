@@ -1,3 +1,5 @@
+import ../rules/water { Amount, cell_size }
+
 fn refuge_tint(cell: Water) -> Rgb { Lens.refuges.color(cell) }
 
 fn is_about(color: Rgb, hex: u32) -> Bool {
@@ -26,4 +28,32 @@ test "each lens reads its own measure, and reaches the ends of its ramp at its l
   expect is_about(Lens.oxygen.color(Water(9, oxygen: 30)), 0x5527b0)
   expect is_about(Lens.oxygen.color(Water(9, oxygen: 80)), 0x2b9bf0)
   expect is_about(Lens.oxygen.color(Water(9, oxygen: 130)), 0xb4ff6b)
+}
+
+// The columns that have any turquoise in them, once the dye has caught up.
+fn turquoise_columns(seen: World) -> List<Int> {
+  var dye = Dye()
+  dye.follow(seen, :refuges, 1)
+  colors = dye.shown.cells.read()
+  List
+    .filled_by(slab.width, x => x)
+    .filter(
+      x => List
+        .filled_by(rows, row => colors[row * slab.width + x])
+        .any(color => color.a > 0 and is_about(color.rgb(), 0x0ae0c8))
+    )
+}
+
+// A shore that has these floors, in tenths of a cell, between two walls. Its hollows are full.
+fn walled(tenths: [Int]) -> World {
+  floors = List.filled_by(
+    slab.width,
+    x => Amount((if x == 0 { 0 } else { tenths.get(x - 2) else 100 }) * cell_size / 10),
+  )
+  World { ..World(), coast: shore.Shore(floors, 0) }
+}
+
+test "a film of good water that's too thin for a crab isn't turquoise" {
+  seen = walled([98, 98, 98, 100, 100, 100, 90, 90, 90])
+  expect turquoise_columns(seen) == [7, 8, 9, 10, 11]
 }
