@@ -1,3 +1,5 @@
+import ../life/crab { Species }
+import ../rules/walker
 import ../rules/water { Amount, cell_size }
 
 fn refuge_tint(cell: Water) -> Rgb { Lens.refuges.color(cell) }
@@ -56,4 +58,45 @@ fn walled(tenths: [Int]) -> World {
 test "a film of good water that's too thin for a crab isn't turquoise" {
   seen = walled([98, 98, 98, 100, 100, 100, 90, 90, 90])
   expect turquoise_columns(seen) == [7, 8, 9, 10, 11]
+}
+
+fn has_refuge_for_all(seen: World, x: Int) -> Bool {
+  pool = seen.coast.pool_at(x)
+  Species.all.all(
+    species => walker.nearest_refuge(seen.coast, species.bounds(), pool, walker.Spot {
+      column: x,
+      row: 0,
+    }) is not none
+  )
+}
+
+type Patch = wall | film | good_pool | hot_pool
+
+test "on any shore, turquoise reaches only water where all three kinds can stay" (
+  patches: [Patch; 12],
+) {
+  var seen = walled(patches.map(patch => match patch {
+    :wall => 100
+    :film => 98
+    else => 90
+  }))
+
+  for index, patch in patches {
+    if patch == :hot_pool { seen.coast.change(index + 2, :warm(9, 40, cell_size)) }
+  }
+
+  dyed = turquoise_columns(seen)
+  for index, patch in patches {
+    x = index + 2
+    if patch == :good_pool or patch == :hot_pool {
+      expect dyed.has(x) == (patch == :good_pool)
+      continue
+    }
+
+    // The dye of a column that's no pool is drawn in the edges of the pools beside it.
+    beside = [x - 1, x + 1].filter(other => seen.coast.columns[other].depth >= shore.least_depth)
+    if dyed.has(x) {
+      expect not beside.is_empty() and beside.all(other => has_refuge_for_all(seen, other))
+    }
+  }
 }
