@@ -29,6 +29,7 @@ fn Ramp.at(self, place: F32) -> Rgb {
 }
 
 pub const refuge = srgb(0x0ae0c8)
+const undyed = srgb(0x2b9bf0).with_alpha(0)
 const hot = Ramp(0xffd23f, 0xff9a26, 0xf5541f)
 const briny = Ramp(0xffa6d6, 0xff70bd, 0xeb3a9c)
 const fresh = Ramp(0x9fd0ff, 0xc8e2ff, 0xf0f6ff)
@@ -90,7 +91,11 @@ pub fn Dye.follow(edit self, seen: World, lens: Lens, seconds: F32) {
       top_row: i32(stack.top_row()),
     })
 
-    for cell in stack.cells { colors.push(lens.color(cell).opaque()) }
+    may_be_refuge = stack.depth >= shore.least_depth and not is_wall(seen, x)
+    for cell in stack.cells {
+      color = lens.color(cell)
+      colors.push(if color == refuge and not may_be_refuge { undyed } else { color.opaque() })
+    }
   }
 
   @fade_toward(gpu.Buffer.of(colors), gpu.Buffer.of(runs), saturate(seconds * 5))
@@ -110,4 +115,10 @@ fn wettest_near(seen: World, x: Int) -> Int {
   if seen.coast.columns[x].depth >= shore.least_depth { return x }
   [x, max(x - 1, 0), min(x + 1, slab.width - 1)].max_by(other => seen.coast.columns[other].depth)
     else x
+}
+
+// A column that parts two pools is drawn in the edges of both, and only one may have a refuge.
+fn is_wall(seen: World, x: Int) -> Bool {
+  around = seen.coast.columns[max(x - 1, 0)..min(x + 2, slab.width)]
+  around.map(stack => stack.depth >= shore.least_depth) == [true, false, true]
 }
