@@ -1,4 +1,6 @@
+import ../life/hand
 import ../life/sample
+import ../life/slab
 import ../life/world { World }
 
 // Points on a crab's eyes and across its shell.
@@ -21,4 +23,50 @@ test "each of the middle pool's nine crabs can be made out" {
   seen = sample.after(each(29, 40))
   expect seen.crabs.count(one => seen.coast.pool_at(52).has(one.legs.column())) == 9
   expect features_in_sight(seen).all(count => count >= 5)
+}
+
+test "through three tides, no crab is hidden for a third of a second, or shown far from its place" {
+  set_time_limit(5m)
+  var seen = World()
+  for id in 12..each(12, hand.crab_supply) { seen.crabs.push(Crab(id, vec2(F32(id) * 2 + 20, 30))) }
+  var looks_missed = List.filled(seen.crabs.size, 0)
+  for _ in 0..2290 {
+    for _ in 0..6 { seen.step() }
+    for index, count in features_in_sight(seen) {
+      looks_missed[index] = if count >= 5 { 0 } else { looks_missed[index] + 1 }
+    }
+
+    expect looks_missed.all(looks => looks <= 3)
+    expect seen.crabs.all(one => (Figure(one).feet - one.at()).length() < 8)
+  }
+}
+
+test "a whole bucketful can be counted in a pool of any width" {
+  var seen = World {
+    ..sample.calm_night(),
+    crabs: List.filled_by(hand.crab_supply, id => Crab(id, vec2(31.5, 9))),
+  }
+
+  width = each(1, 3, 6)
+  for wall in [30, 31 + width] { seen.coast.change(wall, :reshape(slab.to_drops(20))) }
+  sample.run(edit seen, 3)
+  expect features_in_sight(seen).all(count => count >= 5)
+}
+
+test "the bucket scoops up the very crab that's drawn under it" {
+  var seen = sample.after(40)
+  one = copy seen.crabs[each(0..12)]
+  figure = Figure(one)
+  _ = hand.press(
+    edit seen,
+    :bucket,
+    figure.feet + vec2(0, 0.74).rotate(direction(figure.tilt)) * figure.size,
+  )
+  expect seen.crabs.size == 11 and seen.crabs.all(other => other.id != one.id)
+}
+
+test "a crab that's alone is drawn just where it is" {
+  var seen = World { ..World(), crabs: [Crab(0, vec2(31, 40))] }
+  sample.run(edit seen, 5)
+  expect Figure(seen.crabs[0]).feet == seen.crabs[0].at()
 }
