@@ -460,6 +460,28 @@ test "every tool can be used with the keyboard alone" {
   }
 }
 
+test "a crab's second waits while the page is paused, and scooping it up spares it" {
+  set_time_limit(10m)
+  tab = open_shore()
+  run(tab, 8900ms)
+  tab.set_gpu_drawing(false)
+  tab.click("Pause")
+  wait(3s)
+  expect tab.texts(css(".score")) == ["Can every crab keep its pool?"]
+
+  paused = sample.after_steps(570)
+  red = paused.crabs.first_where(one => one.legs.is_leaving and one.legs.column() >= 80)
+    else panic("two should be leaving")
+  middle = paused.heap.pose_of(red).middle()
+  tab.click("Crabs")
+  point_at(tab, middle.x, middle.y)
+  tab.pointer_down()
+  tab.pointer_up()
+  tab.click("Pause")
+  wait(1s)
+  expect tab.texts(css(".count")) == ["13"] and tab.texts(css(".score")) == ["1 crab driven out"]
+}
+
 test "a shower grays the sky, streaks the air and floats on the shallow pool" {
   set_time_limit(10m)
   tab = open_shore()

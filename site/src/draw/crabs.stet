@@ -4,6 +4,7 @@ import shading {
   vec2,
 }
 import ../life/crab { Crab, Species }
+import ../life/huddle { Huddle }
 import ./light { Light }
 import ./shapes { oval, stroke }
 
@@ -13,14 +14,26 @@ table shell_color(species: Species) -> Rgb {
   :red    => rgb(0.9, 0.08, 0.03)
 }
 
-// `alarm` is 1 for a crab that's looking for a new pool, which waves its claws in the air.
-pub data Figure { feet: Vec2, size: F32, tilt: F32, gait: F32, alarm: F32, phase: F32, shell: Rgb }
+// `alarm` is 1 for a crab that's looking for a new pool, which waves its claws in the air. One
+// that's drawn small in a crowd has a heavier `outline`.
+pub data Figure {
+  feet: Vec2,
+  size: F32,
+  outline: F32,
+  tilt: F32,
+  gait: F32,
+  alarm: F32,
+  phase: F32,
+  shell: Rgb,
+}
 
-pub fn Figure.new(one: Crab) -> Figure {
+pub fn Figure.new(one: Crab, heap: Huddle) -> Figure {
+  pose = heap.pose_of(one)
   Figure {
-    feet: one.at(),
-    size: 0.92 + shading.random(one.id + 50) * 0.3,
-    tilt: one.tilt,
+    feet: pose.feet,
+    size: (0.92 + shading.random(one.id + 50) * 0.3) * pose.scale,
+    outline: 0.06 + (1 - pose.scale) * 0.45,
+    tilt: pose.tilt,
     gait: one.gait * 5,
     alarm: if one.legs.is_leaving { 1 } else { 0 },
     phase: F32(one.id) * 2.4,
@@ -48,7 +61,7 @@ pub fn Figure.color_at(self, point: Vec2, glow: Light) -> Rgba {
     .mix(gray(1), glow.cover(eye) * is_awake)
     .mix(ink, max(glow.cover(pupil * 2) * is_awake, glow.cover(smile * 2)))
   lit = paint * glow.full().mix(gray(1), 0.4)
-  ink.mix(lit, glow.cover(whole * 2)).with_alpha(glow.cover((whole - 0.06) * 2))
+  ink.mix(lit, glow.cover(whole * 2)).with_alpha(glow.cover((whole - @outline) * 2))
 }
 
 fn Figure.legs(self, half: Vec2, side: F32) -> F32 {

@@ -11,7 +11,7 @@ const features = [
 
 // For each crab, how many of its features no other crab is drawn over.
 fn features_in_sight(seen: World) -> List<Int> {
-  (figures, glow) = (seen.crabs.map(one => Figure(one)), Light(seen.sky, 0.05))
+  (figures, glow) = (seen.crabs.map(one => Figure(one, seen.heap)), Light(seen.sky, 0.05))
   List.filled_by(figures.size, index => features.count(feature => {
     figure = figures[index]
     point = figure.feet + feature.rotate(direction(figure.tilt)) * figure.size
@@ -37,7 +37,7 @@ test "through three tides, no crab is hidden for a third of a second, or shown f
     }
 
     expect looks_missed.all(looks => looks <= 3)
-    expect seen.crabs.all(one => (Figure(one).feet - one.at()).length() < 8)
+    expect seen.crabs.all(one => (Figure(one, seen.heap).feet - one.at()).length() < 8)
   }
 }
 
@@ -56,7 +56,7 @@ test "a whole bucketful can be counted in a pool of any width" {
 test "the bucket scoops up the very crab that's drawn under it" {
   var seen = sample.after(40)
   one = copy seen.crabs[each(0..12)]
-  figure = Figure(one)
+  figure = Figure(one, seen.heap)
   _ = hand.press(
     edit seen,
     :bucket,
@@ -68,5 +68,5 @@ test "the bucket scoops up the very crab that's drawn under it" {
 test "a crab that's alone is drawn just where it is" {
   var seen = World { ..World(), crabs: [Crab(0, vec2(31, 40))] }
   sample.run(edit seen, 5)
-  expect Figure(seen.crabs[0]).feet == seen.crabs[0].at()
+  expect Figure(seen.crabs[0], seen.heap).feet == seen.crabs[0].at()
 }

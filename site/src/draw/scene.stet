@@ -43,8 +43,8 @@ pub fn draw(
     stage.draw_water(edit pass, dye)
     stage.draw_weeds(edit pass, seen)
     stage.draw_face(edit pass)
-    stage.draw_crabs(edit pass, seen)
     stage.draw_specks(edit pass, seen, chisels)
+    stage.draw_crabs(edit pass, seen)
     stage.draw_marks(edit pass, seen, lens)
   })
 }
@@ -92,7 +92,7 @@ fn Stage.draw_weeds(self, edit pass: RenderPass, seen: World) {
 }
 
 fn Stage.draw_crabs(self, edit pass: RenderPass, seen: World) {
-  figures = gpu.Buffer.of(seen.crabs.map(one => Figure(one)))
+  figures = gpu.Buffer.of(seen.crabs.map(one => Figure(one, seen.heap)))
   pass.draw_quads(
     figures,
     :alpha,

@@ -29,10 +29,11 @@ test "the first two crabs set off just after nine seconds, and count a second la
 }
 
 test "a crab that's scooped up within its second isn't counted, even if it's let out again" {
-  var world = World()
-  run_to(edit world, 570)
-  [other, scooped] = leavers(world) else panic("two should be leaving")
-  _ = hand.press(edit world, :bucket, scooped.at() + vec2(0, 1))
+  var world = sample.after_steps(570)
+  pair = leavers(world)
+  which = each(0, 1)
+  (scooped, other) = (pair[which], pair[1 - which])
+  _ = hand.press(edit world, :bucket, world.heap.pose_of(scooped).middle())
   expect world.crabs.all(one => one.id != scooped.id)
   _ = hand.press(edit world, :bucket, vec2(70, 30))
   expect world.crabs.any(one => one.id == scooped.id)

@@ -124,11 +124,17 @@ fn sow(edit seashore: World, at: Vec2) {
   seashore.weeds.push(Weed { column: slab.column_at(at.x) })
 }
 
-// Scoops up the crab that's here, or else lets one out.
+// Scoops up the crab that's shown here, or else lets one out.
 fn use_bucket(edit seashore: World, at: Vec2) {
-  if seashore.crabs.find_last_where(one => (one.at() + shading.vec2(0, 1) - at).length() < 1.8)
-      is some(index) {
-    _ = seashore.crabs.remove(index)
+  var nearest: Int? = none
+  var least_distance: F32 = 1.8
+  for index, one in seashore.crabs {
+    distance = (seashore.heap.pose_of(one).middle() - at).length()
+    if distance < least_distance { (nearest, least_distance) = (index, distance) }
+  }
+
+  if nearest is some(index) {
+    seashore.heap.forget(seashore.crabs.remove(index).id)
     return
   }
 

@@ -8,9 +8,11 @@ pub fn run(edit running: World, seconds: Int) {
 }
 
 // The world when it has been left alone for a while.
-pub fn after(seconds: Int) -> World {
+pub fn after(seconds: Int) -> World { after_steps(seconds * weather.steps_a_second) }
+
+pub fn after_steps(steps: Int) -> World {
   var untouched = World()
-  run(edit untouched, seconds)
+  for _ in 0..steps { untouched.step() }
   untouched
 }
 

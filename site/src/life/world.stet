@@ -5,6 +5,7 @@ import ../rules/shore { Shore, overflow, total }
 import ./boulder { Boulder }
 import ./crab { Crab }
 import ./exposure { Exposure }
+import ./huddle { Huddle }
 import ./slab
 import ./weather { Weather }
 import ./weed { Weed }
@@ -17,6 +18,7 @@ pub data World {
   crabs: List<Crab>,
   weeds: List<Weed>,
   boulders: List<Boulder>,
+  heap: Huddle = Huddle(),
   driven_out: Set<Int> = Set(),
   last_driven_out: Int? = none,
   rng: Rng = random.new(1),
@@ -77,6 +79,7 @@ pub fn World.step(edit self) {
   @weather_water()
   for edit rock in @boulders { rock.fall() }
   @move_crabs()
+  @heap.step(@crabs, @coast)
 }
 
 spec fn drove_out(before: [Crab], after: [Crab], coast: Shore, id: Int) -> Bool {
