@@ -574,3 +574,39 @@ test "in any window, the controls are all in view, and clear of each other and o
     }
   }
 }
+
+// Expects each sign that's in view to be whole, and clear of the other signs and of the controls.
+// Returns how many there are.
+fn check_signs(tab: BrowserTab, width: Int, height: Int) -> Int {
+  tab.resize(width, height)
+  wait(200ms)
+  if tab.count(css(".signs li")) == 0 { return 0 }
+  signs = tab.bounding_boxes(css(".signs li"))
+  for index, sign in signs { expect signs[..index].all(other => not other.overlaps(sign)) }
+
+  parts = tab.bounding_boxes(css(".heading, .time, .dock"))
+  in_view = signs.filter(sign => sign.x + sign.width > 0.0 and sign.x < F64(width))
+  for sign in in_view {
+    expect 0.0 <= sign.x and sign.x + sign.width <= F64(width) and 0.0 <= sign.y
+    expect parts.all(part => not part.overlaps(sign))
+  }
+
+  expect not tab.overflows_horizontally(css(".signs strong, .signs small"))
+  in_view.size
+}
+
+test "when the deep pool is walled in two, all four signs can be read" {
+  set_time_limit(10m)
+  tab = open_shore()
+  tab.set_gpu_drawing(false)
+  tab.click("Fill")
+  point_at(tab, 31.5, 12)
+  tab.pointer_down()
+  wait(2s)
+  tab.pointer_up()
+  hurry(tab, 26400ms)
+  tab.set_gpu_drawing(false)
+  tab.click("Pause")
+  expect check_signs(tab, 1280, 800) == 4
+  expect check_signs(tab, 896, 560) == 4
+}
