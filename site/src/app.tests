@@ -610,3 +610,29 @@ test "when the deep pool is walled in two, all four signs can be read" {
   expect check_signs(tab, 1280, 800) == 4
   expect check_signs(tab, 896, 560) == 4
 }
+
+test "in any window, and however many pools there are, no sign is covered or cut off" {
+  set_time_limit(10m)
+  tab = open_shore()
+  tab.set_gpu_drawing(false)
+  tab.click("Pause")
+  for (tool, x, y) in [
+    ("Fill", 31.5, 12), ("Fill", 53.5, 18), ("Fill", 88.5, 24), ("Chip", 67.5, 20),
+    ("Chip", 75.5, 14), ("Chip", 17.5, 11),
+  ] {
+    tab.click(tool)
+    point_at(tab, F32(x), F32(y))
+    tab.pointer_down()
+    wait(if x > 80.0 { 300ms } else { 1200ms })
+    tab.pointer_up()
+  }
+
+  tab.click("Pause")
+  hurry(tab, 28s)
+  tab.set_gpu_drawing(false)
+  tab.click("Pause")
+  expect check_signs(tab, 1366, 800) == 7
+  for width in [300, 360, 640, 641, 896, 1366] {
+    for height in [360, 481, 560, 800] { expect check_signs(tab, width, height) >= 1 }
+  }
+}
