@@ -25,6 +25,7 @@ Run it with:
 - **A cell of any size is a refuge,** even one that the floor or the surface cuts to a sliver. Under the Refuges tint, each refuge in a pool that has a sign is underlined in turquoise, in front of the crabs and the weed.
 - **Crabs that share a spot are drawn in a heap,** and a little smaller, so that they can be counted. That doesn't change where they really are, and the bucket takes the one that's drawn under it.
 - **A sign's heading goes by the share of its pool's water, by volume, that doesn't suit all three kinds.** Under a fifth is "Refuge", from a fifth to a half is "Partly hot", over a half is "Mostly hot", and only all of it is "Hot". Likewise for briny, fresh and stale, whichever the most cells have.
+- **Each sign is tied to its pool by a stem,** and takes the nearest free place under or over it. It covers no other sign, stem, pool or control. Where there isn't room for them all, **the widest pools choose first, and a pool with no place left goes without.** A pool that the slider has moved out of view takes its sign with it.
 - **A reload gives a new shore.**
 
 ## The rules

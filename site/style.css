@@ -47,16 +47,13 @@ canvas:focus ~ .cursor { display: block; }
 .crab-purple { background: #a255c4; }
 .crab-red { background: #f35030; }
 
-.signs { --height: 2.75rem; position: relative; margin: 0; padding: 0; list-style: none; pointer-events: none; }
+.signs { position: relative; margin: 0; padding: 0; list-style: none; pointer-events: none; }
 .signs li, .probe { position: absolute; padding: 3px 9px; border-top: 3px solid var(--dye); border-radius: 8px; background: var(--slate); font-size: 0.8rem; line-height: 1.35; white-space: nowrap; pointer-events: none; }
 
-/* A sign hangs under its pool, or floats over it once the dock leaves no room there. */
-.signs li {
-  --lowest: calc(100% - var(--height));
-  --floating: min(var(--over) - var(--height), var(--lowest));
-  top: clamp(var(--floating), var(--under) + (var(--lowest) - var(--under)) * 1000, var(--under));
-  display: grid; margin: 0; text-align: center; translate: -50% 0;
-}
+/* draw/layout.stet places each sign and its stem. */
+.signs li { display: grid; margin: 0; text-align: center; }
+.signs .unplaced { visibility: hidden; }
+.stem { position: fixed; width: 2px; background: var(--dye); box-shadow: 0 0 0 1px var(--slate); }
 .signs strong { color: var(--dye); }
 .signs small { color: var(--shell); font-size: 0.72rem; }
 .probe { left: clamp(8rem, var(--x), 100% - 8rem); translate: -50% -5.5rem; }
@@ -88,6 +85,5 @@ canvas:focus ~ .cursor { display: block; }
 }
 
 @media (max-height: 480px) {
-  .signs { --height: 1.75rem; }
   .heading svg, .species, .signs small, .hint { display: none; }
 }

@@ -563,7 +563,9 @@ test "in any window, the controls are all in view, and clear of each other and o
       parts = tab.bounding_boxes(css(".heading, .tray, .hint, .legend, .pan"))
       signs = tab.bounding_boxes(css(".signs li"))
       dock = tab.bounding_box(css(".dock"))
-      expect signs.size == 3 and signs.all(sign => not sign.overlaps(dock))
+      is_cramped = [(300, 360), (300, 481), (360, 360)].has((width, height))
+      expect signs.size == (if is_cramped { 2 } else { 3 })
+      expect signs.all(sign => not sign.overlaps(dock))
       for index, part in parts {
         expect 0.0 <= part.x and part.x + part.width <= F64(width)
         expect 0.0 <= part.y and part.y + part.height <= F64(height)
@@ -580,7 +582,6 @@ test "in any window, the controls are all in view, and clear of each other and o
 fn check_signs(tab: BrowserTab, width: Int, height: Int) -> Int {
   tab.resize(width, height)
   wait(200ms)
-  if tab.count(css(".signs li")) == 0 { return 0 }
   signs = tab.bounding_boxes(css(".signs li"))
   for index, sign in signs { expect signs[..index].all(other => not other.overlaps(sign)) }
 
@@ -607,8 +608,24 @@ test "when the deep pool is walled in two, all four signs can be read" {
   hurry(tab, 26400ms)
   tab.set_gpu_drawing(false)
   tab.click("Pause")
-  expect check_signs(tab, 1280, 800) == 4
-  expect check_signs(tab, 896, 560) == 4
+  for (width, height) in [(1280, 800), (896, 560)] {
+    expect check_signs(tab, width, height) == 4
+
+    // Each stem runs from its sign to its own pool, where the probe finds water just past its end.
+    (signs, stems) = (tab.bounding_boxes(css(".signs li")), tab.bounding_boxes(css(".stem")))
+    for index, (from, to) in [(23.0, 30.0), (33.0, 39.0), (46.0, 60.0), (82.0, 93.0)] {
+      (sign, stem) = (signs[index], stems[index])
+      expect from < stem.x * 112.0 / F64(width) < to and sign.x < stem.x < sign.x + sign.width
+      is_under = stem.y < sign.y
+      gap = if is_under { sign.y - stem.y - stem.height } else { stem.y - sign.y - sign.height }
+      tab.point_at(
+        css("canvas"),
+        stem.x + 1.0,
+        if is_under { stem.y - 3.0 } else { stem.y + stem.height + 3.0 },
+      )
+      expect gap.abs() <= 1.0 and tab.count(css(".probe")) == 1
+    }
+  }
 }
 
 test "in any window, and however many pools there are, no sign is covered or cut off" {

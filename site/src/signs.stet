@@ -1,8 +1,11 @@
 // The words on the page: the state of the tide, a sign under each pool, and the probe's reading.
-import shading { vec2 }
+import page
+import shading { Camera2d, Vec2, vec2 }
 import widgets/tooltips { HoverCard }
 import ./draw/framing
+import ./draw/layout { Area, Place, Request, Room }
 import ./life/crab { Species }
+import ./life/slab
 import ./life/survey { Report }
 import ./life/weather { Weather }
 import ./play
@@ -63,25 +66,106 @@ view SpeciesCard(species: Species) {
   </HoverCard>
 }
 
+// What the signs have to fit into, and the size of each, as the browser has laid them out.
+data Measures { room: Room, window_height: F32, sizes: List<(Int, Int)> }
+
+fn area_of(selector: Str) -> Area? {
+  rect = try page.rect(selector)
+  (left, top) = (rect.x.to_int_clamped(), rect.y.to_int_clamped())
+  Area {
+    left,
+    top,
+    right: left + rect.width.ceil().to_int_clamped(),
+    bottom: top + rect.height.ceil().to_int_clamped(),
+  }
+}
+
+fn measure(count: Int) -> Measures? {
+  (window, list) = (try area_of("main"), try area_of(".signs"))
+  var sizes = List<(Int, Int)>()
+  for number in 1..=count {
+    sign = try area_of(".signs li:nth-child({number})")
+    sizes.push((sign.right - sign.left, sign.bottom - sign.top))
+  }
+
+  controls = [area_of(".heading"), area_of(".time")].filter_map(area => area)
+  Measures {
+    room: Room { width: list.right, height: list.bottom - 1, controls },
+    window_height: F32(window.bottom),
+    sizes,
+  }
+}
+
+fn places_of(reports: [Report], measures: Measures?, camera: Camera2d) -> List<Place?> {
+  known = measures else return []
+  if known.sizes.size != reports.size { return [] }
+  window = vec2(F32(known.room.width), known.window_height)
+  known.room.arrange(
+    List.filled_by(
+      reports.size,
+      index => request_for(reports[index], known.sizes[index], camera, window),
+    )
+  )
+}
+
+fn pixel_of(x: F32, y: F32, camera: Camera2d, window: Vec2) -> (Int, Int) {
+  pixel = framing.to_window(camera, vec2(x, y)) * window
+  (pixel.x.to_int_clamped(), pixel.y.to_int_clamped())
+}
+
+fn request_for(report: Report, size: (Int, Int), camera: Camera2d, window: Vec2) -> Request {
+  (from, to) = (F32(report.pool.from), F32(report.pool.to))
+  (left, top) = pixel_of(from, report.surface, camera, window)
+  (right, bottom) = pixel_of(to, report.floors.min() else report.surface, camera, window)
+
+  // The stem stands in the middle of as much of the pool as shows, if that's enough to point at.
+  (first, last) = (max(from, camera.top_left.x), min(to, camera.top_left.x + camera.size.x))
+  middle = if last - first >= 3 { (first + last) / 2 } else { (from + to) / 2 }
+  (x, floor) =
+    pixel_of(middle, report.floors[slab.column_at(middle) - report.pool.from], camera, window)
+  Request { width: size.0, height: size.1, pool: Area { left, top, right, bottom }, x, floor }
+}
+
 pub view PoolSigns() {
+  var measures: Measures? = none
+  live places = places_of(play.reports, @measures, play.camera)
+
+  // This is done before the browser paints, so a sign never shows in a place that it has outgrown.
+  task keep_measuring {
+    restart on play.reports
+
+    loop {
+      await next_draw()
+      @measures = measure(play.reports.size)
+      _ = await Window.next_frame()
+    }
+  }
+
   <ul class="signs" aria-label="Pools">
-    for index, report in play.reports key index { <PoolSign report={report}/> }
+    for index, report in play.reports key index {
+      <PoolSign report={report} place={@places.get(index) else none}/>
+    }
   </ul>
 }
 
-view PoolSign(report: Report) {
-  middle = F32(report.pool.from + report.pool.to) / 2
-  place = framing.to_window(play.camera, vec2(middle, report.bottom - 1.4))
-  over_pool = framing.to_window(play.camera, vec2(middle, report.surface + 1.4))
-
+// One that has no place is hidden, but is still there to be measured.
+view PoolSign(report: Report, place: Place?) {
   <li
     class="{report.verdict.name}"
-    style.left="{F64(place.x) * 100.0}%"
-    style.--under="{F64(place.y) * 100.0}dvh"
-    style.--over="{F64(over_pool.y) * 100.0}dvh"
+    class.unplaced={place is none}
+    style.left="{place?.sign.left else 0}px"
+    style.top="{place?.sign.top else 0}px"
   >
     <strong>"{report.heading()} · {report.crab_count.with_noun("crab", "crabs")}"</strong>
     <small>{report.who_can_stay()}</small>
+    if place is some(found) {
+      <i
+        class="stem"
+        style.left="{found.stem.left}px"
+        style.top="{found.stem.top}px"
+        style.height="{found.stem.bottom - found.stem.top}px"
+      ></i>
+    }
   </li>
 }
 

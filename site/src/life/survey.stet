@@ -42,7 +42,7 @@ pub data Report {
   verdict: Verdict,
   suits: List<Species>,
   crab_count: Int,
-  bottom: F32,
+  floors: List<F32>,
   surface: F32,
 }
 
@@ -120,7 +120,7 @@ fn report_on(world: World, pool: Pool) -> Report {
       }) is not none
     ),
     crab_count: world.crabs.count(one => pool.has(one.legs.column())),
-    bottom: slab.to_cells(columns.map(stack => stack.floor).min() else 0),
+    floors: columns.map(stack => slab.to_cells(stack.floor)),
     surface: slab.to_cells(columns[0].level()),
   }
 }
