@@ -131,12 +131,14 @@ pub view PoolSigns() {
   live places = places_of(play.reports, @measures, play.camera)
 
   // This is done before the browser paints, so a sign never shows in a place that it has outgrown.
+  // They're only arranged again when something has changed.
   task keep_measuring {
     restart on play.reports
 
     loop {
       await next_draw()
-      @measures = measure(play.reports.size)
+      latest = measure(play.reports.size)
+      if latest != @measures { @measures = latest }
       _ = await Window.next_frame()
     }
   }
