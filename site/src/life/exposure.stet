@@ -18,7 +18,7 @@ pub fn share(rate: Amount, fraction: F32) -> Amount {
 }
 
 pub fn Exposure.apply(self, edit coast: Shore, x: Int) {
-  claim shore.keeps_salt(old coast, coast)
+  claim shore.keeps_salt(old coast, coast) and shore.keeps_others(old coast, coast, x)
 
   coast.change(x, :rain(share(heaviest_rain, @rain)))
   if coast.columns[x].depth == 0 { return }
@@ -30,4 +30,16 @@ pub fn Exposure.apply(self, edit coast: Shore, x: Int) {
   coast.change(x, :aerate(top, 100, breeze_contact))
   coast.change(x, :evaporate(share(fastest_evaporation, 0.1 + 0.9 * @sunshine)))
   coast.change(x, :settle)
+}
+
+// The sky does the same to a column whatever the rest of the shore is like, so it carries nothing
+// from one pool to another.
+pub fn ignores_other_columns(sky: Exposure, take a: Shore, take b: Shore, x: Int) -> ProofOnly<Bool> {
+  require 0 <= x < a.columns.size and x < b.columns.size
+  claim result
+
+  spec were_alike = identical(a.columns[x], b.columns[x])
+  sky.apply(edit a, x)
+  sky.apply(edit b, x)
+  proof_only(not were_alike or identical(a.columns[x], b.columns[x]))
 }

@@ -1,3 +1,4 @@
+import ../rules/shore { Pool }
 import ../rules/water
 import ./sample
 import ./survey
@@ -38,6 +39,66 @@ test "in the rain, a pool overflows into the one below, and gets nothing back" {
     expect salt_between(upset_above, lower.from, lower.to)
       != salt_between(calm, lower.from, lower.to)
   }
+}
+
+type Upset = warmed | boiled | diluted | stifled
+
+// The world without its crabs, after something is done to all the water in a stretch.
+fn upset(start: World, stretch: Pool, how: Upset) -> World {
+  var world = World { ..start, crabs: [] }
+  for x in stretch.from..stretch.to {
+    if how == :boiled or how == :diluted { world.coast.change(x, :evaporate(water.cell_size / 4)) }
+    if how == :diluted { world.coast.change(x, :rain(water.cell_size / 4)) }
+    for row in 0..36 {
+      if how == :warmed { world.coast.change(x, :warm(row, 40, water.cell_size)) }
+      if how == :stifled { world.coast.change(x, :aerate(row, 0, water.cell_size)) }
+    }
+  }
+
+  world
+}
+
+test "by day or night, no heat, water, salt or oxygen passes up or down the shore through dry rock" {
+  set_time_limit(5m)
+  start = sample.after(each(29, 109))
+  pools = survey.reports(start).map(report => report.pool)
+  expect pools.size == 3
+  var calm = World { ..start, crabs: [] }
+  sample.run(edit calm, 10)
+
+  // Each pool has the shore to itself between two of these.
+  borders = [20, 43, 70, slab.width]
+  for index, pool in pools {
+    (from, to) = (borders[index], borders[index + 1])
+    for how in Upset.all {
+      var changed = upset(start, pool, how)
+      sample.run(edit changed, 10)
+      expect changed.coast.columns[..from] == calm.coast.columns[..from]
+      expect changed.coast.columns[to..] == calm.coast.columns[to..]
+      expect changed.coast.columns[from..to] != calm.coast.columns[from..to]
+    }
+  }
+}
+
+test "in any weather, what the sky, the weed and the crabs do to a column depends on no other" (
+  how: Upset,
+  second: u8,
+  from: u8,
+  width: u8,
+  is_raining: Bool,
+) {
+  var calm = World { ..World(), coast: slab.shore_at_tide(12) }
+  for _ in 0..Int(second) * weather.steps_a_second { calm.sky.step() }
+  if is_raining { calm.sky.call_shower() }
+  for _ in 0..180 { calm.sky.step() }
+
+  start = Int(from) % slab.width
+  stretch = Pool { from: start, to: min(start + 1 + Int(width) % 40, slab.width) }
+  var changed = World { ..upset(calm, stretch, how), crabs: calm.crabs }
+  calm.weather_water()
+  changed.weather_water()
+  expect changed.coast.columns[..stretch.from] == calm.coast.columns[..stretch.from]
+  expect changed.coast.columns[stretch.to..] == calm.coast.columns[stretch.to..]
 }
 
 test "boulders over the shallow pool keep it cool" {

@@ -31,6 +31,13 @@ pub spec fn keeps_salt(before: Shore, after: Shore) -> Bool {
   }
 }
 
+// Whether every column but x is just as it was.
+pub spec fn keeps_others(before: Shore, after: Shore, x: Int) -> Bool {
+  after.columns.size == before.columns.size and every other in 0..before.columns.size {
+    other == x or identical(after.columns[other], before.columns[other])
+  }
+}
+
 // The columns from `from` up to, but not including, `to`.
 pub data Pool { from: Int, to: Int }
 
