@@ -69,7 +69,8 @@ pub fn Crab.is_falling(self) -> Bool { @fall_speed > 0 }
 fn Crab.row(self) -> Int { (@y + 0.5).to_int_clamped(0, 1000) }
 
 pub fn Crab.breathe(self, edit coast: Shore) {
-  claim shore.keeps_salt(old coast, coast) and shore.keeps_others(old coast, coast, @legs.x / cell_size)
+  claim shore.keeps_salt(old coast, coast) and shore.keeps_rock(old coast, coast)
+  claim shore.keeps_others(old coast, coast, @legs.x / cell_size)
 
   coast.change(@legs.column(), :aerate(@row(), 0, breath))
 }

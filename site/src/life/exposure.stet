@@ -18,7 +18,8 @@ pub fn share(rate: Amount, fraction: F32) -> Amount {
 }
 
 pub fn Exposure.apply(self, edit coast: Shore, x: Int) {
-  claim shore.keeps_salt(old coast, coast) and shore.keeps_others(old coast, coast, x)
+  claim shore.keeps_salt(old coast, coast) and shore.keeps_rock(old coast, coast)
+  claim shore.keeps_others(old coast, coast, x)
 
   coast.change(x, :rain(share(heaviest_rain, @rain)))
   if coast.columns[x].depth == 0 { return }
@@ -34,7 +35,12 @@ pub fn Exposure.apply(self, edit coast: Shore, x: Int) {
 
 // The sky does the same to a column whatever the rest of the shore is like, so it carries nothing
 // from one pool to another.
-pub fn ignores_other_columns(sky: Exposure, take a: Shore, take b: Shore, x: Int) -> ProofOnly<Bool> {
+pub fn ignores_other_columns(
+  sky: Exposure,
+  take a: Shore,
+  take b: Shore,
+  x: Int,
+) -> ProofOnly<Bool> {
   require 0 <= x < a.columns.size and x < b.columns.size
   claim result
 

@@ -44,6 +44,7 @@ spec fn is_bucketful(before: [Crab], after: [Crab]) -> Bool {
 
 pub fn press(edit seashore: World, tool: Tool, at: Vec2) -> Grip {
   claim keeps_water(old seashore.coast, seashore.coast)
+  claim tool == :chisel or tool == :mortar or shore.keeps_rock(old seashore.coast, seashore.coast)
   claim if tool == :bucket {
     is_bucketful(old seashore.crabs, seashore.crabs)
   } else {
@@ -70,6 +71,9 @@ pub fn press(edit seashore: World, tool: Tool, at: Vec2) -> Grip {
 // One step's work.
 pub fn Grip.work(self, edit seashore: World, at: Vec2) {
   claim keeps_water(old seashore.coast, seashore.coast)
+  claim self == :chipping
+    or self == :filling
+    or shore.keeps_rock(old seashore.coast, seashore.coast)
   claim identical(seashore.crabs, old seashore.crabs)
   claim identical(seashore.driven_out, old seashore.driven_out)
 

@@ -17,7 +17,8 @@ pub data Weed { column: Int, height: F32 = stub_height }
 pub fn Weed.is_wet(self, coast: Shore) -> Bool { coast.columns[@column].depth >= shore.least_depth }
 
 pub fn Weed.step(edit self, edit coast: Shore, daylight: F32) {
-  claim shore.keeps_salt(old coast, coast) and shore.keeps_others(old coast, coast, old @column)
+  claim shore.keeps_salt(old coast, coast) and shore.keeps_rock(old coast, coast)
+  claim shore.keeps_others(old coast, coast, old @column)
 
   growth: F32 = if @is_wet(coast) { 0.2 + 0.6 * daylight } else { -0.06 * daylight }
   @height = clamp(@height + growth * step_seconds, stub_height, full_height)

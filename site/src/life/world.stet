@@ -57,6 +57,9 @@ pub fn World.step(edit self) {
 
   claim if (old @coast).pool_at(0) returns sea { lips_hold_salt(old @coast, @coast, sea.to) }
 
+  // Only a child's tools change the rock.
+  claim shore.keeps_rock(old @coast, @coast)
+
   // Every crab keeps its rule, in the water as the step leaves it.
   claim @crabs.size == old @crabs.size
   claim every index, one in @crabs { crab.is_fair_step((old @crabs)[index], one, @coast) }
@@ -99,6 +102,7 @@ spec fn lips_hold_salt(before: Shore, after: Shore, sea_edge: Size) -> Bool {
 }
 
 fn World.move_water(edit self) {
+  claim shore.keeps_rock(old @coast, @coast)
   claim if (old @coast).pool_at(0) returns sea { lips_hold_salt(old @coast, @coast, sea.to) }
 
   levels =
@@ -109,7 +113,7 @@ fn World.move_water(edit self) {
 
 // The sky, the weed and the crabs work on the water where it lies.
 fn World.weather_water(edit self) {
-  claim shore.keeps_salt(old @coast, @coast)
+  claim shore.keeps_salt(old @coast, @coast) and shore.keeps_rock(old @coast, @coast)
 
   for column in 0..slab.width { @exposure_at(column).apply(edit @coast, column) }
   for edit plant in @weeds { plant.step(edit @coast, @sky.daylight()) }

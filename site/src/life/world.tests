@@ -194,3 +194,13 @@ test "a crab whose pool fails it for three steps, and that never leaves, isn't c
   expect steps_without == [12201, 12202, 12203, 12317, 12318, 12319]
   expect world.last_driven_out == 3
 }
+
+test "through sun, night and a shower, every floor stays exactly where it began" {
+  set_time_limit(120s)
+  var world = World()
+  floors = world.coast.columns.map(stack => stack.floor)
+  for _ in 0..229 {
+    sample.run(edit world, 1)
+    expect world.coast.columns.map(stack => stack.floor) == floors
+  }
+}

@@ -31,6 +31,12 @@ pub spec fn keeps_salt(before: Shore, after: Shore) -> Bool {
   }
 }
 
+// Whether each floor is just where it was.
+pub spec fn keeps_rock(before: Shore, after: Shore) -> Bool {
+  after.columns.size == before.columns.size
+    and every x in 0..before.columns.size { after.columns[x].floor == before.columns[x].floor }
+}
+
 // Whether every column but x is just as it was.
 pub spec fn keeps_others(before: Shore, after: Shore, x: Int) -> Bool {
   after.columns.size == before.columns.size and every other in 0..before.columns.size {
@@ -147,7 +153,7 @@ spec fn lies_above(upper: Column, lower: Column) -> Bool {
 
 // Water runs downhill, and neighboring cells trade heat, salt and oxygen.
 pub fn Shore.trade(edit self) {
-  claim @columns.size == old @columns.size and @sea_salt == old @sea_salt
+  claim keeps_rock(old self, self) and @sea_salt == old @sea_salt
   claim every stuff: Stuff { total(@columns, stuff) == total(old @columns, stuff) }
 
   // Separate pools trade nothing until water joins them.
@@ -243,7 +249,7 @@ fn Sill.pass(self, edit a: Column, edit b: Column, current: Int) -> Int {
 // The sea lies behind the slab as well as beside it, so it lifts, lowers and rinses each column
 // that it has reached. `levels` has its height at each one.
 pub fn Shore.wash(edit self, levels: [Int]) -> Traffic {
-  claim @columns.size == old @columns.size
+  claim keeps_rock(old self, self)
   claim every x in (old self).pool_at(0).to..@columns.size {
     identical(@columns[x], (old @columns)[x])
   }
@@ -319,6 +325,7 @@ pub fn Shore.change(edit self, x: Int, change: Change) {
     @columns[x].depth == max((old @columns)[x].depth - volume, 0)
   }
 
+  claim if change is not :reshape(_) { keeps_rock(old self, self) }
   claim if change is :reshape(_) {
     every stuff: Stuff { @columns[x].amount(stuff) == (old @columns)[x].amount(stuff) }
   }
