@@ -653,3 +653,32 @@ test "in any window, and however many pools there are, no sign is covered or cut
     for height in [360, 481, 560, 800] { expect check_signs(tab, width, height) >= 1 }
   }
 }
+
+// How many steps the page's world has taken, in its first tide, by the dot on the tide's curve.
+fn steps_shown(tab: BrowserTab) -> Int {
+  across = tab.attribute(css(".heading circle"), "cx")?.to_float() else panic("the dot has a place")
+  (across * 24.0).round().to_int_clamped() - 660
+}
+
+test "in no frame does a sign say that a crab can stay where it can't" {
+  set_time_limit(10m)
+  tab = open_shore()
+
+  // At one of these, the changes might all fall just as the signs are renewed.
+  run(tab, each(0s, 100ms))
+  hurry(tab, 6s)
+  tab.set_gpu_drawing(false)
+  tab.click("Hurry")
+  var seen = World(), lines = Set<Text>()
+  for _ in 0..40 {
+    wait(100ms)
+    for _ in seen.sky.steps..steps_shown(tab) { seen.step() }
+
+    // The shallow pool only gets worse.
+    line = tab.texts(css(".signs small")).last() else panic("it has a sign")
+    expect survey.reports(seen).last()?.who_can_stay() == line
+    _ = lines.add(line)
+  }
+
+  expect lines.size == 4
+}
