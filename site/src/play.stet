@@ -94,7 +94,8 @@ task find_gpu {
   }
 }
 
-// The signs change only a few times a second, so that they can be read.
+// The signs change only a few times a second, so that they can be read. Only a refuge that has
+// gone is taken off one at once.
 task survey_pools {
   loop {
     @reports = survey.reports(@seashore)
@@ -117,6 +118,10 @@ task animate {
     while unspent >= step_ms {
       step()
       unspent -= step_ms
+    }
+
+    if @reports.any(report => report.promises_too_much(@seashore.coast)) {
+      @reports = survey.reports(@seashore)
     }
 
     dye.follow(@seashore, @lens, F32(gap / 1000.0))

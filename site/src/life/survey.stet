@@ -113,12 +113,7 @@ fn report_on(world: World, pool: Pool) -> Report {
     pool,
     extent,
     verdict: if extent == :little { :livable } else { commonest_trouble(cells) },
-    suits: Species.all.filter(
-      species => walker.nearest_refuge(world.coast, species.bounds(), pool, Spot {
-        column: pool.from,
-        row: 0,
-      }) is not none
-    ),
+    suits: Species.all.filter(species => can_stay(world.coast, species, pool)),
     crab_count: world.crabs.count(one => pool.has(one.legs.column())),
     floors: columns.map(stack => slab.to_cells(stack.floor)),
     surface: slab.to_cells(columns[0].level()),
@@ -133,6 +128,16 @@ fn extent_of_trouble(cells: [Water]) -> Extent {
   if troubled == whole { return :all }
   if troubled * 2 > whole { return :most }
   if troubled * 5 >= whole { :part } else { :little }
+}
+
+// Whether a sign promises a refuge that its pool no longer has.
+pub fn Report.promises_too_much(self, coast: Shore) -> Bool {
+  @suits.any(species => not can_stay(coast, species, @pool))
+    or (@extent != :all and refuge_bottoms(coast, @pool).is_empty())
+}
+
+fn can_stay(coast: Shore, species: Species, pool: Pool) -> Bool {
+  walker.nearest_refuge(coast, species.bounds(), pool, Spot { column: pool.from, row: 0 }) is not none
 }
 
 // The words on a pool's sign.
