@@ -24,7 +24,7 @@ Run it with:
 - **A crab whose pool is joined to the sea, or to one that suits it, isn't counted.**
 - **A cell of any size is a refuge,** even one that the floor or the surface cuts to a sliver. Under the Refuges tint, each refuge in a pool that has a sign is underlined in turquoise, in front of the crabs and the weed.
 - **Crabs that share a spot are drawn in a heap,** and a little smaller, so that they can be counted. That doesn't change where they really are, and the bucket takes the one that's drawn under it.
-- **A sign's heading goes by the share of its pool's water, by volume, that doesn't suit all three kinds.** Under a fifth is "Refuge", from a fifth to a half is "Partly hot", over a half is "Mostly hot", and only all of it is "Hot". Likewise for briny, fresh and stale, whichever the most cells have.
+- **A sign's heading goes by the share of its pool's water, by volume, that doesn't suit all three kinds.** Under a fifth is "Refuge", from a fifth to a half is "Partly hot", over a half is "Mostly hot", and only all of it is "Hot". Likewise for briny, fresh and stale, whichever the most cells have. Its second line goes by each kind alone, so one cell can make that "All can stay".
 - **Each sign is tied to its pool by a stem,** and takes the nearest free place under or over it. It covers no other sign, stem, pool or control. Where there isn't room for them all, **the widest pools choose first, and a pool with no place left goes without.** A pool that the slider has moved out of view takes its sign with it.
 - **A reload gives a new shore.**
 
@@ -35,13 +35,16 @@ Water under a quarter of a cell deep isn't a pool. These are proved, of whole nu
 - **Evaporation removes water and leaves every unit of salt behind.** It takes just the water that's asked for, or all that there is. Rain, sun, weed and crabs never change the salt in a column, dry crusts included.
 - **Only the tide changes how much salt the shore has.** In each step of the world, the shore gains 35 parts for each drop of seawater that came in, and loses what was in the water that went out. No water that the tide leaves or takes is saltier or fresher than both the sea and the water that it found.
 - **Separate pools trade nothing until water joins them.** When water flows and mixes, nothing crosses bare rock. Only overflow crosses any lip, even in the rain: no more water leaves a side than stood above the lip, and no water, salt, heat or oxygen leaves a side that stood no higher. Where a pool ends, all four pass only from the higher water to the lower, and none passes if they lie level. The tide touches no column that isn't joined to the sea, lifts none above the sea, and draws none down past a lip. Any other change touches one column alone. How much two joined waters mix, and the sea's height, are only tested.
-  - A whole step has one wash of the tide and one such flow, and is proved to keep that rule for salt at each lip beyond the sea's edge. The weather adds and removes the other three, so for those it's only tested that a whole step sends nothing uphill.
+  - A whole step has one wash of the tide and one such flow, and is proved to keep that rule for salt at each lip beyond the sea's edge. What the sky does to a column is proved to depend on no other column, and the sky, a weed and a crab's breath each change just one. For water, heat and oxygen, it's only tested that a whole step sends nothing through dry rock, either way, and nothing uphill in the rain.
+- **Only Chip and Fill change the rock.** A step of the world leaves every floor exactly where it was, and so do the other tools.
 - **A crab abandons its pool only when no cell there is within its limits.** In each step of the world, every crab goes by its own species' limits. While its pool has a cell for it, its step never ends outside that pool. If the pool shrinks and leaves it dry, it heads back there. Once there's no such cell, it gives the pool up.
 - **A crab walks toward a cell that suits it,** if the shore has one. Each step takes it at least a thousandth of a cell nearer to the middle of that cell's column, until it's there. It never moves more than a tenth of a cell in a step, even when it has given up. A crab that's falling doesn't walk, and isn't held to these rules until it lands.
 - **No tool changes any column's water, salt, heat or oxygen,** or the count. Only the bucket touches crabs, one at a time. The page runs the tide, the flow and the crabs only by steps of the world, and changes a column only by those and the tools, short of putting a whole new shore in its place, as Start over does. Start over always asks first.
-- **A sign names just the species that the crabs' own rule would keep in its pool,** and says "All can stay" just when that's all three. Its heading gives the true share of the pool that's in trouble. A cell is judged free of trouble just when it suits all three.
+- **A sign names just the species that the crabs' own rule would keep in its pool,** and says "All can stay" just when that's all three. The share that its heading goes by is true of the pool's water. A cell is judged free of trouble just when it suits all three.
+- **Each cell that's chosen for underlining is a refuge for all three kinds,** by the crabs' own rule, and the bottom of every such refuge in the pool is chosen.
+- **No sign is placed over another,** or over a stem, a pool or a control, and each one's stem reaches its own pool. That's for the sizes and places that the page gives the layout.
 - **The probe's figures are within a crab's limits just when the cell is,** and each is less than one from the truth.
-- **The count gains just the crabs that lost the pool that they'd settled in, and whose second of grace has run out,** and starts again at high water. Telling a hollow from a ledge is only tested.
+- **The count gains just the crabs that lost the pool that they'd settled in, and whose second of grace has run out,** and starts again at high water. Telling a hollow from a ledge, or from water that's running off, is only tested.
 
 These are only tested:
 
@@ -49,16 +52,18 @@ These are only tested:
 - Rain floats and brine sinks. Shallow pools overheat, shade saves them, and weed uses up oxygen at night.
 - A falling crab lands. A crab keeps to a goal for long enough to get there, at a lively pace, and its body paddles to the depth of the cell that it chose.
 - What the tools do to the rock, the boulders and the weed, whether by a mouse, the keys or two fingers at once.
-- Which pools get a sign, the words of its heading and the trouble that they name, and its number of crabs. Which cell the probe reads. The page shows the signs, the probe's figures and the count that were worked out, though a sign may be 0.4 seconds old.
-- In windows from 300 pixels wide, the controls are all in view, and no sign runs into those at the bottom.
+- Which pools get a sign, the words of its heading and the trouble that they name, and its number of crabs. Which cell the probe reads. The page shows the signs, the probe's figures and the count that were worked out, though a sign may be 0.4 seconds old. A refuge that has gone is taken off its sign in the same frame.
+- In windows from 300 pixels wide, the controls are all in view, and the signs are whole and clear of them and of each other. A sign that has room gets a place, and the widest pools choose first.
+- Each crab in a heap can be made out, though one may be hidden for a moment as it slips past another.
+- The refuges' underlines show, and no water is turquoise unless its pool has a refuge. The tint takes a fraction of a second to fade.
 - The sky, rock, shadows, waterline, tints, salt crusts, rain, weed and crabs show in the picture, and a narrow window's slider moves the picture, the signs and the tools together. Steam, bubbles, chips and the salt and oxygen tints are tested without the GPU. Other ornaments, such as gulls, have only been looked at.
 
-slow/plant_mistakes.py plants 26 mistakes in the picture, one at a time, and expects a test to catch each. It takes about five minutes, so run it by hand after changing those tests.
+slow/plant_mistakes.py plants 33 mistakes in the picture and the weather, one at a time, and expects a test to catch each. It takes about five minutes, so run it by hand after changing those tests.
 
 Indexes and sums are checked as the page runs, so it isn't proved that a step never panics or that no sum overflows. The rates are chosen to show in a minute what takes hours, and aren't measurements.
 
 ## The code
 
-It's all in site/src. rules/ has the water and the crab's rule, with their claims. life/ has the weather, the living things and the tools, and can change the water only through the rules. The claims about a whole step are in its world.stet, and those about the tools in hand.stet. draw/ has the shaders, starting from scene.stet. play.stet has the page's state and its loop, and app.stet, controls.stet and signs.stet have its views.
+It's all in site/src. rules/ has the water and the crab's rule, with their claims. life/ has the weather, the living things and the tools, and can change the water only through the rules. The claims about a whole step are in its world.stet, and those about the tools in hand.stet. draw/ has the shaders, starting from scene.stet, and the signs' layout. play.stet has the page's state and its loop, and app.stet, controls.stet and signs.stet have its views.
 
-The page uses Stet's look, icons, dialog, tooltips and shortcuts. It leaves out extra/zoomable, because a drag belongs to the tools. A narrow window gets a slider to look along the shore.
+The page uses Stet's look, icons, dialog, tooltips and shortcuts. It leaves out extra/zoomable, because a drag belongs to the tools, and widgets/floating, because it places one box at a time, and the signs have to avoid each other. A narrow window gets a slider to look along the shore.

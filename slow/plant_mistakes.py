@@ -19,7 +19,7 @@ MISTAKES = [
     ("dyed sea", "draw/tint.stet", "cells[0]).with_alpha(0)", "cells[0]).with_alpha(1)", "a boulder shades"),
     ("water too high", "draw/section.stet", "return to_cells(stack.level())", "return to_cells(stack.level()) + 1", "a boulder shades"),
     ("water too low", "draw/section.stet", "return to_cells(stack.level())", "return to_cells(stack.level()) - 1", "a boulder shades"),
-    ("mirrored signs", "signs.stet", 'left="{F64(place.x) * 100.0}%"', 'left="{100.0 - F64(place.x) * 100.0}%"', "a boulder shades"),
+    ("mirrored signs", "signs.stet", 'left="{place?.sign.left else 0}px"', 'left="{760 - (place?.sign.left else 0)}px"', "a boulder shades"),
     ("no hot tint", "draw/tint.stet", "hot.at(severity)", "hot.at(severity).mix(refuge, 1)", "a boulder shades"),
     ("no fresh tint", "draw/tint.stet", "fresh.at(severity)", "fresh.at(severity).mix(refuge, 1)", "a shower grays"),
     ("tints deepen backward", "draw/tint.stet", "trouble.species_count - 1", "3 - trouble.species_count", "each trouble has"),
@@ -28,7 +28,7 @@ MISTAKES = [
     ("no crust", "draw/section.stet", "crust: smoothstep", "crust: 0 * smoothstep", "a white crust"),
     ("crust under water", "draw/section.stet", "volume * 110", "volume * 11", "a white crust"),
     ("no weed", "draw/weeds.stet", "color.a * 0.92", "color.a * 0", "weed and crabs are drawn"),
-    ("mirrored crabs", "draw/crabs.stet", "feet: one.at()", "feet: vec2(112 - one.at().x, one.at().y)", "weed and crabs are drawn"),
+    ("mirrored crabs", "draw/crabs.stet", "feet: pose.feet", "feet: vec2(112 - pose.feet.x, pose.feet.y)", "weed and crabs are drawn"),
     ("purple green crabs", "draw/crabs.stet", "rgb(0.25, 0.45, 0.04)", "rgb(0.36, 0.09, 0.55)", "out of the bucket"),
     ("green purple crabs", "draw/crabs.stet", "rgb(0.36, 0.09, 0.55)", "rgb(0.25, 0.45, 0.04)", "out of the bucket"),
     ("clear rain", "draw/specks.stet", "with_alpha(0.55)", "with_alpha(0)", "a shower grays"),
@@ -38,6 +38,13 @@ MISTAKES = [
     ("dead slider", "play.stet", "F32(@pan_percent) / 100", "F32(@pan_percent) / 100000", "a narrow window"),
     ("slider in a wide window", "play.stet", "F32(slab.width) - 1", "F32(slab.width) + 1", "a narrow window"),
     ("tools ignore the slider", "play.stet", "@tool, framing.to_world(@camera,", "@tool, framing.to_world(framing.camera(@aspect, 0.3),", "a narrow window"),
+    ("no marks", "draw/marks.stet", "tint.refuge.with_alpha(glow", "tint.refuge.with_alpha(0 * glow", "thin refuge"),
+    ("marks under every tint", "draw/marks.stet", "lens != :refuges", "lens == :oxygen", "refuge shows, and"),
+    ("no heap", "draw/crabs.stet", "feet: pose.feet", "feet: one.at()", "can be made out"),
+    ("stray stems", "signs.stet", "{found.stem.left}px", "{found.stem.left + 60}px", "walled in two"),
+    ("heat through dry rock", "life/exposure.stet", "coast.change(x, :settle)", "coast.change(x, :settle)\n  if coast.columns.get(x + 22) is some(far) and far.depth >= shore.least_depth {\n    degrees = far.cells[0].heat / far.cells[0].volume\n    coast.change(x, :warm(top, degrees, 2))\n  }", "through dry rock"),
+    ("oxygen up through dry rock", "life/exposure.stet", "coast.change(x, :settle)", "coast.change(x, :settle)\n  if coast.columns.get(x - 22) is some(far) and far.depth >= shore.least_depth {\n    percent = far.cells[0].oxygen / far.cells[0].volume\n    coast.change(x, :aerate(top, percent, 2))\n  }", "through dry rock"),
+    ("rain wears the rock", "life/exposure.stet", "  if coast.columns[x].depth == 0", "  if @rain > 0.5 { coast.change(x, :reshape(coast.columns[x].floor - 3)) }\n  if coast.columns[x].depth == 0", "every floor stays"),
 ]
 
 
