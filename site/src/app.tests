@@ -202,6 +202,8 @@ fn is_salt(found: Color) -> Bool { min(found.r, min(found.g, found.b)) > 225 }
 test "the shallow pool's edge dries to a white crust, which the next tide washes away" {
   set_time_limit(10m)
   tab = open_shore()
+  tab.click("Oxygen")  // Under this tint, no refuge's underline is drawn over the floor.
+  run(tab, 0s)
   expect not is_salt(color(tab, 93.5, 24.3))
   hurry(tab, 50s)
   expect is_salt(color(tab, 93.5, 24.3))
