@@ -54,6 +54,11 @@ spec fn is_tied(place: Place, request: Request) -> Bool {
       or (stem.top == sign.bottom and stem.bottom == request.pool.top))
 }
 
+// Whether two areas share a pixel.
+spec fn overlap(a: Area, b: Area) -> Bool {
+  max(a.left, b.left) < min(a.right, b.right) and max(a.top, b.top) < min(a.bottom, b.bottom)
+}
+
 // The widest pools choose first, and one that finds no place left goes without a sign.
 pub fn Room.arrange(self, requests: [Request]) -> List<Place?> {
   claim result.size == requests.size
@@ -63,10 +68,16 @@ pub fn Room.arrange(self, requests: [Request]) -> List<Place?> {
     }
   }
 
-  // No sign covers another.
+  // No sign covers a control, a pool, another sign or another's stem.
   claim every index, found in result {
-    every other in result[..index] {
-      if found is some(a) and other is some(b) { are_clear(a, b) }
+    if found is some(place) {
+      (every control in @controls { not overlap(place.sign, control) })
+        and (every request in requests { not overlap(place.sign, request.pool) })
+        and every at, other in result {
+          if at != index and other is some(rival) {
+            not overlap(place.sign, rival.sign) and not overlap(place.sign, rival.stem)
+          }
+        }
     }
   }
 

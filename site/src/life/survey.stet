@@ -137,7 +137,8 @@ pub fn Report.promises_too_much(self, coast: Shore) -> Bool {
 }
 
 fn can_stay(coast: Shore, species: Species, pool: Pool) -> Bool {
-  walker.nearest_refuge(coast, species.bounds(), pool, Spot { column: pool.from, row: 0 }) is not none
+  walker.nearest_refuge(coast, species.bounds(), pool, Spot { column: pool.from, row: 0 })
+    is not none
 }
 
 // The words on a pool's sign.
