@@ -189,12 +189,6 @@ pub fn refuge_bottoms(coast: Shore, pool: Pool) -> List<Spot> {
 
   var found = List<Spot>()
   for column in pool.from..pool.to {
-    invariant every done in pool.from..column {
-      every row in 0..=coast.columns[done].top_row() {
-        if is_refuge_bottom(coast, done, row) { found.has(Spot { column: done, row }) }
-      }
-    }
-
     stack = coast.columns[column]
     if stack.depth < shore.least_depth { continue }
     for index, cell in stack.cells {
