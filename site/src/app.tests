@@ -101,7 +101,7 @@ test "at noon a boulder shades a green refuge, and the shallow pool turns pink" 
   expect sea.b > sea.g > sea.r + 60
   expect deep.g > deep.b > deep.r + 40
   expect shallow.r > shallow.b > shallow.g + 30
-  warm = color(tab, 48, 19.8)
+  warm = color(tab, 50.4, 19.8)
   expect warm.r > warm.b + 60 and warm.g > warm.b + 40
 
   // The deep pool's surface is at about 16.7, and there's bare rock above it.
@@ -500,7 +500,7 @@ test "a shower grays the sky, streaks the air and floats on the shallow pool" {
   expect List.filled_by(196, at => row[at + 2] - max(row[at], row[at + 4])).any(rise => rise > 10)
 
   // The crabs have left the pool's shallow end, so none is in the way.
-  (fresh, refuge) = (color(tab, 93, 25), color(tab, 49, 19.5))
+  (fresh, refuge) = (color(tab, 93.8, 25.2), color(tab, 49, 19.5))
   expect fresh.b > fresh.g > fresh.r > 140 and refuge.g > refuge.r + 60
 }
 
