@@ -2,13 +2,14 @@
 
 A slab of rocky coast, cut open so that you can see into its tide pools. It runs in a browser that has WebGPU.
 
-Every 80 seconds the tide goes out and strands the pools. The sun turns shallow ones hot and briny, rain floats on top, and weedy corners grow stale at night. Stranded water is tinted: turquoise is a refuge for all three kinds of crab, and each other color names one of its troubles, and deepens with each kind that can't stay there, for whatever reason. The crabs crowd into what's left until the sea returns. None ever dies, but the page counts those that each tide drives out. Left alone, the first low tide falls at noon, the second at night and the third in the rain.
+It opens at high water, and waits while you build. Then the tide goes out for 80 seconds, and strands the pools. The sun turns shallow ones hot and briny, rain floats on top, and weedy corners grow stale at night. Stranded water is tinted: turquoise is a refuge for all three kinds of crab, and each other color names one of its troubles, and deepens with each kind that can't stay there, for whatever reason. The crabs crowd into what's left until the sea returns. None ever dies, but the page counts those that each tide drives out, and reports where and why. Left alone, the first low tide falls at noon, the second at night and the third in the rain.
 
 - **Chip** a hollow, or **fill** one in. A hollow that's chipped above the tide stays dry until water reaches it.
 - Drag the **rocks** to shade a pool, plant or pull **weed**, and let more **crabs** out of the bucket. The keys 1 to 5 choose these tools.
 - Point at water to read it, or tint the pools by heat, salt or oxygen alone.
 - With a keyboard, Tab to the shore, point with the arrows and hold Space or Enter to press. On a touch screen, each finger works by itself.
-- Call a shower, pause, or hurry time along.
+- **Let the tide go** when you're ready. Call a shower, pause, or hurry time along.
+- Read the report, change something, and **try that tide again**. **Keep going** runs tide after tide without a stop.
 
 Run it with:
 
@@ -22,11 +23,31 @@ Run it with:
 - **A crab is driven out** if it had settled in a hollow, and no cell is left for it there, whether the water went bad, dried up, drained away or was filled in. A crab that only wades through bad water doesn't count, nor one that the ebb leaves on a ledge.
 - **It counts after a second's grace,** which is 60 steps of the world, unless by then that pool has had a cell for it again, it has reached other water that has one, or it has been scooped up. That goes for a cut-off corner too. If that cell is in water that's only running off, as from a pool that's being filled in, a new second starts when it's gone. A crab counts once a tide at most, in the tide in which its second ends. The grace delays only the count, and the crab sets off at once.
 - **A crab whose pool is joined to the sea, or to one that suits it, isn't counted.**
-- **A cell of any size is a refuge,** even one that the floor or the surface cuts to a sliver. Under the Refuges tint, each refuge in a pool that has a sign is underlined in turquoise, in front of the crabs and the weed.
+- **A cell of any size is a refuge,** even one that the floor or the surface cuts to a sliver. Under the Refuges tint, each refuge in a pool that has a sign is underlined in turquoise, so that both the line and any crab on it show.
 - **Crabs that share a spot are drawn in a heap,** and a little smaller, so that they can be counted. That doesn't change where they really are, and the bucket takes the one that's drawn under it.
-- **A sign's heading goes by the share of its pool's water, by volume, that doesn't suit all three kinds.** Under a fifth is "Refuge", from a fifth to a half is "Partly hot", over a half is "Mostly hot", and only all of it is "Hot". Likewise for briny, fresh and stale, whichever the most cells have. Its second line goes by each kind alone, so one cell can make that "All can stay".
+- **A sign's heading goes by the share of its pool's water, by volume, that doesn't suit all three kinds.** Under a fifth is "Refuge", from a fifth to a half is "Partly hot", over a half is "Mostly hot", and only all of it is "Hot". Likewise for briny, fresh and stale, whichever the most cells have. Its second line goes by each kind alone, so one cell can make that "All can stay", even under plain "Hot".
 - **Each sign is tied to its pool by a stem,** and takes the nearest free place under or over it. It covers no other sign, stem, pool or control. Where there isn't room for them all, **the widest pools choose first, and a pool with no place left goes without.** A pool that the slider has moved out of view takes its sign with it.
 - **A reload gives a new shore.**
+
+### Waiting
+
+- **The world waits at each high water** for "Let the tide go", which also ends a pause. Keep going skips later waits and their reports, but not the first, or the one after Try that tide again or Start over.
+- **While it waits, the clock and the weather stand still.** Nothing warms, dries, breathes or grows, no crab walks or is counted, and no shower can be called. Ripples, clouds and claws go on moving, but only in the picture.
+- **Every tool works in a wait,** paused or not. Rocks fall. For ten seconds after Chip, Fill or the bucket, the water finds its level and crabs sink to the floor. Otherwise a wait changes nothing.
+- **The forecast** gives the hour of low tide. It says "with a shower" if one is due in that tide, or if one that was called is still going.
+
+### The report
+
+- **Each counted crab is in one line,** for the loss that first counted it, even if it has since been scooped up. Crabs of one kind that lost the same pool in the same step share a line. The earliest loss comes first.
+- **The hour and the reason are from the step of the loss,** and not from the end of its second. The reason is "pool gone" if no part of the pool is then a hollow with a quarter of a cell of water. Otherwise it's whichever of that kind's limits is broken by the most of the pool's water, by volume. Ties go to hot, briny, fresh and stale, in that order.
+- **A line takes the earliest pin within its pool,** or else a new one at the pool's middle. The report and its pins stay until a tide is next let go.
+
+### Trying again
+
+- **Try that tide again puts the world back as it was when that tide was let go,** and waits. A report that's showing stays. It asks first if a tool has been used since, and time stands still while it asks. Pressing it again undoes what has been built in that wait.
+- **It's a fair test.** Two unhelped tries, with nothing touched between them, go exactly alike. So if a rock was still falling when the tide was let go, it lands in the wait, but the next try starts with it in the air again.
+- **A tool has been used only if it did something.** A press on the sky, or on water to read it, doesn't count.
+- **The report lists this tide's last five finished tries.** One is "helped" if a tool was used or a shower called during it. The next tide starts a new list. Start over clears the report and the list, and leaves Keep going as it's set.
 
 ## The rules
 
