@@ -11,14 +11,24 @@ with test_tabs
 
 data Color { r: Int, g: Int, b: Int }
 
-// The window is small and the frames are few, since a test's GPU is slow.
-fn open_shore(width: Int = 896, height: Int = 560) -> BrowserTab {
+// The window is small and the frames are few, since a test's GPU is slow. None is drawn yet.
+fn open_page(width: Int = 896, height: Int = 560) -> BrowserTab {
   tab = open_blank_tab()
   tab.add_gpu()
   tab.resize(width, height)
+  tab.set_gpu_drawing(false)
   tab.visit("/")
   tab.set_frame_rate(10)
-  run(tab, 200ms)
+  wait(200ms)
+  tab
+}
+
+// The page at 8 am, which is 11 seconds into the first tide.
+fn open_shore(width: Int = 896, height: Int = 560) -> BrowserTab {
+  tab = open_page(width, height)
+  hurry(tab, 10800ms)
+  tab.set_gpu_drawing(false)
+  wait(200ms)
   tab
 }
 
@@ -109,9 +119,9 @@ test "at noon a boulder shades a green refuge, and the shallow pool turns pink" 
   expect under.g > under.r + 40 and over.r > over.g > over.b
 
   expect tab.texts(css(".tide")) == ["12 pm · Low tide"]
-  expect tab.texts(css(".score")) == ["5 crabs driven out"]
+  expect tab.texts(css(".score")) == ["3 crabs driven out"]
   expect tab.texts(css(".signs strong"))
-    == ["Refuge · 3 crabs", "Mostly hot · 9 crabs", "Briny · 0 crabs"]
+    == ["Refuge · 5 crabs", "Mostly hot · 7 crabs", "Briny · 0 crabs"]
   expect tab.texts(css(".signs small")) == ["All can stay", "All can stay", "None can stay"]
   for index, place in sign_places(tab) {
     expect (place / 8.0 - [31.0, 53.0, 88.0][index]).abs() < 1.5
@@ -128,7 +138,7 @@ fn is_turquoise(found: Color) -> Bool { found.g > 190 and found.b > 160 and foun
 test "the middle pool's thin refuge shows through its crabs, and the shallow pool has none" {
   set_time_limit(10m)
   tab = open_shore(1280, 800)
-  for time in [28400ms, 10800ms] {
+  for time in [28400ms, 9200ms] {
     hurry(tab, time)
     for (x, y) in [(49.5, 15.97), (50.5, 15.6), (51.5, 15.7), (52.5, 15.92)] {
       expect is_turquoise(color(tab, F32(x), F32(y), width: 1280.0))
@@ -153,7 +163,7 @@ fn lowest_refuge(seen: World, x: Int) -> Int? {
 test "in sun, dark and rain, each column's refuge shows, and a pool that has none shows none" {
   set_time_limit(10m)
   tab = open_shore()
-  var before = World(), shown = 0, barren = 0
+  var before = sample.after(11), shown = 0, barren = 0
   for seconds in [22, 24, 72, 71] {
     // The page's clock is only known to within a second, so this goes by what holds for longer.
     hurry(tab, 1s * seconds - 200ms)
@@ -214,7 +224,8 @@ test "the shallow pool's edge dries to a white crust, which the next tide washes
 
 test "weed and crabs are drawn where they are, and again after the GPU is lost" {
   set_time_limit(10m)
-  tab = open_shore()
+  tab = open_page()
+  run(tab, 0s)
   weed = color(tab, 3.5, 4)
   expect weed.g > weed.b + 20 and weed.g > weed.r + 20
   expect shows_near(tab, 35, 12, is_red_shell)
@@ -396,7 +407,7 @@ fn steer(tab: BrowserTab, across: Int, up: Int) {
 
 test "the arrow keys point at water, and stop at the window's edge" {
   set_time_limit(10m)
-  tab = open_shore()
+  tab = open_page()
   tab.press("tab")
   steer(tab, -41, -11)
   expect tab.texts(css(".probe")) == ["14°C · 35‰ salt · 100% oxygen"]
@@ -417,7 +428,7 @@ fn hold_key(tab: BrowserTab, key: Str) {
 
 test "every tool can be used with the keyboard alone" {
   set_time_limit(10m)
-  tab = open_shore()
+  tab = open_page()
   tab.press("tab")
   for tool in Tool.all {
     tab.press("{Int(tool) + 1}")
@@ -465,13 +476,13 @@ test "every tool can be used with the keyboard alone" {
 test "a crab's second waits while the page is paused, and scooping it up spares it" {
   set_time_limit(10m)
   tab = open_shore()
-  run(tab, 8900ms)
+  run(tab, 8600ms)
   tab.set_gpu_drawing(false)
   tab.click("Pause")
   wait(3s)
   expect tab.texts(css(".score")) == ["Can every crab keep its pool?"]
 
-  paused = sample.after_steps(570)
+  paused = sample.after_steps(steps_shown(tab))
   red = paused.crabs.first_where(one => one.legs.is_leaving and one.legs.column() >= 80)
     else panic("two should be leaving")
   middle = paused.heap.pose_of(red).middle()
@@ -493,11 +504,11 @@ test "a shower grays the sky, streaks the air and floats on the shallow pool" {
   sky = color(tab, 45, 57)
   expect sky.b - sky.r < 50
   expect tab.texts(css(".signs strong")).any(sign => sign.starts_with("Mostly fresh"))
-  expect shows_near(tab, 45, 57, drop => drop.brightness() > sky.brightness() + 15)
 
   // A cloud may be as bright as a drop, but it has no edge so sharp.
   row = List.filled_by(200, across => pixel_color(tab, F64(across + 350), 60.0).brightness())
-  expect List.filled_by(196, at => row[at + 2] - max(row[at], row[at + 4])).any(rise => rise > 10)
+  drops = List.filled_by(196, at => at + 2).filter(x => row[x] > max(row[x - 2], row[x + 2]) + 10)
+  expect drops.any(x => row[x] > sky.brightness() + 15)
 
   // The crabs have left the pool's shallow end, so none is in the way.
   (fresh, refuge) = (color(tab, 93.8, 25.2), color(tab, 49, 19.5))
@@ -659,7 +670,7 @@ test "in any window, and however many pools there are, no sign is covered or cut
 // How many steps the page's world has taken, in its first tide, by the dot on the tide's curve.
 fn steps_shown(tab: BrowserTab) -> Int {
   across = tab.attribute(css(".heading circle"), "cx")?.to_float() else panic("the dot has a place")
-  (across * 24.0).round().to_int_clamped() - 660
+  (across * 24.0).round().to_int_clamped()
 }
 
 test "in no frame does a sign say that a crab can stay where it can't" {

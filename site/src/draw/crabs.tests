@@ -19,9 +19,9 @@ fn features_in_sight(seen: World) -> List<Int> {
   }))
 }
 
-test "each of the middle pool's nine crabs can be made out" {
-  seen = sample.after(each(29, 40))
-  expect seen.crabs.count(one => seen.coast.pool_at(52).has(one.legs.column())) == 9
+test "each of the middle pool's seven crabs can be made out" {
+  seen = sample.after(each(40, 51))
+  expect seen.crabs.count(one => seen.coast.pool_at(52).has(one.legs.column())) == 7
   expect features_in_sight(seen).all(count => count >= 5)
 }
 
@@ -30,7 +30,7 @@ test "through three tides, no crab is hidden for a third of a second, or shown f
   var seen = World()
   for id in 12..each(12, hand.crab_supply) { seen.crabs.push(Crab(id, vec2(F32(id) * 2 + 20, 30))) }
   var looks_missed = List.filled(seen.crabs.size, 0)
-  for _ in 0..2290 {
+  for _ in 0..2400 {
     for _ in 0..6 { seen.step() }
     for index, count in features_in_sight(seen) {
       looks_missed[index] = if count >= 5 { 0 } else { looks_missed[index] + 1 }
@@ -54,7 +54,7 @@ test "a whole bucketful can be counted in a pool of any width" {
 }
 
 test "the bucket scoops up the very crab that's drawn under it" {
-  var seen = sample.after(40)
+  var seen = sample.after(51)
   one = copy seen.crabs[each(0..12)]
   figure = Figure(one, seen.heap)
   _ = hand.press(

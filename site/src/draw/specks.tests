@@ -10,7 +10,7 @@ test "rain falls only in a shower, and stops at the rock" {
 }
 
 test "the hot pool steams at noon, and the sea doesn't" {
-  wisps = steam(sample.after(25))
+  wisps = steam(sample.after(36))
   expect wisps.any(wisp => 84 < wisp.at.x < 92) and wisps.all(wisp => wisp.at.x > 14)
 }
 
@@ -20,7 +20,7 @@ fn shows(speck: Speck, seen: World) -> Bool {
 }
 
 test "steam, bubbles and chips are all among the specks that show" {
-  noon = sample.after(25)
+  noon = sample.after(36)
   drawn = gather(noon, [vec2(43, 20)]).filter(speck => shows(speck, noon))
   expect drawn.any(speck => speck.blur > 0 and 84 < speck.at.x < 92)
   expect drawn.any(speck => speck.is_hollow and speck.at.x < 12)

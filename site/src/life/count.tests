@@ -17,19 +17,19 @@ fn leavers(world: World) -> List<Crab> {
   world.crabs.filter(one => one.legs.is_leaving and one.legs.column() >= 80)
 }
 
-test "the first two crabs set off just after nine seconds, and count a second later" {
-  var world = sample.after(9)
+test "the first two crabs set off just before 20 seconds, and count a second later" {
+  var world = sample.after_steps(1190)
   expect leavers(world).is_empty()
-  run_to(edit world, 552)
+  run_to(edit world, 1191)
   expect leavers(world).map(one => one.species) == [:red, :red]
-  run_to(edit world, 594)
+  run_to(edit world, 1250)
   expect world.driven_out.size == 0
-  run_to(edit world, 630)
+  run_to(edit world, 1251)
   expect world.driven_out.size == 2
 }
 
 test "a crab that's scooped up within its second isn't counted, even if it's let out again" {
-  var world = sample.after_steps(570)
+  var world = sample.after_steps(1220)
   pair = leavers(world)
   which = each(0, 1)
   (scooped, other) = (pair[which], pair[1 - which])
@@ -37,7 +37,7 @@ test "a crab that's scooped up within its second isn't counted, even if it's let
   expect world.crabs.all(one => one.id != scooped.id)
   _ = hand.press(edit world, :bucket, vec2(70, 30))
   expect world.crabs.any(one => one.id == scooped.id)
-  run_to(edit world, 630)
+  run_to(edit world, 1290)
   expect world.driven_out == Set.of([other.id])
 }
 
@@ -91,11 +91,11 @@ test "a crab's second runs on while it falls" {
 }
 
 test "a crab counts in the tide in which its second ends" {
-  // High water is at step 4140. These walls keep it out of the deep pool.
-  var world = sample.after(60)
+  // High water is at step 4800. These walls keep it out of the deep pool.
+  var world = sample.after(71)
   for wall in [22, 40] { world.coast.change(wall, :reshape(60 * cell_size)) }
   world.crabs = [Crab(0, vec2(31, 9))]
-  first_bad_step = each(4079, 4080, 4139)
+  first_bad_step = each(4739, 4740, 4799)
   run_to(edit world, first_bad_step - 1)
   before = copy world.driven_out
   for _ in 0..=60 {
@@ -103,10 +103,10 @@ test "a crab counts in the tide in which its second ends" {
     world.step()
   }
 
-  run_to(edit world, 4200)
+  run_to(edit world, 4860)
   expect not before.has(0)
-  expect world.last_driven_out == before.size + (if first_bad_step == 4079 { 1 } else { 0 })
-  expect world.driven_out.has(0) == (first_bad_step != 4079)
+  expect world.last_driven_out == before.size + (if first_bad_step == 4739 { 1 } else { 0 })
+  expect world.driven_out.has(0) == (first_bad_step != 4739)
 }
 
 // ## A slow model, from the rule's words

@@ -13,7 +13,7 @@ fn hold(edit seashore: World, tool: Tool, from: Vec2, to: Vec2, steps: Int = 60)
 test "a hollow that's chipped before the tide goes out becomes a refuge" {
   var seashore = World()
   hold(edit seashore, :chisel, vec2(70, 19), vec2(70, 19))
-  sample.run(edit seashore, 35)
+  sample.run(edit seashore, 46)
   [_, _, made, _] = survey.reports(seashore) else panic("there should be four pools")
   expect made.pool.has(70) and made.verdict == :livable and made.crab_count >= 5
 }
@@ -21,7 +21,7 @@ test "a hollow that's chipped before the tide goes out becomes a refuge" {
 test "mortar divides a pool in two" {
   var seashore = World()
   hold(edit seashore, :mortar, vec2(31, 12), vec2(31, 12), steps: 90)
-  sample.run(edit seashore, 25)
+  sample.run(edit seashore, 36)
   expect survey.reports(seashore).count(report => report.pool.to < 42) == 2
 }
 
@@ -35,7 +35,7 @@ fn counted(seashore: World) -> List<Int> {
 
 test "filling in the shallow pool at the second low tide counts its three crabs" {
   set_time_limit(120s)
-  var seashore = sample.after(100)
+  var seashore = sample.after(111)
   residents = crabs_between(seashore, 80, 96)
   expect residents.size == 3 and counted(seashore) == []
   for x in [83, 86, 89, 92, 95, 81] {
@@ -61,7 +61,7 @@ fn after_channel(start: World, from: Vec2, to: Vec2) -> World {
 
 test "draining a pool counts its crabs, unless it's joined to another that they can stay in" {
   set_time_limit(120s)
-  var night = sample.after(100)
+  var night = sample.after(111)
   residents = crabs_between(night, 80, 96)
   joined = after_channel(night, vec2(60, 22.6), vec2(90, 24.7))
   expect crabs_between(joined, 80, 96) == [] and counted(joined) == []
@@ -73,7 +73,7 @@ test "draining a pool counts its crabs, unless it's joined to another that they 
 
 test "deepening a pool or walling it in two drives nobody out" {
   set_time_limit(120s)
-  var seashore = sample.after(100)
+  var seashore = sample.after(111)
   expect not crabs_between(seashore, 28, 35).is_empty()
   hold(edit seashore, :chisel, vec2(88, 18), vec2(88, 18))
   hold(edit seashore, :mortar, vec2(31, 12), vec2(31, 12), steps: 90)
@@ -82,7 +82,7 @@ test "deepening a pool or walling it in two drives nobody out" {
 }
 
 test "a crab that only walks through the briny pool isn't counted" {
-  var seashore = sample.after(30)
+  var seashore = sample.after(41)
   before = counted(seashore)
   _ = press(edit seashore, :bucket, vec2(102, 32))
   var has_waded = false

@@ -20,7 +20,7 @@ pub fn after_steps(steps: Int) -> World {
 // settled in the shallow pool.
 pub fn calm_night() -> World {
   var night = World { ..World(), coast: slab.shore_at_tide(12) }
-  for _ in 0..100 * weather.steps_a_second { night.sky.step() }
+  for _ in 0..111 * weather.steps_a_second { night.sky.step() }
   night.step()
   night
 }

@@ -6,22 +6,22 @@ import ./sample
 fn verdicts(world: World) -> List<Verdict> { reports(world).map(report => report.verdict) }
 
 test "at noon the shallow pool turns briny, and the crabs crowd into the others" {
-  noon = sample.after(35)
+  noon = sample.after(46)
   [deep, weedy, shallow] = reports(noon) else panic("there should be three pools")
   expect deep.verdict == :livable and deep.suits.size == 3
   expect shallow.verdict == :briny and shallow.suits.is_empty()
   expect deep.crab_count + weedy.crab_count == noon.crabs.size
 }
 
-test "the high tide leaves no pools" { expect reports(sample.after(69)).is_empty() }
+test "the high tide leaves no pools" { expect reports(sample.after(80)).is_empty() }
 
 test "at night only the weedy pool grows stale" {
-  expect verdicts(sample.after(118)) == [:livable, :stale, :livable]
+  expect verdicts(sample.after(129)) == [:livable, :stale, :livable]
 }
 
 test "rain freshens every pool, but leaves a refuge under it in the deep one" {
   set_time_limit(120s)
-  rainy = sample.after(196)
+  rainy = sample.after(207)
   expect verdicts(rainy) == [:fresh, :fresh, :fresh]
   expect reports(rainy).map(report => report.suits.has(:red)) == [true, true, false]
 }

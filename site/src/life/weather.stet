@@ -12,9 +12,8 @@ const day_steps = 150 * steps_a_second
 const tide_steps = 80 * steps_a_second
 const shower_steps = 24 * steps_a_second
 
-// The world opens in the morning, on a falling tide.
-const first_hour = 8
-const first_ebb_steps = 11 * steps_a_second
+// The world opens at high water, which is 11 seconds before 8 am.
+const first_time_of_day = day_steps * 8 / 24 - 11 * steps_a_second
 
 pub type Weather { pub readonly steps: Int = 0, pub readonly cloud: F32 = 0, shower_ends: Int = 0 }
 
@@ -24,7 +23,7 @@ pub fn Weather.step(edit self) {
   @steps += 1
 
   // A shower comes by itself on every third ebb.
-  if (@steps + first_ebb_steps) % (3 * tide_steps) == tide_steps * 9 / 4 { @call_shower() }
+  if @steps % (3 * tide_steps) == tide_steps * 9 / 4 { @call_shower() }
   clouding: F32 = if @is_showery() { 0.4 } else { -0.25 }
   @cloud = shading.saturate(@cloud + clouding * step_seconds)
 }
@@ -39,7 +38,7 @@ pub fn Weather.seconds(self) -> F32 { F32(@steps % (3600 * steps_a_second)) * st
 // ## The sun
 
 pub fn Weather.hour(self) -> F32 {
-  F32((@steps + day_steps * first_hour / 24) % day_steps) * 24 / F32(day_steps)
+  F32((@steps + first_time_of_day) % day_steps) * 24 / F32(day_steps)
 }
 
 // Where the sun is on its circle. It's above the horizon while y is positive, which is for most of
@@ -59,14 +58,12 @@ pub fn Weather.toward_sun(self) -> Vec2 { vec2(@sun().x * 0.6, 1).normalize_or_z
 // ## The tide
 
 // How many times the tide has turned to come in.
-pub fn Weather.floods(self) -> Int { (@steps + first_ebb_steps + tide_steps / 2) / tide_steps }
+pub fn Weather.floods(self) -> Int { (@steps + tide_steps / 2) / tide_steps }
 
-pub fn Weather.is_high_water(self) -> Bool { (@steps + first_ebb_steps) % tide_steps == 0 }
+pub fn Weather.is_high_water(self) -> Bool { @steps % tide_steps == 0 }
 
 // Goes from 0 at high water, through 0.5 at low water, to 1 at the next high water.
-pub fn Weather.tide_phase(self) -> F32 {
-  F32((@steps + first_ebb_steps) % tide_steps) / F32(tide_steps)
-}
+pub fn Weather.tide_phase(self) -> F32 { F32(@steps % tide_steps) / F32(tide_steps) }
 
 pub fn Weather.tide(self) -> F32 { tide_at(@tide_phase()) }
 

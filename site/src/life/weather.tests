@@ -5,7 +5,7 @@ pub fn after(seconds: Int) -> Weather {
 }
 
 test "the first three low tides fall in the sun, at night and in the rain" {
-  (first, second, third) = (after(29), after(109), after(189))
+  (first, second, third) = (after(40), after(120), after(200))
   for low in [first, second, third] { expect (low.tide() - low_water).abs() < 0.01 }
   expect first.sunshine() == 1 and first.rain() == 0
   expect second.daylight() == 0 and second.rain() == 0

@@ -8,7 +8,7 @@ fn salt_between(world: World, from: Int, to: Int) -> Int {
 }
 
 test "the shallow pool shrinks in the sun, and keeps every unit of its salt" {
-  var world = sample.after(20)
+  var world = sample.after(31)
   (salt, depth) = (salt_between(world, 80, 96), world.coast.columns[88].depth)
   sample.run(edit world, 25)
   expect salt_between(world, 80, 96) == salt
@@ -25,7 +25,7 @@ fn after_boiling(start: World, from: Int, to: Int) -> World {
 
 test "in the rain, a pool overflows into the one below, and gets nothing back" {
   set_time_limit(120s)
-  rainy = sample.after(189)
+  rainy = sample.after(200)
   expect rainy.coast.columns.all(stack => stack.depth > 0)
   pools = survey.reports(rainy).map(report => report.pool)
   expect pools.size == 3
@@ -60,7 +60,7 @@ fn upset(start: World, stretch: Pool, how: Upset) -> World {
 
 test "by day or night, no heat, water, salt or oxygen passes up or down the shore through dry rock" {
   set_time_limit(5m)
-  start = sample.after(each(29, 109))
+  start = sample.after(each(40, 120))
   pools = survey.reports(start).map(report => report.pool)
   expect pools.size == 3
   var calm = World { ..start, crabs: [] }
@@ -103,15 +103,15 @@ test "in any weather, what the sky, the weed and the crabs do to a column depend
 
 test "boulders over the shallow pool keep it cool" {
   var shaded = World { ..World(), boulders: [Boulder(84, 5), Boulder(92, 5)] }
-  sample.run(edit shaded, 30)
-  (cool, hot) = (shaded.coast.columns[88].cells[0], sample.after(30).coast.columns[88].cells[0])
+  sample.run(edit shaded, 41)
+  (cool, hot) = (shaded.coast.columns[88].cells[0], sample.after(41).coast.columns[88].cells[0])
   expect cool.heat / cool.volume < 22 and hot.heat / hot.volume > 32
 }
 
 test "through sun, night and rain, no crab walks out of a pool that it could live in" {
   set_time_limit(120s)
   var world = World(), departures = 0
-  for _ in 0..220 * weather.steps_a_second {
+  for _ in 0..231 * weather.steps_a_second {
     before = world.crabs.map(one => one.legs.column())
     world.step()
     for index, one in world.crabs {
@@ -131,11 +131,11 @@ test "through sun, night and rain, no crab walks out of a pool that it could liv
 
 test "the first tide drives crabs out, unless the child shades their pools" {
   set_time_limit(120s)
-  expect sample.after(30).driven_out.size == 5
-  expect sample.after(70).driven_out.size == 0
+  expect sample.after(41).driven_out.size == 3
+  expect sample.after(81).driven_out.size == 0
 
   var shaded = World { ..World(), boulders: [Boulder(32, 9), Boulder(53, 9), Boulder(88, 9)] }
-  sample.run(edit shaded, 70)
+  sample.run(edit shaded, 81)
   expect shaded.last_driven_out == 0
 }
 
@@ -177,12 +177,12 @@ test "each tide's count is of the crabs whose sign has said for a second that th
     expect world.driven_out == failed
   }
 
-  expect counts == [5, 0, 3]
+  expect counts == [3, 0, 3]
 }
 
-test "a crab whose pool fails it for three steps, and that never leaves, isn't counted" {
+test "a crab whose pool fails it for a few steps, and that never leaves, isn't counted" {
   set_time_limit(120s)
-  var world = sample.after(203)
+  var world = sample.after(214)
   [green] = world.crabs.filter(one => one.legs.column() >= 80) else panic("one should be left")
   var steps_without = List<Int>()
   while not world.sky.is_high_water() {
@@ -191,7 +191,7 @@ test "a crab whose pool fails it for three steps, and that never leaves, isn't c
     if world.crabs[green.id].legs.is_leaving { steps_without.push(world.sky.steps) }
   }
 
-  expect steps_without == [12201, 12202, 12203, 12317, 12318, 12319]
+  expect steps_without == [12860, 12861, 12862, 12943, 12944, 12945, 12946, 12976, 12977, 12978]
   expect world.last_driven_out == 3
 }
 
@@ -199,7 +199,7 @@ test "through sun, night and a shower, every floor stays exactly where it began"
   set_time_limit(120s)
   var world = World()
   floors = world.coast.columns.map(stack => stack.floor)
-  for _ in 0..229 {
+  for _ in 0..240 {
     sample.run(edit world, 1)
     expect world.coast.columns.map(stack => stack.floor) == floors
   }
