@@ -183,7 +183,7 @@ fn Crab.walk(edit self, coast: Shore, flood: Int, taken: [Spot], edit rng: Rng) 
   claim is_fair_step(old self, self, coast) and @loss == old @loss
   claim result == (not @is_falling() and (old @legs).is_driven_out(coast))
 
-  @move_body(coast)
+  @move_body(coast, true)
   if @is_falling() { return false }
 
   var wish = @legs.goal
@@ -248,8 +248,20 @@ fn Crab.pace(self, coast: Shore) -> F32 {
   speed * (0.8 + shading.random(@id) * 0.5) / vec2(1, slab.slope(coast, @at().x)).length()
 }
 
+// Whether it's the same crab, in the same place along the shore, with the same home and loss.
+pub spec fn stays_put(before: Crab, after: Crab) -> Bool {
+  after.id == before.id and after.legs == before.legs and after.loss == before.loss
+}
+
+// While the world waits, it only drops to the floor.
+pub fn Crab.land(edit self, coast: Shore) {
+  claim stays_put(old self, self)
+
+  @move_body(coast, false)
+}
+
 // It walks on the floor, paddles up to a goal that's above the floor, and falls through the air.
-fn Crab.move_body(edit self, coast: Shore) {
+fn Crab.move_body(edit self, coast: Shore, may_paddle: Bool) {
   ground = slab.ground(coast, @at().x)
   surface = max(slab.to_cells(coast.columns[@legs.column()].level()), ground)
   if @y > surface + 1.5 or (@fall_speed > 0 and @y > surface) {
@@ -259,7 +271,7 @@ fn Crab.move_body(edit self, coast: Shore) {
   }
 
   is_paddling =
-    @legs.goal.row > coast.columns[@legs.goal.column].bottom_row() and not @legs.is_leaving
+    may_paddle and @legs.goal.row > coast.columns[@legs.goal.column].bottom_row() and not @legs.is_leaving
   wanted = if is_paddling { max(min(F32(@legs.goal.row), surface - 0.9), ground) } else { ground }
   @fall_speed = 0
   @y = max(@y + clamp((wanted - @y) * 0.5, -0.11, 0.05), ground)

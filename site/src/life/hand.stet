@@ -42,7 +42,13 @@ spec fn is_bucketful(before: [Crab], after: [Crab]) -> Bool {
       and every one in before { one.id != after[before.size].id })
 }
 
+// Whether the world is just as it was, or else has counted a touch. So no help goes unnoticed.
+pub spec fn counts_touch(before: World, after: World) -> Bool {
+  after.touches > before.touches or identical(after, before)
+}
+
 pub fn press(edit seashore: World, tool: Tool, at: Vec2) -> Grip {
+  claim counts_touch(old seashore, seashore) and identical(seashore.sky, old seashore.sky)
   claim keeps_water(old seashore.coast, seashore.coast)
   claim tool == :chisel or tool == :mortar or shore.keeps_rock(old seashore.coast, seashore.coast)
   claim if tool == :bucket {
@@ -70,6 +76,7 @@ pub fn press(edit seashore: World, tool: Tool, at: Vec2) -> Grip {
 
 // One step's work.
 pub fn Grip.work(self, edit seashore: World, at: Vec2) {
+  claim counts_touch(old seashore, seashore) and identical(seashore.sky, old seashore.sky)
   claim keeps_water(old seashore.coast, seashore.coast)
   claim self == :chipping
     or self == :filling
@@ -81,10 +88,16 @@ pub fn Grip.work(self, edit seashore: World, at: Vec2) {
     :idle => return
     :chipping => chip(edit seashore, at)
     :filling => fill(edit seashore, at)
-    :carrying(index) => seashore.boulders[index].carry_toward(at)
+    :carrying(index) => carry(edit seashore, index, at)
     :planting => sow(edit seashore, at)
-    :pulling => seashore.weeds.retain(plant => not is_near(plant, at))
+    :pulling => pull(edit seashore, at)
   }
+}
+
+// Counts a touch that leaves the water or a crab to settle.
+fn stir(edit seashore: World) {
+  seashore.touches += 1
+  seashore.unsettled_steps = world.settling_steps
 }
 
 // The floor of the bowl that a chisel at this place cuts, in the end.
@@ -98,6 +111,7 @@ fn chip(edit seashore: World, at: Vec2) {
     cut = min(floor - bowl(at, slab.middle_of(column)), 0.16)
     if cut > 0.01 {
       seashore.coast.change(column, :reshape(slab.to_drops(floor - cut)))
+      stir(edit seashore)
     }
   }
 }
@@ -109,6 +123,7 @@ fn fill(edit seashore: World, at: Vec2) {
     added = min(slab.rim(x) - floor, 0.12 * shading.smoothstep(3.5, 0.5, (x - at.x).abs()))
     if added > 0.01 {
       seashore.coast.change(column, :reshape(slab.to_drops(floor + added)))
+      stir(edit seashore)
     }
   }
 }
@@ -116,6 +131,14 @@ fn fill(edit seashore: World, at: Vec2) {
 fn grasp(seashore: World, at: Vec2) -> Grip {
   index = seashore.boulders.find_last_where(rock => rock.is_under(at)) else return :idle
   :carrying(index)
+}
+
+fn carry(edit seashore: World, index: Int, at: Vec2) {
+  var carried = seashore.boulders[index]
+  carried.carry_toward(at)
+  if carried == seashore.boulders[index] { return }
+  seashore.boulders[index] = carried
+  seashore.touches += 1
 }
 
 // Whether a press would pull this plant up, and so can't plant another.
@@ -126,6 +149,13 @@ fn is_near(plant: Weed, at: Vec2) -> Bool {
 fn sow(edit seashore: World, at: Vec2) {
   if seashore.weeds.any(plant => is_near(plant, at)) { return }
   seashore.weeds.push(Weed { column: slab.column_at(at.x) })
+  seashore.touches += 1
+}
+
+fn pull(edit seashore: World, at: Vec2) {
+  if not seashore.weeds.any(plant => is_near(plant, at)) { return }
+  seashore.weeds.retain(plant => not is_near(plant, at))
+  seashore.touches += 1
 }
 
 // Scoops up the crab that's shown here, or else lets one out.
@@ -139,12 +169,14 @@ fn use_bucket(edit seashore: World, at: Vec2) {
 
   if nearest is some(index) {
     seashore.heap.forget(seashore.crabs.remove(index).id)
+    stir(edit seashore)
     return
   }
 
   for id in 0..crab_supply {
     if seashore.crabs.any(one => one.id == id) { continue }
     seashore.crabs.push(Crab(id, at))
+    stir(edit seashore)
     return
   }
 }

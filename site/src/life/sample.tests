@@ -1,4 +1,6 @@
 // Worlds for tests.
+import shading { Vec2 }
+import ./hand { Tool }
 import ./slab
 import ./weather
 import ./world { World }
@@ -23,4 +25,33 @@ pub fn calm_night() -> World {
   for _ in 0..111 * weather.steps_a_second { night.sky.step() }
   night.step()
   night
+}
+
+// Lets the world wait.
+pub fn settle(edit waiting: World, seconds: Int) {
+  for _ in 0..seconds * weather.steps_a_second { waiting.settle() }
+}
+
+// Holds a tool in one place while the world waits.
+pub fn hold(edit waiting: World, tool: Tool, at: Vec2, seconds: Int) {
+  grip = hand.press(edit waiting, tool, at)
+  for _ in 0..seconds * weather.steps_a_second {
+    waiting.settle()
+    grip.work(edit waiting, at)
+  }
+}
+
+// Carries a boulder to a place, and lets go of it.
+pub fn drag(edit waiting: World, from: Vec2, to: Vec2) {
+  grip = hand.press(edit waiting, :boulders, from)
+  for _ in 0..weather.steps_a_second { grip.work(edit waiting, to) }
+}
+
+// Whether two worlds are exactly the same. Random numbers can only be compared by drawing one.
+pub fn are_alike(take a: World, take b: World) -> Bool {
+  (a.coast, a.sky, a.crabs, a.weeds, a.boulders, a.heap)
+    == (b.coast, b.sky, b.crabs, b.weeds, b.boulders, b.heap)
+    and (a.driven_out, a.last_driven_out) == (b.driven_out, b.last_driven_out)
+    and (a.touches, a.unsettled_steps) == (b.touches, b.unsettled_steps)
+    and a.rng.float() == b.rng.float()
 }

@@ -11,7 +11,9 @@ import ./weather { Weather }
 import ./weed { Weed }
 
 // `driven_out` has the crabs that have counted as driven out since high water, and
-// `last_driven_out` is how many there were in the tide before.
+// `last_driven_out` is how many there were in the tide before. `touches` counts the times that a
+// tool has done something, and `unsettled_steps` is how long the water and the crabs may still need
+// to come to rest after one.
 pub data World {
   coast: Shore,
   sky: Weather,
@@ -22,7 +24,12 @@ pub data World {
   driven_out: Set<Int> = Set(),
   last_driven_out: Int? = none,
   rng: Rng = random.new(1),
+  touches: Int = 0,
+  unsettled_steps: Int = 0,
 }
+
+// Long enough for a crab to drop from the top of the sky to the bottom of the sea.
+pub const settling_steps = 10 * weather.steps_a_second
 
 const first_crabs: List<F32> = [27, 31, 35, 49, 53, 57, 69, 83, 86, 88, 91, 93]
 const first_weeds = [3, 6, 10, 27, 54, 56, 58]
@@ -82,6 +89,42 @@ pub fn World.step(edit self) {
   @weather_water()
   for edit rock in @boulders { rock.fall() }
   @move_crabs()
+  @heap.step(@crabs, @coast)
+  if @unsettled_steps > 0 { @unsettled_steps -= 1 }
+}
+
+// A sixtieth of a second in which the clock stands still. Only what a tool has upset moves.
+pub fn World.settle(edit self) {
+  // Nothing warms, dries, breathes or grows, since the water only gets a wash and a trade.
+  claim Shore.change never called
+  claim Shore.wash.calls.size <= 1 and Shore.trade.calls.size <= 1
+  claim identical(@sky, old @sky) and identical(@weeds, old @weeds)
+  claim shore.keeps_rock(old @coast, @coast) and @touches == old @touches
+
+  // Only the sea changes how much salt there is, and beyond its edge only overflow takes any past
+  // a lip.
+  claim if old @unsettled_steps > 0 {
+    any Shore.wash(_, _) returned traffic {
+      total(@coast.columns, :salt) == total(old @coast.columns, :salt) + traffic.gain(:salt)
+    }
+  } else {
+    identical(self, World { ..old self, boulders: @boulders })
+  }
+
+  claim if old @unsettled_steps > 0 and (old @coast).pool_at(0) returns sea {
+    lips_hold_salt(old @coast, @coast, sea.to)
+  }
+
+  // No crab walks or is counted, and none's second of grace runs.
+  claim @crabs.size == old @crabs.size
+  claim every index, one in @crabs { crab.stays_put((old @crabs)[index], one) }
+  claim identical(@driven_out, old @driven_out) and @last_driven_out == old @last_driven_out
+
+  for edit rock in @boulders { rock.fall() }
+  if @unsettled_steps <= 0 { return }
+  @unsettled_steps -= 1
+  @move_water()
+  for edit one in @crabs { one.land(@coast) }
   @heap.step(@crabs, @coast)
 }
 
