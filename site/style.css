@@ -25,7 +25,17 @@ canvas:focus ~ .cursor { display: block; }
 .tray button[aria-pressed="true"] { background: var(--sand); color: #2b1c10; }
 .tray svg { width: 19px; height: 19px; }
 .count { min-width: 1.6em; border-radius: 1em; background: #c93a24; color: white; font-size: 0.75rem; line-height: 1.6; }
-.time { position: fixed; top: 14px; right: 14px; }
+.tray label { display: flex; align-items: center; gap: 6px; min-height: 40px; padding: 0 10px; font-size: 0.875rem; font-weight: 600; white-space: nowrap; cursor: pointer; }
+
+/* All that floats over the sky. It shares the signs' row, so it ends where the dock begins. */
+.top { position: relative; grid-area: 1 / 1; display: grid; grid-template: "heading desk time" minmax(0, 1fr) / auto minmax(0, 1fr) auto; align-items: start; gap: 8px; min-height: 0; padding: 14px 14px 4px; pointer-events: none; }
+.time { grid-area: time; justify-self: end; }
+.desk { grid-area: desk; align-self: stretch; display: flex; flex-direction: column; align-items: start; gap: inherit; min-height: 0; }
+.turn { display: flex; flex-wrap: wrap; gap: inherit; }
+.turn .tray { align-items: center; }
+.turn button { flex: none; }
+.tray .go, .tray .go:hover { background: #6cc4f0; color: #0c2233; }
+.forecast { padding: 0 8px; font-size: 0.875rem; line-height: 1.2; }
 
 .dock { position: relative; margin: 0 14px 12px; display: flex; flex-wrap: wrap; align-items: end; justify-content: space-between; gap: 8px 16px; pointer-events: none; }
 .dock section { display: grid; gap: 6px; }
@@ -35,7 +45,7 @@ canvas:focus ~ .cursor { display: block; }
 .pan { flex: 1 0 100%; accent-color: var(--sand); pointer-events: auto; }
 
 /* Signs */
-.heading { position: fixed; top: 14px; left: 14px; display: grid; gap: 2px; width: 19rem; padding: 10px 14px; border-radius: 16px; background: var(--slate); font-size: 0.875rem; }
+.heading { grid-area: heading; pointer-events: auto; display: grid; gap: 2px; width: 19rem; padding: 10px 14px; border-radius: 16px; background: var(--slate); font-size: 0.875rem; }
 .heading h1 { margin: 0; color: var(--sand); font: 700 1.3rem/1.3 Georgia, serif; }
 .heading svg { width: 100%; height: auto; }
 .heading polyline { fill: none; stroke: #6cc4f0; stroke-width: 1.5; stroke-linecap: round; }
@@ -47,7 +57,7 @@ canvas:focus ~ .cursor { display: block; }
 .crab-purple { background: #a255c4; }
 .crab-red { background: #f35030; }
 
-.signs { position: relative; margin: 0; padding: 0; list-style: none; pointer-events: none; }
+.signs { position: relative; grid-area: 1 / 1; margin: 0; padding: 0; list-style: none; pointer-events: none; }
 .signs li, .probe { position: absolute; padding: 3px 9px; border-top: 3px solid var(--dye); border-radius: 8px; background: var(--slate); font-size: 0.8rem; line-height: 1.35; white-space: nowrap; pointer-events: none; }
 
 /* draw/layout.stet places each sign and its stem. */
@@ -71,12 +81,23 @@ canvas:focus ~ .cursor { display: block; }
 .legend { display: flex; align-items: center; gap: 10px; }
 .legend span::before { content: ""; display: inline-block; width: 10px; height: 10px; margin-right: 4px; border-radius: 50%; background: var(--dye); }
 
+@media (max-width: 880px) {
+  .top { grid-template: "heading time" auto "heading desk" minmax(0, 1fr) / auto minmax(0, 1fr); }
+  .desk { align-items: end; }
+  .turn { justify-content: end; }
+}
+
 @media (max-width: 640px) {
   .dock { margin-inline: 6px; justify-content: center; text-align: center; }
   .dock section { justify-items: center; }
   .tray button { gap: 3px; padding: 0 7px; font-size: 0.75rem; }
-  .heading { top: 8px; left: 8px; max-width: calc(100% - 68px); }
-  .time { top: 8px; right: 8px; flex-direction: column; }
+  .top { grid-template: "heading time" auto "desk time" minmax(0, 1fr) / minmax(0, 1fr) auto; gap: 4px; padding: 8px 8px 2px; }
+  .heading { max-width: 100%; }
+  .time { flex-direction: column; }
+  .desk { align-items: start; }
+  .turn { justify-content: start; }
+  .turn button, .turn label { min-height: 32px; }
+  .turn label, .forecast { gap: 4px; padding: 0 4px; font-size: 0.75rem; }
 }
 
 @media (max-width: 385px) {
@@ -86,4 +107,17 @@ canvas:focus ~ .cursor { display: block; }
 
 @media (max-height: 480px) {
   .heading svg, .species, .signs small, .hint { display: none; }
+}
+
+/* The heading gives up the room that the tide's buttons take, so that the signs lose none. */
+@media (max-width: 640px) and (max-height: 640px) {
+  .heading { padding-block: 4px; font-size: 0.75rem; }
+  .heading h1 { font-size: 1rem; }
+  .heading svg { display: none; }
+  .turn .tray { padding: 2px; }
+  .turn button, .turn label { min-height: 28px; }
+}
+
+@media (max-width: 640px) and (max-height: 480px) {
+  .heading h1 { position: absolute; clip-path: inset(50%); }
 }

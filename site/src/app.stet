@@ -6,6 +6,7 @@ import widgets/shortcuts
 import widgets/tooltips
 import ./controls
 import ./life/hand
+import ./life/session
 import ./life/world
 import ./play
 import ./rules/shore
@@ -13,10 +14,11 @@ import ./rules/walker
 import ./signs
 
 // No handler or task goes around the steps and strokes that are proved to keep the rules.
-claim never uses shore.Shore.wash except [world.World.step]
-claim never uses shore.Shore.trade except [world.World.step]
+claim never uses shore.Shore.wash except [world.World.step, world.World.settle]
+claim never uses shore.Shore.trade except [world.World.step, world.World.settle]
 claim never uses shore.Shore.change except [world.World.step, hand.press, hand.Grip.work]
 claim never uses walker.Walker.step except [world.World.step]
+claim never uses world.World.step except [session.Session.step]
 
 // No handler or task starts over without asking.
 claim before play.start_over() { dialog.confirm returned true }
@@ -71,8 +73,11 @@ view Page() {
       <signs.PoolSigns/>
       <signs.Probe/>
       <controls.Cursor/>
-      <signs.Heading/>
-      <controls.Time/>
+      <div class="top">
+        <signs.Heading/>
+        <controls.Time/>
+        <div class="desk"><controls.Turn/></div>
+      </div>
       <footer class="dock">
         <controls.Pan/>
         <controls.Tools/>

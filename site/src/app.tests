@@ -23,12 +23,13 @@ fn open_page(width: Int = 896, height: Int = 560) -> BrowserTab {
   tab
 }
 
-// The page at 8 am, which is 11 seconds into the first tide.
+// The page at 8 am, which is 11 seconds into the first tide. It doesn't wait at later high waters.
 fn open_shore(width: Int = 896, height: Int = 560) -> BrowserTab {
   tab = open_page(width, height)
-  hurry(tab, 10800ms)
+  tab.click("Keep going")
+  tab.click("Let the tide go")
+  hurry(tab, 11200ms)
   tab.set_gpu_drawing(false)
-  wait(200ms)
   tab
 }
 
@@ -598,7 +599,7 @@ fn check_signs(tab: BrowserTab, width: Int, height: Int) -> Int {
   signs = tab.bounding_boxes(css(".signs li"))
   for index, sign in signs { expect signs[..index].all(other => not other.overlaps(sign)) }
 
-  parts = tab.bounding_boxes(css(".heading, .time, .dock"))
+  parts = tab.bounding_boxes(css(".heading, .time, .turn, .dock"))
   in_view = signs.filter(sign => sign.x + sign.width > 0.0 and sign.x < F64(width))
   for sign in in_view {
     expect 0.0 <= sign.x and sign.x + sign.width <= F64(width) and 0.0 <= sign.y
@@ -694,4 +695,22 @@ test "in no frame does a sign say that a crab can stay where it can't" {
   }
 
   expect lines.size == 4
+}
+
+// ## Waiting
+
+test "the page opens at high water, and waits until the tide is let go" {
+  set_time_limit(10m)
+  tab = open_page()
+  tab.click("Keep going")
+  tab.click("Pause")
+  wait(5s)
+  expect tab.texts(css(".tide")) == ["6 am · High tide"] and steps_shown(tab) == 0
+  expect tab.texts(css(".forecast")) == ["Low tide at 12 pm"]
+  expect tab.count(css(".signs li")) == 0 and tab.is_disabled("Call a shower")
+
+  tab.click("Let the tide go")
+  wait(1s)
+  expect steps_shown(tab) == 60 and tab.attribute("Pause", "aria-pressed") == "false"
+  expect tab.count(css(".forecast")) == 0 and not tab.is_disabled("Call a shower")
 }

@@ -39,7 +39,7 @@ pub const commands: List<Command<Tool>> = [
 ]
 
 pub view Tools() {
-  live in_bucket = hand.crabs_in_bucket(play.seashore)
+  live in_bucket = hand.crabs_in_bucket(play.visit.seashore)
 
   <section class="tools" aria-label="Tools">
     <p class="hint">{tool_hint(play.tool)}</p>
@@ -101,13 +101,11 @@ action ask_to_start_over() {
 }
 
 pub view Time() {
-  live is_showery = play.seashore.sky.is_showery()
-
   <section class="time tray" aria-label="Time and weather">
     <IconButton
       label="Call a shower"
       icon={icons.cloud_rain}
-      disabled={@is_showery}
+      disabled={not play.visit.can_call_shower()}
       on.click={play.call_shower()}
     />
     <IconButton
@@ -123,6 +121,29 @@ pub view Time() {
       on.click={play.toggle_pace(:hurried)}
     />
     <IconButton label="Start over" icon={icons.rotate_ccw} on.click={ask_to_start_over()}/>
+  </section>
+}
+
+// The turn of the tide.
+pub view Turn() {
+  <section class="turn" aria-label="The tide">
+    if play.visit.is_waiting {
+      <div class="tray">
+        <button class="go" on.click={play.let_tide_go()}>"Let the tide go"</button>
+        <p class="forecast">{play.visit.seashore.sky.forecast()}</p>
+      </div>
+    }
+    <div class="tray">
+      <label>
+        <input
+          type="checkbox"
+          role="switch"
+          checked={play.keeps_going}
+          on.change={play.keep_going(checked)}
+        />
+        "Keep going"
+      </label>
+    </div>
   </section>
 }
 

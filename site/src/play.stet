@@ -7,10 +7,10 @@ import ./draw/framing
 import ./draw/scene
 import ./draw/tint { Dye, Lens }
 import ./life/hand { Grip, Tool }
+import ./life/session { Session }
 import ./life/slab
 import ./life/survey { Report }
 import ./life/weather
-import ./life/world { World }
 
 const step_ms = 1000.0 / F64(weather.steps_a_second)
 
@@ -20,7 +20,8 @@ pub table Pace | steps: Int {
   hurried      | 4
 }
 
-pub var seashore = World()
+pub var visit = Session()
+pub var keeps_going = false
 pub var reports: List<Report> = []
 pub var tool = Tool.chisel
 pub var pace = Pace.steady
@@ -54,9 +55,15 @@ pub fn toggle_pace(chosen: Pace) {
   @pace = if @pace == chosen { :steady } else { chosen }
 }
 
+pub fn let_tide_go() {
+  @visit.let_tide_go()
+  if @pace == :paused { @pace = :steady }
+}
+
 pub fn pan_to(percent: Int) { @pan_percent = percent }
-pub fn call_shower() { @seashore.sky.call_shower() }
-pub fn start_over() { @seashore = World() }
+pub fn call_shower() { @visit.call_shower() }
+pub fn keep_going(is_on: Bool) { @keeps_going = is_on }
+pub fn start_over() { @visit = Session() }
 pub fn point_away() { @pointer = none }
 pub fn let_go(id: Int) { _ = @holds.swap_remove(id) }
 
@@ -67,7 +74,7 @@ pub fn point_at(id: Int, place: Vec2) {
 
 pub fn press(id: Int, place: Vec2) {
   @pointer = place
-  grip = hand.press(edit @seashore, @tool, framing.to_world(@camera, place))
+  grip = @visit.press(@tool, framing.to_world(@camera, place))
   @holds[id] = Hold { place, grip }
 }
 
@@ -98,7 +105,7 @@ task find_gpu {
 // gone is taken off one at once.
 task survey_pools {
   loop {
-    @reports = survey.reports(@seashore)
+    @reports = survey.reports(@visit.seashore)
     await sleep(400ms)
   }
 }
@@ -120,20 +127,22 @@ task animate {
       unspent -= step_ms
     }
 
-    if @reports.any(report => report.promises_too_much(@seashore.coast)) {
-      @reports = survey.reports(@seashore)
+    if @reports.any(report => report.promises_too_much(@visit.seashore.coast)) {
+      @reports = survey.reports(@visit.seashore)
     }
 
-    dye.follow(@seashore, @lens, F32(gap / 1000.0))
+    dye.follow(@visit.seashore, @lens, F32(gap / 1000.0))
     draw(canvas, dye)
   }
 }
 
-// The tools work at the same rate however fast time runs, and even while it's paused.
+// The tools work at the same rate however fast time runs, and even while it's paused. So does what
+// settles in a wait.
 fn step() {
-  for _ in 0..@pace.steps { @seashore.step() }
+  steps = if @visit.is_waiting { 1 } else { @pace.steps }
+  for _ in 0..steps { @visit.step(@keeps_going) }
   for _, hold in @holds {
-    hold.grip.work(edit @seashore, framing.to_world(@camera, hold.place))
+    @visit.work(hold.grip, framing.to_world(@camera, hold.place))
   }
 }
 
@@ -143,5 +152,5 @@ fn draw(canvas: HTMLCanvasElement, dye: Dye) {
   chisels = @holds.values()
     .filter(hold => hold.grip == :chipping)
     .map(hold => framing.to_world(@camera, hold.place))
-  scene.draw(@seashore, @lens, dye, chisels, canvas, @camera)
+  scene.draw(@visit.seashore, @lens, dye, chisels, canvas, @camera)
 }

@@ -11,7 +11,6 @@ import ./life/weather { Weather }
 import ./play
 
 fn clock_and_tide(sky: Weather) -> Text {
-  hour = sky.hour().to_int_clamped(0, 23)
   tide = match (sky.tide_phase() * 10).to_int_clamped(0, 9) {
     1..=3 => "The tide is going out"
     4 | 5 => "Low tide"
@@ -19,7 +18,7 @@ fn clock_and_tide(sky: Weather) -> Text {
     else => "High tide"
   }
 
-  "{(hour + 11) % 12 + 1} {if hour < 12 { "am" } else { "pm" }} · {tide}"
+  "{weather.clock_at(sky.steps)} · {tide}"
 }
 
 fn score(driven_out: Int, last_tide: Int?) -> Text {
@@ -29,16 +28,16 @@ fn score(driven_out: Int, last_tide: Int?) -> Text {
 }
 
 pub view Heading() {
-  live phase = play.seashore.sky.tide_phase()
+  live phase = play.visit.seashore.sky.tide_phase()
 
   <header class="heading">
     <h1>"Between Two Tides"</h1>
-    <p class="tide">{clock_and_tide(play.seashore.sky)}</p>
+    <p class="tide">{clock_and_tide(play.visit.seashore.sky)}</p>
     <svg viewBox="-4 -35 208 30" aria-hidden="true">
       <TideCurve/>
       <circle cx={F64(@phase) * 200.0} cy={-F64(weather.tide_at(@phase))} r="4"/>
     </svg>
-    <p class="score">{score(play.seashore.driven_out.size, play.seashore.last_driven_out)}</p>
+    <p class="score">{score(play.visit.seashore.driven_out.size, play.visit.seashore.last_driven_out)}</p>
     <p class="species">
       for species in Species.all { <SpeciesCard species={species}/> }
     </p>
@@ -88,7 +87,7 @@ fn measure(count: Int) -> Measures? {
     sizes.push((sign.right - sign.left, sign.bottom - sign.top))
   }
 
-  controls = [area_of(".heading"), area_of(".time")].filter_map(area => area)
+  controls = [area_of(".heading"), area_of(".time"), area_of(".turn")].filter_map(area => area)
   Measures {
     room: Room { width: list.right, height: list.bottom - 1, controls },
     window_height: F32(window.bottom),
@@ -173,7 +172,7 @@ view PoolSign(report: Report, place: Place?) {
 
 pub view Probe() {
   place = play.pointer else return
-  cell = survey.water_at(play.seashore, framing.to_world(play.camera, place)) else return
+  cell = survey.water_at(play.visit.seashore, framing.to_world(play.camera, place)) else return
   reading = survey.Reading(cell)
 
   <p

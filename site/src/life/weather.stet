@@ -22,11 +22,13 @@ pub fn Weather.new() -> Weather { Weather {} }
 pub fn Weather.step(edit self) {
   @steps += 1
 
-  // A shower comes by itself on every third ebb.
-  if @steps % (3 * tide_steps) == tide_steps * 9 / 4 { @call_shower() }
+  if steps_to_shower(@steps) == 0 { @call_shower() }
   clouding: F32 = if @is_showery() { 0.4 } else { -0.25 }
   @cloud = shading.saturate(@cloud + clouding * step_seconds)
 }
+
+// A shower comes by itself on every third ebb.
+fn steps_to_shower(step: Int) -> Int { (tide_steps * 9 / 4 - step).floor_mod(3 * tide_steps) }
 
 pub fn Weather.call_shower(edit self) { @shower_ends = @steps + shower_steps }
 pub fn Weather.is_showery(self) -> Bool { @steps < @shower_ends }
@@ -37,8 +39,14 @@ pub fn Weather.seconds(self) -> F32 { F32(@steps % (3600 * steps_a_second)) * st
 
 // ## The sun
 
-pub fn Weather.hour(self) -> F32 {
+fn Weather.hour(self) -> F32 {
   F32((@steps + first_time_of_day) % day_steps) * 24 / F32(day_steps)
+}
+
+// What the clock says in a step, such as "9 am".
+pub fn clock_at(step: Int) -> Text {
+  hour = (step + first_time_of_day) % day_steps * 24 / day_steps
+  "{(hour + 11) % 12 + 1} {if hour < 12 { "am" } else { "pm" }}"
 }
 
 // Where the sun is on its circle. It's above the horizon while y is positive, which is for most of
@@ -61,6 +69,13 @@ pub fn Weather.toward_sun(self) -> Vec2 { vec2(@sun().x * 0.6, 1).normalize_or_z
 pub fn Weather.floods(self) -> Int { (@steps + tide_steps / 2) / tide_steps }
 
 pub fn Weather.is_high_water(self) -> Bool { @steps % tide_steps == 0 }
+
+// At high water, what the next tide will bring.
+pub fn Weather.forecast(self) -> Text {
+  low_tide = "Low tide at {clock_at(@steps + tide_steps / 2)}"
+  will_rain = @is_showery() or steps_to_shower(@steps) < tide_steps
+  if will_rain { "{low_tide}, with a shower" } else { low_tide }
+}
 
 // Goes from 0 at high water, through 0.5 at low water, to 1 at the next high water.
 pub fn Weather.tide_phase(self) -> F32 { F32(@steps % tide_steps) / F32(tide_steps) }

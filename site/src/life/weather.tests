@@ -21,3 +21,30 @@ test "a shower that's called comes, and passes" {
   for _ in 0..26 * steps_a_second { sky.step() }
   expect sky.cloud == 0
 }
+
+test "each forecast is true of the tide that follows it" {
+  var sky = Weather()
+  for tide in 0..16 {
+    var has_rained = false, low_tide = ""
+    forecast = sky.forecast()
+    for step in 1..=tide_steps {
+      sky.step()
+      if sky.is_showery() and step < 4000 { has_rained = true }
+      if sky.tide_phase() == 0.5 { low_tide = clock_at(sky.steps) }
+
+      // This one is still going at the next high water.
+      if tide == 3 and step == 4500 { sky.call_shower() }
+    }
+
+    expect has_rained == (tide % 3 == 2 or tide == 4)
+    expect forecast == "Low tide at {low_tide}{if has_rained { ", with a shower" } else { "" }}"
+  }
+}
+
+test "the clock agrees with the sun" {
+  for (seconds, time) in [(0, "6 am"), (11, "8 am"), (36, "12 pm"), (80, "7 pm"), (111, "12 am")] {
+    expect clock_at(after(seconds).steps) == time
+  }
+
+  expect after(36).sun().y == 1
+}
