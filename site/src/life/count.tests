@@ -3,7 +3,8 @@ import shading { vec2 }
 import ../rules/column { Column }
 import ../rules/shore { Pool }
 import ../rules/water { cell_size }
-import ./crab { Crab }
+import ../rules/reason { Reason }
+import ./crab { Crab, Species }
 import ./hand
 import ./sample
 import ./slab
@@ -38,13 +39,45 @@ test "a crab that's scooped up within its second isn't counted, even if it's let
   _ = hand.press(edit world, :bucket, vec2(70, 30))
   expect world.crabs.any(one => one.id == scooped.id)
   run_to(edit world, 1290)
-  expect world.driven_out == Set.of([other.id])
+  expect world.driven_out.keys() == [other.id]
 }
 
 fn heat(edit world: World, from: Int, to: Int, degrees: u8) {
   for column in from..to {
     for row in 0..36 { world.coast.change(column, :warm(row, degrees, cell_size)) }
   }
+}
+
+fn stifle(edit world: World, from: Int, to: Int) {
+  for column in from..to {
+    for row in 0..36 { world.coast.change(column, :aerate(row, 0, cell_size)) }
+  }
+}
+
+test "a crab keeps the step and reason of the loss that first counted it" {
+  var world = World { ..sample.calm_night(), crabs: [Crab(0, vec2(88.5, 23))] }
+  world.step()
+  first_bad_step = world.sky.steps + 1
+  for step in 0..61 {
+    heat(edit world, 78, 98, if step == 0 { 40 } else { 14 })
+    stifle(edit world, 78, 98)
+    world.step()
+  }
+
+  first = copy world.driven_out
+  expect first.values().map(loss => (loss.step, loss.why)) == [(first_bad_step, Reason.hot)]
+
+  // It's scooped up, let out in the deep pool, and driven out of that too.
+  _ = hand.press(edit world, :bucket, world.heap.pose_of(world.crabs[0]).middle())
+  _ = hand.press(edit world, :bucket, vec2(31.5, 9))
+  world.step()
+  expect world.crabs.map(one => (one.id, one.legs.home is not none)) == [(0, true)]
+  for _ in 0..61 {
+    stifle(edit world, 20, 43)
+    world.step()
+  }
+
+  expect world.crabs[0].legs.home is none and world.driven_out == first
 }
 
 test "a pool has to fail for more than 60 steps, and its crabs then count in the 61st" {
@@ -105,14 +138,15 @@ test "a crab counts in the tide in which its second ends" {
 
   run_to(edit world, 4860)
   expect not before.has(0)
-  expect world.last_driven_out == before.size + (if first_bad_step == 4739 { 1 } else { 0 })
+  expect world.last_driven_out?.size == before.size + (if first_bad_step == 4739 { 1 } else { 0 })
   expect world.driven_out.has(0) == (first_bad_step != 4739)
 }
 
 // ## A slow model, from the rule's words
 
-data Loss { pool: Pool, step: Int }
-data Tally { losses: Map<Int, Loss> = Map(), counted: Set<Int> = Set() }
+// `step` is when its second last began, and `note` is what the report should say.
+data Loss { pool: Pool, step: Int, note: crab.Loss }
+data Tally { losses: Map<Int, Loss> = Map(), counted: Map<Int, crab.Loss> = Map() }
 
 // The columns of all the water that lies over any of these, or is joined to it.
 fn water_over(world: World, from: Int, to: Int) -> List<Int> {
@@ -134,14 +168,34 @@ fn has_cell(stack: Column, one: Crab) -> Bool {
     and stack.cells.any(cell => one.species.bounds().judge(cell) == :livable)
 }
 
+fn reason_now(world: World, pool: Pool, kind: Species) -> Reason {
+  var drops = [0; 4], has_hollow = false
+  for x in pool.from..pool.to {
+    if world.coast.columns[x].depth * 4 < cell_size { continue }
+    if world.coast.is_hollow(x) { has_hollow = true }
+    for cell in world.coast.columns[x].cells {
+      if cell.heat > kind.most_degrees * cell.volume { drops[0] += cell.volume }
+      if cell.salt > kind.most_salt * cell.volume { drops[1] += cell.volume }
+      if cell.salt < kind.least_salt * cell.volume { drops[2] += cell.volume }
+      if cell.oxygen < kind.least_oxygen * cell.volume { drops[3] += cell.volume }
+    }
+  }
+
+  if not has_hollow { return :gone }
+  first = drops.find_where(volume => drops.max() == volume) else panic("one is the most")
+  [Reason.hot, :briny, :fresh, :stale][first]
+}
+
 // Steps the world, and expects it to count as the model does.
 fn Tally.check_step(edit self, edit world: World) {
   homes = world.crabs.map(one => one.legs.home)
   world.step()
-  if world.sky.is_high_water() { @counted = Set() }
+  if world.sky.is_high_water() { @counted = Map() }
   for index, one in world.crabs {
     if homes[index] is some(pool) and one.legs.home is none and one.legs.is_leaving {
-      @losses[one.id] = Loss { pool, step: world.sky.steps }
+      (species, step) = (one.species, world.sky.steps)
+      note = crab.Loss { species, pool, step, why: reason_now(world, pool, species) }
+      @losses[one.id] = Loss { pool, step, note }
     }
 
     loss = copy @losses.get(one.id) else continue
@@ -156,7 +210,7 @@ fn Tally.check_step(edit self, edit world: World) {
     } else if not waters.is_empty() {
       @losses[one.id] = Loss { ..loss, step: world.sky.steps + 1 }
     } else if world.sky.steps == loss.step + 60 {
-      _ = @counted.add(one.id)
+      _ = @counted.get_or_insert(one.id, loss.note)
       _ = @losses.swap_remove(one.id)
     }
   }
@@ -164,7 +218,7 @@ fn Tally.check_step(edit self, edit world: World) {
   expect world.driven_out == @counted
 }
 
-type Mishap = scald | cool | fill | chip
+type Mishap = scald | cool | stifle | fill | chip
 data Spell { mishap: Mishap, place: u8, reach: u8, steps: u8 }
 
 test "whatever befalls the pools, and for however long, the count is the model's" (
@@ -178,6 +232,7 @@ test "whatever befalls the pools, and for however long, the count is the model's
       match spell.mishap {
         :scald => heat(edit world, middle - reach, middle + reach, 40)
         :cool => heat(edit world, middle - reach, middle + reach, 14)
+        :stifle => stifle(edit world, middle - reach, middle + reach)
         :fill => hand.Grip.filling.work(edit world, vec2(F32(middle), 20))
         :chip => hand.Grip.chipping.work(edit world, vec2(F32(middle), F32(reach + 5)))
       }

@@ -2,11 +2,12 @@
 import random { Rng }
 import shading { Vec2, clamp, mix, vec2 }
 import ../rules/limits { Limits }
+import ../rules/reason { Reason }
 import ../rules/shore { Pool, Shore }
 import ../rules/walker { Spot, Walker }
 import ../rules/water { cell_size }
 import ./slab
-import ./weather { step_seconds }
+import ./weather { Weather, step_seconds }
 
 pub table Species | title: Str | least_salt: u8 | most_salt: u8 | most_degrees: u8
     | least_oxygen: u8 {
@@ -34,16 +35,17 @@ const longest_stride = cell_size / 10
 // How long a crab has to be without its pool before it counts as driven out.
 const grace_steps = weather.steps_a_second
 
-// The pool that a crab has lost, and for how many steps in a row it has had no cell.
-pub data Loss { pool: Pool, steps: Int = 0 }
+// The pool that a crab has lost, in which step of the world, and why.
+pub data Loss { species: Species, pool: Pool, step: Int, why: Reason }
 
 // `y` is the height of its feet. `gait` grows as it moves, and swings its legs. It has a `loss`
-// only while its grace lasts.
+// only while its grace lasts, and has then had no cell for `steps_without` steps in a row.
 pub type Crab {
   pub readonly id: Int,
   pub readonly species: Species,
   pub readonly legs: Walker,
   pub readonly loss: Loss? = none,
+  pub readonly steps_without: Int = 0,
   y: F32,
   pub readonly tilt: F32 = 0,
   pub readonly gait: F32 = 0,
@@ -100,15 +102,26 @@ pub spec fn is_fair_step(before: Crab, after: Crab, coast: Shore) -> Bool {
     and (legs.x - before.legs.x).abs() <= longest_stride
 }
 
-// The loss that a step has to judge: a new one, or the one that the crab already had.
-spec fn loss_to_judge(before: Crab, after: Crab, coast: Shore) -> Loss? {
-  if not after.is_falling()
-      and before.legs.is_driven_out(coast)
-      and before.legs.home is some(pool) {
-    return Loss { pool }
-  }
+// Whether it loses its pool in this step.
+spec fn is_new_loss(before: Crab, after: Crab, coast: Shore) -> Bool {
+  not after.is_falling() and before.legs.is_driven_out(coast)
+}
 
-  before.loss
+// The pool whose loss a step has to judge, and how many steps the crab has been without a cell. The
+// loss is a new one, or the one that the crab already had.
+spec fn loss_to_judge(before: Crab, after: Crab, coast: Shore) -> (Pool, Int)? {
+  if is_new_loss(before, after, coast) and before.legs.home is some(pool) { return (pool, 0) }
+  if before.loss is some(loss) { (loss.pool, before.steps_without) } else { none }
+}
+
+// A new loss notes the crab's kind and pool, this step, and the reason as it is now. An old one is
+// never rewritten.
+pub spec fn is_true_loss(loss: Loss, before: Crab, after: Crab, coast: Shore, now: Int) -> Bool {
+  if not is_new_loss(before, after, coast) { return before.loss == loss }
+  loss.species == before.species
+    and before.legs.home == loss.pool
+    and loss.step == now
+    and reason.is_why(loss.why, coast, loss.pool, before.legs.bounds)
 }
 
 // Whether there's a cell for it in the pool that it lost, with all that's now joined to that, or in
@@ -128,38 +141,44 @@ spec fn is_shelter(one: Crab, pool: Pool, coast: Shore, must_last: Bool) -> Bool
 
 // A crab counts 60 steps after it loses its pool, if it has had no cell in any of them.
 pub spec fn is_counted(before: Crab, after: Crab, coast: Shore) -> Bool {
-  loss_to_judge(before, after, coast) is some(loss)
-    and loss.steps == 60
-    and not has_shelter(after, loss.pool, coast, false)
+  loss_to_judge(before, after, coast) is some((pool, steps))
+    and steps == 60
+    and not has_shelter(after, pool, coast, false)
 }
 
 // Its second runs on in each step, even while it falls. A cell in a pool or the sea ends that. One
 // in water that's only running off starts it again, since the crab is about to lose that too.
-pub spec fn is_fair_grace(before: Crab, after: Crab, coast: Shore) -> Bool {
-  loss = loss_to_judge(before, after, coast) else return after.loss is none
-  if has_shelter(after, loss.pool, coast, true) or is_counted(before, after, coast) {
+pub spec fn is_fair_grace(before: Crab, after: Crab, coast: Shore, now: Int) -> Bool {
+  (pool, steps) = loss_to_judge(before, after, coast) else return after.loss is none
+  if has_shelter(after, pool, coast, true) or is_counted(before, after, coast) {
     return after.loss is none
   }
 
-  steps = if has_shelter(after, loss.pool, coast, false) { 0 } else { loss.steps + 1 }
-  after.loss is some(kept) and kept.pool == loss.pool and kept.steps == steps
+  after.loss is some(kept)
+    and is_true_loss(kept, before, after, coast, now)
+    and after.steps_without == (if has_shelter(after, pool, coast, false) { 0 } else { steps + 1 })
 }
 
-// `flood` counts the tides that have come in, and `taken` has the spots that crabs have chosen.
-// Returns true at the moment when it counts as driven out.
-pub fn Crab.step(edit self, coast: Shore, flood: Int, taken: [Spot], edit rng: Rng) -> Bool {
-  claim is_fair_step(old self, self, coast) and is_fair_grace(old self, self, coast)
-  claim result == is_counted(old self, self, coast)
+// `taken` has the spots that crabs have chosen. Returns its loss at the moment when it counts as
+// driven out.
+pub fn Crab.step(edit self, coast: Shore, sky: Weather, taken: [Spot], edit rng: Rng) -> Loss? {
+  claim is_fair_step(old self, self, coast) and is_fair_grace(old self, self, coast, sky.steps)
+  claim (result is not none) == is_counted(old self, self, coast)
+  claim if result is some(counted) { is_true_loss(counted, old self, self, coast, sky.steps) }
 
   home = copy @legs.home
-  if @walk(coast, flood, taken, edit rng) and home is some(pool) { @loss = Loss { pool } }
+  if @walk(coast, sky.floods(), taken, edit rng) and home is some(pool) {
+    why = reason.why_lost(coast, pool, @legs.bounds)
+    @loss = Loss { species: @species, pool, step: sky.steps, why }
+    @steps_without = 0
+  }
 
-  loss = @loss.take() else return false
-  if @finds_shelter(coast, loss.pool, true) { return false }
-  steps = if @finds_shelter(coast, loss.pool, false) { 0 } else { loss.steps + 1 }
-  if steps == grace_steps + 1 { return true }
-  @loss = Loss { ..loss, steps }
-  false
+  loss = @loss.take() else return none
+  if @finds_shelter(coast, loss.pool, true) { return none }
+  @steps_without = if @finds_shelter(coast, loss.pool, false) { 0 } else { @steps_without + 1 }
+  if @steps_without == grace_steps + 1 { return loss }
+  @loss = loss
+  none
 }
 
 fn Crab.finds_shelter(self, coast: Shore, lost: Pool, must_last: Bool) -> Bool {
@@ -180,7 +199,8 @@ fn Crab.can_shelter_in(self, coast: Shore, pool: Pool, must_last: Bool) -> Bool 
 
 // Returns true at the moment when it loses its home.
 fn Crab.walk(edit self, coast: Shore, flood: Int, taken: [Spot], edit rng: Rng) -> Bool {
-  claim is_fair_step(old self, self, coast) and @loss == old @loss
+  claim is_fair_step(old self, self, coast)
+  claim @loss == old @loss and @steps_without == old @steps_without
   claim result == (not @is_falling() and (old @legs).is_driven_out(coast))
 
   @move_body(coast, true)
@@ -250,7 +270,10 @@ fn Crab.pace(self, coast: Shore) -> F32 {
 
 // Whether it's the same crab, in the same place along the shore, with the same home and loss.
 pub spec fn stays_put(before: Crab, after: Crab) -> Bool {
-  after.id == before.id and after.legs == before.legs and after.loss == before.loss
+  after.id == before.id
+    and after.legs == before.legs
+    and after.loss == before.loss
+    and after.steps_without == before.steps_without
 }
 
 // While the world waits, it only drops to the floor.
@@ -270,8 +293,9 @@ fn Crab.move_body(edit self, coast: Shore, may_paddle: Bool) {
     return
   }
 
-  is_paddling =
-    may_paddle and @legs.goal.row > coast.columns[@legs.goal.column].bottom_row() and not @legs.is_leaving
+  is_paddling = may_paddle
+    and @legs.goal.row > coast.columns[@legs.goal.column].bottom_row()
+    and not @legs.is_leaving
   wanted = if is_paddling { max(min(F32(@legs.goal.row), surface - 0.9), ground) } else { ground }
   @fall_speed = 0
   @y = max(@y + clamp((wanted - @y) * 0.5, -0.11, 0.05), ground)

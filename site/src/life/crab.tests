@@ -9,7 +9,7 @@ pub fn verdict(one: Crab, coast: Shore) -> Verdict {
 
 fn after(seconds: Int, coast: Shore, take crab: Crab) -> Crab {
   var rng = random.new(1)
-  for _ in 0..seconds * weather.steps_a_second { _ = crab.step(coast, 0, [], edit rng) }
+  for _ in 0..seconds * weather.steps_a_second { _ = crab.step(coast, Weather(), [], edit rng) }
   crab
 }
 
@@ -26,7 +26,7 @@ test "in the same water, each species stays or leaves by its own limits" {
     }
 
     var rng = random.new(1), crabs = List.filled_by(3, id => Crab(id, vec2(88, 24)))
-    for edit one in crabs { _ = one.step(coast, 0, [], edit rng) }
+    for edit one in crabs { _ = one.step(coast, Weather(), [], edit rng) }
     leavers.push(crabs.filter(one => one.legs.is_leaving).map(one => one.species))
   }
 

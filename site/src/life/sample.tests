@@ -50,7 +50,7 @@ pub fn drag(edit waiting: World, from: Vec2, to: Vec2) {
 // Whether two worlds are exactly the same. Random numbers can only be compared by drawing one.
 pub fn are_alike(take a: World, take b: World) -> Bool {
   (a.coast, a.sky, a.crabs, a.weeds, a.boulders, a.heap)
-    == (b.coast, b.sky, b.crabs, b.weeds, b.boulders, b.heap)
+      == (b.coast, b.sky, b.crabs, b.weeds, b.boulders, b.heap)
     and (a.driven_out, a.last_driven_out) == (b.driven_out, b.last_driven_out)
     and (a.touches, a.unsettled_steps) == (b.touches, b.unsettled_steps)
     and a.rng.float() == b.rng.float()

@@ -33,7 +33,7 @@ test "three tides with waits between them end just as three that are kept going"
     pass(edit waited, 10)
     forecasts.push(waited.seashore.sky.forecast())
     expect run_tide(edit waited) == 4800
-    counts.push(waited.seashore.last_driven_out)
+    counts.push(waited.seashore.last_driven_out?.size)
   }
 
   expect counts == [some(3), some(0), some(3)]

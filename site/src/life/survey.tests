@@ -39,7 +39,7 @@ test "a sign names just the crabs that stay in its pool" {
     signs.push(shallow.who_can_stay())
     for id in 0..3 {
       var one = Crab(id, vec2(88, 24))
-      _ = one.step(world.coast, 0, [], edit world.rng)
+      _ = one.step(world.coast, world.sky, [], edit world.rng)
       expect one.legs.is_leaving == not shallow.suits.has(one.species)
     }
   }

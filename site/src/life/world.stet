@@ -3,17 +3,17 @@ import random { Rng }
 import shading { vec2 }
 import ../rules/shore { Shore, overflow, total }
 import ./boulder { Boulder }
-import ./crab { Crab }
+import ./crab { Crab, Loss }
 import ./exposure { Exposure }
 import ./huddle { Huddle }
 import ./slab
 import ./weather { Weather }
 import ./weed { Weed }
 
-// `driven_out` has the crabs that have counted as driven out since high water, and
-// `last_driven_out` is how many there were in the tide before. `touches` counts the times that a
-// tool has done something, and `unsettled_steps` is how long the water and the crabs may still need
-// to come to rest after one.
+// `driven_out` has the crabs that have counted as driven out since high water, each with the loss
+// that first counted it, and `last_driven_out` has those of the tide before. `touches` counts the
+// times that a tool has done something, and `unsettled_steps` is how long the water and the crabs
+// may still need to come to rest after one.
 pub data World {
   coast: Shore,
   sky: Weather,
@@ -21,8 +21,8 @@ pub data World {
   weeds: List<Weed>,
   boulders: List<Boulder>,
   heap: Huddle = Huddle(),
-  driven_out: Set<Int> = Set(),
-  last_driven_out: Int? = none,
+  driven_out: Map<Int, Loss> = Map(),
+  last_driven_out: Map<Int, Loss>? = none,
   rng: Rng = random.new(1),
   touches: Int = 0,
   unsettled_steps: Int = 0,
@@ -73,18 +73,32 @@ pub fn World.step(edit self) {
 
   // The count gains just the crabs whose grace runs out in this step, and starts again at high
   // water.
-  claim every index, one in @crabs { crab.is_fair_grace((old @crabs)[index], one, @coast) }
+  claim every index, one in @crabs {
+    crab.is_fair_grace((old @crabs)[index], one, @coast, @sky.steps)
+  }
+
   claim every id: Int {
     @driven_out.has(id)
       == ((old @driven_out.has(id) and not @sky.is_high_water())
         or drove_out(old @crabs, @crabs, @coast, id))
   }
 
-  claim @last_driven_out
-    == if @sky.is_high_water() { some(old @driven_out.size) } else { old @last_driven_out }
+  claim identical(
+    @last_driven_out,
+    if @sky.is_high_water() { some(old @driven_out) } else { old @last_driven_out },
+  )
+
+  // Each has the loss that first counted it.
+  claim every id, loss in @driven_out {
+    if old @driven_out.has(id) and not @sky.is_high_water() {
+      (old @driven_out).get(id) == loss
+    } else {
+      was_lost(old @crabs, @crabs, @coast, @sky.steps, id, loss)
+    }
+  }
 
   @sky.step()
-  if @sky.is_high_water() { @last_driven_out = replace(edit @driven_out, Set()).size }
+  if @sky.is_high_water() { @last_driven_out = replace(edit @driven_out, Map()) }
   @move_water()
   @weather_water()
   for edit rock in @boulders { rock.fall() }
@@ -118,7 +132,8 @@ pub fn World.settle(edit self) {
   // No crab walks or is counted, and none's second of grace runs.
   claim @crabs.size == old @crabs.size
   claim every index, one in @crabs { crab.stays_put((old @crabs)[index], one) }
-  claim identical(@driven_out, old @driven_out) and @last_driven_out == old @last_driven_out
+  claim identical(@driven_out, old @driven_out)
+    and identical(@last_driven_out, old @last_driven_out)
 
   for edit rock in @boulders { rock.fall() }
   if @unsettled_steps <= 0 { return }
@@ -131,6 +146,19 @@ pub fn World.settle(edit self) {
 spec fn drove_out(before: [Crab], after: [Crab], coast: Shore, id: Int) -> Bool {
   any index in 0..min(before.size, after.size) {
     before[index].id == id and crab.is_counted(before[index], after[index], coast)
+  }
+}
+
+spec fn was_lost(
+  before: [Crab],
+  after: [Crab],
+  coast: Shore,
+  now: Int,
+  id: Int,
+  loss: Loss,
+) -> Bool {
+  any index in 0..min(before.size, after.size) {
+    before[index].id == id and crab.is_true_loss(loss, before[index], after[index], coast, now)
   }
 }
 
@@ -175,9 +203,20 @@ fn World.move_crabs(edit self) {
   claim identical(@coast, old @coast)
   claim @crabs.size == old @crabs.size
   claim every index, one in @crabs { crab.is_fair_step((old @crabs)[index], one, @coast) }
-  claim every index, one in @crabs { crab.is_fair_grace((old @crabs)[index], one, @coast) }
+  claim every index, one in @crabs {
+    crab.is_fair_grace((old @crabs)[index], one, @coast, @sky.steps)
+  }
+
   claim every id: Int {
     @driven_out.has(id) == (old @driven_out.has(id) or drove_out(old @crabs, @crabs, @coast, id))
+  }
+
+  claim every id, loss in @driven_out {
+    if old @driven_out.has(id) {
+      (old @driven_out).get(id) == loss
+    } else {
+      was_lost(old @crabs, @crabs, @coast, @sky.steps, id, loss)
+    }
   }
 
   taken = @crabs.map(one => one.legs.goal)
@@ -190,6 +229,8 @@ fn World.move_crabs(edit self) {
         })
     }
 
-    if one.step(@coast, @sky.floods(), taken, edit @rng) { _ = @driven_out.add(one.id) }
+    if one.step(@coast, @sky, taken, edit @rng) is some(loss) and not @driven_out.has(one.id) {
+      @driven_out[one.id] = loss
+    }
   }
 }

@@ -136,7 +136,7 @@ test "the first tide drives crabs out, unless the child shades their pools" {
 
   var shaded = World { ..World(), boulders: [Boulder(32, 9), Boulder(53, 9), Boulder(88, 9)] }
   sample.run(edit shaded, 81)
-  expect shaded.last_driven_out == 0
+  expect shaded.last_driven_out?.size == 0
 }
 
 // The sign under the pool that a crab is in, if there is one, and whether it says that it can stay.
@@ -170,11 +170,11 @@ test "each tide's count is of the crabs whose sign has said for a second that th
     }
 
     if world.sky.is_high_water() {
-      expect world.last_driven_out == failed.size
+      expect world.last_driven_out?.size == failed.size
       counts.push(replace(edit failed, Set()).size)
     }
 
-    expect world.driven_out == failed
+    expect Set.of(world.driven_out.keys()) == failed
   }
 
   expect counts == [3, 0, 3]
@@ -192,7 +192,7 @@ test "a crab whose pool fails it for a few steps, and that never leaves, isn't c
   }
 
   expect steps_without == [12860, 12861, 12862, 12943, 12944, 12945, 12946, 12976, 12977, 12978]
-  expect world.last_driven_out == 3
+  expect world.last_driven_out?.size == 3
 }
 
 test "through sun, night and a shower, every floor stays exactly where it began" {
