@@ -1,9 +1,26 @@
-// A visit to the shore: the world, and its waits at high water.
+// A visit to the shore: the world, its waits at high water, and the tries at each tide.
 import shading { Vec2 }
 import ./hand { Grip, Tool }
+import ./tide_report { TideReport }
 import ./world { World }
 
-pub type Session { pub readonly seashore: World, pub readonly is_waiting: Bool = true }
+const listed_tries = 5
+
+pub data Try { crab_count: Int, is_helped: Bool }
+
+// `start` is the world as it was when a tide was last let go, and `tries` are the finished ones at
+// that tide. While it `is_rewound`, it's that same tide that the world waits for.
+pub type Session {
+  pub readonly seashore: World,
+  pub readonly is_waiting: Bool = true,
+  pub readonly report: TideReport? = none,
+  pub readonly tries: List<Try> = [],
+  start: World? = none,
+  is_rewound: Bool = false,
+  has_called_shower: Bool = false,
+}
+  claim @tries.size <= 5
+  claim @is_waiting or (@report is none and @start is not none and not @is_rewound)
 
 pub fn Session.new() -> Session { Session { seashore: World() } }
 
@@ -13,27 +30,104 @@ pub fn Session.step(edit self, keeps_going: Bool) {
   claim World.settle.calls.size == (if old @is_waiting { 1 } else { 0 })
   claim @is_waiting == (old @is_waiting or (@seashore.sky.is_high_water() and not keeps_going))
 
+  // However long a wait or a tide goes on, it leaves the tide's start, the report and the tries.
+  claim if old @is_waiting or not @seashore.sky.is_high_water() {
+    identical(self, Session { ..old self, seashore: @seashore })
+  }
+
+  // A tide's report counts what the tide did.
+  claim if @is_waiting and not old @is_waiting {
+    identical(@start, old @start)
+      and @report is some(shown)
+      and shown.crab_count == old @seashore.driven_out.size
+      and @tries.last()?.crab_count == shown.crab_count
+  }
+
   if @is_waiting {
     @seashore.settle()
     return
   }
 
   @seashore.step()
-  if @seashore.sky.is_high_water() and not keeps_going { @is_waiting = true }
+  if not @seashore.sky.is_high_water() { return }
+  if keeps_going { @begin_tide() } else { @end_tide() }
 }
 
-pub fn Session.let_tide_go(edit self) { @is_waiting = false }
+fn Session.begin_tide(edit self) {
+  if not @is_rewound { @tries = [] }
+  @start = @seashore
+  @report = none
+  (@is_waiting, @is_rewound, @has_called_shower) = (false, false, false)
+}
+
+fn Session.end_tide(edit self) {
+  losses = @seashore.last_driven_out else panic("a tide has just ended")
+  is_helped = @is_touched() or @has_called_shower
+  if @tries.size == listed_tries { _ = @tries.remove(0) }
+  @tries.push(Try { crab_count: losses.size, is_helped })
+  @report = TideReport(losses.values())
+  @is_waiting = true
+}
+
+pub fn Session.let_tide_go(edit self) {
+  claim not @is_waiting
+  claim if old @is_waiting { identical(@start, some(@seashore)) } else { identical(self, old self) }
+
+  // It's a fair test: with nothing touched, a try starts from exactly where the last one did.
+  claim if old @is_rewound and old @start is some(first) and not (old self).is_touched() {
+    identical(@seashore, first)
+  } else {
+    identical(@seashore, old @seashore)
+  }
+
+  if not @is_waiting { return }
+
+  // What was still falling when the tide was last let go has landed in this wait.
+  if @is_rewound and not @is_touched() { @try_again() }
+  @begin_tide()
+}
+
+// Whether a tool has done anything since a tide was last let go.
+pub fn Session.is_touched(self) -> Bool {
+  @start is some(first) and first.touches != @seashore.touches
+}
+
+pub fn Session.can_try_again(self) -> Bool { @start is not none }
+
+pub fn Session.try_again(edit self) {
+  claim identical(@start, old @start) and identical(@report, old @report) and @tries == old @tries
+  claim if @start is some(first) { identical(@seashore, first) and @is_waiting and @is_rewound }
+
+  @seashore = @start else return
+  (@is_waiting, @is_rewound) = (true, true)
+}
 
 pub fn Session.can_call_shower(self) -> Bool { not @is_waiting and not @seashore.sky.is_showery() }
 
 pub fn Session.call_shower(edit self) {
-  claim if old @is_waiting { identical(self, old self) }
+  claim identical(@start, old @start)
+  claim identical(self, old self) or (@has_called_shower and not old @is_waiting)
 
-  if @can_call_shower() { @seashore.sky.call_shower() }
+  if not @can_call_shower() { return }
+  @seashore.sky.call_shower()
+  @has_called_shower = true
 }
 
 pub fn Session.press(edit self, tool: Tool, at: Vec2) -> Grip {
+  claim identical(self, Session { ..old self, seashore: @seashore })
+  claim hand.counts_touch(old @seashore, @seashore)
+
   hand.press(edit @seashore, tool, at)
 }
 
-pub fn Session.work(edit self, grip: Grip, at: Vec2) { grip.work(edit @seashore, at) }
+pub fn Session.work(edit self, grip: Grip, at: Vec2) {
+  claim identical(self, Session { ..old self, seashore: @seashore })
+  claim hand.counts_touch(old @seashore, @seashore)
+
+  grip.work(edit @seashore, at)
+}
+
+pub fn Session.list_of_tries(self) -> Text {
+  counts = @tries.map(one => "{one.crab_count}{if one.is_helped { " (helped)" } else { "" }}")
+  "Tries: {counts.join(", ")}"
+}
