@@ -28,9 +28,9 @@ canvas:focus ~ .cursor { display: block; }
 .tray label { display: flex; align-items: center; gap: 6px; min-height: 40px; padding: 0 10px; font-size: 0.875rem; font-weight: 600; white-space: nowrap; cursor: pointer; }
 
 /* All that floats over the sky. It shares the signs' row, so it ends where the dock begins. */
-.top { position: relative; grid-area: 1 / 1; display: grid; grid-template: "heading desk time" minmax(0, 1fr) / auto minmax(0, 1fr) auto; align-items: start; gap: 8px; min-height: 0; padding: 14px 14px 4px; pointer-events: none; }
+.top { position: relative; z-index: 1; grid-area: 1 / 1; display: grid; grid-template: "heading desk time" minmax(0, 1fr) / auto minmax(0, 1fr) auto; align-items: start; gap: 8px; min-height: 0; padding: 14px 14px 4px; pointer-events: none; }
 .time { grid-area: time; justify-self: end; }
-.desk { grid-area: desk; align-self: stretch; display: flex; flex-direction: column; align-items: start; gap: inherit; min-height: 0; }
+.desk { grid-area: desk; align-self: stretch; display: flex; flex-direction: column; align-items: start; gap: inherit; min-height: 0; max-height: 18rem; }
 .turn { display: flex; flex-wrap: wrap; gap: inherit; }
 .turn .tray { align-items: center; }
 .turn button { flex: none; }
@@ -59,6 +59,20 @@ canvas:focus ~ .cursor { display: block; }
 
 .signs { position: relative; grid-area: 1 / 1; margin: 0; padding: 0; list-style: none; pointer-events: none; }
 .signs li, .probe { position: absolute; padding: 3px 9px; border-top: 3px solid var(--dye); border-radius: 8px; background: var(--slate); font-size: 0.8rem; line-height: 1.35; white-space: nowrap; pointer-events: none; }
+
+/* A long report scrolls. Where even a few lines don't fit, it hangs over the dock until it's folded. */
+.report { flex: none; max-width: 100%; margin: 0; padding: 0 14px; overflow-y: auto; border: 0; border-radius: 16px; background: #1c1a30; font-size: 0.875rem; pointer-events: auto; }
+.report[open] { flex: 0 1 auto; min-height: 4rem; }
+.report[open]:has(li) { min-height: 5.5rem; }
+.report summary { position: sticky; top: 0; gap: 12px; min-height: 0; margin: 0; padding: 8px 0; background: #1c1a30; color: var(--sand); font-weight: 700; }
+.report ol { margin: 0; padding: 0; list-style: none; }
+.report li { margin: 0 0 2px; }
+.report li::first-letter { color: var(--sand); font-weight: 700; }
+.report .tries { padding: 2px 0 8px; color: #6cc4f0; font-weight: 600; }
+
+/* draw/pins.stet places each pin's head and foot. */
+.pin { position: fixed; width: 2px; background: var(--sand); box-shadow: 0 0 0 1px var(--slate); translate: -50% 0; pointer-events: none; }
+.pin b { position: absolute; left: 1px; width: 22px; height: 22px; border-radius: 50%; background: var(--sand); box-shadow: 0 0 0 2px var(--slate); color: #2b1c10; font-size: 0.875rem; line-height: 22px; text-align: center; translate: -50% -50%; }
 
 /* draw/layout.stet places each sign and its stem. */
 .signs li { display: grid; margin: 0; text-align: center; }
@@ -97,6 +111,7 @@ canvas:focus ~ .cursor { display: block; }
   .desk { align-items: start; }
   .turn { justify-content: start; }
   .turn button, .turn label { min-height: 32px; }
+  .report { padding-inline: 8px; font-size: 0.75rem; }
   .turn label, .forecast { gap: 4px; padding: 0 4px; font-size: 0.75rem; }
 }
 

@@ -9,6 +9,7 @@ import ./life/hand
 import ./life/session
 import ./life/world
 import ./play
+import ./report_card
 import ./rules/shore
 import ./rules/walker
 import ./signs
@@ -70,13 +71,17 @@ view Page() {
     if play.has_gpu == false {
       <p class="no-gpu">"This shore needs a browser that has WebGPU."</p>
     } else {
+      <report_card.Pins/>
       <signs.PoolSigns/>
       <signs.Probe/>
       <controls.Cursor/>
       <div class="top">
         <signs.Heading/>
         <controls.Time/>
-        <div class="desk"><controls.Turn/></div>
+        <div class="desk">
+          <controls.Turn/>
+          <report_card.Card/>
+        </div>
       </div>
       <footer class="dock">
         <controls.Pan/>

@@ -714,3 +714,73 @@ test "the page opens at high water, and waits until the tide is let go" {
   expect steps_shown(tab) == 60 and tab.attribute("Pause", "aria-pressed") == "false"
   expect tab.count(css(".forecast")) == 0 and not tab.is_disabled("Call a shower")
 }
+
+// ## The report
+
+// Hurries on to the next wait.
+fn finish_tide(tab: BrowserTab) {
+  tab.set_gpu_drawing(false)
+  tab.click("Hurry")
+  wait(20500ms)
+  tab.click("Hurry")
+}
+
+fn report_on(tab: BrowserTab) -> List<Text> { tab.texts(css(".report summary, .report li, .tries")) }
+
+const first_report: List<Text> = [
+  "3 crabs driven out", "A · 9 am · 2 red crabs · too hot", "A · 10 am · 1 green crab · too hot",
+  "Tries: 3",
+]
+
+test "the first tide's report and pin show in the wait after it, and fit any window" {
+  set_time_limit(10m)
+  tab = open_page(1280, 800)
+  expect report_on(tab) == [] and tab.count(css(".pin")) == 0
+  tab.click("Let the tide go")
+  finish_tide(tab)
+  expect tab.texts(css(".tide")) == ["7 pm · High tide"] and steps_shown(tab) == 0
+  expect tab.texts(css(".forecast")) == ["Low tide at 1 am"]
+  expect report_on(tab) == first_report and tab.texts(css(".pin")) == ["A"]
+
+  pin = tab.bounding_box(css(".pin"))
+  (across, down) = pixel_of(87.5, 23.3, width: 1280.0)
+  expect (pin.x + 1.0 - across).abs() < 2.0 and (pin.y + pin.height - down).abs() < 4.0
+
+  // However long the report is, it has to end above the highest rock.
+  card = tab.bounding_box(css(".report"))
+  desk = tab.bounding_box(css(".desk"))
+  expect card.y + card.height <= desk.y + desk.height < pixel_of(0, 35, width: 1280.0).1
+  expect tab.bounding_boxes(css(".heading, .tray, .pin b")).all(part => not part.overlaps(card))
+
+  for is_folded in [false, true] {
+    for width in [300, 640, 641, 881, 1366] {
+      for height in [360, 481, 641] {
+        tab.resize(width, height)
+        wait(100ms)
+        check_report(tab, width, height, is_folded)
+      }
+    }
+
+    tab.click(css(".report summary"))
+    expect tab.is_visible("Tries: 3") == is_folded
+  }
+
+  tab.click("Let the tide go")
+  expect report_on(tab) == [] and tab.count(css(".pin")) == 0
+}
+
+// Expects the report and the controls to be in view and apart. Only an open one may cover the dock.
+fn check_report(tab: BrowserTab, width: Int, height: Int, is_folded: Bool) {
+  card = tab.bounding_box(css(".report"))
+  controls = tab.bounding_boxes(css(".heading, .top .tray"))
+  dock = tab.bounding_box(css(".dock"))
+  for index, part in controls + [card] {
+    expect 0.0 <= part.x and part.x + part.width <= F64(width)
+    expect 0.0 <= part.y and part.y + part.height <= F64(height)
+    expect controls[..index].all(other => not other.overlaps(part))
+  }
+
+  expect controls.all(part => not part.overlaps(dock))
+  expect if is_folded { not card.overlaps(dock) } else { card.height >= 80.0 }
+  expect not tab.overflows_horizontally(css(".report, .turn .tray"))
+}

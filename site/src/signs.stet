@@ -87,7 +87,11 @@ fn measure(count: Int) -> Measures? {
     sizes.push((sign.right - sign.left, sign.bottom - sign.top))
   }
 
-  controls = [area_of(".heading"), area_of(".time"), area_of(".turn")].filter_map(area => area)
+  var controls = [".heading", ".time", ".turn", ".report"].filter_map(part => area_of(part))
+  for number in 1..=(play.visit.report?.pins.size else 0) {
+    controls.push(try area_of(".pin:nth-child({number}) b"))
+  }
+
   Measures {
     room: Room { width: list.right, height: list.bottom - 1, controls },
     window_height: F32(window.bottom),
