@@ -99,6 +99,8 @@ canvas:focus ~ .cursor { display: block; }
   .top { grid-template: "heading time" auto "heading desk" minmax(0, 1fr) / auto minmax(0, 1fr); }
   .desk { align-items: end; }
   .turn { justify-content: end; }
+  .turn button, .turn label { min-height: 32px; }
+  .turn button, .turn label, .forecast { gap: 4px; padding: 0 7px; font-size: 0.75rem; }
 }
 
 @media (max-width: 640px) {
@@ -110,13 +112,12 @@ canvas:focus ~ .cursor { display: block; }
   .time { flex-direction: column; }
   .desk { align-items: start; }
   .turn { justify-content: start; }
-  .turn button, .turn label { min-height: 32px; }
   .report { padding-inline: 8px; font-size: 0.75rem; }
-  .turn label, .forecast { gap: 4px; padding: 0 4px; font-size: 0.75rem; }
 }
 
 @media (max-width: 385px) {
   .tools svg { display: none; }
+  .turn button, .turn label, .forecast { padding: 0 4px; font-weight: 400; }
   .dock p { gap: 6px; padding: 0; font-size: 0.75rem; }
 }
 

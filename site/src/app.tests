@@ -725,10 +725,14 @@ fn finish_tide(tab: BrowserTab) {
   tab.click("Hurry")
 }
 
-fn report_on(tab: BrowserTab) -> List<Text> { tab.texts(css(".report summary, .report li, .tries")) }
+fn report_on(tab: BrowserTab) -> List<Text> {
+  tab.texts(css(".report summary, .report li, .tries"))
+}
 
 const first_report: List<Text> = [
-  "3 crabs driven out", "A · 9 am · 2 red crabs · too hot", "A · 10 am · 1 green crab · too hot",
+  "3 crabs driven out",
+  "A · 9 am · 2 red crabs · too hot",
+  "A · 10 am · 1 green crab · too hot",
   "Tries: 3",
 ]
 
@@ -783,4 +787,80 @@ fn check_report(tab: BrowserTab, width: Int, height: Int, is_folded: Bool) {
   expect controls.all(part => not part.overlaps(dock))
   expect if is_folded { not card.overlaps(dock) } else { card.height >= 80.0 }
   expect not tab.overflows_horizontally(css(".report, .turn .tray"))
+}
+
+// ## Trying again
+
+test "a child moves a boulder and tries the tide again, until Start over clears it all" {
+  set_time_limit(10m)
+  tab = open_page()
+  expect tab.is_disabled("Try that tide again")
+  tab.click("Let the tide go")
+  finish_tide(tab)
+  tab.click("Try that tide again")
+  expect tab.count(css("dialog")) == 0 and tab.texts(css(".tide")) == ["6 am · High tide"]
+  expect report_on(tab) == first_report and tab.texts(css(".pin")) == ["A"]
+
+  tab.click("Rocks")
+  point_at(tab, 73, 25)
+  tab.pointer_down()
+  point_at(tab, 88, 30)
+  wait(1s)
+  tab.pointer_up()
+  wait(1s)
+  tab.click("Let the tide go")
+
+  // Pausing and hurrying are no help.
+  wait(300ms)
+  tab.click("Pause")
+  wait(1s)
+  finish_tide(tab)
+  expect report_on(tab)
+    == ["2 crabs driven out", "A · 4 pm · 2 red crabs · too briny", "Tries: 3, 2"]
+
+  tab.click("Start over")
+  tab.click("Get a new shore")
+  expect report_on(tab) == [] and tab.count(css(".pin")) == 0
+  expect tab.is_disabled("Try that tide again") and tab.texts(css(".tide")) == ["6 am · High tide"]
+}
+
+test "after a tool is used, trying again asks first, and time stands still until the answer" {
+  set_time_limit(10m)
+  tab = open_page()
+  tab.click("Let the tide go")
+  tab.click("Crabs")
+  point_at(tab, 10, 40)
+  tab.pointer_down()
+  tab.pointer_up()
+  wait(1s)
+  tab.click("Try that tide again")
+  wait(2s)
+  tab.click("Keep my changes")
+  expect steps_shown(tab) == 60 and tab.texts(css(".count")) == ["11"]
+  wait(1s)
+  expect steps_shown(tab) == 120
+  tab.click("Try that tide again")
+  tab.click("Go back to high water")
+  wait(1s)
+  expect steps_shown(tab) == 0 and tab.texts(css(".count")) == ["12"]
+}
+
+test "Keep going skips a wait, but not the one after trying again" {
+  set_time_limit(10m)
+  tab = open_page()
+  tab.click("Keep going")
+  tab.click("Let the tide go")
+  tab.click("Hurry")
+  wait(25s)
+  tab.click("Hurry")
+  expect steps_shown(tab) == 1200 and tab.count(css(".signs li")) > 0
+  tab.click("Try that tide again")
+  expect tab.count(css(".signs li")) == 0
+  wait(1s)
+  expect tab.texts(css(".tide")) == ["7 pm · High tide"] and steps_shown(tab) == 0
+  expect report_on(tab) == []
+  tab.click("Keep going")
+  tab.click("Let the tide go")
+  finish_tide(tab)
+  expect report_on(tab) == ["No crab was driven out", "Tries: 0"] and tab.count(css(".pin")) == 0
 }

@@ -124,16 +124,14 @@ pub view Time() {
   </section>
 }
 
-// The turn of the tide.
+// The turn of the tide. The button that comes and goes is last, so that no other slides under a
+// double click.
 pub view Turn() {
   <section class="turn" aria-label="The tide">
-    if play.visit.is_waiting {
-      <div class="tray">
-        <button class="go" on.click={play.let_tide_go()}>"Let the tide go"</button>
-        <p class="forecast">{play.visit.seashore.sky.forecast()}</p>
-      </div>
-    }
     <div class="tray">
+      <button disabled={not play.visit.can_try_again()} on.click={play.ask_to_try_again()}>
+        "Try that tide again"
+      </button>
       <label>
         <input
           type="checkbox"
@@ -144,6 +142,12 @@ pub view Turn() {
         "Keep going"
       </label>
     </div>
+    if play.visit.is_waiting {
+      <div class="tray">
+        <button class="go" on.click={play.let_tide_go()}>"Let the tide go"</button>
+        <p class="forecast">{play.visit.seashore.sky.forecast()}</p>
+      </div>
+    }
   </section>
 }
 

@@ -3,6 +3,7 @@ import browser
 import gpu
 import graphics
 import shading { Vec2, vec2 }
+import widgets/dialog
 import ./draw/framing
 import ./draw/scene
 import ./draw/tint { Dye, Lens }
@@ -60,10 +61,33 @@ pub fn let_tide_go() {
   if @pace == :paused { @pace = :steady }
 }
 
+pub action ask_to_try_again() {
+  skip if running
+
+  if @visit.is_touched() {
+    is_sure = await dialog.confirm(
+      "Try that tide again?",
+      detail: "What you've changed since you let it go will be undone.",
+      accept: "Go back to high water",
+      decline: "Keep my changes",
+      is_destructive: true,
+    )
+
+    if not is_sure { return }
+  }
+
+  @visit.try_again()
+  renew_signs()
+}
+
+pub fn start_over() {
+  @visit = Session()
+  renew_signs()
+}
+
 pub fn pan_to(percent: Int) { @pan_percent = percent }
 pub fn call_shower() { @visit.call_shower() }
 pub fn keep_going(is_on: Bool) { @keeps_going = is_on }
-pub fn start_over() { @visit = Session() }
 pub fn point_away() { @pointer = none }
 pub fn let_go(id: Int) { _ = @holds.swap_remove(id) }
 
@@ -105,10 +129,12 @@ task find_gpu {
 // gone is taken off one at once.
 task survey_pools {
   loop {
-    @reports = survey.reports(@visit.seashore)
+    renew_signs()
     await sleep(400ms)
   }
 }
+
+fn renew_signs() { @reports = survey.reports(@visit.seashore) }
 
 task animate {
   run while @has_gpu == true and @screen is some(canvas)
@@ -127,9 +153,7 @@ task animate {
       unspent -= step_ms
     }
 
-    if @reports.any(report => report.promises_too_much(@visit.seashore.coast)) {
-      @reports = survey.reports(@visit.seashore)
-    }
+    if @reports.any(report => report.promises_too_much(@visit.seashore.coast)) { renew_signs() }
 
     dye.follow(@visit.seashore, @lens, F32(gap / 1000.0))
     draw(canvas, dye)
@@ -139,6 +163,9 @@ task animate {
 // The tools work at the same rate however fast time runs, and even while it's paused. So does what
 // settles in a wait.
 fn step() {
+  // The tide that's being asked about mustn't end before the answer comes.
+  if ask_to_try_again.running { return }
+
   steps = if @visit.is_waiting { 1 } else { @pace.steps }
   for _ in 0..steps { @visit.step(@keeps_going) }
   for _, hold in @holds {

@@ -37,7 +37,9 @@ pub view Heading() {
       <TideCurve/>
       <circle cx={F64(@phase) * 200.0} cy={-F64(weather.tide_at(@phase))} r="4"/>
     </svg>
-    <p class="score">{score(play.visit.seashore.driven_out.size, play.visit.seashore.last_driven_out?.size)}</p>
+    <p class="score">
+      {score(play.visit.seashore.driven_out.size, play.visit.seashore.last_driven_out?.size)}
+    </p>
     <p class="species">
       for species in Species.all { <SpeciesCard species={species}/> }
     </p>
