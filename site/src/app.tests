@@ -715,6 +715,20 @@ test "the page opens at high water, and waits until the tide is let go" {
   expect tab.count(css(".forecast")) == 0 and not tab.is_disabled("Call a shower")
 }
 
+// The colors along a line across the picture.
+fn colors_across(tab: BrowserTab, y: F32) -> List<Color> {
+  List.filled_by(20, x => color(tab, F32(x) * 2 + 1, y))
+}
+
+test "the sea goes on moving in the picture while the world waits" {
+  set_time_limit(10m)
+  tab = open_page()
+  run(tab, 0s)
+  (far, near) = (colors_across(tab, 32), colors_across(tab, 27))
+  run(tab, 2s)
+  expect colors_across(tab, 32) != far and colors_across(tab, 27) != near and steps_shown(tab) == 0
+}
+
 // ## The report
 
 // Hurries on to the next wait.

@@ -32,6 +32,9 @@ pub var has_gpu: Bool? = none
 var screen: HTMLCanvasElement? = none
 var aspect: F32 = 1.6
 
+// The picture's clock, which counts the steps of the waits as well as those of the tides.
+var steps_drawn = 0
+
 // Each pointer that's down has a hold of its own, since several children may touch the screen.
 data Hold { place: Vec2, grip: Grip }
 var holds = Map<Int, Hold>()
@@ -168,6 +171,7 @@ fn step() {
 
   steps = if @visit.is_waiting { 1 } else { @pace.steps }
   for _ in 0..steps { @visit.step(@keeps_going) }
+  @steps_drawn += steps
   for _, hold in @holds {
     @visit.work(hold.grip, framing.to_world(@camera, hold.place))
   }
@@ -179,5 +183,6 @@ fn draw(canvas: HTMLCanvasElement, dye: Dye) {
   chisels = @holds.values()
     .filter(hold => hold.grip == :chipping)
     .map(hold => framing.to_world(@camera, hold.place))
-  scene.draw(@visit.seashore, @lens, dye, chisels, canvas, @camera)
+  seconds = weather.ripple_seconds(@steps_drawn)
+  scene.draw(@visit.seashore, seconds, @lens, dye, chisels, canvas, @camera)
 }

@@ -2,6 +2,7 @@ import ../life/hand
 import ../life/sample
 import ../life/slab
 import ../life/world { World }
+import ../life/weather
 
 // Points on a crab's eyes and across its shell.
 const features = [
@@ -11,7 +12,10 @@ const features = [
 
 // For each crab, how many of its features no other crab is drawn over.
 fn features_in_sight(seen: World) -> List<Int> {
-  (figures, glow) = (seen.crabs.map(one => Figure(one, seen.heap)), Light(seen.sky, 0.05))
+  (figures, glow) = (
+    seen.crabs.map(one => Figure(one, seen.heap)),
+    Light(seen.sky, weather.ripple_seconds(seen.sky.steps), 0.05),
+  )
   List.filled_by(figures.size, index => features.count(feature => {
     figure = figures[index]
     point = figure.feet + feature.rotate(direction(figure.tilt)) * figure.size

@@ -21,12 +21,12 @@ pub data Light {
   direct: Rgb,
 }
 
-pub fn Light.new(sky: Weather, pixel: F32) -> Light {
+pub fn Light.new(sky: Weather, seconds: F32, pixel: F32) -> Light {
   day = sky.daylight()
   dusk = exp(-(sky.sun().y * 3.6).powi(2)) * (1 - sky.cloud * 0.8)
   overcast = sky.cloud * day
   Light {
-    seconds: sky.seconds(),
+    seconds,
     pixel,
     tide: sky.tide(),
     sun: sky.sun(),

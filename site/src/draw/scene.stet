@@ -20,8 +20,10 @@ import ./weeds { Tuft }
 // What the layers of one frame share.
 type Stage { glow: Light, outlines: Grid<Outline>, boulders: gpu.Buffer<Boulder> }
 
+// `seconds` is the picture's own clock, which goes on while the world waits.
 pub fn draw(
   seen: World,
+  seconds: F32,
   lens: Lens,
   dye: Dye,
   chisels: [Vec2],
@@ -29,7 +31,7 @@ pub fn draw(
   camera: Camera2d,
 ) {
   frame = Frame.new(canvas)
-  glow = Light(seen.sky, camera.size.x / F32(frame.width))
+  glow = Light(seen.sky, seconds, camera.size.x / F32(frame.width))
   stage = Stage {
     glow,
     outlines: section.outlines(seen.coast),
@@ -102,7 +104,7 @@ fn Stage.draw_crabs(self, edit pass: RenderPass, seen: World) {
 }
 
 fn Stage.draw_specks(self, edit pass: RenderPass, seen: World, chisels: [Vec2]) {
-  flying = gpu.Buffer.of(specks.gather(seen, chisels))
+  flying = gpu.Buffer.of(specks.gather(seen, @glow.seconds, chisels))
   pass.draw_quads(
     flying,
     :alpha,

@@ -17,18 +17,19 @@ pub data Speck {
 }
 
 // `chisels` are the places where the rock is being chipped.
-pub fn gather(seen: World, chisels: [Vec2]) -> List<Speck> {
-  rain(seen) + steam(seen) + bubbles(seen) + chisels.flat_map(at => chips(seen, at))
+pub fn gather(seen: World, now: F32, chisels: [Vec2]) -> List<Speck> {
+  rain(seen, now)
+    + steam(seen, now)
+    + bubbles(seen, now)
+    + chisels.flat_map(at => chips(seen, now, at))
 }
 
 // Runs from 0 to 1 over and over, and each seed is out of step with the others.
-fn age(seen: World, seed: Int, seconds: F32) -> F32 {
-  fract(seen.sky.seconds() / seconds + random(seed))
-}
+fn age(now: F32, seed: Int, seconds: F32) -> F32 { fract(now / seconds + random(seed)) }
 
-fn rain(seen: World) -> List<Speck> {
+fn rain(seen: World, now: F32) -> List<Speck> {
   drops = List.filled_by((seen.sky.rain() * 800).to_int_clamped(0, 800), seed => {
-    height = 90 * (1 - age(seen, seed, 1.5 + random(seed + 2000) * 0.7))
+    height = 90 * (1 - age(now, seed, 1.5 + random(seed + 2000) * 0.7))
     Speck {
       at: vec2(random(seed + 1000) * 170 - 35 + height * 0.14, height),
       trail: vec2(0.25, 1.8),
@@ -41,13 +42,13 @@ fn rain(seen: World) -> List<Speck> {
 }
 
 // Warm water steams.
-fn steam(seen: World) -> List<Speck> {
+fn steam(seen: World, now: F32) -> List<Speck> {
   var wisps = List<Speck>()
   for column, stack in seen.coast.columns {
     top = stack.cells[stack.cells.size - 1]
     warmth = smoothstep(24, 36, F32(top.heat) / F32(max(top.volume, 1)))
     if warmth == 0 { continue }
-    risen = age(seen, column, 3.5)
+    risen = age(now, column, 3.5)
     wisps.push(Speck {
       at: vec2(
         slab.middle_of(column) + sin(risen * 5 + F32(column)) * risen,
@@ -64,13 +65,13 @@ fn steam(seen: World) -> List<Speck> {
 }
 
 // Weed fizzes with oxygen by day.
-fn bubbles(seen: World) -> List<Speck> {
+fn bubbles(seen: World, now: F32) -> List<Speck> {
   var found = List<Speck>()
   for plant in seen.weeds {
     if not plant.is_wet(seen.coast) { continue }
     stack = seen.coast.columns[plant.column]
     for seed in plant.column * 4..plant.column * 4 + 4 {
-      risen = age(seen, seed, 3)
+      risen = age(now, seed, 3)
       x = slab.middle_of(plant.column) + random(seed + 500) * 2 - 1 + sin(risen * 12) * 0.15
       found.push(Speck {
         at: vec2(x, to_cells(stack.floor) + min(to_cells(stack.depth), 10) * (0.3 + risen * 0.7)),
@@ -84,11 +85,11 @@ fn bubbles(seen: World) -> List<Speck> {
   found
 }
 
-fn chips(seen: World, chisel: Vec2) -> List<Speck> {
+fn chips(seen: World, now: F32, chisel: Vec2) -> List<Speck> {
   ground = slab.ground(seen.coast, chisel.x)
   if chisel.y > ground + 2 { return [] }
   List.filled_by(22, seed => {
-    flown = age(seen, seed, 0.6)
+    flown = age(now, seed, 0.6)
     thrown = vec2(random(seed + 100) * 12 - 6, 8 + random(seed + 200) * 9)
     Speck {
       at: vec2(chisel.x, ground - flown * flown * 11) + thrown * flown,

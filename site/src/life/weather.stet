@@ -34,8 +34,8 @@ pub fn Weather.call_shower(edit self) { @shower_ends = @steps + shower_steps }
 pub fn Weather.is_showery(self) -> Bool { @steps < @shower_ends }
 pub fn Weather.rain(self) -> F32 { smoothstep(0.6, 1, @cloud) }
 
-// The clock for ripples and swaying. It starts again each hour, before an F32 grows too coarse.
-pub fn Weather.seconds(self) -> F32 { F32(@steps % (3600 * steps_a_second)) * step_seconds }
+// A clock for ripples and swaying. It starts again each hour, before an F32 grows too coarse.
+pub fn ripple_seconds(steps: Int) -> F32 { F32(steps % (3600 * steps_a_second)) * step_seconds }
 
 // ## The sun
 
@@ -90,6 +90,7 @@ pub fn tide_at(phase: F32) -> F32 {
 
 // The height of the sea at x, with its swell.
 pub fn Weather.sea_level(self, x: F32) -> F32 {
-  swell = sin(x * 0.21 - @seconds() * 1.7) * 0.32 + sin(x * 0.47 - @seconds() * 2.9) * 0.14
+  seconds = ripple_seconds(@steps)
+  swell = sin(x * 0.21 - seconds * 1.7) * 0.32 + sin(x * 0.47 - seconds * 2.9) * 0.14
   @tide() + swell * (1 + @cloud * 0.7)
 }
