@@ -1,6 +1,9 @@
-import shading { vec2 }
+import shading { Vec2, vec2 }
 import test_tabs { BrowserTab, css, open_blank_tab, open_tab, wait }
+import ./draw/crabs { Figure }
 import ./draw/framing
+import ./draw/light { Light }
+import ./draw/marks
 import ./life/hand { Tool }
 import ./life/sample
 import ./life/slab
@@ -141,7 +144,7 @@ test "the middle pool's thin refuge shows through its crabs, and the shallow poo
   tab = open_shore(1280, 800)
   for time in [28400ms, 9200ms] {
     hurry(tab, time)
-    for (x, y) in [(49.5, 15.97), (50.5, 15.6), (51.5, 15.7), (52.5, 15.92)] {
+    for (x, y) in [(49.5, 15.95), (50.5, 15.41), (51.5, 15.58), (52.5, 15.84)] {
       expect is_turquoise(color(tab, F32(x), F32(y), width: 1280.0))
     }
 
@@ -150,6 +153,31 @@ test "the middle pool's thin refuge shows through its crabs, and the shallow poo
         expect not is_turquoise(color(tab, F32(x) + 0.5, F32(quarter) / 4, width: 1280.0))
       }
     }
+  }
+}
+
+// Points that are well inside both a crab of the deep pool and the bold line under it, and are
+// clear of that line's thread.
+fn shared_points(seen: World) -> List<Vec2> {
+  (lines, glow) = (marks.gather(seen, :refuges), Light(seen.sky, 0, 0.15))
+  figures = seen.crabs.map(one => Figure(one, seen.heap))
+  List
+    .filled_by(200 * 90, at => vec2(F32(at % 200) / 10 + 22, F32(at / 200) / 10 + 8))
+    .filter(
+      point => figures.any(figure => figure.color_at(point, glow).a > 0.99)
+        and lines.any(line => line.color_at(point, glow).a > 0.99)
+        and lines.all(line => line.thread().color_at(point, glow).a == 0)
+    )
+}
+
+test "at night, the deep pool's crabs show through its underline" {
+  set_time_limit(10m)
+  tab = open_shore(1280, 800)
+  hurry(tab, 108s)
+  points = shared_points(sample.after_steps(4800 + steps_shown(tab)))
+  expect points.size >= 10
+  for point in points[..10] + points[points.size - 10..] {
+    expect not is_turquoise(color(tab, point.x, point.y, width: 1280.0))
   }
 }
 
@@ -179,12 +207,12 @@ test "in sun, dark and rain, each column's refuge shows, and a pool that has non
       for x in columns {
         floor = slab.to_cells(before.coast.columns[x].floor)
         if is_barren {
-          expect not is_turquoise(color(tab, slab.middle_of(x), floor + 0.1))
+          expect not is_turquoise(color(tab, slab.middle_of(x), floor))
         }
 
         row = lowest_refuge(before, x) else continue
         if lowest_refuge(after, x) != row { continue }
-        expect is_turquoise(color(tab, slab.middle_of(x), max(F32(row), floor) + 0.1))
+        expect is_turquoise(color(tab, slab.middle_of(x), max(F32(row), floor)))
         shown += 1
       }
     }
@@ -668,7 +696,7 @@ test "in any window, and however many pools there are, no sign is covered or cut
   }
 }
 
-// How many steps the page's world has taken, in its first tide, by the dot on the tide's curve.
+// How many steps the page's world has taken, since high water, by the dot on the tide's curve.
 fn steps_shown(tab: BrowserTab) -> Int {
   across = tab.attribute(css(".heading circle"), "cx")?.to_float() else panic("the dot has a place")
   (across * 24.0).round().to_int_clamped()

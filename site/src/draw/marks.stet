@@ -1,5 +1,6 @@
-// A turquoise line under each refuge. It's drawn over everything else, since a refuge may be a
-// sliver that the tint can't show, with a heap of crabs in it.
+// A turquoise line under each refuge. It's bold, since a refuge may be a sliver that the tint can't
+// show. The crabs are drawn over it, and then a thread of it over them, so that a heap can't hide
+// it.
 import shading { Quad, Rgba, Vec2, vec2 }
 import ../life/slab
 import ../life/survey
@@ -35,6 +36,8 @@ fn are_joined(a: Point, b: Point) -> Bool {
   (a.at.x - b.at.x).abs() == 1
     and ((a.is_on_floor and b.is_on_floor) or (a.at.y - b.at.y).abs() < 2)
 }
+
+pub fn Mark.thread(self) -> Mark { Mark { ..self, radius: 0.11 } }
 
 pub fn Mark.quad(self) -> Quad { Quad.square(@from, (@to - @from).length() + 1) }
 

@@ -9,7 +9,7 @@ import ../life/world { World }
 import ./backdrop
 import ./crabs { Figure }
 import ./light { Light }
-import ./marks
+import ./marks { Mark }
 import ./pools
 import ./rock
 import ./section { Outline, outline_at }
@@ -38,6 +38,7 @@ pub fn draw(
     boulders: gpu.Buffer.of(seen.boulders),
   }
 
+  underlines = marks.gather(seen, lens)
   frame.render_to_screen(shading.black, (edit pass) => {
     pass.camera = camera
     pass.fill(pixel => backdrop.color_at(pixel.position_2d(), glow))
@@ -46,8 +47,9 @@ pub fn draw(
     stage.draw_weeds(edit pass, seen)
     stage.draw_face(edit pass)
     stage.draw_specks(edit pass, seen, chisels)
+    stage.draw_marks(edit pass, underlines)
     stage.draw_crabs(edit pass, seen)
-    stage.draw_marks(edit pass, seen, lens)
+    stage.draw_marks(edit pass, underlines.map(mark => mark.thread()))
   })
 }
 
@@ -113,9 +115,9 @@ fn Stage.draw_specks(self, edit pass: RenderPass, seen: World, chisels: [Vec2]) 
   )
 }
 
-fn Stage.draw_marks(self, edit pass: RenderPass, seen: World, lens: Lens) {
+fn Stage.draw_marks(self, edit pass: RenderPass, underlines: [Mark]) {
   pass.draw_quads(
-    gpu.Buffer.of(marks.gather(seen, lens)),
+    gpu.Buffer.of(underlines),
     :alpha,
     mark => mark.quad(),
     (pixel, mark) => mark.color_at(pixel.position_2d(), @glow),
