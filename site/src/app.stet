@@ -24,10 +24,8 @@ claim never uses world.World.step except [session.Session.step]
 // No handler or task starts over without asking.
 claim before play.start_over() { dialog.confirm returned true }
 
-// Nor does any go back to a tide's start without asking, if that would undo a tool's work.
-claim before session.Session.try_again(_) {
-  dialog.confirm returned true or last session.Session.is_touched returned false
-}
+// Nor does any undo a tool's work without asking.
+claim before session.Session.try_again(_, may_undo) { not may_undo or dialog.confirm returned true }
 
 fn place_of(event: PointerEvent) -> Vec2 {
   vec2(F32(event.x / max(event.width, 1.0)), F32(event.y / max(event.height, 1.0)))

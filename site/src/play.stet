@@ -76,10 +76,11 @@ pub action ask_to_try_again() {
       is_destructive: true,
     )
 
-    if not is_sure { return }
+    if is_sure { @visit.try_again(may_undo: true) }
+  } else {
+    @visit.try_again()
   }
 
-  @visit.try_again()
   renew_signs()
 }
 

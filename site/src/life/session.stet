@@ -40,7 +40,9 @@ pub fn Session.step(edit self, keeps_going: Bool) {
     identical(@start, old @start)
       and @report is some(shown)
       and shown.crab_count == old @seashore.driven_out.size
-      and @tries.last()?.crab_count == shown.crab_count
+      and @tries.last() is some(latest)
+      and latest.crab_count == shown.crab_count
+      and latest.is_helped == ((old self).is_touched() or old @has_called_shower)
   }
 
   if @is_waiting {
@@ -82,8 +84,8 @@ pub fn Session.let_tide_go(edit self) {
 
   if not @is_waiting { return }
 
-  // What was still falling when the tide was last let go has landed in this wait.
-  if @is_rewound and not @is_touched() { @try_again() }
+  // Unless it has been touched, this takes back what has settled since the last try's start.
+  if @is_rewound { @try_again() }
   @begin_tide()
 }
 
@@ -94,10 +96,16 @@ pub fn Session.is_touched(self) -> Bool {
 
 pub fn Session.can_try_again(self) -> Bool { @start is not none }
 
-pub fn Session.try_again(edit self) {
+// It does nothing if a tool has been used since the tide was let go, unless it `may_undo` that.
+pub fn Session.try_again(edit self, may_undo: Bool = false) {
   claim identical(@start, old @start) and identical(@report, old @report) and @tries == old @tries
-  claim if @start is some(first) { identical(@seashore, first) and @is_waiting and @is_rewound }
+  claim if @start is some(first) and (may_undo or not (old self).is_touched()) {
+    identical(@seashore, first) and @is_waiting and @is_rewound
+  } else {
+    identical(self, old self)
+  }
 
+  if @is_touched() and not may_undo { return }
   @seashore = @start else return
   (@is_waiting, @is_rewound) = (true, true)
 }

@@ -144,6 +144,8 @@ test "filling in a pool during the tide is help, and trying again brings the poo
     == ["A · 9 am · 2 red crabs · pool gone", "A · 9 am · 1 green crab · pool gone"]
   expect visit.list_of_tries() == "Tries: 5 (helped)" and visit.is_touched()
   visit.try_again()
+  expect visit.is_touched() and visit.seashore.sky.steps == 4800
+  visit.try_again(may_undo: true)
   expect sample.are_alike(visit.seashore, World()) and not visit.is_touched()
 }
 
@@ -164,7 +166,7 @@ test "the last five finished tries are listed, each helped or not by itself, unt
   set_time_limit(5m)
   var visit = Session()
   for round in 0..6 {
-    visit.try_again()
+    visit.try_again(may_undo: true)
     visit.let_tide_go()
     pass(edit visit, 79)
     if round == 1 { visit.call_shower() }
@@ -197,13 +199,13 @@ test "whatever led up to a try, the next starts exactly as it did if nothing is 
         last_start = visit.seashore
       }
       :shower => visit.call_shower()
-      :again => visit.try_again()
+      :again => visit.try_again(may_undo: true)
     }
   }
 
   expect visit.can_try_again() == (last_start is not none)
   start = last_start else return
-  visit.try_again()
+  visit.try_again(may_undo: true)
   for _ in 0..idle_steps % 32 { visit.step(false) }
   visit.let_tide_go()
   expect sample.are_alike(visit.seashore, start)

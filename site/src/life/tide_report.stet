@@ -29,6 +29,10 @@ fn is_within(pin: Int, pool: Pool) -> Bool { pool.from * cell_size <= pin < pool
 pub fn TideReport.new(losses: [Loss]) -> TideReport {
   claim result.crab_count == losses.size
   claim every line in result.lines { line.crab_count >= 1 and losses.has(line.loss) }
+  claim every loss in losses {
+    any line in result.lines { line.loss == loss or are_shared(line.loss, loss) }
+  }
+
   claim every later in 1..result.lines.size {
     result.lines[later - 1].loss.step <= result.lines[later].loss.step
   }

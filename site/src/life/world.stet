@@ -65,7 +65,7 @@ pub fn World.step(edit self) {
   claim if (old @coast).pool_at(0) returns sea { lips_hold_salt(old @coast, @coast, sea.to) }
 
   // Only a child's tools change the rock.
-  claim shore.keeps_rock(old @coast, @coast)
+  claim shore.keeps_rock(old @coast, @coast) and @touches == old @touches
 
   // Every crab keeps its rule, in the water as the step leaves it.
   claim @crabs.size == old @crabs.size
@@ -227,6 +227,17 @@ fn World.move_crabs(edit self) {
           (old @crabs)[index].id == id
             and crab.is_counted((old @crabs)[index], @crabs[index], @coast)
         })
+    }
+
+    invariant every id, loss in @driven_out {
+      if old @driven_out.has(id) {
+        (old @driven_out).get(id) == loss
+      } else {
+        any index in 0..done {
+          (old @crabs)[index].id == id
+            and crab.is_true_loss(loss, (old @crabs)[index], @crabs[index], @coast, @sky.steps)
+        }
+      }
     }
 
     if one.step(@coast, @sky, taken, edit @rng) is some(loss) and not @driven_out.has(one.id) {
