@@ -60,12 +60,15 @@ Water under a quarter of a cell deep isn't a pool. These are proved, of whole nu
 - **Only Chip and Fill change the rock.** A step of the world leaves every floor exactly where it was, and so do the other tools.
 - **A crab abandons its pool only when no cell there is within its limits.** In each step of the world, every crab goes by its own species' limits. While its pool has a cell for it, its step never ends outside that pool. If the pool shrinks and leaves it dry, it heads back there. Once there's no such cell, it gives the pool up.
 - **A crab walks toward a cell that suits it,** if the shore has one. Each step takes it at least a thousandth of a cell nearer to the middle of that cell's column, until it's there. It never moves more than a tenth of a cell in a step, even when it has given up. A crab that's falling doesn't walk, and isn't held to these rules until it lands.
-- **No tool changes any column's water, salt, heat or oxygen,** or the count. Only the bucket touches crabs, one at a time. The page runs the tide, the flow and the crabs only by steps of the world, and changes a column only by those and the tools, short of putting a whole new shore in its place, as Start over does. Start over always asks first.
+- **No tool changes any column's water, salt, heat or oxygen,** or the count. Only the bucket touches crabs, one at a time. The page runs the tide, the flow and the crabs only by steps of the world or of a wait, and changes a column only by those and the tools, short of putting a whole shore in its place, as Start over and Try that tide again do. Start over always asks first.
 - **A sign names just the species that the crabs' own rule would keep in its pool,** and says "All can stay" just when that's all three. The share that its heading goes by is true of the pool's water. A cell is judged free of trouble just when it suits all three.
 - **Each cell that's chosen for underlining is a refuge for all three kinds,** by the crabs' own rule, and the bottom of every such refuge in the pool is chosen.
 - **No sign is placed over another,** or over a stem, a pool or a control, and each one's stem reaches its own pool. That's for the sizes and places that the page gives the layout.
 - **The probe's figures are within a crab's limits just when the cell is,** and each is less than one from the truth.
 - **The count gains just the crabs that lost the pool that they'd settled in, and whose second of grace has run out,** and starts again at high water. Telling a hollow from a ledge, or from water that's running off, is only tested.
+- **While the world waits, only the sea changes how much salt the shore has,** and beyond its edge only overflow takes any past a lip. The water gets at most one wash and one flow a step, with the rules above, and nothing warms, dries or breathes in it. The weather, the weed, the rock and the count stay as they are, no crab moves along the shore, and no crab's second runs. Once things have had their time to settle, only a rock can move. No shower can be called.
+- **A try that follows Try that tide again, with nothing touched, starts from exactly the world that the last one did,** however long the wait. A tool that changes anything counts as a touch. A try is marked "helped" just when there was a touch or a shower was called during it. Nothing that a tool did since the tide was let go is undone without a yes. That the two tries then end alike is tested, and rests on a step's reading nothing but the world.
+- **A report's lines add up to its count,** which is the tide's. Each loss has a line of its kind, step and pool, the lines are in order of time, and each has the earliest pin within its pool. A counted crab keeps the loss that first counted it, with the step, and the reason by the rule above. That each line's number is of just its own crabs, and a new pin's place, are only tested.
 
 These are only tested:
 
@@ -75,16 +78,18 @@ These are only tested:
 - What the tools do to the rock, the boulders and the weed, whether by a mouse, the keys or two fingers at once.
 - Which pools get a sign, the words of its heading and the trouble that they name, and its number of crabs. Which cell the probe reads. The page shows the signs, the probe's figures and the count that were worked out, though a sign may be 0.4 seconds old. A refuge that has gone is taken off its sign in the same frame.
 - In windows from 300 pixels wide, the controls are all in view, and the signs are whole and clear of them and of each other. A sign that has room gets a place, and the widest pools choose first.
+- In a wait, the sea fills a hollow, rocks fall, crabs land and the picture moves. Three tides end exactly alike with waits and without.
+- The forecast, the clock, the report's words, the list of tries, and that the page shows them and the pins. In windows from 300 pixels wide the report is in view, scrolls if it has to, and folds clear of the controls. At 1280 by 800 it ends above the highest rock.
 - Each crab in a heap can be made out, though one may be hidden for a moment as it slips past another.
-- The refuges' underlines show, and no water is turquoise unless its pool has a refuge. The tint takes a fraction of a second to fade.
+- The refuges' underlines show, and so do the crabs on them, and no water is turquoise unless its pool has a refuge. The tint takes a fraction of a second to fade.
 - The sky, rock, shadows, waterline, tints, salt crusts, rain, weed and crabs show in the picture, and a narrow window's slider moves the picture, the signs and the tools together. Steam, bubbles, chips and the salt and oxygen tints are tested without the GPU. Other ornaments, such as gulls, have only been looked at.
 
-slow/plant_mistakes.py plants 33 mistakes in the picture and the weather, one at a time, and expects a test to catch each. It takes about five minutes, so run it by hand after changing those tests.
+slow/plant_mistakes.py plants 35 mistakes in the picture and the weather, one at a time, and expects a test to catch each. It takes many minutes, so run it by hand after changing those tests.
 
 Indexes and sums are checked as the page runs, so it isn't proved that a step never panics or that no sum overflows. The rates are chosen to show in a minute what takes hours, and aren't measurements.
 
 ## The code
 
-It's all in site/src. rules/ has the water and the crab's rule, with their claims. life/ has the weather, the living things and the tools, and can change the water only through the rules. The claims about a whole step are in its world.stet, and those about the tools in hand.stet. draw/ has the shaders, starting from scene.stet, and the signs' layout. play.stet has the page's state and its loop, and app.stet, controls.stet and signs.stet have its views.
+It's all in site/src. rules/ has the water and the crab's rule, with their claims. life/ has the weather, the living things and the tools, and can change the water only through the rules. The claims about a whole step are in its world.stet, those about the tools in hand.stet, and those about waits and tries in session.stet. draw/ has the shaders, starting from scene.stet, and the signs' layout. play.stet has the page's state and its loop, and app.stet, controls.stet, signs.stet and report_card.stet have its views.
 
-The page uses Stet's look, icons, dialog, tooltips and shortcuts. It leaves out extra/zoomable, because a drag belongs to the tools, and widgets/floating, because it places one box at a time, and the signs have to avoid each other. A narrow window gets a slider to look along the shore.
+The page uses Stet's look, icons, dialog, tooltips and shortcuts. It leaves out extra/zoomable, because a drag belongs to the tools, and widgets/floating, because it places one box at a time, and the signs have to avoid each other. The report is a few sentences that fold away, so it's the browser's own details element and not a table. A narrow window gets a slider to look along the shore.

@@ -40,6 +40,8 @@ MISTAKES = [
     ("tools ignore the slider", "play.stet", "@tool, framing.to_world(@camera,", "@tool, framing.to_world(framing.camera(@aspect, 0.3),", "a narrow window"),
     ("no marks", "draw/marks.stet", "tint.refuge.with_alpha(glow", "tint.refuge.with_alpha(0 * glow", "thin refuge"),
     ("marks under every tint", "draw/marks.stet", "lens != :refuges", "lens == :oxygen", "refuge shows, and"),
+    ("crabs under the bold line", "draw/scene.stet", "underlines.map(mark => mark.thread())", "underlines", "show through its underline"),
+    ("frozen wait", "play.stet", "ripple_seconds(@steps_drawn)", "ripple_seconds(@visit.seashore.sky.steps + @steps_drawn * 0)", "goes on moving"),
     ("no heap", "draw/crabs.stet", "feet: pose.feet", "feet: one.at()", "can be made out"),
     ("stray stems", "signs.stet", "{found.stem.left}px", "{found.stem.left + 60}px", "walled in two"),
     ("heat through dry rock", "life/exposure.stet", "coast.change(x, :settle)", "coast.change(x, :settle)\n  if coast.columns.get(x + 22) is some(far) and far.depth >= shore.least_depth {\n    degrees = far.cells[0].heat / far.cells[0].volume\n    coast.change(x, :warm(top, degrees, 2))\n  }", "through dry rock"),

@@ -829,6 +829,11 @@ fn check_report(tab: BrowserTab, width: Int, height: Int, is_folded: Bool) {
   expect controls.all(part => not part.overlaps(dock))
   expect if is_folded { not card.overlaps(dock) } else { card.height >= 80.0 }
   expect not tab.overflows_horizontally(css(".report, .turn .tray"))
+  if is_folded { return }
+
+  tab.scroll_by(css(".report"), 0.0, 500.0)
+  last_line = tab.bounding_box(css(".tries"))
+  expect last_line.y + last_line.height <= card.y + card.height + 1.0
 }
 
 // ## Trying again

@@ -35,6 +35,11 @@ pub fn Session.step(edit self, keeps_going: Bool) {
     identical(self, Session { ..old self, seashore: @seashore })
   }
 
+  // A tide that's kept going starts afresh, as one that's let go does.
+  claim if not old @is_waiting and @seashore.sky.is_high_water() and keeps_going {
+    identical(@start, some(@seashore)) and @tries.is_empty() and not @has_called_shower
+  }
+
   // A tide's report counts what the tide did.
   claim if @is_waiting and not old @is_waiting {
     identical(@start, old @start)
@@ -72,7 +77,7 @@ fn Session.end_tide(edit self) {
 }
 
 pub fn Session.let_tide_go(edit self) {
-  claim not @is_waiting
+  claim not @is_waiting and (if old @is_waiting { not @has_called_shower })
   claim if old @is_waiting { identical(@start, some(@seashore)) } else { identical(self, old self) }
 
   // It's a fair test: with nothing touched, a try starts from exactly where the last one did.
