@@ -96,7 +96,7 @@ test "at night the lighthouse shines, and the weedy corner turns violet" {
   set_time_limit(10m)
   tab = open_shore()
   expect color(tab, 45, 57).b > 200
-  hurry(tab, 95s)
+  hurry(tab, 99200ms)
   expect color(tab, 45, 57).brightness() < 70 and color(tab, 17, 43.4).brightness() > 200
   weedy = color(tab, 59.5, 20.5)
   expect weedy.b > weedy.r > weedy.g
@@ -459,6 +459,10 @@ test "every tool can be used with the keyboard alone" {
   set_time_limit(10m)
   tab = open_page()
   tab.press("tab")
+  expect tab.is_focused(css("canvas"))
+  tab.press_in("Let the tide go", "enter")
+  wait(11s)
+  tab.focus(css("canvas"))
   for tool in Tool.all {
     tab.press("{Int(tool) + 1}")
     match tool {
