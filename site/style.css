@@ -61,7 +61,7 @@ canvas:focus ~ .cursor { display: block; }
 .signs li, .probe { position: absolute; padding: 3px 9px; border-top: 3px solid var(--dye); border-radius: 8px; background: var(--slate); font-size: 0.8rem; line-height: 1.35; white-space: nowrap; pointer-events: none; }
 
 /* A long report scrolls. Where even a few lines don't fit, it hangs over the dock until it's folded. */
-.report { flex: none; max-width: 100%; margin: 0; padding: 0 14px; overflow-y: auto; border: 0; border-radius: 16px; background: #1c1a30; font-size: 0.875rem; pointer-events: auto; }
+.report { flex: none; max-width: 100%; margin: 0; padding: 0 14px; overflow-y: auto; scrollbar-color: var(--sand) transparent; border: 0; border-radius: 16px; background: #1c1a30; font-size: 0.875rem; pointer-events: auto; }
 .report[open] { flex: 0 1 auto; min-height: 4rem; }
 .report[open]:has(li) { min-height: 5.5rem; }
 .report summary { position: sticky; top: 0; gap: 12px; min-height: 0; margin: 0; padding: 8px 0; background: #1c1a30; color: var(--sand); font-weight: 700; }
@@ -69,6 +69,10 @@ canvas:focus ~ .cursor { display: block; }
 .report li { margin: 0 0 2px; }
 .report li::first-letter { color: var(--sand); font-weight: 700; }
 .report .tries { padding: 2px 0 8px; color: #6cc4f0; font-weight: 600; }
+
+@media (min-height: 641px) {
+  .report .tries { position: sticky; bottom: 0; background: #1c1a30; }
+}
 
 /* draw/pins.stet places each pin's head and foot. */
 .pin { position: fixed; width: 2px; background: var(--sand); box-shadow: 0 0 0 1px var(--slate); translate: -50% 0; pointer-events: none; }
