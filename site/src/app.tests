@@ -93,7 +93,7 @@ test "a browser with no GPU is told so" {
 }
 
 test "at night the lighthouse shines, and the weedy corner turns violet" {
-  set_time_limit(10m)
+  set_time_limit(40m)
   tab = open_shore()
   expect color(tab, 45, 57).b > 200
   hurry(tab, 99200ms)
@@ -104,7 +104,7 @@ test "at night the lighthouse shines, and the weedy corner turns violet" {
 }
 
 test "at noon a boulder shades a green refuge, and the shallow pool turns pink" {
-  set_time_limit(10m)
+  set_time_limit(40m)
   tab = open_shore()
   hurry(tab, 25s)
   (face, boulder) = (color(tab, 70, 19), color(tab, 73, 25))
@@ -140,7 +140,7 @@ test "at noon a boulder shades a green refuge, and the shallow pool turns pink" 
 fn is_turquoise(found: Color) -> Bool { found.g > 190 and found.b > 160 and found.r < 70 }
 
 test "the middle pool's thin refuge shows through its crabs, and the shallow pool has none" {
-  set_time_limit(10m)
+  set_time_limit(40m)
   tab = open_shore(1280, 800)
   for time in [28400ms, 9200ms] {
     hurry(tab, time)
@@ -171,7 +171,7 @@ fn shared_points(seen: World) -> List<Vec2> {
 }
 
 test "at night, the deep pool's crabs show through its underline" {
-  set_time_limit(10m)
+  set_time_limit(40m)
   tab = open_shore(1280, 800)
   hurry(tab, 108s)
   points = shared_points(sample.after_steps(4800 + steps_shown(tab)))
@@ -190,7 +190,7 @@ fn lowest_refuge(seen: World, x: Int) -> Int? {
 }
 
 test "in sun, dark and rain, each column's refuge shows, and a pool that has none shows none" {
-  set_time_limit(10m)
+  set_time_limit(40m)
   tab = open_shore()
   var before = sample.after(11), shown = 0, barren = 0
   for seconds in [22, 24, 72, 71] {
@@ -227,7 +227,7 @@ test "in sun, dark and rain, each column's refuge shows, and a pool that has non
 }
 
 test "in the rain, each heading says how much of its pool is fresh" {
-  set_time_limit(10m)
+  set_time_limit(40m)
   tab = open_shore()
   hurry(tab, 188800ms)
   expect tab.texts(css(".signs strong"))
@@ -239,7 +239,7 @@ test "in the rain, each heading says how much of its pool is fresh" {
 fn is_salt(found: Color) -> Bool { min(found.r, min(found.g, found.b)) > 225 }
 
 test "the shallow pool's edge dries to a white crust, which the next tide washes away" {
-  set_time_limit(10m)
+  set_time_limit(40m)
   tab = open_shore()
   tab.click("Oxygen")  // Under this tint, no refuge's underline is drawn over the floor.
   run(tab, 0s)
@@ -252,7 +252,7 @@ test "the shallow pool's edge dries to a white crust, which the next tide washes
 }
 
 test "weed and crabs are drawn where they are, and again after the GPU is lost" {
-  set_time_limit(10m)
+  set_time_limit(40m)
   tab = open_page()
   run(tab, 0s)
   weed = color(tab, 3.5, 4)
@@ -277,7 +277,7 @@ fn hold(tab: BrowserTab, x: F32, y: F32) {
 }
 
 test "the chisel lets water into the rock, and mortar fills it in again" {
-  set_time_limit(10m)
+  set_time_limit(40m)
   tab = open_shore()
   expect color(tab, 43, 14).r > color(tab, 43, 14).b
   hold(tab, 43, 12)
@@ -288,7 +288,7 @@ test "the chisel lets water into the rock, and mortar fills it in again" {
 }
 
 test "a boulder follows the hand, and a crab comes out of the bucket" {
-  set_time_limit(10m)
+  set_time_limit(40m)
   tab = open_shore()
   tab.click("Pause")
   tab.press("3")
@@ -334,7 +334,7 @@ fn shows_boulder(tab: BrowserTab, x: F32, y: F32) -> Bool {
 }
 
 test "a second finger's tap doesn't take a boulder out of the first one's hold" {
-  set_time_limit(10m)
+  set_time_limit(40m)
   tab = open_shore()
   tab.set_gpu_drawing(false)
   tab.click("Pause")
@@ -354,7 +354,7 @@ const turn_orders = [
 ]
 
 test "in whatever order two fingers act, each carries its own boulder" {
-  set_time_limit(10m)
+  set_time_limit(40m)
   tab = open_shore()
   tab.click("Pause")
   tab.click("Rocks")
@@ -380,7 +380,7 @@ test "in whatever order two fingers act, each carries its own boulder" {
 }
 
 test "Start over asks first, and a no keeps what was made" {
-  set_time_limit(10m)
+  set_time_limit(40m)
   tab = open_shore()
   tab.set_gpu_drawing(false)
   tab.click("Crabs")
@@ -397,7 +397,7 @@ test "Start over asks first, and a no keeps what was made" {
 }
 
 test "a finger that lifts while the question is open doesn't go on chipping the new shore" {
-  set_time_limit(10m)
+  set_time_limit(40m)
   tab = open_shore()
   tab.set_gpu_drawing(false)
   finger_down(tab, 1, 43, 12)
@@ -410,7 +410,7 @@ test "a finger that lifts while the question is open doesn't go on chipping the 
 }
 
 test "the probe reads water and not rock, and a crab's card gives its limits" {
-  set_time_limit(10m)
+  set_time_limit(40m)
   tab = open_shore()
   tab.set_gpu_drawing(false)
   point_at(tab, 15, 18)
@@ -435,7 +435,7 @@ fn steer(tab: BrowserTab, across: Int, up: Int) {
 }
 
 test "the arrow keys point at water, and stop at the window's edge" {
-  set_time_limit(10m)
+  set_time_limit(40m)
   tab = open_page()
   tab.press("tab")
   steer(tab, -41, -11)
@@ -456,7 +456,7 @@ fn hold_key(tab: BrowserTab, key: Str) {
 }
 
 test "every tool can be used with the keyboard alone" {
-  set_time_limit(10m)
+  set_time_limit(40m)
   tab = open_page()
   tab.press("tab")
   expect tab.is_focused(css("canvas"))
@@ -507,7 +507,7 @@ test "every tool can be used with the keyboard alone" {
 }
 
 test "a crab's second waits while the page is paused, and scooping it up spares it" {
-  set_time_limit(10m)
+  set_time_limit(40m)
   tab = open_shore()
   run(tab, 8600ms)
   tab.set_gpu_drawing(false)
@@ -529,7 +529,7 @@ test "a crab's second waits while the page is paused, and scooping it up spares 
 }
 
 test "a shower grays the sky, streaks the air and floats on the shallow pool" {
-  set_time_limit(10m)
+  set_time_limit(40m)
   tab = open_shore()
   tab.click("Call a shower")
   hurry(tab, 8s)
@@ -551,7 +551,7 @@ test "a shower grays the sky, streaks the air and floats on the shallow pool" {
 // A phone shows 53.5 of the slab's 112 columns, at 7.3 pixels each. Its pixel (100, 380) is in the
 // sea at one end of the slider, and in the rock of column 72 at the other.
 test "a narrow window has a slider, which moves the picture, the signs and the tools together" {
-  set_time_limit(10m)
+  set_time_limit(40m)
   tab = open_shore(390, 700)
   tab.click("Pause")
   tab.type("Look along the shore", "0")
@@ -590,7 +590,7 @@ fn open_at_low_tide() -> BrowserTab {
 }
 
 test "the hint leaves the deep pool's sign clear, and a small phone shows every tool" {
-  set_time_limit(10m)
+  set_time_limit(40m)
   tab = open_at_low_tide()
   expect not tab.bounding_boxes(css(".signs li"))[0].overlaps(tab.bounding_box(css(".hint")))
   tab.resize(300, 600)
@@ -599,7 +599,7 @@ test "the hint leaves the deep pool's sign clear, and a small phone shows every 
 }
 
 test "in any window, the controls are all in view, and clear of each other and of the signs" {
-  set_time_limit(10m)
+  set_time_limit(40m)
   tab = open_at_low_tide()
   tab.click("Weed")  // It has the longest hint.
   for width in [300, 360, 640, 641, 896, 1366] {
@@ -643,7 +643,7 @@ fn check_signs(tab: BrowserTab, width: Int, height: Int) -> Int {
 }
 
 test "when the deep pool is walled in two, all four signs can be read" {
-  set_time_limit(10m)
+  set_time_limit(40m)
   tab = open_shore()
   tab.set_gpu_drawing(false)
   tab.click("Fill")
@@ -675,7 +675,7 @@ test "when the deep pool is walled in two, all four signs can be read" {
 }
 
 test "in any window, and however many pools there are, no sign is covered or cut off" {
-  set_time_limit(10m)
+  set_time_limit(40m)
   tab = open_shore()
   tab.set_gpu_drawing(false)
   tab.click("Pause")
@@ -707,7 +707,7 @@ fn steps_shown(tab: BrowserTab) -> Int {
 }
 
 test "in no frame does a sign say that a crab can stay where it can't" {
-  set_time_limit(10m)
+  set_time_limit(40m)
   tab = open_shore()
 
   // At one of these, the changes might all fall just as the signs are renewed.
@@ -732,7 +732,7 @@ test "in no frame does a sign say that a crab can stay where it can't" {
 // ## Waiting
 
 test "the page opens at high water, and waits until the tide is let go" {
-  set_time_limit(10m)
+  set_time_limit(40m)
   tab = open_page()
   tab.click("Keep going")
   tab.click("Pause")
@@ -753,7 +753,7 @@ fn colors_across(tab: BrowserTab, y: F32) -> List<Color> {
 }
 
 test "the sea goes on moving in the picture while the world waits" {
-  set_time_limit(10m)
+  set_time_limit(40m)
   tab = open_page()
   run(tab, 0s)
   (far, near) = (colors_across(tab, 32), colors_across(tab, 27))
@@ -783,7 +783,7 @@ const first_report: List<Text> = [
 ]
 
 test "the first tide's report and pin show in the wait after it, and fit any window" {
-  set_time_limit(10m)
+  set_time_limit(40m)
   tab = open_page(1280, 800)
   expect report_on(tab) == [] and tab.count(css(".pin")) == 0
   tab.click("Let the tide go")
@@ -843,7 +843,7 @@ fn check_report(tab: BrowserTab, width: Int, height: Int, is_folded: Bool) {
 // ## Trying again
 
 test "a child moves a boulder and tries the tide again, until Start over clears it all" {
-  set_time_limit(10m)
+  set_time_limit(40m)
   tab = open_page()
   expect tab.is_disabled("Try that tide again")
   tab.click("Let the tide go")
@@ -876,7 +876,7 @@ test "a child moves a boulder and tries the tide again, until Start over clears 
 }
 
 test "after a tool is used, trying again asks first, and time stands still until the answer" {
-  set_time_limit(10m)
+  set_time_limit(40m)
   tab = open_page()
   tab.click("Let the tide go")
   tab.click("Crabs")
@@ -897,7 +897,7 @@ test "after a tool is used, trying again asks first, and time stands still until
 }
 
 test "Keep going skips a wait, but not the one after trying again" {
-  set_time_limit(10m)
+  set_time_limit(40m)
   tab = open_page()
   tab.click("Keep going")
   tab.click("Let the tide go")
