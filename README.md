@@ -9,7 +9,7 @@ It opens at high water, and waits while you build. Then the tide goes out for 80
 - Point at water to read it, or tint the pools by heat, salt or oxygen alone.
 - With a keyboard, Tab to the shore, point with the arrows and hold Space or Enter to press. On a touch screen, each finger works by itself.
 - **Let the tide go** when you're ready. Call a shower, pause, or hurry time along.
-- Read the report, change something, and **try that tide again**. **Keep going** runs tide after tide without a stop.
+- Read the report, change something, and **try that tide again** with what you've built, or **undo your changes**. **Keep going** runs tide after tide without a stop.
 
 Run it with:
 
@@ -44,10 +44,14 @@ Run it with:
 
 ### Trying again
 
-- **Try that tide again puts the world back as it was when that tide was let go,** and waits. A report that's showing stays. It asks first if a tool has been used since, and time stands still while it asks. Pressing it again undoes what has been built in that wait.
+- **Try that tide again keeps what was built.** It takes the clock, the weather, the water, the crabs and the count back to when that tide was let go, and waits. The rock stays as it's been chipped and filled, and the boulders and the weed stay where they are. A report that's showing stays.
+- **Water and crabs settle on kept rock** for ten seconds, as they do after Chip or Fill.
+- **The weed's growth goes back with the clock.** Each plant is as tall as it was when the tide was let go. One that was planted since is a stub, even where another was pulled up.
+- **It asks first only if the bucket has been used** since the tide was let go, because that's the one tool whose work it undoes.
+- **In the wait that it leads to, the button reads "Undo my changes".** It can be pressed if any tool has been used since that tide was last let go, before or after going back, even if that was only the bucket. It asks first, and a yes puts the whole world back as it was when that tide was last let go. Time stands still while either question is open.
 - **It's a fair test.** Two unhelped tries, with nothing touched between them, go exactly alike. So if a rock was still falling when the tide was let go, it lands in the wait, but the next try starts with it in the air again.
 - **A tool has been used only if it did something.** A press on the sky, or on water to read it, doesn't count.
-- **The report lists this tide's last five finished tries.** One is "helped" if a tool was used or a shower called during it. The next tide starts a new list. Start over clears the report and the list, and leaves Keep going as it's set.
+- **The report lists this tide's last five finished tries.** One is "helped" if a tool was used or a shower called during it, so what was kept from an earlier try doesn't mark it. The next tide starts a new list. Start over clears the report and the list, and leaves Keep going as it's set.
 
 ## The rules
 
