@@ -100,6 +100,25 @@ fn stir(edit seashore: World) {
   seashore.unsettled_steps = world.settling_steps
 }
 
+// Gives an earlier world the rock, the boulders and the weed of a later one.
+pub fn rebuild(edit seashore: World, later: World) {
+  for column, stack in later.coast.columns {
+    if seashore.coast.columns[column].floor == stack.floor { continue }
+    seashore.coast.change(column, :reshape(stack.floor))
+    seashore.unsettled_steps = world.settling_steps
+  }
+
+  seashore.weeds = later.weeds.map(plant => ungrown(plant, seashore.weeds))
+  seashore.boulders = later.boulders
+  seashore.touches = later.touches
+}
+
+// A plant at the height that it had earlier, or as a stub if it hadn't been planted yet.
+fn ungrown(plant: Weed, earlier: [Weed]) -> Weed {
+  same = earlier.first_where(other => other.column == plant.column and other.touch == plant.touch)
+  Weed { ..plant, height: same?.height else weed.stub_height }
+}
+
 // The floor of the bowl that a chisel at this place cuts, in the end.
 pub fn bowl(at: Vec2, x: F32) -> F32 {
   max(at.y - 1.8, lowest_floor) + ((x - at.x).abs() / 3.1).powi(3)
@@ -148,8 +167,8 @@ fn is_near(plant: Weed, at: Vec2) -> Bool {
 
 fn sow(edit seashore: World, at: Vec2) {
   if seashore.weeds.any(plant => is_near(plant, at)) { return }
-  seashore.weeds.push(Weed { column: slab.column_at(at.x) })
   seashore.touches += 1
+  seashore.weeds.push(Weed { column: slab.column_at(at.x), touch: seashore.touches })
 }
 
 fn pull(edit seashore: World, at: Vec2) {

@@ -105,7 +105,7 @@ test "a boulder is moved only by a press that lands on it" {
 test "one press plants weed, and the next pulls it up" {
   var seashore = World()
   _ = press(edit seashore, :weed, vec2(88.2, 24))
-  expect seashore.weeds.last() == Weed { column: 88 }
+  expect seashore.weeds.last() == Weed { column: 88, touch: 1 }
   _ = press(edit seashore, :weed, vec2(88.2, 24))
   expect seashore.weeds == World().weeds
 }

@@ -55,3 +55,5 @@ pub fn are_alike(take a: World, take b: World) -> Bool {
     and (a.touches, a.unsettled_steps) == (b.touches, b.unsettled_steps)
     and a.rng.float() == b.rng.float()
 }
+
+pub fn floors(seashore: World) -> List<Int> { seashore.coast.columns.map(stack => Int(stack.floor)) }

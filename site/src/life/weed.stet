@@ -12,7 +12,9 @@ pub const full_height: F32 = 5
 const day_contact = 90
 const night_contact = 230
 
-pub data Weed { column: Int, height: F32 = stub_height }
+// `touch` is the number of the touch that planted it, which tells it from one that stood there
+// before.
+pub data Weed { column: Int, height: F32 = stub_height, touch: Int = 0 }
 
 pub fn Weed.is_wet(self, coast: Shore) -> Bool { coast.columns[@column].depth >= shore.least_depth }
 

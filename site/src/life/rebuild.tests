@@ -1,0 +1,67 @@
+// What happens when a later world's building is put on an earlier one.
+import shading { vec2 }
+import ../rules/shore
+import ./hand
+import ./sample
+import ./slab
+import ./weed
+import ./world { World }
+
+fn expect_level_sea(seashore: World) {
+  for stack in seashore.coast.columns[..100] {
+    expect (slab.to_cells(stack.level()) - 30).abs() < 0.5
+  }
+}
+
+test "the sea fills a kept hollow, and the crabs that stood over it sink to its floor" {
+  var later = sample.after(80), seashore = World()
+  sample.hold(edit later, :chisel, vec2(88.5, each(17.3, 0)), 3)
+  hand.rebuild(edit seashore, later)
+  expect sample.floors(seashore) == sample.floors(later)
+  sample.settle(edit seashore, 3)
+  expect_level_sea(seashore)
+  sample.settle(edit seashore, 7)
+  expect seashore.crabs.map(one => one.legs) == World().crabs.map(one => one.legs)
+  for one in seashore.crabs {
+    expect (one.at().y - slab.ground(seashore.coast, one.at().x)).abs() < 0.01
+  }
+}
+
+test "a kept boulder stirs nothing, just as one that's dragged in the wait" {
+  var later = sample.after(20), kept = World(), dragged = World()
+  sample.drag(edit later, vec2(73, 25), vec2(88, 50))
+  sample.drag(edit dragged, vec2(73, 25), vec2(88, 50))
+  hand.rebuild(edit kept, later)
+  expect sample.are_alike(kept, dragged)
+}
+
+test "kept weed is as tall as it was, and what was planted since is a stub, even in an old spot" {
+  var seashore = World()
+  _ = hand.press(edit seashore, :weed, vec2(40, 20))
+  sample.run(edit seashore, 2)
+  young = seashore.weeds[7].height
+
+  var later = copy seashore
+  for x in [27.5, 27.5, 54.5, 48.5] { _ = hand.press(edit later, :weed, vec2(F32(x), 20)) }
+  sample.run(edit later, 10)
+  expect weed.stub_height < young < weed.full_height
+  expect later.weeds.all(plant => plant.height == weed.full_height)
+
+  hand.rebuild(edit seashore, later)
+  expect seashore.weeds.map(plant => plant.column) == [3, 6, 10, 56, 58, 40, 27, 48]
+  expect seashore.weeds.map(plant => plant.height) == [5, 5, 5, 5, 5, young, 1.5, 1.5]
+}
+
+test "the sea takes the water off a kept filling, and even a pit's leaves no pool above the tide" {
+  var seashore = World()
+  for x in [91, 94, 97] { sample.hold(edit seashore, :chisel, vec2(F32(x), 5), 3) }
+  sample.hold(edit seashore, :chisel, vec2(111, 32), 1)
+  sample.settle(edit seashore, 10)
+
+  var later = copy seashore
+  for x in 82..=104 { sample.hold(edit later, :mortar, vec2(F32(x), 24), 2) }
+  hand.rebuild(edit seashore, later)
+  sample.settle(edit seashore, 3)
+  expect_level_sea(seashore)
+  expect seashore.coast.columns[106..].all(stack => stack.depth < shore.least_depth)
+}
