@@ -26,6 +26,7 @@ claim before play.start_over() { dialog.confirm returned true }
 
 // Nor does any undo a tool's work without asking.
 claim before session.Session.try_again(_, may_undo) { not may_undo or dialog.confirm returned true }
+claim before session.Session.undo_changes(_) { dialog.confirm returned true }
 
 fn place_of(event: PointerEvent) -> Vec2 {
   vec2(F32(event.x / max(event.width, 1.0)), F32(event.y / max(event.height, 1.0)))

@@ -915,3 +915,26 @@ test "Keep going skips a wait, but not the one after trying again" {
   finish_tide(tab)
   expect report_on(tab) == ["No crab was driven out", "Tries: 0"] and tab.count(css(".pin")) == 0
 }
+
+test "after going back, the button undoes a tool's work, once there's some and the answer is yes" {
+  set_time_limit(40m)
+  tab = open_page()
+  tab.click("Let the tide go")
+  wait(1s)
+  tab.click("Try that tide again")
+  expect tab.is_disabled("Undo my changes") and not tab.is_visible("Try that tide again")
+
+  tab.click("Crabs")
+  point_at(tab, 10, 40)
+  tab.pointer_down()
+  tab.pointer_up()
+  tab.click("Undo my changes")
+  tab.click("Keep my changes")
+  expect tab.texts(css(".count")) == ["11"]
+  tab.click("Undo my changes")
+  tab.click("Undo them")
+  expect tab.texts(css(".count")) == ["12"] and tab.is_disabled("Undo my changes")
+
+  tab.click("Let the tide go")
+  expect not tab.is_disabled("Try that tide again") and not tab.is_visible("Undo my changes")
+}

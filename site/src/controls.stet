@@ -129,8 +129,13 @@ pub view Time() {
 pub view Turn() {
   <section class="turn" aria-label="The tide">
     <div class="tray">
-      <button disabled={not play.visit.can_try_again()} on.click={play.ask_to_try_again()}>
-        "Try that tide again"
+      <button
+        disabled={not play.visit.can_try_again() and not play.visit.can_undo_changes()}
+        on.click={
+          if play.visit.is_rewound { play.ask_to_undo_changes() } else { play.ask_to_try_again() }
+        }
+      >
+        if play.visit.is_rewound { "Undo my changes" } else { "Try that tide again" }
       </button>
       <label>
         <input

@@ -84,6 +84,21 @@ pub action ask_to_try_again() {
   renew_signs()
 }
 
+pub action ask_to_undo_changes() {
+  skip if running
+
+  is_sure = await dialog.confirm(
+    "Undo your changes?",
+    detail: "The shore will be just as it was when you last let the tide go.",
+    accept: "Undo them",
+    decline: "Keep my changes",
+    is_destructive: true,
+  )
+
+  if is_sure { @visit.undo_changes() }
+  renew_signs()
+}
+
 pub fn start_over() {
   @visit = Session()
   renew_signs()
@@ -167,8 +182,8 @@ task animate {
 // The tools work at the same rate however fast time runs, and even while it's paused. So does what
 // settles in a wait.
 fn step() {
-  // The tide that's being asked about mustn't end before the answer comes.
-  if ask_to_try_again.running { return }
+  // What's being asked about mustn't change before the answer comes.
+  if ask_to_try_again.running or ask_to_undo_changes.running { return }
 
   steps = if @visit.is_waiting { 1 } else { @pace.steps }
   for _ in 0..steps { @visit.step(@keeps_going) }

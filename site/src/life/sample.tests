@@ -56,4 +56,6 @@ pub fn are_alike(take a: World, take b: World) -> Bool {
     and a.rng.float() == b.rng.float()
 }
 
-pub fn floors(seashore: World) -> List<Int> { seashore.coast.columns.map(stack => Int(stack.floor)) }
+pub fn floors(seashore: World) -> List<Int> {
+  seashore.coast.columns.map(stack => Int(stack.floor))
+}

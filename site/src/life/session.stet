@@ -15,8 +15,8 @@ pub type Session {
   pub readonly is_waiting: Bool = true,
   pub readonly report: TideReport? = none,
   pub readonly tries: List<Try> = [],
+  pub readonly is_rewound: Bool = false,
   start: World? = none,
-  is_rewound: Bool = false,
   has_called_shower: Bool = false,
 }
   claim @tries.size <= 5
@@ -90,7 +90,7 @@ pub fn Session.let_tide_go(edit self) {
   if not @is_waiting { return }
 
   // Unless it has been touched, this takes back what has settled since the last try's start.
-  if @is_rewound { @try_again() }
+  if @is_rewound and not @is_touched() { @seashore = @start else panic("a tide was let go") }
   @begin_tide()
 }
 
@@ -99,20 +99,36 @@ pub fn Session.is_touched(self) -> Bool {
   @start is some(first) and first.touches != @seashore.touches
 }
 
-pub fn Session.can_try_again(self) -> Bool { @start is not none }
+pub fn Session.can_try_again(self) -> Bool { @start is not none and not @is_rewound }
 
 // It does nothing if a tool has been used since the tide was let go, unless it `may_undo` that.
 pub fn Session.try_again(edit self, may_undo: Bool = false) {
   claim identical(@start, old @start) and identical(@report, old @report) and @tries == old @tries
-  claim if @start is some(first) and (may_undo or not (old self).is_touched()) {
+  claim if @start is some(first)
+      and not old @is_rewound
+      and (may_undo or not (old self).is_touched()) {
     identical(@seashore, first) and @is_waiting and @is_rewound
   } else {
     identical(self, old self)
   }
 
-  if @is_touched() and not may_undo { return }
+  if not @can_try_again() or (@is_touched() and not may_undo) { return }
   @seashore = @start else return
   (@is_waiting, @is_rewound) = (true, true)
+}
+
+pub fn Session.can_undo_changes(self) -> Bool { @is_rewound and @is_touched() }
+
+// In the wait after going back, puts the whole world as it was when the tide was last let go.
+pub fn Session.undo_changes(edit self) {
+  claim identical(self, Session { ..old self, seashore: @seashore })
+  claim if @is_rewound and (old self).is_touched() {
+    identical(some(@seashore), @start)
+  } else {
+    identical(@seashore, old @seashore)
+  }
+
+  if @can_undo_changes() { @seashore = @start else panic("a tide was let go") }
 }
 
 pub fn Session.can_call_shower(self) -> Bool { not @is_waiting and not @seashore.sky.is_showery() }

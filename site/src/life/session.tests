@@ -182,7 +182,7 @@ test "the last five finished tries are listed, each helped or not by itself, unt
   expect visit.list_of_tries() == "Tries: 0"
 }
 
-type Move = press(Tool, u8, u8) | pause(u8) | let_go | shower | again
+type Move = press(Tool, u8, u8) | pause(u8) | let_go | shower | again | undo
 
 test "whatever led up to a try, the next starts exactly as it did if nothing is touched" (
   moves: [Move; 6],
@@ -200,12 +200,14 @@ test "whatever led up to a try, the next starts exactly as it did if nothing is 
       }
       :shower => visit.call_shower()
       :again => visit.try_again(may_undo: true)
+      :undo => visit.undo_changes()
     }
   }
 
-  expect visit.can_try_again() == (last_start is not none)
+  expect (visit.can_try_again() or visit.is_rewound) == (last_start is not none)
   start = last_start else return
   visit.try_again(may_undo: true)
+  visit.undo_changes()
   for _ in 0..idle_steps % 32 { visit.step(false) }
   visit.let_tide_go()
   expect sample.are_alike(visit.seashore, start)
