@@ -17,7 +17,15 @@ import ./signs
 // No handler or task goes around the steps and strokes that are proved to keep the rules.
 claim never uses shore.Shore.wash except [world.World.step, world.World.settle]
 claim never uses shore.Shore.trade except [world.World.step, world.World.settle]
-claim never uses shore.Shore.change except [world.World.step, hand.press, hand.Grip.work]
+
+claim never uses shore.Shore.change except [
+  world.World.step,
+  hand.press,
+  hand.Grip.work,
+  hand.rebuild,
+]
+
+claim never uses hand.rebuild except [session.Session.try_again]
 claim never uses walker.Walker.step except [world.World.step]
 claim never uses world.World.step except [session.Session.step]
 

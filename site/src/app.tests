@@ -875,7 +875,7 @@ test "a child moves a boulder and tries the tide again, until Start over clears 
   expect tab.is_disabled("Try that tide again") and tab.texts(css(".tide")) == ["6 am · High tide"]
 }
 
-test "after a tool is used, trying again asks first, and time stands still until the answer" {
+test "after the bucket is used, trying again asks first, and time stands still until the answer" {
   set_time_limit(40m)
   tab = open_page()
   tab.click("Let the tide go")
@@ -937,4 +937,77 @@ test "after going back, the button undoes a tool's work, once there's some and t
 
   tab.click("Let the tide go")
   expect not tab.is_disabled("Try that tide again") and not tab.is_visible("Undo my changes")
+}
+
+// Whether the picture has water, and not rock, a few cells under the shallow pool's first floor.
+fn shows_hollow(tab: BrowserTab) -> Bool {
+  run(tab, 0s)
+  found = color(tab, 88.5, 20)
+  tab.set_gpu_drawing(false)
+  found.b > found.r
+}
+
+test "a hollow that's chipped under the pin is tried without a question, unless it's undone" {
+  set_time_limit(40m)
+  tab = open_page()
+  tab.click("Let the tide go")
+  finish_tide(tab)
+  point_at(tab, 88.5, 17.3)
+  tab.pointer_down()
+  wait(2s)
+  tab.pointer_up()
+  tab.click("Try that tide again")
+  expect tab.count(css("dialog")) == 0 and tab.texts(css(".tide")) == ["6 am · High tide"]
+  expect report_on(tab) == first_report and tab.texts(css(".pin")) == ["A"]
+  wait(3s)
+  tab.click("Undo my changes")
+  tab.click("Keep my changes")
+  expect shows_hollow(tab)
+
+  is_undone = each(false, true)
+  if is_undone {
+    tab.click("Undo my changes")
+    tab.click("Undo them")
+    expect not shows_hollow(tab) and tab.is_disabled("Undo my changes")
+  }
+
+  tab.click("Let the tide go")
+  expect not tab.is_disabled("Try that tide again")
+  finish_tide(tab)
+  if is_undone {
+    expect report_on(tab) == first_report[..3] + ["Tries: 3, 3"]
+  } else {
+    expect report_on(tab) == ["No crab was driven out", "Tries: 3, 0"]
+  }
+}
+
+// Under the sea a boulder is gray, and the water around it has hardly any red.
+fn shows_sunken_boulder(tab: BrowserTab, x: F32, y: F32) -> Bool { color(tab, x, y).r > 50 }
+
+test "a boulder that's dragged in the second tide is kept, until Start over puts it back" {
+  set_time_limit(40m)
+  tab = open_page()
+  tab.click("Keep going")
+  tab.click("Let the tide go")
+  tab.click("Hurry")
+  wait(25s)
+  tab.click("Hurry")
+  tab.click("Rocks")
+  point_at(tab, 73, 25)
+  tab.pointer_down()
+  point_at(tab, 88, 30)
+  wait(1s)
+  tab.pointer_up()
+  wait(1s)
+  tab.click("Try that tide again")
+  expect tab.count(css("dialog")) == 0 and tab.texts(css(".tide")) == ["7 pm · High tide"]
+  run(tab, 1s)
+  expect steps_shown(tab) == 0 and report_on(tab) == []
+  expect shows_sunken_boulder(tab, 88, 28) and not shows_sunken_boulder(tab, 73, 26)
+
+  tab.click("Start over")
+  tab.click("Get a new shore")
+  run(tab, 0s)
+  expect shows_sunken_boulder(tab, 73, 26) and not shows_sunken_boulder(tab, 88, 28)
+  expect tab.is_disabled("Try that tide again") and tab.texts(css(".tide")) == ["6 am · High tide"]
 }

@@ -67,10 +67,10 @@ pub fn let_tide_go() {
 pub action ask_to_try_again() {
   skip if running
 
-  if @visit.is_touched() {
+  if @visit.has_used_bucket {
     is_sure = await dialog.confirm(
       "Try that tide again?",
-      detail: "What you've changed since you let it go will be undone.",
+      detail: "The crabs that you've let out or scooped up will go back too. What you've built stays.",
       accept: "Go back to high water",
       decline: "Keep my changes",
       is_destructive: true,

@@ -10,12 +10,14 @@ pub data Try { crab_count: Int, is_helped: Bool }
 
 // `start` is the world as it was when a tide was last let go, and `tries` are the finished ones at
 // that tide. While it `is_rewound`, it's that same tide that the world waits for.
+// `has_used_bucket` and `has_called_shower` tell of the time since the tide was let go.
 pub type Session {
   pub readonly seashore: World,
   pub readonly is_waiting: Bool = true,
   pub readonly report: TideReport? = none,
   pub readonly tries: List<Try> = [],
   pub readonly is_rewound: Bool = false,
+  pub readonly has_used_bucket: Bool = false,
   start: World? = none,
   has_called_shower: Bool = false,
 }
@@ -64,7 +66,7 @@ fn Session.begin_tide(edit self) {
   if not @is_rewound { @tries = [] }
   @start = @seashore
   @report = none
-  (@is_waiting, @is_rewound, @has_called_shower) = (false, false, false)
+  (@is_waiting, @is_rewound, @has_used_bucket, @has_called_shower) = (false, false, false, false)
 }
 
 fn Session.end_tide(edit self) {
@@ -101,19 +103,22 @@ pub fn Session.is_touched(self) -> Bool {
 
 pub fn Session.can_try_again(self) -> Bool { @start is not none and not @is_rewound }
 
-// It does nothing if a tool has been used since the tide was let go, unless it `may_undo` that.
+// Goes back to when the tide was let go, but keeps what has been built. The crabs go back too, so
+// it does nothing if the bucket has been used since, unless it `may_undo` that.
 pub fn Session.try_again(edit self, may_undo: Bool = false) {
   claim identical(@start, old @start) and identical(@report, old @report) and @tries == old @tries
   claim if @start is some(first)
       and not old @is_rewound
-      and (may_undo or not (old self).is_touched()) {
-    identical(@seashore, first) and @is_waiting and @is_rewound
+      and (may_undo or not old @has_used_bucket) {
+    @is_waiting and @is_rewound and (if not (old self).is_touched() { identical(@seashore, first) })
   } else {
     identical(self, old self)
   }
 
-  if not @can_try_again() or (@is_touched() and not may_undo) { return }
-  @seashore = @start else return
+  if not @can_try_again() or (@has_used_bucket and not may_undo) { return }
+  var earlier = @start else return
+  if @is_touched() { hand.rebuild(edit earlier, @seashore) }
+  @seashore = earlier
   (@is_waiting, @is_rewound) = (true, true)
 }
 
@@ -143,10 +148,18 @@ pub fn Session.call_shower(edit self) {
 }
 
 pub fn Session.press(edit self, tool: Tool, at: Vec2) -> Grip {
-  claim identical(self, Session { ..old self, seashore: @seashore })
+  claim identical(self, Session {
+    ..old self,
+    seashore: @seashore,
+    has_used_bucket: @has_used_bucket,
+  })
+
   claim hand.counts_touch(old @seashore, @seashore)
 
-  hand.press(edit @seashore, tool, at)
+  touches = copy @seashore.touches
+  grip = hand.press(edit @seashore, tool, at)
+  if tool == :bucket and @seashore.touches != touches { @has_used_bucket = true }
+  grip
 }
 
 pub fn Session.work(edit self, grip: Grip, at: Vec2) {

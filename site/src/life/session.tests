@@ -130,22 +130,26 @@ test "a tide that's let go before things have settled goes exactly alike the sec
   expect visit.tries.size == 2 and visit.tries.all(one => not one.is_helped)
 }
 
-test "filling in a pool during the tide is help, and trying again brings the pool back" {
+fn fill_shallow_pool(edit visit: Session) {
+  for x in 78..=98 {
+    for _ in 0..60 { visit.work(:filling, vec2(slab.middle_of(x), 24)) }
+  }
+}
+
+test "filling in a pool during the tide is help, and undoing it brings the pool back" {
   set_time_limit(5m)
   var visit = Session()
   visit.let_tide_go()
   pass(edit visit, 15)
-  for x in 78..=98 {
-    for _ in 0..60 { visit.work(:filling, vec2(slab.middle_of(x), 24)) }
-  }
-
+  fill_shallow_pool(edit visit)
   _ = run_tide(edit visit)
   expect lines_of(visit)[..2]
     == ["A · 9 am · 2 red crabs · pool gone", "A · 9 am · 1 green crab · pool gone"]
   expect visit.list_of_tries() == "Tries: 5 (helped)" and visit.is_touched()
-  visit.try_again()
+  visit.undo_changes()
   expect visit.is_touched() and visit.seashore.sky.steps == 4800
-  visit.try_again(may_undo: true)
+  visit.try_again()
+  visit.undo_changes()
   expect sample.are_alike(visit.seashore, World()) and not visit.is_touched()
 }
 
@@ -166,7 +170,8 @@ test "the last five finished tries are listed, each helped or not by itself, unt
   set_time_limit(5m)
   var visit = Session()
   for round in 0..6 {
-    visit.try_again(may_undo: true)
+    visit.try_again()
+    visit.undo_changes()
     visit.let_tide_go()
     pass(edit visit, 79)
     if round == 1 { visit.call_shower() }
@@ -182,9 +187,130 @@ test "the last five finished tries are listed, each helped or not by itself, unt
   expect visit.list_of_tries() == "Tries: 0"
 }
 
+// ## Keeping what was built
+
+fn after_first_tide() -> Session {
+  var visit = Session()
+  _ = run_tide(edit visit)
+  visit
+}
+
+fn clock(visit: Session) -> Text { weather.clock_at(visit.seashore.sky.steps) }
+fn weed_columns(visit: Session) -> List<Int> { visit.seashore.weeds.map(plant => plant.column) }
+
+test "a hollow that's chipped under the pin is kept, and saves the crabs in the next try" {
+  set_time_limit(5m)
+  var visit = after_first_tide()
+  deepen_shallow_pool(edit visit)
+  before = copy visit
+  visit.try_again()
+  expect clock(visit) == "6 am" and sample.floors(visit.seashore) == sample.floors(before.seashore)
+  expect visit.report == before.report and visit.list_of_tries() == "Tries: 3"
+  pass(edit visit, each(0, 3, 60))
+  _ = run_tide(edit visit)
+  expect lines_of(visit) == [] and visit.list_of_tries() == "Tries: 3, 0"
+
+  // The hollow is now part of the tide's start, so it's no longer a change to undo.
+  second = copy visit.seashore
+  visit.try_again()
+  expect not visit.can_undo_changes()
+  _ = run_tide(edit visit)
+  expect sample.are_alike(visit.seashore, second) and visit.list_of_tries() == "Tries: 3, 0, 0"
+}
+
+test "a boulder does the same whether it's dragged before going back or after" {
+  set_time_limit(5m)
+  var before = after_first_tide(), after = copy before
+  after.try_again()
+  drag_boulder(edit after, 73, 88)
+  pass(edit after, 2)
+  drag_boulder(edit before, 73, 88)
+  pass(edit before, 2)
+  before.try_again()
+  _ = run_tide(edit before)
+  _ = run_tide(edit after)
+  expect lines_of(before) == ["A · 4 pm · 2 red crabs · too briny"]
+  expect before.list_of_tries() == "Tries: 3, 2"
+  expect sample.are_alike(before.seashore, after.seashore)
+}
+
+test "undoing a kept hollow gives the first try again" {
+  set_time_limit(5m)
+  var visit = after_first_tide()
+  first = copy visit
+  deepen_shallow_pool(edit visit)
+  visit.try_again()
+  pass(edit visit, 3)
+  expect visit.can_undo_changes() and not visit.can_try_again()
+  visit.undo_changes()
+  expect sample.are_alike(visit.seashore, World()) and not visit.can_undo_changes()
+  _ = run_tide(edit visit)
+  expect lines_of(visit) == lines_of(first) and visit.list_of_tries() == "Tries: 3, 3"
+}
+
+test "a pool that's filled in during a tide stays filled, which is no help to the next try" {
+  set_time_limit(5m)
+  var visit = Session()
+  visit.let_tide_go()
+  pass(edit visit, 15)
+  fill_shallow_pool(edit visit)
+  filled = sample.floors(visit.seashore)
+  visit.try_again()
+  expect clock(visit) == "6 am" and visit.report is none and sample.floors(visit.seashore) == filled
+
+  pass(edit visit, each(1, 3, 60))
+  expect visit.seashore.crabs[7..].map(one => one.at().x) == [83, 86, 88, 91, 93]
+  for one in visit.seashore.crabs[7..] { expect (one.at().y - slab.rim(one.at().x)).abs() < 0.1 }
+
+  _ = run_tide(edit visit)
+  [line] = lines_of(visit) else panic("the report should have one line")
+  expect line.ends_with("2 red crabs · too briny") and visit.list_of_tries() == "Tries: 2"
+  expect visit.report?.pins.all(pin => 45 < slab.to_cells(pin) < 62) == true
+}
+
+test "weed that was pulled or planted stays so, until the changes are undone" {
+  set_time_limit(5m)
+  var visit = after_first_tide()
+  for column in [54, 56, 58, 88] { _ = visit.press(:weed, vec2(slab.middle_of(column), 20)) }
+  visit.try_again()
+  expect clock(visit) == "6 am" and weed_columns(visit) == [3, 6, 10, 27, 88]
+  visit.undo_changes()
+  expect weed_columns(visit) == [3, 6, 10, 27, 54, 56, 58]
+}
+
+test "a boulder that's dragged in a tide that was kept going stays, and lands if it hasn't yet" {
+  set_time_limit(5m)
+  var visit = Session()
+  visit.let_tide_go()
+  pass(edit visit, 100, keeps_going: true)
+  drag_boulder(edit visit, 73, 88)
+  pass(edit visit, each(0, 2), keeps_going: true)
+  boulders = copy visit.seashore.boulders
+  visit.try_again()
+  expect visit.seashore.boulders == boulders
+  pass(edit visit, 2, keeps_going: true)
+  expect visit.is_waiting and clock(visit) == "7 pm" and visit.report is none
+  expect visit.seashore.boulders[1].at.x.round() == 88 and visit.seashore.boulders[1].at.y < 28
+}
+
+test "the bucket's work is undone only by leave, and what was built is kept even then" {
+  var visit = Session()
+  _ = visit.press(:bucket, vec2(10, 40))
+  visit.let_tide_go()
+  expect not visit.has_used_bucket
+  _ = visit.press(:bucket, each(vec2(20, 50), visit.seashore.crabs[0].at()))
+  _ = visit.press(:weed, vec2(88.5, 20))
+  visit.try_again()
+  expect not visit.is_waiting and visit.seashore.crabs.size != 13
+  visit.try_again(may_undo: true)
+  expect visit.seashore.crabs.size == 13 and weed_columns(visit).has(88)
+}
+
+// ## Any moves
+
 type Move = press(Tool, u8, u8) | pause(u8) | let_go | shower | again | undo
 
-test "whatever led up to a try, the next starts exactly as it did if nothing is touched" (
+test "after any moves, trying again keeps what was built, and undoing gives the last start exactly" (
   moves: [Move; 6],
   idle_steps: u8,
 ) {
@@ -206,7 +332,12 @@ test "whatever led up to a try, the next starts exactly as it did if nothing is 
 
   expect (visit.can_try_again() or visit.is_rewound) == (last_start is not none)
   start = last_start else return
+  built = copy visit
   visit.try_again(may_undo: true)
+  expect sample.floors(visit.seashore) == sample.floors(built.seashore)
+  expect weed_columns(visit) == weed_columns(built)
+  expect visit.seashore.boulders.map(rock => rock.at.x)
+    == built.seashore.boulders.map(rock => rock.at.x)
   visit.undo_changes()
   for _ in 0..idle_steps % 32 { visit.step(false) }
   visit.let_tide_go()
