@@ -30,6 +30,15 @@ spec fn keeps_water(before: Shore, after: Shore) -> Bool {
   }
 }
 
+// Whether the clock, the weather, the water, the crabs and the count are as they were.
+pub spec fn keeps_all_but_building(before: World, after: World) -> Bool {
+  identical(after.sky, before.sky)
+    and keeps_water(before.coast, after.coast)
+    and identical(after.crabs, before.crabs)
+    and identical(after.driven_out, before.driven_out)
+    and identical(after.last_driven_out, before.last_driven_out)
+}
+
 // Whether at most one crab was scooped up or let out, and no other was touched. A new one has an id
 // of its own and no home or loss yet, so that it's counted fairly.
 spec fn is_bucketful(before: [Crab], after: [Crab]) -> Bool {
@@ -102,6 +111,18 @@ fn stir(edit seashore: World) {
 
 // Gives an earlier world the rock, the boulders and the weed of a later one.
 pub fn rebuild(edit seashore: World, later: World) {
+  require seashore.coast.columns.size == later.coast.columns.size
+  claim world.keeps_building(later, seashore) and identical(seashore.boulders, later.boulders)
+  claim keeps_all_but_building(old seashore, seashore) and seashore.touches == later.touches
+
+  // The water and the crabs get time to settle just when some floor has moved.
+  claim seashore.unsettled_steps
+    == (if shore.keeps_rock(old seashore.coast, later.coast) {
+      old seashore.unsettled_steps
+    } else {
+      world.settling_steps
+    })
+
   for column, stack in later.coast.columns {
     if seashore.coast.columns[column].floor == stack.floor { continue }
     seashore.coast.change(column, :reshape(stack.floor))

@@ -23,6 +23,12 @@ pub type Session {
 }
   claim @tries.size <= 5
   claim @is_waiting or (@report is none and @start is not none and not @is_rewound)
+  // Nothing gets built without a touch, so going back to an untouched start loses nothing.
+  claim if @start is some(first) {
+    first.touches <= @seashore.touches
+      and first.coast.columns.size == @seashore.coast.columns.size
+      and (first.touches < @seashore.touches or world.keeps_building(first, @seashore))
+  }
 
 pub fn Session.new() -> Session { Session { seashore: World() } }
 
@@ -31,6 +37,7 @@ pub fn Session.step(edit self, keeps_going: Bool) {
   claim World.step.calls.size == (if old @is_waiting { 0 } else { 1 })
   claim World.settle.calls.size == (if old @is_waiting { 1 } else { 0 })
   claim @is_waiting == (old @is_waiting or (@seashore.sky.is_high_water() and not keeps_going))
+  claim world.keeps_building(old @seashore, @seashore)
 
   // However long a wait or a tide goes on, it leaves the tide's start, the report and the tries.
   claim if old @is_waiting or not @seashore.sky.is_high_water() {
@@ -39,12 +46,16 @@ pub fn Session.step(edit self, keeps_going: Bool) {
 
   // A tide that's kept going starts afresh, as one that's let go does.
   claim if not old @is_waiting and @seashore.sky.is_high_water() and keeps_going {
-    identical(@start, some(@seashore)) and @tries.is_empty() and not @has_called_shower
+    identical(@start, some(@seashore))
+      and @tries.is_empty()
+      and not @has_called_shower
+      and not @has_used_bucket
   }
 
   // A tide's report counts what the tide did.
   claim if @is_waiting and not old @is_waiting {
     identical(@start, old @start)
+      and @has_used_bucket == old @has_used_bucket
       and @report is some(shown)
       and shown.crab_count == old @seashore.driven_out.size
       and @tries.last() is some(latest)
@@ -79,7 +90,8 @@ fn Session.end_tide(edit self) {
 }
 
 pub fn Session.let_tide_go(edit self) {
-  claim not @is_waiting and (if old @is_waiting { not @has_called_shower })
+  claim not @is_waiting and (if old @is_waiting { not @has_called_shower and not @has_used_bucket })
+  claim world.keeps_building(old @seashore, @seashore)
   claim if old @is_waiting { identical(@start, some(@seashore)) } else { identical(self, old self) }
 
   // It's a fair test: with nothing touched, a try starts from exactly where the last one did.
@@ -107,10 +119,20 @@ pub fn Session.can_try_again(self) -> Bool { @start is not none and not @is_rewo
 // it does nothing if the bucket has been used since, unless it `may_undo` that.
 pub fn Session.try_again(edit self, may_undo: Bool = false) {
   claim identical(@start, old @start) and identical(@report, old @report) and @tries == old @tries
+
+  // Nothing that was chipped, filled, dragged, planted or pulled is lost, and it can still be
+  // undone.
+  claim world.keeps_building(old @seashore, @seashore)
+  claim @is_touched() == (old self).is_touched()
+  claim if @is_touched() { identical(@seashore.boulders, old @seashore.boulders) }
+
   claim if @start is some(first)
       and not old @is_rewound
       and (may_undo or not old @has_used_bucket) {
-    @is_waiting and @is_rewound and (if not (old self).is_touched() { identical(@seashore, first) })
+    @is_waiting
+      and @is_rewound
+      and hand.keeps_all_but_building(first, @seashore)
+      and (if not (old self).is_touched() { identical(@seashore, first) })
   } else {
     identical(self, old self)
   }
@@ -139,7 +161,7 @@ pub fn Session.undo_changes(edit self) {
 pub fn Session.can_call_shower(self) -> Bool { not @is_waiting and not @seashore.sky.is_showery() }
 
 pub fn Session.call_shower(edit self) {
-  claim identical(@start, old @start)
+  claim identical(@start, old @start) and @has_used_bucket == old @has_used_bucket
   claim identical(self, old self) or (@has_called_shower and not old @is_waiting)
 
   if not @can_call_shower() { return }
@@ -155,10 +177,12 @@ pub fn Session.press(edit self, tool: Tool, at: Vec2) -> Grip {
   })
 
   claim hand.counts_touch(old @seashore, @seashore)
+  claim @has_used_bucket
+    == (old @has_used_bucket or not identical(@seashore.crabs, old @seashore.crabs))
 
-  touches = copy @seashore.touches
+  crab_count = copy @seashore.crabs.size
   grip = hand.press(edit @seashore, tool, at)
-  if tool == :bucket and @seashore.touches != touches { @has_used_bucket = true }
+  if @seashore.crabs.size != crab_count { @has_used_bucket = true }
   grip
 }
 

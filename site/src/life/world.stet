@@ -51,6 +51,22 @@ pub fn World.new() -> World {
   }
 }
 
+// Whether the rock, the weed and the boulders are all where they were. A plant may have grown, and
+// a boulder may have dropped.
+pub spec fn keeps_building(before: World, after: World) -> Bool {
+  shore.keeps_rock(before.coast, after.coast)
+    and keeps_weeds(before.weeds, after.weeds)
+    and after.boulders.size == before.boulders.size
+    and every index, rock in before.boulders {
+      identical(after.boulders[index].at.x, rock.at.x)
+        and identical(after.boulders[index].radius, rock.radius)
+    }
+}
+
+spec fn keeps_weeds(before: [Weed], after: [Weed]) -> Bool {
+  after.size == before.size and every index, plant in before { after[index].column == plant.column }
+}
+
 // Moves the world on by a sixtieth of a second.
 pub fn World.step(edit self) {
   // Water passes between columns in one wash and one trade. All else touches one column at a time.
@@ -64,8 +80,9 @@ pub fn World.step(edit self) {
 
   claim if (old @coast).pool_at(0) returns sea { lips_hold_salt(old @coast, @coast, sea.to) }
 
-  // Only a child's tools change the rock.
+  // Only a child's tools change the rock, or move a plant or a boulder along the shore.
   claim shore.keeps_rock(old @coast, @coast) and @touches == old @touches
+  claim keeps_building(old self, self)
 
   // Every crab keeps its rule, in the water as the step leaves it.
   claim @crabs.size == old @crabs.size
@@ -114,6 +131,7 @@ pub fn World.settle(edit self) {
   claim Shore.wash.calls.size <= 1 and Shore.trade.calls.size <= 1
   claim identical(@sky, old @sky) and identical(@weeds, old @weeds)
   claim shore.keeps_rock(old @coast, @coast) and @touches == old @touches
+  claim keeps_building(old self, self)
 
   // Only the sea changes how much salt there is, and beyond its edge only overflow takes any past
   // a lip.
@@ -185,6 +203,7 @@ fn World.move_water(edit self) {
 // The sky, the weed and the crabs work on the water where it lies.
 fn World.weather_water(edit self) {
   claim shore.keeps_salt(old @coast, @coast) and shore.keeps_rock(old @coast, @coast)
+  claim keeps_weeds(old @weeds, @weeds)
 
   for column in 0..slab.width { @exposure_at(column).apply(edit @coast, column) }
   for edit plant in @weeds { plant.step(edit @coast, @sky.daylight()) }
