@@ -45,7 +45,7 @@ Run it with:
 ### Trying again
 
 - **Try that tide again keeps what was built.** It takes the clock, the weather, the water, the crabs and the count back to when that tide was let go, and waits. The rock stays as it's been chipped and filled, and the boulders and the weed stay where they are. A report that's showing stays.
-- **Water and crabs settle on kept rock** for ten seconds, as they do after Chip or Fill.
+- **Water and crabs settle on kept rock** for ten seconds, as they do after Chip or Fill. Each column gets back the water that it had, so a filling lifts that in a wave, and a very deep one can splash the rock above the tide.
 - **The weed's growth goes back with the clock.** Each plant is as tall as it was when the tide was let go. One that was planted since is a stub, even where another was pulled up.
 - **It asks first only if the bucket has been used** since the tide was let go, because that's the one tool whose work it undoes.
 - **In the wait that it leads to, the button reads "Undo my changes".** It can be pressed if any tool has been used since that tide was last let go, before or after going back, even if that was only the bucket. It asks first, and a yes puts the whole world back as it was when that tide was last let go. Time stands still while either question is open.
@@ -61,17 +61,19 @@ Water under a quarter of a cell deep isn't a pool. These are proved, of whole nu
 - **Only the tide changes how much salt the shore has.** In each step of the world, the shore gains 35 parts for each drop of seawater that came in, and loses what was in the water that went out. No water that the tide leaves or takes is saltier or fresher than both the sea and the water that it found.
 - **Separate pools trade nothing until water joins them.** When water flows and mixes, nothing crosses bare rock. Only overflow crosses any lip, even in the rain: no more water leaves a side than stood above the lip, and no water, salt, heat or oxygen leaves a side that stood no higher. Where a pool ends, all four pass only from the higher water to the lower, and none passes if they lie level. The tide touches no column that isn't joined to the sea, lifts none above the sea, and draws none down past a lip. Any other change touches one column alone. How much two joined waters mix, and the sea's height, are only tested.
   - A whole step has one wash of the tide and one such flow, and is proved to keep that rule for salt at each lip beyond the sea's edge. What the sky does to a column is proved to depend on no other column, and the sky, a weed and a crab's breath each change just one. For water, heat and oxygen, it's only tested that a whole step sends nothing through dry rock, either way, and nothing uphill in the rain.
-- **Only Chip and Fill change the rock.** A step of the world leaves every floor exactly where it was, and so do the other tools.
+- **Only Chip and Fill change the rock.** A step of the world leaves every floor exactly where it was, and so do the other tools and Try that tide again. Undo my changes and Start over put back an earlier shore.
 - **A crab abandons its pool only when no cell there is within its limits.** In each step of the world, every crab goes by its own species' limits. While its pool has a cell for it, its step never ends outside that pool. If the pool shrinks and leaves it dry, it heads back there. Once there's no such cell, it gives the pool up.
 - **A crab walks toward a cell that suits it,** if the shore has one. Each step takes it at least a thousandth of a cell nearer to the middle of that cell's column, until it's there. It never moves more than a tenth of a cell in a step, even when it has given up. A crab that's falling doesn't walk, and isn't held to these rules until it lands.
-- **No tool changes any column's water, salt, heat or oxygen,** or the count. Only the bucket touches crabs, one at a time. The page runs the tide, the flow and the crabs only by steps of the world or of a wait, and changes a column only by those and the tools, short of putting a whole shore in its place, as Start over and Try that tide again do. Start over always asks first.
+- **No tool changes any column's water, salt, heat or oxygen,** or the count. Only the bucket touches crabs, one at a time. The page runs the tide, the flow and the crabs only by steps of the world or of a wait, and changes a column only by those and the tools, short of going back to an earlier shore, as Start over, Try that tide again and Undo my changes do. Start over always asks first.
 - **A sign names just the species that the crabs' own rule would keep in its pool,** and says "All can stay" just when that's all three. The share that its heading goes by is true of the pool's water. A cell is judged free of trouble just when it suits all three.
 - **Each cell that's chosen for underlining is a refuge for all three kinds,** by the crabs' own rule, and the bottom of every such refuge in the pool is chosen.
 - **No sign is placed over another,** or over a stem, a pool or a control, and each one's stem reaches its own pool. That's for the sizes and places that the page gives the layout.
 - **The probe's figures are within a crab's limits just when the cell is,** and each is less than one from the truth.
 - **The count gains just the crabs that lost the pool that they'd settled in, and whose second of grace has run out,** and starts again at high water. Telling a hollow from a ledge, or from water that's running off, is only tested.
 - **While the world waits, only the sea changes how much salt the shore has,** and beyond its edge only overflow takes any past a lip. The water gets at most one wash and one flow a step, with the rules above, and nothing warms, dries or breathes in it. The weather, the weed, the rock and the count stay as they are, no crab moves along the shore, and no crab's second runs. Once things have had their time to settle, only a rock can move. No shower can be called.
-- **A try that follows Try that tide again, with nothing touched, starts from exactly the world that the last one did,** however long the wait. A tool that changes anything counts as a touch. A try is marked "helped" just when there was a touch or a shower was called during it. Nothing that a tool did since the tide was let go is undone without a yes. That the two tries then end alike is tested, and rests on a step's reading nothing but the world.
+- **A try that follows Try that tide again, with nothing touched, starts from exactly the world that the last one did,** however long the wait. A tool that changes anything counts as a touch. A try is marked "helped" just when there was a touch or a shower was called during it. That the two tries then end alike is tested, and rests on a step's reading nothing but the world.
+- **Trying a tide again loses nothing that was chipped, filled, dragged, planted or pulled.** Every floor, plant and boulder keeps its place along the shore, through the wait and as the tide is let go. The clock, the weather, the crabs, the count and each column's water, salt, heat and oxygen are just what they were when the tide was last let go. If a crab has been let out or scooped up since, it does nothing without a yes. How tall the kept weed is, and that water and crabs then settle, are only tested.
+- **Undo my changes puts back exactly the world that the tide was last let go in, and only after a yes.** It does so just in the wait after going back, and if a tool has been used since that tide was let go. It leaves the report and the tries. The button's words, and when it can be pressed, are only tested.
 - **A report's lines add up to its count,** which is the tide's. Each loss has a line of its kind, step and pool, the lines are in order of time, and each has the earliest pin within its pool. A counted crab keeps the loss that first counted it, with the step, and the reason by the rule above. That each line's number is of just its own crabs, and a new pin's place, are only tested.
 
 These are only tested:

@@ -65,3 +65,16 @@ test "the sea takes the water off a kept filling, and even a pit's leaves no poo
   expect_level_sea(seashore)
   expect seashore.coast.columns[106..].all(stack => stack.depth < shore.least_depth)
 }
+
+test "the whole slab can be dug out, or filled back in, and the sea is level in three seconds" {
+  set_time_limit(2m)
+  var dug = World()
+  for x in 8..slab.width by 4 { sample.hold(edit dug, :chisel, vec2(F32(x), 0), 4) }
+  sample.settle(edit dug, 10)
+
+  var (seashore, later) = each((World(), copy dug), (copy dug, World()))
+  hand.rebuild(edit seashore, later)
+  expect sample.floors(seashore) == sample.floors(later)
+  sample.settle(edit seashore, 3)
+  expect_level_sea(seashore)
+}
