@@ -55,30 +55,37 @@ Run it with:
 
 ## The rules
 
-Water under a quarter of a cell deep isn't a pool. These are proved, of whole numbers, for every call that returns:
+Water under a quarter of a cell deep isn't a pool. A step is a sixtieth of a second, and a column is an upright slice of the shore, one cell wide.
+
+The rules below are proved one step, or one use of a tool or a button, at a time. It's also proved that the page moves water and walks crabs in no other way, short of going back to an earlier shore. The rest of the page's wiring is only tested: that it passes on the right tool and place, leaves the clock alone in a wait, and shows what was worked out.
+
+These are proved:
 
 - **Evaporation removes water and leaves every unit of salt behind.** It takes just the water that's asked for, or all that there is. Rain, sun, weed and crabs never change the salt in a column, dry crusts included.
-- **Only the tide changes how much salt the shore has.** In each step of the world, the shore gains 35 parts for each drop of seawater that came in, and loses what was in the water that went out. No water that the tide leaves or takes is saltier or fresher than both the sea and the water that it found.
-- **Separate pools trade nothing until water joins them.** When water flows and mixes, nothing crosses bare rock. Only overflow crosses any lip, even in the rain: no more water leaves a side than stood above the lip, and no water, salt, heat or oxygen leaves a side that stood no higher. Where a pool ends, all four pass only from the higher water to the lower, and none passes if they lie level. The tide touches no column that isn't joined to the sea, lifts none above the sea, and draws none down past a lip. Any other change touches one column alone. How much two joined waters mix, and the sea's height, are only tested.
-  - A whole step has one wash of the tide and one such flow, and is proved to keep that rule for salt at each lip beyond the sea's edge. What the sky does to a column is proved to depend on no other column, and the sky, a weed and a crab's breath each change just one. For water, heat and oxygen, it's only tested that a whole step sends nothing through dry rock, either way, and nothing uphill in the rain.
-- **Only Chip and Fill change the rock.** A step of the world leaves every floor exactly where it was, and so do the other tools and Try that tide again. Undo my changes and Start over put back an earlier shore.
-- **A crab abandons its pool only when no cell there is within its limits.** In each step of the world, every crab goes by its own species' limits. While its pool has a cell for it, its step never ends outside that pool. If the pool shrinks and leaves it dry, it heads back there. Once there's no such cell, it gives the pool up.
-- **A crab walks toward a cell that suits it,** if the shore has one. Each step takes it at least a thousandth of a cell nearer to the middle of that cell's column, until it's there. It never moves more than a tenth of a cell in a step, even when it has given up. A crab that's falling doesn't walk, and isn't held to these rules until it lands.
-- **No tool changes any column's water, salt, heat or oxygen,** or the count. Only the bucket touches crabs, one at a time. The page runs the tide, the flow and the crabs only by steps of the world or of a wait, and changes a column only by those and the tools, short of going back to an earlier shore, as Start over, Try that tide again and Undo my changes do. Start over always asks first.
-- **A sign names just the species that the crabs' own rule would keep in its pool,** and says "All can stay" just when that's all three. The share that its heading goes by is true of the pool's water. A cell is judged free of trouble just when it suits all three.
+- **Only the tide changes how much salt the shore has.** In each step, the shore gains the salt of the seawater that came in, and loses that of the water that went out. The tide never makes water saltier or fresher than both the sea and the water that it found.
+- **Separate pools trade nothing until water joins them.** Nothing crosses bare rock. Only water that stands above a lip crosses it, even in the rain. Between two pools, water, salt, heat and oxygen pass only from the higher to the lower, and not at all if they lie level.
+  - The tide touches only water that's joined to the sea. It lifts none above the sea, and draws none down past a lip.
+  - The sky, a weed and a crab's breath each change one column alone, and what the sky does to it depends on no other.
+  - Those are proved of each part of a step. Of a whole step, it's proved that only overflow takes salt past a lip beyond the sea's edge. The same for water, heat and oxygen is only tested.
+- **Only Chip and Fill change the rock.** A step leaves every floor exactly where it was, and so do the other tools and Try that tide again. Undo my changes and Start over put back an earlier shore, and Start over always asks first.
+- **A crab abandons its pool only when no cell there is within its limits.** Each goes by its own kind's limits. While its pool has a cell for it, it never steps out. If the pool shrinks and leaves it dry, it heads back there. Once there's no such cell, it gives the pool up.
+- **A crab walks toward a cell that suits it,** if the shore has one. Each step takes it at least a thousandth of a cell nearer, until it's there, and never moves it more than a tenth of a cell along the shore. A falling crab doesn't walk, and isn't held to this rule or the last until it lands.
+- **No tool changes any column's water, salt, heat or oxygen,** or the count. Only the bucket touches crabs, one at a time.
+- **A sign goes by the crabs' own rule** for which kinds can stay in its pool. It says "All can stay" just when all three can, and "None can stay" just when none can. The share that its heading goes by is true of the pool's water. Its other words, such as "Only green can stay", are only tested.
 - **Each cell that's chosen for underlining is a refuge for all three kinds,** by the crabs' own rule, and the bottom of every such refuge in the pool is chosen.
-- **No sign is placed over another,** or over a stem, a pool or a control, and each one's stem reaches its own pool. That's for the sizes and places that the page gives the layout.
+- **No sign is placed over another,** or over a stem, a pool or a control, and each one's stem reaches its own pool. That's for the sizes and places that the page measures.
 - **The probe's figures are within a crab's limits just when the cell is,** and each is less than one from the truth.
 - **The count gains just the crabs that lost the pool that they'd settled in, and whose second of grace has run out,** and starts again at high water. Telling a hollow from a ledge, or from water that's running off, is only tested.
-- **While the world waits, only the sea changes how much salt the shore has,** and beyond its edge only overflow takes any past a lip. The water gets at most one wash and one flow a step, with the rules above, and nothing warms, dries or breathes in it. The weather, the weed, the rock and the count stay as they are, no crab moves along the shore, and no crab's second runs. Once things have had their time to settle, only a rock can move. No shower can be called.
-- **A try that follows Try that tide again, with nothing touched, starts from exactly the world that the last one did,** however long the wait. A tool that changes anything counts as a touch. A try is marked "helped" just when there was a touch or a shower was called during it. That the two tries then end alike is tested, and rests on a step's reading nothing but the world.
-- **Trying a tide again loses nothing that was chipped, filled, dragged, planted or pulled.** Every floor, plant and boulder keeps its place along the shore, through the wait and as the tide is let go. The clock, the weather, the crabs, the count and each column's water, salt, heat and oxygen are just what they were when the tide was last let go. If a crab has been let out or scooped up since, it does nothing without a yes. How tall the kept weed is, and that water and crabs then settle, are only tested.
-- **Undo my changes puts back exactly the world that the tide was last let go in, and only after a yes.** It does so just in the wait after going back, and if a tool has been used since that tide was let go. It leaves the report and the tries. The button's words, and when it can be pressed, are only tested.
-- **A report's lines add up to its count,** which is the tide's. Each loss has a line of its kind, step and pool, the lines are in order of time, and each has the earliest pin within its pool. A counted crab keeps the loss that first counted it, with the step, and the reason by the rule above. That each line's number is of just its own crabs, and a new pin's place, are only tested.
+- **In a wait, nothing warms, dries, breathes or grows.** Water only flows, mixes and is washed by the sea, by the rules above. The weather and the count stay as they are, no crab moves along the shore, and no crab's second of grace runs. No shower can be called. Once the settling is over, only a boulder can move by itself, but it isn't proved that the settling ends after ten seconds.
+- **A tide that's tried again starts from exactly the same world,** however long the wait, if no tool has been used since it was last let go. That the two then end alike is only tested.
+- **A try is marked "helped" just when a tool was used or a shower called during it.** A press that changes anything counts as using a tool. It's only tested that no other press does.
+- **Trying a tide again loses nothing that was chipped, filled, dragged, planted or pulled.** Every floor, plant and boulder keeps its place along the shore, through the wait and as the tide is let go. The clock, the weather, the crabs, the count and each column's water, salt, heat and oxygen go back to just what they were when the tide was last let go. If the bucket has been used since, that takes a yes. How tall the kept weed is, and that water and crabs then settle, are only tested.
+- **Undo my changes puts back exactly the world that the tide was last let go in, and only after a yes.** It works just in the wait after going back, and if a tool has been used since that tide was let go. It leaves the report and the tries. The button's words, and when it can be pressed, are only tested.
+- **A report's lines add up to the tide's count,** and are in order of time. A counted crab keeps the pool and the moment of the loss that first counted it. Which reason a line gives, which crabs share it, and which pin it has and where, are only tested.
 
 These are only tested:
 
-- Water does flow and mix where it's joined, pools lie level, and the sea rinses them.
+- Water does flow and mix where it's joined, pools lie level, and the sea rises, falls and rinses them.
 - Rain floats and brine sinks. Shallow pools overheat, shade saves them, and weed uses up oxygen at night.
 - A falling crab lands. A crab keeps to a goal for long enough to get there, at a lively pace, and its body paddles to the depth of the cell that it chose.
 - What the tools do to the rock, the boulders and the weed, whether by a mouse, the keys or two fingers at once.
@@ -92,7 +99,7 @@ These are only tested:
 
 slow/plant_mistakes.py plants 35 mistakes in the picture and the weather, one at a time, and expects a test to catch each. It takes many minutes, so run it by hand after changing those tests.
 
-Indexes and sums are checked as the page runs, so it isn't proved that a step never panics or that no sum overflows. The rates are chosen to show in a minute what takes hours, and aren't measurements.
+The proofs are about calls that return. Indexes and sums are checked as the page runs, so it isn't proved that a step never panics or that no sum overflows. The rates are chosen to show in a minute what takes hours, and aren't measurements.
 
 ## The code
 
