@@ -15,9 +15,10 @@ with test_tabs
 data Color { r: Int, g: Int, b: Int }
 
 // The window is small and the frames are few, since a test's GPU is slow. None is drawn yet.
-fn open_page(width: Int = 896, height: Int = 560) -> BrowserTab {
+pub fn open_page(width: Int = 896, height: Int = 560, is_touch: Bool = false) -> BrowserTab {
   tab = open_blank_tab()
   tab.add_gpu()
+  if is_touch { tab.add_touch_screen() }
   tab.resize(width, height)
   tab.set_gpu_drawing(false)
   tab.visit("/")
@@ -53,7 +54,7 @@ fn hurry(tab: BrowserTab, time: Duration) {
   run(tab, 0s)
 }
 
-fn pixel_of(x: F32, y: F32, width: F64 = 896.0) -> (F64, F64) {
+pub fn pixel_of(x: F32, y: F32, width: F64 = 896.0) -> (F64, F64) {
   place = framing.to_window(framing.camera(1.6, 0), vec2(x, y))
   (F64(place.x) * width, F64(place.y) * width / 1.6)
 }
@@ -764,18 +765,18 @@ test "the sea goes on moving in the picture while the world waits" {
 // ## The report
 
 // Hurries on to the next wait.
-fn finish_tide(tab: BrowserTab) {
+pub fn finish_tide(tab: BrowserTab) {
   tab.set_gpu_drawing(false)
   tab.click("Hurry")
   wait(20500ms)
   tab.click("Hurry")
 }
 
-fn report_on(tab: BrowserTab) -> List<Text> {
+pub fn report_on(tab: BrowserTab) -> List<Text> {
   tab.texts(css(".report summary, .report li, .tries"))
 }
 
-const first_report: List<Text> = [
+pub const first_report: List<Text> = [
   "3 crabs driven out",
   "A · 9 am · 2 red crabs · too hot",
   "A · 10 am · 1 green crab · too hot",
