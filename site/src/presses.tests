@@ -1,5 +1,6 @@
 // Which presses on the page use a tool.
-import test_tabs { BrowserTab, css, wait }
+import random
+import test_tabs { BoundingBox, BrowserTab, css, wait }
 import ./app { finish_tide, first_report, open_page, report_on }
 
 with test_tabs
@@ -107,4 +108,76 @@ test "a click on the legend or on the hint's words chips nothing" {
   tab.click("Let the tide go")
   finish_tide(tab)
   expect report_on(tab) == first_report
+}
+
+// All that can be pressed just now. Of the hint, it has only the start, where there are words.
+fn controls_on(tab: BrowserTab) -> List<BoundingBox> {
+  if is_asking(tab) { return tab.bounding_boxes(css("dialog button")) }
+  tab.bounding_boxes(css("button, label, input, .heading, .forecast, .legend"))
+    + [BoundingBox { ..tab.bounding_box(css(".hint")), width: 200.0 }]
+}
+
+// The bucket tells, since it does something wherever it's pressed.
+test "no press on any control uses a tool, and nor does one that's just after it and close by" {
+  set_time_limit(40m)
+  (width, height) = each((1280, 800), (768, 1024))
+  tab = open_page(width, height)
+  var rng = random.new(width)
+  for _ in 0..100 {
+    controls = controls_on(tab)
+    box = controls[rng.below(controls.size)]
+    x = box.x + box.width * (0.1 + 0.8 * rng.float())
+    y = box.y + box.height * (0.2 + 0.6 * rng.float())
+    (angle, slip) = (rng.float() * 6.3, rng.float() * 19.0)
+    pointer = Pointer.all[rng.below(2)]
+
+    tab.press("5")
+    pointer.press(tab, x, y, time: if rng.below(5) == 0 { 600ms } else { 0s })
+    tab.press("5")
+    wait(1ms * rng.below(490))
+    pointer.press(
+      tab,
+      (x + slip * angle.cos()).clamp(1.0, F64(width - 1)),
+      (y + slip * angle.sin()).clamp(1.0, F64(height - 1)),
+    )
+    expect in_bucket(tab) == ["12"]
+  }
+}
+
+test "a press that's later or farther from a control does use the tool" {
+  set_time_limit(40m)
+  tab = open_page(1280, 800)
+  tab.click("Crabs")
+  pointer = each(Pointer.mouse, Pointer.finger)
+  (x, y) = middle_of(tab, "Let the tide go")
+  pointer.press(tab, x, y)
+  pointer.press(tab, x + 15.0, y + 15.0)
+  expect in_bucket(tab) == ["11"]
+
+  // By now the new crab has dropped out of the bucket's reach.
+  wait(510ms)
+  pointer.press(tab, x, y)
+  expect in_bucket(tab) == ["10"]
+}
+
+test "a sign, a pin and the room beside the hint let a press through" {
+  set_time_limit(40m)
+  tab = open_page(1280, 800)
+  tab.click("Crabs")
+  tab.click("Let the tide go")
+  finish_tide(tab)
+  (pin_x, pin_y) = middle_of(tab, css(".pin b"))
+  Pointer.mouse.press(tab, pin_x, pin_y)
+  expect in_bucket(tab) == ["11"]
+
+  hint = tab.bounding_box(css(".hint"))
+  Pointer.mouse.press(tab, hint.x + hint.width - 20.0, hint.y + hint.height / 2.0)
+  expect in_bucket(tab) == ["10"]
+
+  tab.click("Let the tide go")
+  tab.click("Hurry")
+  wait(6s)
+  (sign_x, sign_y) = middle_of(tab, css(".signs li:first-child"))
+  Pointer.mouse.press(tab, sign_x, sign_y)
+  expect in_bucket(tab) == ["9"]
 }
