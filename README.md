@@ -29,6 +29,11 @@ Run it with:
 - **Each sign is tied to its pool by a stem,** and takes the nearest free place under or over it. It covers no other sign, stem, pool or control. Where there isn't room for them all, **the widest pools choose first, and a pool with no place left goes without.** A pool that the slider has moved out of view takes its sign with it.
 - **A reload gives a new shore.**
 
+### Presses
+
+- **A press on a control never uses a tool.** The heading, the report, the questions, the legend and the words of the tool's hint all count as controls. Signs and pins let a press through.
+- **Nor does a press within half a second and 20 pixels of one on a control,** even if that control has gone, and however long it's then held. The half second starts again when the press on the control is lifted.
+
 ### Waiting
 
 - **The world waits at each high water** for "Let the tide go", which also ends a pause. Keep going skips later waits and their reports, but not the first, or the one after Try that tide again or Start over.

@@ -40,6 +40,9 @@ canvas:focus ~ .cursor { display: block; }
 .dock { position: relative; margin: 0 14px 12px; display: flex; flex-wrap: wrap; align-items: end; justify-content: space-between; gap: 8px 16px; pointer-events: none; }
 .dock section { display: grid; gap: 6px; }
 .dock p { padding: 0 6px; font-size: 0.875rem; text-shadow: 0 1px 3px #000c; }
+/* These take a press, as the trays do. The padding closes the gap between a long hint's lines. */
+.legend, .hint span { pointer-events: auto; }
+.hint span { padding-block: 0.2em; }
 .tools { flex: 1 1 26rem; }
 .dyes { justify-items: end; }
 .pan { flex: 1 0 100%; accent-color: var(--sand); pointer-events: auto; }

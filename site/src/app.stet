@@ -9,6 +9,7 @@ import ./life/hand
 import ./life/session
 import ./life/world
 import ./play
+import ./presses
 import ./report_card
 import ./rules/shore
 import ./rules/walker
@@ -29,6 +30,9 @@ claim never uses hand.rebuild except [session.Session.try_again]
 claim never uses walker.Walker.step except [world.World.step]
 claim never uses world.World.step except [session.Session.step]
 
+// No handler or task begins to use a tool without checking that the press isn't a stray one.
+claim before session.Session.press(_, _, _) { last presses.ControlPresses.is_stray returned false }
+
 // No handler or task starts over without asking.
 claim before play.start_over() { dialog.confirm returned true }
 
@@ -40,6 +44,13 @@ fn place_of(event: PointerEvent) -> Vec2 {
   vec2(F32(event.x / max(event.width, 1.0)), F32(event.y / max(event.height, 1.0)))
 }
 
+// Whatever takes a press, other than the shore, is a control. That press lasts until it's lifted,
+// so both of its ends come here.
+fn hear_pointer(event: PointerEvent) {
+  if browser.event_of(event.handle)?.target_element?.matches("canvas") == true { return }
+  play.press_control(presses.Press { x: event.client_x, y: event.client_y, ms: event.time_stamp })
+}
+
 fn is_press(event: KeyEvent) -> Bool { event.key == " " or event.key == "Enter" }
 
 fn hear_key(event: KeyEvent) {
@@ -49,7 +60,7 @@ fn hear_key(event: KeyEvent) {
     "ArrowRight" => play.move_cursor(vec2(1, 0))
     "ArrowUp" => play.move_cursor(vec2(0, 1))
     "ArrowDown" => play.move_cursor(vec2(0, -1))
-    else => if is_press(event) and not event.repeat { play.press_cursor() }
+    else => if is_press(event) and not event.repeat { play.press_cursor(event.time_stamp) }
   }
 }
 
@@ -59,6 +70,8 @@ view Page() {
   <main
     class="dark"
     on.keydown={if @keys.press(event, controls.commands) is some(tool) { play.choose_tool(tool) }}
+    on.pointerdown={hear_pointer(event)}
+    on.pointerup={hear_pointer(event)}
   >
     // A click doesn't give it the focus, so that the keyboard's cursor stays out of a mouse's way.
     <canvas
@@ -67,7 +80,9 @@ view Page() {
       aria-label="A slab of rocky coast, cut open to show its tide pools and the crabs in them."
       class="with-{play.tool.name}"
       on.mount={play.show_on(element)}
-      on.pointerdown={if event.button == 0 { play.press(event.id, place_of(event)) }}
+      on.pointerdown={
+        if event.button == 0 { play.press(event.id, place_of(event), event.time_stamp) }
+      }
       on.pointermove={play.point_at(event.id, place_of(event))}
       on.pointerup={play.let_go(event.id)}
       on.pointercancel={play.let_go(event.id)}

@@ -42,7 +42,7 @@ pub view Tools() {
   live in_bucket = hand.crabs_in_bucket(play.visit.seashore)
 
   <section class="tools" aria-label="Tools">
-    <p class="hint">{tool_hint(play.tool)}</p>
+    <p class="hint"><span>{tool_hint(play.tool)}</span></p>
     <div class="tray">
       for tool in Tool.all {
         <button

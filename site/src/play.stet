@@ -12,6 +12,7 @@ import ./life/session { Session }
 import ./life/slab
 import ./life/survey { Report }
 import ./life/weather
+import ./presses { ControlPresses, Press }
 
 const step_ms = 1000.0 / F64(weather.steps_a_second)
 
@@ -38,6 +39,7 @@ var steps_drawn = 0
 // Each pointer that's down has a hold of its own, since several children may touch the screen.
 data Hold { place: Vec2, grip: Grip }
 var holds = Map<Int, Hold>()
+var on_controls = ControlPresses()
 
 // The place in the window that was last pointed at.
 pub var pointer: Vec2? = none
@@ -115,13 +117,19 @@ pub fn point_at(id: Int, place: Vec2) {
   if edit @holds.get(id) is some(hold) { hold.place = place }
 }
 
-pub fn press(id: Int, place: Vec2) {
+pub fn press_control(pixel: Press) { @on_controls.note(pixel) }
+
+// `ms` is the event's time stamp.
+pub fn press(id: Int, place: Vec2, ms: F64) {
   @pointer = place
+  (width, height) = Window.size()
+  pixel = Press { x: F64(place.x) * F64(width), y: F64(place.y) * F64(height), ms }
+  if @on_controls.is_stray(pixel) { return }
   grip = @visit.press(@tool, framing.to_world(@camera, place))
   @holds[id] = Hold { place, grip }
 }
 
-pub fn press_cursor() { press(keyboard, @cursor) }
+pub fn press_cursor(ms: F64) { press(keyboard, @cursor, ms) }
 pub fn let_go_cursor() { let_go(keyboard) }
 
 pub fn move_cursor(cells: Vec2) {
