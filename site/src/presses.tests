@@ -181,3 +181,30 @@ test "a sign, a pin and the room beside the hint let a press through" {
   Pointer.mouse.press(tab, sign_x, sign_y)
   expect in_bucket(tab) == ["9"]
 }
+
+// ## Presses on the water and the sky
+
+test "a finger that reads the water with Chip chosen chips nothing" {
+  set_time_limit(40m)
+  tab = open_page(1280, 800, is_touch: true)
+  tab.click("Let the tide go")
+  wait(12s)
+  (x, y) = app.pixel_of(88, 24, width: 1280.0)
+  Pointer.finger.down(tab, x, y)
+  wait(500ms)
+  expect tab.count(css(".probe")) == 1
+  Pointer.finger.up(tab)
+  finish_tide(tab)
+  expect report_on(tab) == first_report
+}
+
+test "Fill does nothing when it's pressed on the sky" {
+  set_time_limit(40m)
+  tab = open_page(1280, 800)
+  tab.click("Fill")
+  tab.click("Let the tide go")
+  wait(1s)
+  Pointer.mouse.hold(tab, 53, 45, 200ms)
+  finish_tide(tab)
+  expect report_on(tab) == first_report
+}

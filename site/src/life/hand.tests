@@ -18,6 +18,22 @@ test "a hollow that's chipped before the tide goes out becomes a refuge" {
   expect made.pool.has(70) and made.verdict == :livable and made.crab_count >= 5
 }
 
+test "Chip waits in the sea until it's dragged down to the rock" {
+  var seashore = World()
+  var grip = press(edit seashore, :chisel, vec2(88, each(24, 27)))
+  expect sample.floors(seashore) == sample.floors(World())
+  for _ in 0..120 { grip.work(edit seashore, vec2(88, 17)) }
+  expect (slab.to_cells(seashore.coast.columns[88].floor) - 15.2).abs() < 0.05
+}
+
+test "Fill raises a floor by two cells in a fifth of a second from its pool, but not from the sky" {
+  (height, rise) = each((F32(20), F32(2.1)), (F32(45), F32(0)))
+  var seashore = World()
+  hold(edit seashore, :mortar, vec2(53, height), vec2(53, height), steps: 12)
+  raised = seashore.coast.columns[53].floor - World().coast.columns[53].floor
+  expect (slab.to_cells(raised) - rise).abs() < 0.1
+}
+
 test "mortar divides a pool in two" {
   var seashore = World()
   hold(edit seashore, :mortar, vec2(31, 12), vec2(31, 12), steps: 90)
