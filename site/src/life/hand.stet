@@ -4,6 +4,7 @@ import ../rules/shore { Shore }
 import ../rules/water { Stuff }
 import ./crab { Crab }
 import ./slab
+import ./survey
 import ./weed { Weed }
 import ./world { World }
 
@@ -56,6 +57,16 @@ pub spec fn counts_touch(before: World, after: World) -> Bool {
   after.touches > before.touches or identical(after, before)
 }
 
+// Chip starts at or under the floor, and Fill at most three cells above the uncut rock.
+spec fn is_low_enough(tool: Tool, seashore: World, at: Vec2) -> Bool {
+  match tool {
+    :chisel => seashore.coast.columns.get(slab.column_at(at.x)) is some(stack)
+      and at.y <= slab.to_cells(stack.floor)
+    :mortar => at.y <= slab.rim(at.x) + 3
+    else => true
+  }
+}
+
 pub fn press(edit seashore: World, tool: Tool, at: Vec2) -> Grip {
   claim counts_touch(old seashore, seashore) and identical(seashore.sky, old seashore.sky)
   claim keeps_water(old seashore.coast, seashore.coast)
@@ -67,6 +78,13 @@ pub fn press(edit seashore: World, tool: Tool, at: Vec2) -> Grip {
   }
 
   claim identical(seashore.driven_out, old seashore.driven_out)
+
+  claim if not is_low_enough(tool, old seashore, at) { identical(seashore, old seashore) }
+
+  // With Chip chosen, it's safe to press wherever the probe gives a reading.
+  claim if tool == :chisel and survey.water_at(old seashore, at) is not none {
+    identical(seashore, old seashore)
+  }
 
   grip: Grip = match tool {
     :chisel => :chipping

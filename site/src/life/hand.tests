@@ -173,3 +173,29 @@ test "no use of the tools cuts through the slab or builds above it" (strokes: Li
     expect 2 < slab.to_cells(stack.floor) < slab.rim(slab.middle_of(column)) + 0.01
   }
 }
+
+// A place along the shore, from 2 cells under the height at which a tool starts to 6 cells over it.
+fn near_start(seashore: World, tool: Tool, along: u8, up: u8) -> Vec2 {
+  x = F32(along) * 0.47 - 4
+  floor = slab.to_cells(seashore.coast.columns[slab.column_at(x)].floor)
+  vec2(x, (if tool == :chisel { floor } else { slab.rim(x) + 3 }) + F32(up % 33) / 4 - 2)
+}
+
+test "along any path, Chip and Fill do nothing until they've come low enough, and then never stop" (
+  path: [(u8, u8); 8],
+) {
+  (tool, working) = each((Tool.chisel, Grip.chipping), (Tool.mortar, Grip.filling))
+  var seashore = World(), model = World(), grip = Grip.idle, has_started = false
+  for index, (along, up) in path {
+    at = near_start(seashore, tool, along, up)
+    if index == 0 { grip = press(edit seashore, tool, at) } else { grip.work(edit seashore, at) }
+
+    if up % 33 <= 8 { has_started = true }
+    if has_started {
+      var steady = working
+      for _ in 0..(if index == 0 { 6 } else { 1 }) { steady.work(edit model, at) }
+    }
+
+    expect sample.are_alike(seashore, model)
+  }
+}
