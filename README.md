@@ -33,6 +33,8 @@ Run it with:
 
 - **A press on a control never uses a tool.** The heading, the report, the questions, the legend and the words of the tool's hint all count as controls. Signs and pins let a press through.
 - **Nor does a press within half a second and 20 pixels of one on a control,** even if that control has gone, and however long it's then held. The half second starts again when the press on the control is lifted.
+- **Chip does nothing until its press has been on the rock,** at or under the floor. **Fill does nothing until its press has been at most three cells above the uncut rock.** From then on, each works wherever it's dragged, until it's lifted. That goes for the mouse, the keys and fingers.
+- **A finger can safely read water with Chip,** so long as it stays off the rock, **and with Rocks,** unless it lands on a boulder. Fill is safe only in deep sea, and never in a pool. Weed and Crabs act wherever they're pressed.
 
 ### Waiting
 
@@ -55,7 +57,7 @@ Run it with:
 - **It asks first only if the bucket has been used** since the tide was let go, because that's the one tool whose work it undoes.
 - **In the wait that it leads to, the button reads "Undo my changes".** It can be pressed if any tool has been used since that tide was last let go, before or after going back, even if that was only the bucket. It asks first, and a yes puts the whole world back as it was when that tide was last let go. Time stands still while either question is open.
 - **It's a fair test.** Two unhelped tries, with nothing touched between them, go exactly alike. So if a rock was still falling when the tide was let go, it lands in the wait, but the next try starts with it in the air again.
-- **A tool has been used only if it did something.** A press on the sky, or on water to read it, doesn't count.
+- **A tool has been used only if it did something.** With Chip chosen, a press on the sky, or on water to read it, doesn't count.
 - **The report lists this tide's last five finished tries.** One is "helped" if a tool was used or a shower called during it, so what was kept from an earlier try doesn't mark it. The next tide starts a new list. Start over clears the report and the list, and leaves Keep going as it's set.
 
 ## The rules

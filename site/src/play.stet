@@ -114,7 +114,11 @@ pub fn let_go(id: Int) { _ = @holds.swap_remove(id) }
 
 pub fn point_at(id: Int, place: Vec2) {
   @pointer = place
-  if edit @holds.get(id) is some(hold) { hold.place = place }
+  if edit @holds.get(id) is some(hold) {
+    // A quick press may touch the rock and leave it between two steps.
+    grip = hold.grip.after_reaching(@visit.seashore, framing.to_world(@camera, place))
+    hold = Hold { place, grip }
+  }
 }
 
 pub fn press_control(pixel: Press) { @on_controls.note(pixel) }
@@ -196,8 +200,8 @@ fn step() {
   steps = if @visit.is_waiting { 1 } else { @pace.steps }
   for _ in 0..steps { @visit.step(@keeps_going) }
   @steps_drawn += steps
-  for _, hold in @holds {
-    @visit.work(hold.grip, framing.to_world(@camera, hold.place))
+  for _, edit hold in @holds {
+    @visit.work(edit hold.grip, framing.to_world(@camera, hold.place))
   }
 }
 

@@ -208,3 +208,27 @@ test "Fill does nothing when it's pressed on the sky" {
   finish_tide(tab)
   expect report_on(tab) == first_report
 }
+
+test "Chip that's pressed in the sea starts once it has been on the rock, however briefly" {
+  set_time_limit(40m)
+  tab = open_page(1280, 800)
+  tab.click("Let the tide go")
+  tab.click("Try that tide again")
+  (x, sea) = app.pixel_of(88, 27, width: 1280.0)
+  Pointer.mouse.down(tab, x, sea)
+  wait(1s)
+  expect tab.is_disabled("Undo my changes")
+
+  // No step comes between these two moves. From the water, the bowl still reaches the floor.
+  tab.point_at(css("canvas"), x, app.pixel_of(88, 17, width: 1280.0).1)
+  tab.point_at(css("canvas"), x, app.pixel_of(88, 24, width: 1280.0).1)
+  wait(100ms)
+  expect not tab.is_disabled("Undo my changes")
+
+  tab.point_at(css("canvas"), x, app.pixel_of(88, 17, width: 1280.0).1)
+  wait(2s)
+  Pointer.mouse.up(tab)
+  tab.click("Let the tide go")
+  finish_tide(tab)
+  expect report_on(tab) == ["No crab was driven out", "Tries: 0"]
+}

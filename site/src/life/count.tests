@@ -226,6 +226,7 @@ test "whatever befalls the pools, and for however long, the count is the model's
 ) {
   set_time_limit(5m)
   var world = sample.calm_night(), tally = Tally {}
+  var trowel = hand.Grip.filling, chisel = hand.Grip.chipping
   for spell in spells {
     (middle, reach) = (20 + Int(spell.place) % 76, 1 + Int(spell.reach) % 16)
     for _ in 0..Int(spell.steps) % 80 {
@@ -233,8 +234,8 @@ test "whatever befalls the pools, and for however long, the count is the model's
         :scald => heat(edit world, middle - reach, middle + reach, 40)
         :cool => heat(edit world, middle - reach, middle + reach, 14)
         :stifle => stifle(edit world, middle - reach, middle + reach)
-        :fill => hand.Grip.filling.work(edit world, vec2(F32(middle), 20))
-        :chip => hand.Grip.chipping.work(edit world, vec2(F32(middle), F32(reach + 5)))
+        :fill => trowel.work(edit world, vec2(F32(middle), 20))
+        :chip => chisel.work(edit world, vec2(F32(middle), F32(reach + 5)))
       }
 
       tally.check_step(edit world)

@@ -14,10 +14,21 @@ pub const crab_supply = 24
 const lowest_floor: F32 = 5
 const first_workable_column = 8
 
+// How far above the uncut rock Fill can start.
+const mortar_reach: F32 = 3
+
 pub type Tool = chisel | mortar | boulders | weed | bucket
 
-// What a press goes on doing until it's let go.
-pub type Grip = idle | chipping | filling | carrying(index: Int) | planting | pulling
+// What a press goes on doing until it's let go. One that's poised does nothing yet.
+pub type Grip =
+  | idle
+  | poised_to_chip
+  | poised_to_fill
+  | chipping
+  | filling
+  | carrying(index: Int)
+  | planting
+  | pulling
 
 pub fn crabs_in_bucket(seashore: World) -> Int { crab_supply - seashore.crabs.size }
 
@@ -86,9 +97,9 @@ pub fn press(edit seashore: World, tool: Tool, at: Vec2) -> Grip {
     identical(seashore, old seashore)
   }
 
-  grip: Grip = match tool {
-    :chisel => :chipping
-    :mortar => :filling
+  var grip: Grip = match tool {
+    :chisel => :poised_to_chip
+    :mortar => :poised_to_fill
     :boulders => grasp(seashore, at)
     :weed => if seashore.weeds.any(plant => is_near(plant, at)) { :pulling } else { :planting }
     :bucket => :idle
@@ -101,18 +112,35 @@ pub fn press(edit seashore: World, tool: Tool, at: Vec2) -> Grip {
   grip
 }
 
+// What a grip is once it has been at this place. A poised one starts if that's low enough.
+pub fn Grip.after_reaching(self, seashore: World, at: Vec2) -> Grip {
+  claim result == (match self {
+    :poised_to_chip if is_low_enough(:chisel, seashore, at) => Grip.chipping
+    :poised_to_fill if is_low_enough(:mortar, seashore, at) => Grip.filling
+    else => self
+  })
+
+  floor = slab.to_cells(seashore.coast.columns[slab.column_at(at.x)].floor)
+  if self == :poised_to_chip and at.y <= floor { return :chipping }
+  if self == :poised_to_fill and at.y <= slab.rim(at.x) + mortar_reach { return :filling }
+  self
+}
+
 // One step's work.
-pub fn Grip.work(self, edit seashore: World, at: Vec2) {
+pub fn Grip.work(edit self, edit seashore: World, at: Vec2) {
   claim counts_touch(old seashore, seashore) and identical(seashore.sky, old seashore.sky)
   claim keeps_water(old seashore.coast, seashore.coast)
+  claim self == (old self).after_reaching(old seashore, at)
+  claim if self is :poised_to_chip | :poised_to_fill { identical(seashore, old seashore) }
   claim self == :chipping
     or self == :filling
     or shore.keeps_rock(old seashore.coast, seashore.coast)
   claim identical(seashore.crabs, old seashore.crabs)
   claim identical(seashore.driven_out, old seashore.driven_out)
 
+  self = @after_reaching(seashore, at)
   match self {
-    :idle => return
+    :idle | :poised_to_chip | :poised_to_fill => return
     :chipping => chip(edit seashore, at)
     :filling => fill(edit seashore, at)
     :carrying(index) => carry(edit seashore, index, at)

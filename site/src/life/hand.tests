@@ -3,7 +3,7 @@ import ./sample
 import ./survey
 
 fn hold(edit seashore: World, tool: Tool, from: Vec2, to: Vec2, steps: Int = 60) {
-  grip = press(edit seashore, tool, from)
+  var grip = press(edit seashore, tool, from)
   for _ in 0..steps {
     seashore.step()
     grip.work(edit seashore, to)
@@ -63,12 +63,15 @@ test "filling in the shallow pool at the second low tide counts its three crabs"
   expect counted(seashore) == residents
 }
 
-// Chips a channel from one place to another, and waits for the water and the crabs to follow.
+// Drags a chisel that has already been on the rock from one place to another, and waits for the
+// water and the crabs to follow.
 fn after_channel(start: World, from: Vec2, to: Vec2) -> World {
-  var seashore = start
+  var seashore = start, chisel = Grip.chipping
   for tenths in 0..=10 {
-    at = from.mix(to, F32(tenths) / 10)
-    hold(edit seashore, :chisel, at, at, steps: 20)
+    for stroke in 0..26 {
+      if stroke >= 6 { seashore.step() }
+      chisel.work(edit seashore, from.mix(to, F32(tenths) / 10))
+    }
   }
 
   sample.run(edit seashore, 8)
@@ -192,7 +195,7 @@ test "along any path, Chip and Fill do nothing until they've come low enough, an
 
     if up % 33 <= 8 { has_started = true }
     if has_started {
-      var steady = working
+      var steady = copy working
       for _ in 0..(if index == 0 { 6 } else { 1 }) { steady.work(edit model, at) }
     }
 

@@ -34,7 +34,7 @@ pub fn settle(edit waiting: World, seconds: Int) {
 
 // Holds a tool in one place while the world waits.
 pub fn hold(edit waiting: World, tool: Tool, at: Vec2, seconds: Int) {
-  grip = hand.press(edit waiting, tool, at)
+  var grip = hand.press(edit waiting, tool, at)
   for _ in 0..seconds * weather.steps_a_second {
     waiting.settle()
     grip.work(edit waiting, at)
@@ -43,7 +43,7 @@ pub fn hold(edit waiting: World, tool: Tool, at: Vec2, seconds: Int) {
 
 // Carries a boulder to a place, and lets go of it.
 pub fn drag(edit waiting: World, from: Vec2, to: Vec2) {
-  grip = hand.press(edit waiting, :boulders, from)
+  var grip = hand.press(edit waiting, :boulders, from)
   for _ in 0..weather.steps_a_second { grip.work(edit waiting, to) }
 }
 

@@ -186,7 +186,7 @@ pub fn Session.press(edit self, tool: Tool, at: Vec2) -> Grip {
   grip
 }
 
-pub fn Session.work(edit self, grip: Grip, at: Vec2) {
+pub fn Session.work(edit self, edit grip: Grip, at: Vec2) {
   claim identical(self, Session { ..old self, seashore: @seashore })
   claim hand.counts_touch(old @seashore, @seashore)
 

@@ -58,10 +58,10 @@ fn lines_of(visit: Session) -> List<Text> {
 }
 
 fn hold(edit visit: Session, tool: Tool, from: Vec2, to: Vec2, steps: Int) {
-  grip = visit.press(tool, from)
+  var grip = visit.press(tool, from)
   for _ in 0..steps {
     visit.step(false)
-    visit.work(grip, to)
+    visit.work(edit grip, to)
   }
 }
 
@@ -131,8 +131,9 @@ test "a tide that's let go before things have settled goes exactly alike the sec
 }
 
 fn fill_shallow_pool(edit visit: Session) {
+  var grip = Grip.filling
   for x in 78..=98 {
-    for _ in 0..60 { visit.work(:filling, vec2(slab.middle_of(x), 24)) }
+    for _ in 0..60 { visit.work(edit grip, vec2(slab.middle_of(x), 24)) }
   }
 }
 
