@@ -31,7 +31,7 @@ claim never uses walker.Walker.step except [world.World.step]
 claim never uses world.World.step except [session.Session.step]
 
 // No handler or task begins to use a tool without checking that the press isn't a stray one.
-claim before session.Session.press(_, _, _) { last presses.ControlPresses.is_stray returned false }
+claim before session.Session.press(_, _, _) { presses.ControlPresses.is_stray returned false }
 
 // No handler or task starts over without asking.
 claim before play.start_over() { dialog.confirm returned true }
