@@ -12,7 +12,7 @@ import ./life/world { World }
 
 with test_tabs
 
-data Color { r: Int, g: Int, b: Int }
+pub data Color { r: Int, g: Int, b: Int }
 
 // The window is small and the frames are few, since a test's GPU is slow. None is drawn yet.
 pub fn open_page(width: Int = 896, height: Int = 560, is_touch: Bool = false) -> BrowserTab {
@@ -38,7 +38,7 @@ fn open_shore(width: Int = 896, height: Int = 560) -> BrowserTab {
 }
 
 // Lets time pass, and draws only the last frames.
-fn run(tab: BrowserTab, time: Duration) {
+pub fn run(tab: BrowserTab, time: Duration) {
   tab.set_gpu_drawing(false)
   wait(time)
   tab.set_gpu_drawing(true)
@@ -65,7 +65,7 @@ fn pixel_color(tab: BrowserTab, across: F64, down: F64) -> Color {
 }
 
 // The color at a place in the world.
-fn color(tab: BrowserTab, x: F32, y: F32, width: F64 = 896.0) -> Color {
+pub fn color(tab: BrowserTab, x: F32, y: F32, width: F64 = 896.0) -> Color {
   (across, down) = pixel_of(x, y, width: width)
   pixel_color(tab, across, down)
 }

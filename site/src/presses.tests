@@ -1,4 +1,4 @@
-// Which presses on the page use a tool.
+// Which presses on the page use a tool, and which work a control.
 import random
 import test_tabs { BoundingBox, BrowserTab, css, wait }
 import ./app { finish_tide, first_report, open_page, report_on }
@@ -231,4 +231,62 @@ test "Chip that's pressed in the sea starts once it has been on the rock, howeve
   tab.click("Let the tide go")
   finish_tide(tab)
   expect report_on(tab) == ["No crab was driven out", "Tries: 0"]
+}
+
+// ## Several fingers
+
+fn touch(tab: BrowserTab, target: Str, finger: Int) {
+  box = tab.bounding_box(target)
+  tab.finger_down(target, box.width / 2.0, box.height / 2.0, finger: finger)
+}
+
+// A tap by a finger that isn't the first.
+fn tap_beside(tab: BrowserTab, target: Str) {
+  touch(tab, target, 2)
+  tab.finger_up(finger: 2)
+}
+
+fn is_on(tab: BrowserTab, target: Str) -> Bool { tab.attribute(target, "aria-pressed") == "true" }
+
+test "while one finger carries a boulder, another works the controls and answers a question" {
+  set_time_limit(40m)
+  tab = open_page(1280, 800, is_touch: true)
+  tab.tap("Rocks")
+  (x, y) = app.pixel_of(73, 25, width: 1280.0)
+  Pointer.finger.down(tab, x, y)
+  for label in ["Weed", "Heat", "Hurry", "Keep going", "Let the tide go"] { tap_beside(tab, label) }
+  expect is_on(tab, "Weed") and is_on(tab, "Heat") and is_on(tab, "Hurry")
+  expect tab.is_checked("Keep going") and not tab.is_visible("Let the tide go")
+
+  for (to_x, is_asked) in [(F32(88), true), (F32(45), false)] {
+    (across, down) = app.pixel_of(to_x, 30, width: 1280.0)
+    tab.finger_move(css("canvas"), across, down)
+    app.run(tab, 300ms)
+    boulder = app.color(tab, to_x, 31.5, width: 1280.0)
+    expect (boulder.b - boulder.r).abs() < 30
+    for (x_cells, y_cells) in [(73.5, 23.5), (88.5, 24.2), (88.5, 25.5)] {
+      found = app.color(tab, F32(x_cells), F32(y_cells), width: 1280.0)
+      expect found.g < max(found.r, found.b)
+    }
+
+    tab.set_gpu_drawing(false)
+    if is_asked {
+      tap_beside(tab, "Start over")
+      expect tab.is_visible("Start over?")
+      tap_beside(tab, "Keep this one")
+      expect not is_asking(tab) and not tab.is_visible("Let the tide go")
+    }
+  }
+}
+
+test "a finger's reading comes back when another finger leaves the shore" {
+  set_time_limit(40m)
+  tab = open_page(is_touch: true)
+  (x, y) = app.pixel_of(15, 18)
+  Pointer.finger.down(tab, x, y)
+  tab.finger_down(css("canvas"), 500.0, 200.0, finger: 2)
+  tab.finger_up(finger: 2)
+  expect tab.texts(css(".probe")) == ["14°C · 35‰ salt · 100% oxygen"]
+  Pointer.finger.up(tab)
+  expect tab.count(css(".probe")) == 0
 }
