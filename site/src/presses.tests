@@ -290,3 +290,101 @@ test "a finger's reading comes back when another finger leaves the shore" {
   Pointer.finger.up(tab)
   expect tab.count(css(".probe")) == 0
 }
+
+// Presses every button and switch twice over, and answers each question, first yes and then
+// no. Returns what the page showed after each press.
+fn press_everything(tab: BrowserTab, press: fn(Str, BoundingBox)) -> List<Text> {
+  (controls, answers) = (css(".tray button, .tray label"), css("dialog button"))
+  var screens = List<Text>()
+  for round in 0..2 {
+    for place in tab.bounding_boxes(controls) {
+      press(css("main"), place)
+      screens.push(tab.screen())
+      if not is_asking(tab) { continue }
+      (question, answer) = (tab.bounding_box(css("dialog")), tab.bounding_boxes(answers)[1 - round])
+      press(css("dialog"), BoundingBox {
+        ..answer,
+        x: answer.x - question.x,
+        y: answer.y - question.y,
+      })
+
+      screens.push(tab.screen())
+    }
+  }
+
+  screens
+}
+
+test "whatever another finger is doing, a tap on any control does just what a click does" {
+  set_time_limit(40m)
+  clicked = open_page()
+  by_mouse = press_everything(clicked, (within, box) => {
+    clicked.point_at(within, box.x + box.width / 2.0, box.y + box.height / 2.0)
+    clicked.pointer_down()
+    clicked.pointer_up()
+  })
+
+  clicked.close()
+  for first in ["nowhere", "resting", "dragged"] {
+    tab = open_page(is_touch: true)
+    if first != "nowhere" { tab.finger_down(css("canvas"), 600.0, 200.0) }
+    if first == "dragged" { tab.finger_move(css("canvas"), 700.0, 180.0) }
+    by_finger = press_everything(tab, (within, box) => {
+      tab.finger_down(within, box.x + box.width / 2.0, box.y + box.height / 2.0, finger: 2)
+      tab.finger_up(finger: 2)
+    })
+
+    expect by_finger == by_mouse
+    tab.close()
+  }
+}
+
+test "a finger that rests or slides on any part of the page leaves another free" {
+  set_time_limit(40m)
+  tab = open_page(768, 1024, is_touch: true)
+  tab.tap("Crabs")
+  tab.tap("Let the tide go")
+  finish_tide(tab)
+  for index, part in [
+    ".heading", ".time", ".turn .tray", ".report summary", ".tries", ".legend", ".pan",
+    ".hint span",
+  ] {
+    box = tab.bounding_boxes(css(part))[0]
+    Pointer.finger.down(tab, box.x + 2.0, box.y + box.height / 2.0)
+    if index % 2 == 0 { tap_beside(tab, "Heat") }
+    tab.finger_move(css("main"), box.x + 2.0, box.y + box.height / 2.0 + 40.0)
+    if index % 2 == 1 { tap_beside(tab, "Heat") }
+    tab.finger_down(css("canvas"), 100.0 + 50.0 * F64(index), 400.0, finger: 2)
+    tab.finger_up(finger: 2)
+    Pointer.finger.up(tab)
+    expect in_bucket(tab) == ["{11 - index}"] and is_on(tab, "Heat")
+    tab.tap("Refuges")
+  }
+
+  // The report folds and the slider moves for a second finger too.
+  Pointer.finger.down(tab, 50.0, 400.0)
+  expect tab.is_visible("Tries: 3")
+  tap_beside(tab, css(".report summary"))
+  tap_beside(tab, "Look along the shore")
+  expect not tab.is_visible("Tries: 3") and tab.value("Look along the shore") == "50"
+}
+
+test "two fingers on two controls each work their own, in any order, unless one slides off" {
+  set_time_limit(40m)
+  tab = open_page(is_touch: true)
+  for first_up in [1, 2] {
+    touch(tab, "Pause", 1)
+    touch(tab, "Keep going", 2)
+    tab.finger_up(finger: first_up)
+    tab.finger_up(finger: 3 - first_up)
+    expect is_on(tab, "Pause") == (first_up == 1)
+      and tab.is_checked("Keep going") == (first_up == 1)
+  }
+
+  touch(tab, "Pause", 1)
+  touch(tab, "Heat", 2)
+  tab.finger_move(css("canvas"), 500.0, 400.0)
+  tab.finger_up()
+  tab.finger_up(finger: 2)
+  expect not is_on(tab, "Pause") and is_on(tab, "Heat")
+}
