@@ -34,7 +34,8 @@ Run it with:
 - **A press on a control never uses a tool.** The heading, the report, the questions, the legend and the words of the tool's hint all count as controls. Signs and pins let a press through.
 - **Nor does a press within half a second and 20 pixels of one on a control,** even if that control has gone, and however long it's then held. The half second starts again when the press on the control is lifted.
 - **Chip does nothing until its press has been on the rock,** at or under the floor. **Fill does nothing until its press has been at most three cells above the uncut rock.** From then on, each works wherever it's dragged, until it's lifted. That goes for the mouse, the keys and fingers.
-- **A finger can safely read water with Chip,** so long as it stays off the rock, **and with Rocks,** unless it lands on a boulder. Fill is safe only in deep sea, and never in a pool. Weed and Crabs act wherever they're pressed.
+- **A finger can safely read water with Chip,** so long as it stays off the rock, **and with Rocks,** unless it lands on a boulder. Fill is safe only in the sea, more than three cells above the uncut rock, and so never in a pool. Weed and Crabs act wherever they're pressed.
+- **Each finger works by itself, on the shore and on the controls.** A control answers once for each finger that lands on it and lifts from it. A finger on the shore keeps the tool that it began with, through any question. The probe gives one reading, for the pointer that moved last, and goes back to a finger that's still down when that one leaves.
 
 ### Waiting
 

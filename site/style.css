@@ -18,6 +18,10 @@ canvas.with-boulders { cursor: grab; }
 canvas:focus ~ .cursor { display: block; }
 .no-gpu { position: fixed; inset: 45% 1rem auto; text-align: center; }
 
+/* A browser that takes a finger over, to scroll, ignores all the others until it lifts. */
+.heading { touch-action: pinch-zoom; }
+.tray, .dock, .report, button { touch-action: none; }
+
 /* Buttons */
 .tray { display: flex; gap: 2px; width: fit-content; padding: 4px; border-radius: 16px; background: var(--slate); pointer-events: auto; }
 .tray button { min-height: 40px; padding: 0 12px; border: 0; background: none; box-shadow: none; color: var(--shell); font-weight: 600; }

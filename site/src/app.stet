@@ -14,6 +14,7 @@ import ./report_card
 import ./rules/shore
 import ./rules/walker
 import ./signs
+import ./taps
 
 // No handler or task goes around the steps and strokes that are proved to keep the rules.
 claim never uses shore.Shore.wash except [world.World.step, world.World.settle]
@@ -69,6 +70,7 @@ view Page() {
 
   <main
     class="dark"
+    on.mount={taps.answer_fingers(element)}
     on.keydown={if @keys.press(event, controls.commands) is some(tool) { play.choose_tool(tool) }}
     on.pointerdown={hear_pointer(event)}
     on.pointerup={hear_pointer(event)}

@@ -109,8 +109,10 @@ pub fn start_over() {
 pub fn pan_to(percent: Int) { @pan_percent = percent }
 pub fn call_shower() { @visit.call_shower() }
 pub fn keep_going(is_on: Bool) { @keeps_going = is_on }
-pub fn point_away() { @pointer = none }
 pub fn let_go(id: Int) { _ = @holds.swap_remove(id) }
+
+// The probe goes back to a pointer that's still down, if there is one.
+pub fn point_away() { @pointer = @holds.values().last()?.place }
 
 pub fn point_at(id: Int, place: Vec2) {
   @pointer = place

@@ -388,3 +388,18 @@ test "two fingers on two controls each work their own, in any order, unless one 
   tab.finger_up(finger: 2)
   expect not is_on(tab, "Pause") and is_on(tab, "Heat")
 }
+
+test "a finger scrolls a report that doesn't fit, while another is on the shore" {
+  set_time_limit(40m)
+  tab = open_page(300, 360, is_touch: true)
+  tab.tap("Let the tide go")
+  finish_tide(tab)
+  before = tab.bounding_box(css(".tries")).y
+  card = tab.bounding_box(css(".report"))
+  Pointer.finger.down(tab, 280.0, 200.0)
+  tab.finger_down(css(".report"), 50.0, card.height - 5.0, finger: 2)
+  tab.finger_move(css(".report"), 50.0, card.height - 45.0, finger: 2)
+  tab.finger_up(finger: 2)
+  last_line = tab.bounding_box(css(".tries"))
+  expect last_line.y < before - 5.0 and last_line.y + last_line.height <= card.y + card.height + 1.0
+}

@@ -1,4 +1,5 @@
 // The report on the last tide, and its pins on the shore.
+import browser
 import shading { vec2 }
 import ./draw/framing
 import ./draw/pins { Pin }
@@ -10,10 +11,15 @@ fn count_in_words(crab_count: Int) -> Text {
   "{crab_count.with_noun("crab", "crabs")} driven out"
 }
 
+// The browser isn't allowed to scroll it for a finger, since that would lock the others out.
+fn follow_finger(event: PointerEvent) {
+  if event.touch { document.query_selector(".report")?.scroll_by(0, -event.dy) }
+}
+
 pub view Card() {
   report = play.visit.report else return
 
-  <details class="report" aria-label="Report" open>
+  <details class="report" aria-label="Report" open on.pointermove={follow_finger(event)}>
     <summary>{count_in_words(report.crab_count)}</summary>
     <ol>
       for index, line in report.lines key index { <li>{line.words()}</li> }
