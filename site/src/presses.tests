@@ -403,3 +403,24 @@ test "a finger scrolls a report that doesn't fit, while another is on the shore"
   last_line = tab.bounding_box(css(".tries"))
   expect last_line.y < before - 5.0 and last_line.y + last_line.height <= card.y + card.height + 1.0
 }
+
+// ## The crabs' cards
+
+fn cards_on(tab: BrowserTab) -> List<Text> { tab.texts(css(".species .floating-panel")) }
+
+test "a tap opens a crab's card, until the next tap on that name" {
+  set_time_limit(40m)
+  tab = open_page(1024, 768, is_touch: true)
+  tab.tap("Red crab")
+  for time in [0s, 3s] {
+    wait(time)
+    expect cards_on(tab) == ["It needs 30 to 43‰ salt, at most 26°C, and at least 45% oxygen."]
+  }
+
+  tab.tap("Green crab")
+  wait(1s)
+  expect cards_on(tab) == ["It needs 18 to 52‰ salt, at most 32°C, and at least 30% oxygen."]
+  tab.tap("Green crab")
+  wait(1s)
+  expect cards_on(tab) == []
+}
