@@ -424,3 +424,29 @@ test "a tap opens a crab's card, until the next tap on that name" {
   wait(1s)
   expect cards_on(tab) == []
 }
+
+test "after any taps, the card that shows is the one a mouse gets, for a name that was just tapped" {
+  set_time_limit(40m)
+  tab = open_page()
+  names = tab.texts(css(".species button"))
+  var cards = List<List<Text>>()
+  for name in names {
+    tab.hover(name)
+    wait(1s)
+    cards.push(cards_on(tab))
+    tab.hover("Pause")
+    wait(1s)
+  }
+
+  expect cards.size == 3 and cards.all(card => card.size == 1)
+  if each(false, true) { tab.finger_down(css("canvas"), 600.0, 200.0) }
+  targets = names + ["Heat", css("canvas"), css("h1")]
+  var rng = random.new(4), open: Int? = none
+  for _ in 0..30 {
+    index = rng.below(targets.size)
+    tap_beside(tab, targets[index])
+    wait(200ms)
+    open = if index < names.size and open != index { some(index) } else { none }
+    expect cards_on(tab) == (open.map(shown => cards[shown]) else [])
+  }
+}
