@@ -36,6 +36,7 @@ Run it with:
 - **Chip does nothing until its press has been on the rock,** at or under the floor. **Fill does nothing until its press has been at most three cells above the uncut rock.** From then on, each works wherever it's dragged, until it's lifted. That goes for the mouse, the keys and fingers.
 - **A finger can safely read water with Chip,** so long as it stays off the rock, **and with Rocks,** unless it lands on a boulder. Fill is safe only in the sea, more than three cells above the uncut rock, and so never in a pool. Weed and Crabs act wherever they're pressed.
 - **Each finger works by itself, on the shore and on the controls.** A control answers once for each finger that lands on it and lifts from it. A finger on the shore keeps the tool that it began with, through any question. The probe gives one reading, for the pointer that moved last, and goes back to a finger that's still down when that one leaves.
+- **A tap on a crab's name opens its card,** which stays until the next tap on that name or anywhere else. A mouse gets the same card by pointing, and the keys by Tab.
 
 ### Waiting
 
@@ -113,4 +114,4 @@ The proofs are about calls that return. Indexes and sums are checked as the page
 
 It's all in site/src. rules/ has the water and the crab's rule, with their claims. life/ has the weather, the living things and the tools, and can change the water only through the rules. The claims about a whole step are in its world.stet, those about the tools in hand.stet, and those about waits and tries in session.stet. draw/ has the shaders, starting from scene.stet, and the signs' layout. play.stet has the page's state and its loop, and app.stet, controls.stet, signs.stet and report_card.stet have its views.
 
-The page uses Stet's look, icons, dialog, tooltips and shortcuts. It leaves out extra/zoomable, because a drag belongs to the tools, and widgets/floating, because it places one box at a time, and the signs have to avoid each other. The report is a few sentences that fold away, so it's the browser's own details element and not a table. A narrow window gets a slider to look along the shore.
+The page uses Stet's look, icons, dialog, tooltips and shortcuts. A finger can't open a hover card, so a tapped one is drawn in widgets/floating. The signs leave that out, because it places one box at a time, and they have to avoid each other. The page leaves out extra/zoomable, because a drag belongs to the tools. The report is a few sentences that fold away, so it's the browser's own details element and not a table. A narrow window gets a slider to look along the shore.

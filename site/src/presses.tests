@@ -450,3 +450,18 @@ test "after any taps, the card that shows is the one a mouse gets, for a name th
     expect cards_on(tab) == (open.map(shown => cards[shown]) else [])
   }
 }
+
+test "a tapped card looks like the mouse's, and a tap on it closes it and presses nothing beneath" {
+  set_time_limit(40m)
+  tab = open_page(390, 700, is_touch: true)
+  (x, y) = middle_of(tab, "Keep going")
+  tab.tap("Green crab")
+  card = tab.bounding_box(css(".floating-panel"))
+  expect card.x < x < card.x + card.width and card.y < y < card.y + card.height
+  Pointer.finger.press(tab, x, y)
+  expect cards_on(tab) == [] and not tab.is_checked("Keep going")
+  tab.hover("Green crab")
+  wait(1s)
+  hovered = tab.bounding_box(css(".floating-panel"))
+  expect (hovered.x, hovered.width, hovered.height) == (card.x, card.width, card.height)
+}

@@ -1,6 +1,7 @@
 // The words on the page: the state of the tide, a sign under each pool, and the probe's reading.
 import page
 import shading { Camera2d, Vec2, vec2 }
+import widgets/floating
 import widgets/tooltips { HoverCard }
 import ./draw/framing
 import ./draw/layout { Area, Place, Request, Room }
@@ -55,16 +56,46 @@ view TideCurve() {
   <polyline points={points.join(" ")}/>
 }
 
+// A finger can't point without pressing, so a tap on a name holds its card open.
+var tapped: Species? = none
+
+task close_tapped_card {
+  run while @tapped is some(species)
+
+  await Window.wait_for_press_outside("#name-{species.name}")
+  @tapped = none
+}
+
 view SpeciesCard(species: Species) {
   <HoverCard popup_label={species.title} delay={100ms}>
     view label() {
-      <button class="plain"><i class="crab crab-{species.name}"></i>{species.title}</button>
+      <button
+        id="name-{species.name}"
+        class="plain"
+        on.click={
+          if event.touch {
+            @tapped = if @tapped == species { none } else { species }
+          }
+        }
+        on.pointerenter={if not event.touch { @tapped = none }}
+      >
+        <i class="crab crab-{species.name}"></i>{species.title}
+      </button>
     }
-    <p>
-      "It needs {species.least_salt} to {species.most_salt}‰ salt, at most {species.most_degrees}°C, "
-      "and at least {species.least_oxygen}% oxygen."
-    </p>
+    <Needs species={species}/>
   </HoverCard>
+  if @tapped == species {
+    <floating.Panel id="tapped-card" anchor={:element("#name-{species.name}")}>
+      <div role="dialog" aria-label={species.title}><Needs species={species}/></div>
+    </floating.Panel>
+  }
+}
+
+view Needs(species: Species) {
+  <p>
+    "It needs {species.least_salt} to {species.most_salt}‰ salt, at most {species.most_degrees}°C, "
+    "and at least {species.least_oxygen}% oxygen."
+  </p>
 }
 
 // What the signs have to fit into, and the size of each, as the browser has laid them out.
