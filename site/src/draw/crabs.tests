@@ -74,3 +74,30 @@ test "a crab that's alone is drawn just where it is" {
   sample.run(edit seen, 5)
   expect Figure(seen.crabs[0], seen.heap).feet == seen.crabs[0].at()
 }
+
+// ## Heaps and the surface
+
+// Whether a crab is drawn well above both the rock and its true height, with its shell in the air.
+fn is_held_out(seen: World, one: Crab) -> Bool {
+  figure = Figure(one, seen.heap)
+  level = slab.to_cells(seen.coast.columns[slab.column_at(figure.feet.x)].level())
+  figure.feet.y > max(slab.ground(seen.coast, figure.feet.x), one.at().y) + 0.6
+    and figure.feet.y + 1.24 * figure.size > level
+}
+
+test "from 1 to 3 am in the second tide, the shallow pool's three crabs stay in it and in sight" {
+  set_time_limit(5m)
+  var seen = sample.after(115), steps_out = List.filled(12, 0), steps_hidden = List.filled(12, 0)
+  expect weather.clock_at(seen.sky.steps) == "12 am"
+  while weather.clock_at(seen.sky.steps) != "4 am" {
+    seen.step()
+    expect seen.crabs.count(one => one.at().x > 80) == 3
+    for index, count in features_in_sight(seen) {
+      one = seen.crabs[index]
+      if one.at().x <= 80 { continue }
+      steps_out[index] = if is_held_out(seen, one) { steps_out[index] + 1 } else { 0 }
+      steps_hidden[index] = if count < 5 { steps_hidden[index] + 1 } else { 0 }
+      expect steps_out[index] <= 30 and steps_hidden[index] <= 20
+    }
+  }
+}
