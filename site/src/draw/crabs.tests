@@ -3,6 +3,7 @@ import ../life/sample
 import ../life/slab
 import ../life/world { World }
 import ../life/weather
+import ../rules/shore { Pool }
 
 // Points on a crab's eyes and across its shell.
 const features = [
@@ -100,4 +101,87 @@ test "from 1 to 3 am in the second tide, the shallow pool's three crabs stay in 
       expect steps_out[index] <= 30 and steps_hidden[index] <= 20
     }
   }
+}
+
+// Whether all of a pool's crabs can be stood in a row, each in water that suits it. Each place goes
+// to the crab that would soonest run out of such water. It may miss a way that's very tight.
+fn can_stand_in_a_row(seen: World, pool: Pool) -> Bool {
+  var waiting = seen.crabs.filter(one => pool.has(one.legs.column()))
+  var edge = F32(pool.from)
+  while not waiting.is_empty() and edge < F32(pool.to) {
+    width = waiting.map(one => seen.heap.pose_of(one).scale * 2.6).max() else panic("there's one")
+    column = slab.column_at(edge + width / 2)
+    next = waiting
+      .filter(one => column < pool.to and suits(seen, one, column))
+      .min_by(one => last_suited(seen, one, pool))
+    if next is some(placed) {
+      waiting.retain(one => one.id != placed.id)
+      edge += width
+    } else {
+      edge += 0.5
+    }
+  }
+
+  waiting.is_empty()
+}
+
+fn suits(seen: World, one: Crab, column: Int) -> Bool {
+  seen.coast.columns[column].cells.any(cell => one.legs.bounds.judge(cell) == :livable)
+}
+
+fn last_suited(seen: World, one: Crab, pool: Pool) -> Int {
+  List.filled_by(pool.to, x => x).find_last_where(x => suits(seen, one, x)) else panic("one suits")
+}
+
+// Runs the world, and expects no crab to be held out of the water for over half a second while
+// there's room in its pool.
+fn watch_heaps(edit seen: World, seconds: Int) {
+  var steps_out = List.filled(seen.crabs.size, 0)
+  for _ in 0..seconds * weather.steps_a_second {
+    seen.step()
+    for index, one in seen.crabs {
+      is_wrong =
+        is_held_out(seen, one) and can_stand_in_a_row(seen, seen.coast.pool_at(one.legs.column()))
+      steps_out[index] = if is_wrong { steps_out[index] + 1 } else { 0 }
+      expect steps_out[index] <= 30
+    }
+  }
+}
+
+test "through five tides, a heap stays out of the water only where there's no room in it" {
+  set_time_limit(10m)
+  var seen = World(), counts = List<Int?>()
+  extra = each(0, 6, 12)
+  for id in 12..12 + extra { seen.crabs.push(Crab(id, vec2(F32(id) * 2 + 20, 30))) }
+  for _ in 0..5 {
+    watch_heaps(edit seen, 80)
+    counts.push(seen.last_driven_out?.size)
+  }
+
+  if extra == 0 {
+    expect counts == [some(3), some(0), some(3), some(0), some(5)]
+  }
+}
+
+test "crabs that are dropped together in a pool of any shape get down into it, if there's room" (
+  crab_count: u8,
+  width: u8,
+  depth: u8,
+  slope: u8,
+  place: u8,
+) {
+  set_time_limit(10m)
+  var seen = sample.calm_night()
+  (from, to) = (64, 67 + Int(width) % 30)
+  floors = List.filled_by(slab.width, x => {
+    inside = F32(min(x + 1 - from, to - x))
+    slab.to_drops(
+      25 - shading.clamp(inside * (0.3 + F32(slope % 8) / 3), 0, 0.5 + F32(depth % 12) / 3)
+    )
+  })
+
+  seen.coast = shore.Shore(floors, slab.to_drops(12))
+  x = F32(from + Int(place) % (to - from)) + 0.5
+  seen.crabs = List.filled_by(2 + Int(crab_count) % 11, id => Crab(id, vec2(x, 25)))
+  watch_heaps(edit seen, 4)
 }
