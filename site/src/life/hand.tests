@@ -181,7 +181,7 @@ test "no use of the tools cuts through the slab or builds above it" (strokes: Li
 fn near_start(seashore: World, tool: Tool, along: u8, up: u8) -> Vec2 {
   x = F32(along) * 0.47 - 4
   floor = slab.to_cells(seashore.coast.columns[slab.column_at(x)].floor)
-  vec2(x, (if tool == :chisel { floor } else { slab.rim(x) + 3 }) + F32(up % 33) / 4 - 2)
+  vec2(x, (if tool == :chisel { floor } else { slab.rim(x) + 3 }) + (F32(up % 33) / 4 - 2))
 }
 
 test "along any path, Chip and Fill do nothing until they've come low enough, and then never stop" (
