@@ -24,7 +24,7 @@ Run it with:
 - **It counts after a second's grace,** which is 60 steps of the world, unless by then that pool has had a cell for it again, it has reached other water that has one, or it has been scooped up. That goes for a cut-off corner too. If that cell is in water that's only running off, as from a pool that's being filled in, a new second starts when it's gone. A crab counts once a tide at most, in the tide in which its second ends. The grace delays only the count, and the crab sets off at once.
 - **A crab whose pool is joined to the sea, or to one that suits it, isn't counted.**
 - **A cell of any size is a refuge,** even one that the floor or the surface cuts to a sliver. Under the Refuges tint, each refuge in a pool that has a sign is underlined in turquoise, so that both the line and any crab on it show.
-- **Crabs that share a spot are drawn in a heap,** and a little smaller, so that they can be counted. That doesn't change where they really are, and the bucket takes the one that's drawn under it.
+- **Crabs that share a spot are drawn in a heap,** and a little smaller, so that they can be counted. That doesn't change where they really are, and the bucket takes the one that's drawn under it. **A heap rises out of the water only where its crabs can't fit side by side in water that suits them,** or for half a second as one slips past.
 - **A sign's heading goes by the share of its pool's water, by volume, that doesn't suit all three kinds.** Under a fifth is "Refuge", from a fifth to a half is "Partly hot", over a half is "Mostly hot", and only all of it is "Hot". Likewise for briny, fresh and stale, whichever the most cells have. Its second line goes by each kind alone, so one cell can make that "All can stay", even under plain "Hot".
 - **Each sign is tied to its pool by a stem,** and takes the nearest free place under or over it. It covers no other sign, stem, pool or control. Where there isn't room for them all, **the widest pools choose first, and a pool with no place left goes without.** A pool that the slider has moved out of view takes its sign with it.
 - **A reload gives a new shore.**
