@@ -91,6 +91,13 @@ pub fn press(edit seashore: World, tool: Tool, at: Vec2) -> Grip {
   claim identical(seashore.driven_out, old seashore.driven_out)
 
   claim if not is_low_enough(tool, old seashore, at) { identical(seashore, old seashore) }
+  claim if tool == :chisel {
+    result == Grip.poised_to_chip.after_reaching(old seashore, at)
+  }
+
+  claim if tool == :mortar {
+    result == Grip.poised_to_fill.after_reaching(old seashore, at)
+  }
 
   // With Chip chosen, it's safe to press wherever the probe gives a reading.
   claim if tool == :chisel and survey.water_at(old seashore, at) is not none {
