@@ -6,7 +6,7 @@ It opens at high water, and waits while you build. Then the tide goes out for 80
 
 - **Chip** a hollow, or **fill** one in. A hollow that's chipped above the tide stays dry until water reaches it.
 - Drag the **rocks** to shade a pool, plant or pull **weed**, and let more **crabs** out of the bucket. The keys 1 to 5 choose these tools.
-- Point at water to read it, or tint the pools by heat, salt or oxygen alone.
+- Point at water to read it, or hold a finger on it with Chip chosen. Tint the pools by heat, salt or oxygen alone.
 - With a keyboard, Tab to the shore, point with the arrows and hold Space or Enter to press. On a touch screen, each finger works by itself.
 - **Let the tide go** when you're ready. Call a shower, pause, or hurry time along.
 - Read the report, change something, and **try that tide again** with what you've built, or **undo your changes**. **Keep going** runs tide after tide without a stop.
@@ -62,6 +62,15 @@ Run it with:
 - **A tool has been used only if it did something.** With Chip chosen, a press on the sky, or on water to read it, doesn't count.
 - **The report lists this tide's last five finished tries.** One is "helped" if a tool was used or a shower called during it, so what was kept from an earlier try doesn't mark it. The next tide starts a new list. Start over clears the report and the list, and leaves Keep going as it's set.
 
+### Limits
+
+- The splash from a kept filling can leave a pool above the tide.
+- Settling ends after ten seconds, even with a hollow unfilled.
+- In a small window, a pin may be under the open report or out of view.
+- The controls are laid out for the browser's usual text size, and the browser may still zoom.
+- A shore with no pools counts no crab.
+- The bucket alone lets "Undo my changes" be pressed.
+
 ## The rules
 
 Water under a quarter of a cell deep isn't a pool. A step is a sixtieth of a second, and a column is an upright slice of the shore, one cell wide.
@@ -80,6 +89,7 @@ These are proved:
 - **A crab abandons its pool only when no cell there is within its limits.** Each goes by its own kind's limits. While its pool has a cell for it, it never steps out. If the pool shrinks and leaves it dry, it heads back there. Once there's no such cell, it gives the pool up.
 - **A crab walks toward a cell that suits it,** if the shore has one. Each step takes it at least a thousandth of a cell nearer, until it's there, and never moves it more than a tenth of a cell along the shore. A falling crab doesn't walk, and isn't held to this rule or the last until it lands.
 - **No tool changes any column's water, salt, heat or oxygen,** or the count. Only the bucket touches crabs, one at a time.
+- **Chip and Fill change nothing, and aren't help, until the press has come low enough.** Chip starts just when it's at or under the floor, and Fill just when it's at most three cells above the uncut rock. Neither then stops by itself. With Chip, a press that lands where the probe gives a reading changes nothing.
 - **A sign goes by the crabs' own rule** for which kinds can stay in its pool. It says "All can stay" just when all three can, and "None can stay" just when none can. The share that its heading goes by is true of the pool's water. Its other words, such as "Only green can stay", are only tested.
 - **Each cell that's chosen for underlining is a refuge for all three kinds,** by the crabs' own rule, and the bottom of every such refuge in the pool is chosen.
 - **No sign is placed over another,** or over a stem, a pool or a control, and each one's stem reaches its own pool. That's for the sizes and places that the page measures.
@@ -98,11 +108,13 @@ These are only tested:
 - Rain floats and brine sinks. Shallow pools overheat, shade saves them, and weed uses up oxygen at night.
 - A falling crab lands. A crab keeps to a goal for long enough to get there, at a lively pace, and its body paddles to the depth of the cell that it chose.
 - What the tools do to the rock, the boulders and the weed, whether by a mouse, the keys or two fingers at once.
+- That a press on a control, or just after one and close by, uses no tool. It's proved only that the page checks each press before it starts a tool.
+- That every control answers each finger once, and that a tap opens a crab's card. Touch is emulated in Chromium, and hasn't been tried on a real screen.
 - Which pools get a sign, the words of its heading and the trouble that they name, and its number of crabs. Which cell the probe reads. The page shows the signs, the probe's figures and the count that were worked out, though a sign may be 0.4 seconds old. A refuge that has gone is taken off its sign in the same frame.
 - In windows from 300 pixels wide, the controls are all in view, and the signs are whole and clear of them and of each other. A sign that has room gets a place, and the widest pools choose first.
 - In a wait, the sea fills a hollow, rocks fall, crabs land and the picture moves. Three tides end exactly alike with waits and without.
 - The forecast, the clock, the report's words, the list of tries, and that the page shows them and the pins. In windows from 300 pixels wide the report is in view, scrolls if it has to, and folds clear of the controls. At 1280 by 800 it ends above the highest rock.
-- Each crab in a heap can be made out, though one may be hidden for a moment as it slips past another.
+- Each crab in a heap can be made out, though one may be hidden for a moment as it slips past another. No heap stays out of water that has room for it, through five tides and in pools of many shapes.
 - The refuges' underlines show, and so do the crabs on them, and no water is turquoise unless its pool has a refuge. The tint takes a fraction of a second to fade.
 - The sky, rock, shadows, waterline, tints, salt crusts, rain, weed and crabs show in the picture, and a narrow window's slider moves the picture, the signs and the tools together. Steam, bubbles, chips and the salt and oxygen tints are tested without the GPU. Other ornaments, such as gulls, have only been looked at.
 
@@ -112,6 +124,6 @@ The proofs are about calls that return. Indexes and sums are checked as the page
 
 ## The code
 
-It's all in site/src. rules/ has the water and the crab's rule, with their claims. life/ has the weather, the living things and the tools, and can change the water only through the rules. The claims about a whole step are in its world.stet, those about the tools in hand.stet, and those about waits and tries in session.stet. draw/ has the shaders, starting from scene.stet, and the signs' layout. play.stet has the page's state and its loop, and app.stet, controls.stet, signs.stet and report_card.stet have its views.
+It's all in site/src. rules/ has the water and the crab's rule, with their claims. life/ has the weather, the living things and the tools, and can change the water only through the rules. The claims about a whole step are in its world.stet, those about the tools in hand.stet, and those about waits and tries in session.stet. draw/ has the shaders, starting from scene.stet, and the signs' layout. play.stet has the page's state and its loop, and app.stet, controls.stet, signs.stet and report_card.stet have its views. presses.stet tells a stray press, and taps.stet clicks for the fingers.
 
 The page uses Stet's look, icons, dialog, tooltips and shortcuts. A finger can't open a hover card, so a tapped one is drawn in widgets/floating. The signs leave that out, because it places one box at a time, and they have to avoid each other. The page leaves out extra/zoomable, because a drag belongs to the tools. The report is a few sentences that fold away, so it's the browser's own details element and not a table. A narrow window gets a slider to look along the shore.
