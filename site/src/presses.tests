@@ -455,13 +455,17 @@ test "a tapped card looks like the mouse's, and a tap on it closes it and presse
   set_time_limit(40m)
   tab = open_page(390, 700, is_touch: true)
   (x, y) = middle_of(tab, "Keep going")
-  tab.tap("Green crab")
-  card = tab.bounding_box(css(".floating-panel"))
-  expect card.x < x < card.x + card.width and card.y < y < card.y + card.height
-  Pointer.finger.press(tab, x, y)
-  expect cards_on(tab) == [] and not tab.is_checked("Keep going")
+
+  // The mouse goes first, since a hover within a tenth of a second of a tap may open no card.
   tab.hover("Green crab")
   wait(1s)
   hovered = tab.bounding_box(css(".floating-panel"))
+  tab.hover("Hurry")
+  wait(1s)
+  tab.tap("Green crab")
+  card = tab.bounding_box(css(".species .floating-panel"))
   expect (hovered.x, hovered.width, hovered.height) == (card.x, card.width, card.height)
+  expect card.x < x < card.x + card.width and card.y < y < card.y + card.height
+  Pointer.finger.press(tab, x, y)
+  expect cards_on(tab) == [] and not tab.is_checked("Keep going")
 }
