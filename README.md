@@ -70,6 +70,8 @@ Run it with:
 - The controls are laid out for the browser's usual text size, and the browser may still zoom.
 - A shore with no pools counts no crab.
 - The bucket alone lets "Undo my changes" be pressed.
+- A finger that's still down goes on working after "Undo them" or "Get a new shore".
+- A crab in a dense heap may be hidden for most of a second.
 
 ## The rules
 
