@@ -1,7 +1,6 @@
 import shading { Vec2, vec2 }
-import test_tabs { BrowserTab, css, open_blank_tab, open_tab, wait }
+import test_tabs { BrowserTab, css, open_tab, wait }
 import ./draw/crabs { Figure }
-import ./draw/framing
 import ./draw/light { Light }
 import ./draw/marks
 import ./life/hand { Tool }
@@ -9,83 +8,13 @@ import ./life/sample
 import ./life/slab
 import ./life/survey
 import ./life/world { World }
+import ./page_tests/helpers {
+  Color, color, finger, finish_tide, first_report, hurry, in_bucket, is_asking, is_green_shell,
+  is_purple_shell, is_red_shell, mouse, open_page, open_shore, pixel_color, pixel_of, report_on,
+  run, second_finger, shows_boulder, shows_near, sign_places, steps_shown,
+}
 
 with test_tabs
-
-pub data Color { r: Int, g: Int, b: Int }
-
-// The window is small and the frames are few, since a test's GPU is slow. None is drawn yet.
-pub fn open_page(width: Int = 896, height: Int = 560, is_touch: Bool = false) -> BrowserTab {
-  tab = open_blank_tab()
-  tab.add_gpu()
-  if is_touch { tab.add_touch_screen() }
-  tab.resize(width, height)
-  tab.set_gpu_drawing(false)
-  tab.visit("/")
-  tab.set_frame_rate(10)
-  wait(200ms)
-  tab
-}
-
-// The page at 8 am, which is 11 seconds into the first tide. It doesn't wait at later high waters.
-fn open_shore(width: Int = 896, height: Int = 560) -> BrowserTab {
-  tab = open_page(width, height)
-  tab.click("Keep going")
-  tab.click("Let the tide go")
-  hurry(tab, 11200ms)
-  tab.set_gpu_drawing(false)
-  tab
-}
-
-// Lets time pass, and draws only the last frames.
-pub fn run(tab: BrowserTab, time: Duration) {
-  tab.set_gpu_drawing(false)
-  wait(time)
-  tab.set_gpu_drawing(true)
-  wait(200ms)
-}
-
-// The same in a quarter of the frames.
-fn hurry(tab: BrowserTab, time: Duration) {
-  tab.set_gpu_drawing(false)
-  tab.click("Hurry")
-  wait(time / 4)
-  tab.click("Hurry")
-  run(tab, 0s)
-}
-
-pub fn pixel_of(x: F32, y: F32, width: F64 = 896.0) -> (F64, F64) {
-  place = framing.to_window(framing.camera(1.6, 0), vec2(x, y))
-  (F64(place.x) * width, F64(place.y) * width / 1.6)
-}
-
-fn pixel_color(tab: BrowserTab, across: F64, down: F64) -> Color {
-  found = tab.color_at(css("canvas"), across, down)
-  Color { r: found.r, g: found.g, b: found.b }
-}
-
-// The color at a place in the world.
-pub fn color(tab: BrowserTab, x: F32, y: F32, width: F64 = 896.0) -> Color {
-  (across, down) = pixel_of(x, y, width: width)
-  pixel_color(tab, across, down)
-}
-
-fn Color.brightness(self) -> Int { (@r + @g + @b) / 3 }
-
-fn is_red_shell(found: Color) -> Bool { found.r > 170 and found.g < 110 and found.b < 80 }
-fn is_green_shell(found: Color) -> Bool { found.g > found.r > found.b + 40 }
-fn is_purple_shell(found: Color) -> Bool { found.b > found.r > found.g + 40 }
-
-// How many pixels from the left the middle of each sign is.
-fn sign_places(tab: BrowserTab) -> List<F64> {
-  tab.bounding_boxes(css(".signs li")).map(box => box.x + box.width / 2.0)
-}
-
-// Crabs fidget, and stand in front of things, so this looks a couple of cells around a place.
-fn shows_near(tab: BrowserTab, x: F32, y: F32, is_wanted: fn(Color) -> Bool) -> Bool {
-  offsets: List<F32> = [0, 1, -1, 2, -2]
-  offsets.any(across => offsets.any(up => is_wanted(color(tab, x + across, y + up))))
-}
 
 test "a browser with no GPU is told so" {
   tab = open_tab("/")
@@ -146,12 +75,12 @@ test "the middle pool's thin refuge shows through its crabs, and the shallow poo
   for time in [28400ms, 9200ms] {
     hurry(tab, time)
     for (x, y) in [(49.5, 15.95), (50.5, 15.41), (51.5, 15.58), (52.5, 15.84)] {
-      expect is_turquoise(color(tab, F32(x), F32(y), width: 1280.0))
+      expect is_turquoise(color(tab, F32(x), F32(y)))
     }
 
     for x in 81..95 {
       for quarter in 92..100 {
-        expect not is_turquoise(color(tab, F32(x) + 0.5, F32(quarter) / 4, width: 1280.0))
+        expect not is_turquoise(color(tab, F32(x) + 0.5, F32(quarter) / 4))
       }
     }
   }
@@ -178,7 +107,7 @@ test "at night, the deep pool's crabs show through its underline" {
   points = shared_points(sample.after_steps(4800 + steps_shown(tab)))
   expect points.size >= 10
   for point in points[..10] + points[points.size - 10..] {
-    expect not is_turquoise(color(tab, point.x, point.y, width: 1280.0))
+    expect not is_turquoise(color(tab, point.x, point.y))
   }
 }
 
@@ -261,30 +190,20 @@ test "weed and crabs are drawn where they are, and again after the GPU is lost" 
   expect shows_near(tab, 35, 12, is_red_shell)
 
   tab.lose_gpu(missing_for: 1s)
-  wait(2300ms)
+  run(tab, 2100ms)
   expect color(tab, 3.5, 4).g > color(tab, 3.5, 4).b + 20
-}
-
-fn point_at(tab: BrowserTab, x: F32, y: F32) {
-  (across, down) = pixel_of(x, y)
-  tab.point_at(css("canvas"), across, down)
-}
-
-fn hold(tab: BrowserTab, x: F32, y: F32) {
-  point_at(tab, x, y)
-  tab.pointer_down()
-  run(tab, 1s)
-  tab.pointer_up()
 }
 
 test "the chisel lets water into the rock, and mortar fills it in again" {
   set_time_limit(40m)
   tab = open_shore()
   expect color(tab, 43, 14).r > color(tab, 43, 14).b
-  hold(tab, 43, 12)
+  mouse.press(tab, :shore(43, 12), time: 1200ms)
+  run(tab, 0s)
   expect color(tab, 43, 14).b > color(tab, 43, 14).r + 30
   tab.click("Fill")
-  hold(tab, 43, 12)
+  mouse.press(tab, :shore(43, 12), time: 1200ms)
+  run(tab, 0s)
   expect color(tab, 43, 14).r > color(tab, 43, 14).b
 }
 
@@ -293,57 +212,33 @@ test "a boulder follows the hand, and a crab comes out of the bucket" {
   tab = open_shore()
   tab.click("Pause")
   tab.press("3")
-  point_at(tab, 73, 25)
-  tab.pointer_down()
-  point_at(tab, 45, 30)
+  mouse.down(tab, :shore(73, 25))
+  mouse.move_to(tab, :shore(45, 30))
   run(tab, 1s)
-  tab.pointer_up()
+  mouse.up(tab)
   expect (color(tab, 45, 29.5).b - color(tab, 45, 29.5).r).abs() < 30
 
   tab.click("Crabs")
-  tab.set_gpu_drawing(false)
-  for x in [10, 20, 30] {
-    point_at(tab, F32(x), 29)
-    tab.pointer_down()
-    tab.pointer_up()
-  }
+  for x in [10, 20, 30] { mouse.press(tab, :shore(F32(x), 29)) }
 
   run(tab, 0s)
-  expect tab.texts(css(".count")) == ["9"]
+  expect in_bucket(tab) == ["9"]
   expect shows_near(tab, 10, 30, is_green_shell)
   expect shows_near(tab, 20, 30, is_purple_shell)
   expect shows_near(tab, 30, 30, is_red_shell)
   tab.click("Start over")
   tab.click("Get a new shore")
-  expect tab.texts(css(".count")) == ["12"]
-}
-
-fn finger_down(tab: BrowserTab, finger: Int, x: F32, y: F32) {
-  (across, down) = pixel_of(x, y)
-  tab.finger_down(css("canvas"), across, down, finger: finger)
-}
-
-fn finger_move(tab: BrowserTab, finger: Int, x: F32, y: F32) {
-  (across, down) = pixel_of(x, y)
-  tab.finger_move(css("canvas"), across, down, finger: finger)
-}
-
-// Whether a boulder hangs here, in front of the blue sea.
-fn shows_boulder(tab: BrowserTab, x: F32, y: F32) -> Bool {
-  found = color(tab, x, y - 0.5)
-  (found.b - found.r).abs() < 30
+  expect in_bucket(tab) == ["12"]
 }
 
 test "a second finger's tap doesn't take a boulder out of the first one's hold" {
   set_time_limit(40m)
   tab = open_shore()
-  tab.set_gpu_drawing(false)
   tab.click("Pause")
   tab.click("Rocks")
-  finger_down(tab, 1, 73, 25)
-  finger_down(tab, 2, 10, 30)
-  tab.finger_up(finger: 2)
-  finger_move(tab, 1, 45, 30)
+  finger.down(tab, :shore(73, 25))
+  second_finger.press(tab, :shore(10, 30))
+  finger.move_to(tab, :shore(45, 30))
   run(tab, 1s)
   expect shows_boulder(tab, 45, 30)
 }
@@ -362,13 +257,13 @@ test "in whatever order two fingers act, each carries its own boulder" {
   var from = [vec2(73, 25), vec2(38, 20)]
   for round, order in turn_orders {
     to = if round % 2 == 0 { [vec2(45, 30), vec2(10, 30)] } else { [vec2(60, 30), vec2(25, 30)] }
-    tab.set_gpu_drawing(false)
     for turn, digit in order.bytes {
       side = if digit == '1' { 0 } else { 1 }
+      pointer = [finger, second_finger][side]
       match order.bytes[..turn].count(earlier => earlier == digit) {
-        0 => finger_down(tab, side + 1, from[side].x, from[side].y)
-        1 => finger_move(tab, side + 1, to[side].x, to[side].y)
-        else => tab.finger_up(finger: side + 1)
+        0 => pointer.down(tab, :shore(from[side].x, from[side].y))
+        1 => pointer.move_to(tab, :shore(to[side].x, to[side].y))
+        else => pointer.up(tab)
       }
 
       wait(300ms)
@@ -383,28 +278,24 @@ test "in whatever order two fingers act, each carries its own boulder" {
 test "Start over asks first, and a no keeps what was made" {
   set_time_limit(40m)
   tab = open_shore()
-  tab.set_gpu_drawing(false)
   tab.click("Crabs")
-  point_at(tab, 10, 40)
-  tab.pointer_down()
-  tab.pointer_up()
+  mouse.press(tab, :shore(10, 40))
   tab.click("Start over")
-  expect tab.texts(css(".count")) == ["11"]
+  expect in_bucket(tab) == ["11"]
   tab.click("Keep this one")
-  expect tab.texts(css(".count")) == ["11"]
+  expect in_bucket(tab) == ["11"]
   tab.click("Start over")
   tab.click("Get a new shore")
-  expect tab.texts(css(".count")) == ["12"]
+  expect in_bucket(tab) == ["12"]
 }
 
 test "a finger that lifts while the question is open doesn't go on chipping the new shore" {
   set_time_limit(40m)
   tab = open_shore()
-  tab.set_gpu_drawing(false)
-  finger_down(tab, 1, 43, 12)
+  finger.down(tab, :shore(43, 12))
   tab.press_in("Start over", "enter")
   wait(200ms)
-  tab.finger_up()
+  finger.up(tab)
   tab.click("Get a new shore")
   run(tab, 1s)
   expect color(tab, 43, 14).r > color(tab, 43, 14).b
@@ -413,10 +304,9 @@ test "a finger that lifts while the question is open doesn't go on chipping the 
 test "the probe reads water and not rock, and a crab's card gives its limits" {
   set_time_limit(40m)
   tab = open_shore()
-  tab.set_gpu_drawing(false)
-  point_at(tab, 15, 18)
+  mouse.move_to(tab, :shore(15, 18))
   expect tab.texts(css(".probe")) == ["14°C · 35‰ salt · 100% oxygen"]
-  point_at(tab, 70, 15)
+  mouse.move_to(tab, :shore(70, 15))
   expect tab.count(css(".probe")) == 0
   tab.hover("Red crab")
   wait(300ms)
@@ -425,7 +315,6 @@ test "the probe reads water and not rock, and a crab's card gives its limits" {
 
 // The keys' hand starts in the middle of the window, at about (56, 29), and moves a cell at a time.
 fn steer(tab: BrowserTab, across: Int, up: Int) {
-  tab.set_gpu_drawing(false)
   for _ in 0..across.abs() {
     tab.press(if across < 0 { "left" } else { "right" })
   }
@@ -442,8 +331,8 @@ test "the arrow keys point at water, and stop at the window's edge" {
   steer(tab, -41, -11)
   expect tab.texts(css(".probe")) == ["14°C · 35‰ salt · 100% oxygen"]
   mark = tab.bounding_box(css(".cursor"))
-  expect (mark.x + mark.width / 2.0 - pixel_of(15, 18).0).abs() < 4.0
-  expect (mark.y + mark.height / 2.0 - pixel_of(15, 18).1).abs() < 4.0
+  expect (mark.x + mark.width / 2.0 - pixel_of(tab, 15, 18).0).abs() < 4.0
+  expect (mark.y + mark.height / 2.0 - pixel_of(tab, 15, 18).1).abs() < 4.0
 
   steer(tab, -20, 0)
   steer(tab, 44, 0)
@@ -501,7 +390,7 @@ test "every tool can be used with the keyboard alone" {
         tab.key_down("space")
         tab.key_repeat("space")
         tab.key_up("space")
-        expect tab.texts(css(".count")) == ["11"]
+        expect in_bucket(tab) == ["11"]
       }
     }
   }
@@ -511,7 +400,6 @@ test "a crab's second waits while the page is paused, and scooping it up spares 
   set_time_limit(40m)
   tab = open_shore()
   run(tab, 8600ms)
-  tab.set_gpu_drawing(false)
   tab.click("Pause")
   wait(3s)
   expect tab.texts(css(".score")) == ["Can every crab keep its pool?"]
@@ -521,12 +409,10 @@ test "a crab's second waits while the page is paused, and scooping it up spares 
     else panic("two should be leaving")
   middle = paused.heap.pose_of(red).middle()
   tab.click("Crabs")
-  point_at(tab, middle.x, middle.y)
-  tab.pointer_down()
-  tab.pointer_up()
+  mouse.press(tab, :shore(middle.x, middle.y))
   tab.click("Pause")
   wait(1s)
-  expect tab.texts(css(".count")) == ["13"] and tab.texts(css(".score")) == ["1 crab driven out"]
+  expect in_bucket(tab) == ["13"] and tab.texts(css(".score")) == ["1 crab driven out"]
 }
 
 test "a shower grays the sky, streaks the air and floats on the shallow pool" {
@@ -558,21 +444,20 @@ test "a narrow window has a slider, which moves the picture, the signs and the t
   tab.type("Look along the shore", "0")
   run(tab, 0s)
   sea = pixel_color(tab, 100.0, 380.0)
-  tab.point_at(css("canvas"), 100.0, 380.0)
+  mouse.move_to(tab, :picture(100.0, 380.0))
   expect sea.b > sea.r + 60 and tab.count(css(".probe")) == 1
   expect sign_places(tab).all(place => place > 390.0)
 
   tab.type("Look along the shore", "100")
   run(tab, 0s)
   rock = pixel_color(tab, 100.0, 380.0)
-  tab.point_at(css("canvas"), 100.0, 380.0)
+  mouse.move_to(tab, :picture(100.0, 380.0))
   expect rock.r > rock.b + 30 and tab.count(css(".probe")) == 0
   expect sign_places(tab).all(place => 200.0 < place < 220.0)
+  expect (pixel_of(tab, 72.2, 17).0 - 100.0).abs() < 1.0
 
   tab.click("Crabs")
-  tab.point_at(css("canvas"), 100.0, 240.0)
-  tab.pointer_down()
-  tab.pointer_up()
+  mouse.press(tab, :picture(100.0, 240.0))
   run(tab, 0s)
   expect [-4.0, 0.0, 4.0].any(across => is_green_shell(pixel_color(tab, 100.0 + across, 234.0)))
 
@@ -585,7 +470,6 @@ test "a narrow window has a slider, which moves the picture, the signs and the t
 fn open_at_low_tide() -> BrowserTab {
   tab = open_shore()
   hurry(tab, 14s)
-  tab.set_gpu_drawing(false)
   tab.click("Pause")
   tab
 }
@@ -646,14 +530,9 @@ fn check_signs(tab: BrowserTab, width: Int, height: Int) -> Int {
 test "when the deep pool is walled in two, all four signs can be read" {
   set_time_limit(40m)
   tab = open_shore()
-  tab.set_gpu_drawing(false)
   tab.click("Fill")
-  point_at(tab, 31.5, 12)
-  tab.pointer_down()
-  wait(2s)
-  tab.pointer_up()
+  mouse.press(tab, :shore(31.5, 12), time: 2s)
   hurry(tab, 26400ms)
-  tab.set_gpu_drawing(false)
   tab.click("Pause")
   for (width, height) in [(1280, 800), (896, 560)] {
     expect check_signs(tab, width, height) == 4
@@ -665,11 +544,8 @@ test "when the deep pool is walled in two, all four signs can be read" {
       expect from < stem.x * 112.0 / F64(width) < to and sign.x < stem.x < sign.x + sign.width
       is_under = stem.y < sign.y
       gap = if is_under { sign.y - stem.y - stem.height } else { stem.y - sign.y - sign.height }
-      tab.point_at(
-        css("canvas"),
-        stem.x + 1.0,
-        if is_under { stem.y - 3.0 } else { stem.y + stem.height + 3.0 },
-      )
+      past_end = if is_under { stem.y - 3.0 } else { stem.y + stem.height + 3.0 }
+      mouse.move_to(tab, :picture(stem.x + 1.0, past_end))
       expect gap.abs() <= 1.0 and tab.count(css(".probe")) == 1
     }
   }
@@ -678,33 +554,22 @@ test "when the deep pool is walled in two, all four signs can be read" {
 test "in any window, and however many pools there are, no sign is covered or cut off" {
   set_time_limit(40m)
   tab = open_shore()
-  tab.set_gpu_drawing(false)
   tab.click("Pause")
   for (tool, x, y) in [
     ("Fill", 31.5, 12), ("Fill", 53.5, 18), ("Fill", 88.5, 24), ("Chip", 67.5, 20),
     ("Chip", 75.5, 14), ("Chip", 17.5, 11),
   ] {
     tab.click(tool)
-    point_at(tab, F32(x), F32(y))
-    tab.pointer_down()
-    wait(if x > 80.0 { 300ms } else { 1200ms })
-    tab.pointer_up()
+    mouse.press(tab, :shore(F32(x), F32(y)), time: if x > 80.0 { 300ms } else { 1200ms })
   }
 
   tab.click("Pause")
   hurry(tab, 28s)
-  tab.set_gpu_drawing(false)
   tab.click("Pause")
   expect check_signs(tab, 1366, 800) == 7
   for width in [300, 360, 640, 641, 896, 1366] {
     for height in [360, 481, 560, 800] { expect check_signs(tab, width, height) >= 1 }
   }
-}
-
-// How many steps the page's world has taken, since high water, by the dot on the tide's curve.
-fn steps_shown(tab: BrowserTab) -> Int {
-  across = tab.attribute(css(".heading circle"), "cx")?.to_float() else panic("the dot has a place")
-  (across * 24.0).round().to_int_clamped()
 }
 
 test "in no frame does a sign say that a crab can stay where it can't" {
@@ -714,7 +579,6 @@ test "in no frame does a sign say that a crab can stay where it can't" {
   // At one of these, the changes might all fall just as the signs are renewed.
   run(tab, each(0s, 100ms))
   hurry(tab, 6s)
-  tab.set_gpu_drawing(false)
   tab.click("Hurry")
   var seen = World(), lines = Set<Text>()
   for _ in 0..40 {
@@ -764,25 +628,6 @@ test "the sea goes on moving in the picture while the world waits" {
 
 // ## The report
 
-// Hurries on to the next wait.
-pub fn finish_tide(tab: BrowserTab) {
-  tab.set_gpu_drawing(false)
-  tab.click("Hurry")
-  wait(20500ms)
-  tab.click("Hurry")
-}
-
-pub fn report_on(tab: BrowserTab) -> List<Text> {
-  tab.texts(css(".report summary, .report li, .tries"))
-}
-
-pub const first_report: List<Text> = [
-  "3 crabs driven out",
-  "A · 9 am · 2 red crabs · too hot",
-  "A · 10 am · 1 green crab · too hot",
-  "Tries: 3",
-]
-
 test "the first tide's report and pin show in the wait after it, and fit any window" {
   set_time_limit(40m)
   tab = open_page(1280, 800)
@@ -794,13 +639,13 @@ test "the first tide's report and pin show in the wait after it, and fit any win
   expect report_on(tab) == first_report and tab.texts(css(".pin")) == ["A"]
 
   pin = tab.bounding_box(css(".pin"))
-  (across, down) = pixel_of(87.5, 23.3, width: 1280.0)
+  (across, down) = pixel_of(tab, 87.5, 23.3)
   expect (pin.x + 1.0 - across).abs() < 2.0 and (pin.y + pin.height - down).abs() < 4.0
 
   // However long the report is, it has to end above the highest rock.
   card = tab.bounding_box(css(".report"))
   desk = tab.bounding_box(css(".desk"))
-  expect card.y + card.height <= desk.y + desk.height < pixel_of(0, 35, width: 1280.0).1
+  expect card.y + card.height <= desk.y + desk.height < pixel_of(tab, 0, 35).1
   expect tab.bounding_boxes(css(".heading, .tray, .pin b")).all(part => not part.overlaps(card))
 
   for is_folded in [false, true] {
@@ -850,15 +695,11 @@ test "a child moves a boulder and tries the tide again, until Start over clears 
   tab.click("Let the tide go")
   finish_tide(tab)
   tab.click("Try that tide again")
-  expect tab.count(css("dialog")) == 0 and tab.texts(css(".tide")) == ["6 am · High tide"]
+  expect not is_asking(tab) and tab.texts(css(".tide")) == ["6 am · High tide"]
   expect report_on(tab) == first_report and tab.texts(css(".pin")) == ["A"]
 
   tab.click("Rocks")
-  point_at(tab, 73, 25)
-  tab.pointer_down()
-  point_at(tab, 88, 30)
-  wait(1s)
-  tab.pointer_up()
+  mouse.drag(tab, :shore(73, 25), :shore(88, 30))
   wait(1s)
   tab.click("Let the tide go")
 
@@ -881,20 +722,18 @@ test "after the bucket is used, trying again asks first, and time stands still u
   tab = open_page()
   tab.click("Let the tide go")
   tab.click("Crabs")
-  point_at(tab, 10, 40)
-  tab.pointer_down()
-  tab.pointer_up()
+  mouse.press(tab, :shore(10, 40))
   wait(1s)
   tab.click("Try that tide again")
   wait(2s)
   tab.click("Keep my changes")
-  expect steps_shown(tab) == 60 and tab.texts(css(".count")) == ["11"]
+  expect steps_shown(tab) == 60 and in_bucket(tab) == ["11"]
   wait(1s)
   expect steps_shown(tab) == 120
   tab.click("Try that tide again")
   tab.click("Go back to high water")
   wait(1s)
-  expect steps_shown(tab) == 0 and tab.texts(css(".count")) == ["12"]
+  expect steps_shown(tab) == 0 and in_bucket(tab) == ["12"]
 }
 
 test "Keep going skips a wait, but not the one after trying again" {
@@ -926,15 +765,13 @@ test "after going back, the button undoes a tool's work, once there's some and t
   expect tab.is_disabled("Undo my changes") and not tab.is_visible("Try that tide again")
 
   tab.click("Crabs")
-  point_at(tab, 10, 40)
-  tab.pointer_down()
-  tab.pointer_up()
+  mouse.press(tab, :shore(10, 40))
   tab.click("Undo my changes")
   tab.click("Keep my changes")
-  expect tab.texts(css(".count")) == ["11"]
+  expect in_bucket(tab) == ["11"]
   tab.click("Undo my changes")
   tab.click("Undo them")
-  expect tab.texts(css(".count")) == ["12"] and tab.is_disabled("Undo my changes")
+  expect in_bucket(tab) == ["12"] and tab.is_disabled("Undo my changes")
 
   tab.click("Let the tide go")
   expect not tab.is_disabled("Try that tide again") and not tab.is_visible("Undo my changes")
@@ -944,7 +781,6 @@ test "after going back, the button undoes a tool's work, once there's some and t
 fn shows_hollow(tab: BrowserTab) -> Bool {
   run(tab, 0s)
   found = color(tab, 88.5, 20)
-  tab.set_gpu_drawing(false)
   found.b > found.r
 }
 
@@ -953,12 +789,9 @@ test "a hollow that's chipped under the pin is tried without a question, unless 
   tab = open_page()
   tab.click("Let the tide go")
   finish_tide(tab)
-  point_at(tab, 88.5, 17.3)
-  tab.pointer_down()
-  wait(2s)
-  tab.pointer_up()
+  mouse.press(tab, :shore(88.5, 17.3), time: 2s)
   tab.click("Try that tide again")
-  expect tab.count(css("dialog")) == 0 and tab.texts(css(".tide")) == ["6 am · High tide"]
+  expect not is_asking(tab) and tab.texts(css(".tide")) == ["6 am · High tide"]
   expect report_on(tab) == first_report and tab.texts(css(".pin")) == ["A"]
   wait(3s)
   tab.click("Undo my changes")
@@ -994,14 +827,10 @@ test "a boulder that's dragged in the second tide is kept, until Start over puts
   wait(25s)
   tab.click("Hurry")
   tab.click("Rocks")
-  point_at(tab, 73, 25)
-  tab.pointer_down()
-  point_at(tab, 88, 30)
-  wait(1s)
-  tab.pointer_up()
+  mouse.drag(tab, :shore(73, 25), :shore(88, 30))
   wait(1s)
   tab.click("Try that tide again")
-  expect tab.count(css("dialog")) == 0 and tab.texts(css(".tide")) == ["7 pm · High tide"]
+  expect not is_asking(tab) and tab.texts(css(".tide")) == ["7 pm · High tide"]
   run(tab, 1s)
   expect steps_shown(tab) == 0 and report_on(tab) == []
   expect shows_sunken_boulder(tab, 88, 28) and not shows_sunken_boulder(tab, 73, 26)
