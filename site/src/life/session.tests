@@ -1,6 +1,7 @@
 import shading { vec2 }
 import ./sample
 import ./slab
+import ./survey
 import ./weather
 
 fn pass(edit visit: Session, seconds: Int, keeps_going: Bool = false) {
@@ -186,6 +187,59 @@ test "the last five finished tries are listed, each helped or not by itself, unt
   expect visit.is_touched()
   _ = run_tide(edit visit)
   expect visit.list_of_tries() == "Tries: 0"
+}
+
+test "left alone, the fifth tide drives crabs out of two pools" {
+  set_time_limit(5m)
+  var visit = Session()
+  for _ in 0..4 { _ = run_tide(edit visit) }
+  expect visit.seashore.sky.forecast() == "Low tide at 3 pm"
+  _ = run_tide(edit visit)
+  expect lines_of(visit)
+    == ["A · 1 pm · 2 purple crabs · too hot", "B · 6 pm · 3 red crabs · too briny"]
+  expect visit.report?.crab_count == 5 and visit.list_of_tries() == "Tries: 5"
+  expect visit.report?.pins == some([8_750_000, 5_300_000])
+}
+
+// ## Limits
+
+test "a shore with no pools has no signs, and counts no crab" {
+  set_time_limit(5m)
+  var visit = Session()
+  for x in 20..=100 by 2 {
+    hold(edit visit, :mortar, vec2(F32(x), 10), vec2(F32(x), 10), 120)
+  }
+
+  pass(edit visit, 10)
+  visit.let_tide_go()
+  pass(edit visit, 40)
+  expect survey.reports(visit.seashore).is_empty()
+  _ = run_tide(edit visit)
+  expect visit.report?.crab_count == 0 and visit.list_of_tries() == "Tries: 0"
+}
+
+test "settling ends after ten seconds, and a hollow that's unfilled by then waits for the tide" {
+  set_time_limit(5m)
+  var visit = after_first_tide()
+  hold(edit visit, :chisel, vec2(111, 17), vec2(111, 17), 240)
+  pass(edit visit, 10)
+  level = slab.to_cells(visit.seashore.coast.columns[111].level())
+  expect (level - 22).abs() < 0.5
+  pass(edit visit, 60)
+  expect slab.to_cells(visit.seashore.coast.columns[111].level()) == level
+  visit.let_tide_go()
+  pass(edit visit, 2)
+  expect slab.to_cells(visit.seashore.coast.columns[111].level()) > level + 1
+}
+
+test "Chip stops five cells up, and leaves the rock where the sea comes in" {
+  var dug = Session(), spared = Session()
+  hold(edit dug, :chisel, vec2(31.5, 4), vec2(31.5, 4), 300)
+  expect (slab.to_cells(dug.seashore.coast.columns[31].floor) - 5).abs() < 0.02
+
+  spared.let_tide_go()
+  hold(edit spared, :chisel, vec2(2, 2.5), vec2(2, 2.5), 120)
+  expect sample.floors(spared.seashore) == sample.floors(World()) and not spared.is_touched()
 }
 
 // ## Keeping what was built

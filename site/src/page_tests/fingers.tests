@@ -95,6 +95,21 @@ test "a finger that lifts while the question is open doesn't go on chipping the 
   expect color(tab, 43, 14).r > color(tab, 43, 14).b
 }
 
+test "a finger that's still down goes on chipping after Undo them" {
+  set_time_limit(40m)
+  tab = open_page(1280, 800, is_touch: true)
+  tab.tap("Let the tide go")
+  wait(1s)
+  tab.tap("Try that tide again")
+  finger.down(tab, :shore(88, 17))
+  second_finger.press(tab, :on("Undo my changes"))
+  second_finger.press(tab, :on("Undo them"))
+  expect tab.is_disabled("Undo my changes")
+  wait(1s)
+  finger.up(tab)
+  expect not tab.is_disabled("Undo my changes")
+}
+
 test "a finger's reading comes back when another finger leaves the shore" {
   set_time_limit(40m)
   tab = open_page(is_touch: true)

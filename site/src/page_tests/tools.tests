@@ -110,3 +110,24 @@ test "Chip that's pressed in the sea starts once it has been on the rock, howeve
   finish_tide(tab)
   expect report_on(tab) == ["No crab was driven out", "Tries: 0"]
 }
+
+test "Chip is no help in the rock where the sea comes in" {
+  set_time_limit(40m)
+  tab = open_page(1280, 800)
+  tab.click("Let the tide go")
+  mouse.press(tab, :shore(2, 2.5), time: 2s)
+  finish_tide(tab)
+  expect report_on(tab) == first_report
+}
+
+test "only the left button uses a tool" {
+  set_time_limit(40m)
+  tab = open_page(1280, 800)
+  tab.click("Crabs")
+  wait(1s)
+  mouse.move_to(tab, :picture(640.0, 400.0))
+  tab.right_click(css("canvas"))
+  expect in_bucket(tab) == ["12"]
+  mouse.press(tab, :picture(640.0, 400.0))
+  expect in_bucket(tab) == ["11"]
+}

@@ -1,8 +1,8 @@
 // Trying a tide again, undoing changes and starting over, with the questions that they ask.
 import test_tabs { BrowserTab, css, wait }
 import ./helpers {
-  color, finish_tide, first_report, in_bucket, is_asking, mouse, open_page, open_shore, report_on,
-  run, steps_shown,
+  color, finish_tide, first_report, in_bucket, is_asking, is_on, mouse, open_page, open_shore,
+  report_on, run, steps_shown,
 }
 
 with test_tabs
@@ -153,4 +153,21 @@ test "Start over asks first, and a no keeps what was made" {
   tab.click("Start over")
   tab.click("Get a new shore")
   expect in_bucket(tab) == ["12"]
+}
+
+test "time runs while Start over asks, and a yes leaves the tool, the tint and the pace as set" {
+  set_time_limit(40m)
+  tab = open_page(1280, 800)
+  for label in ["Weed", "Heat", "Hurry", "Keep going", "Let the tide go"] { tab.click(label) }
+  tab.click("Start over")
+  wait(5s)
+  tab.click("Keep this one")
+  expect tab.texts(css(".tide")) == ["9 am · The tide is going out"]
+
+  tab.click("Start over")
+  tab.click("Get a new shore")
+  wait(1s)
+  expect tab.texts(css(".tide")) == ["6 am · High tide"] and steps_shown(tab) == 0
+  expect tab.is_visible("Let the tide go") and tab.is_checked("Keep going")
+  expect is_on(tab, "Weed") and is_on(tab, "Heat") and is_on(tab, "Hurry")
 }

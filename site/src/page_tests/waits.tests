@@ -1,6 +1,6 @@
 // The waits at high water.
-import test_tabs { css, wait }
-import ./helpers { finish_tide, open_page, report_on, steps_shown }
+import test_tabs { BrowserTab, css, wait }
+import ./helpers { finish_tide, hurry, open_page, report_on, steps_shown }
 
 with test_tabs
 
@@ -38,4 +38,18 @@ test "Keep going skips a wait, but not the one after trying again" {
   tab.click("Let the tide go")
   finish_tide(tab)
   expect report_on(tab) == ["No crab was driven out", "Tries: 0"] and tab.count(css(".pin")) == 0
+}
+
+fn heading_on(tab: BrowserTab) -> List<Text> { tab.texts(css(".tide, .score")) }
+
+test "the heading follows an untouched tide out, in again, and into the next wait" {
+  set_time_limit(40m)
+  tab = open_page(1280, 800)
+  tab.click("Let the tide go")
+  hurry(tab, 14800ms)
+  expect heading_on(tab) == ["8 am · The tide is going out", "Can every crab keep its pool?"]
+  hurry(tab, 44800ms)
+  expect heading_on(tab) == ["3 pm · The tide is coming in", "3 crabs driven out"]
+  hurry(tab, 22s)
+  expect heading_on(tab) == ["7 pm · High tide", "0 crabs driven out · 3 last tide"]
 }
