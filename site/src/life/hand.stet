@@ -17,6 +17,9 @@ const first_workable_column = 8
 // How far above the uncut rock Fill can start.
 const mortar_reach: F32 = 3
 
+// A press does this many steps' work at once, so that a quick tap does as much as a short hold.
+const strokes_a_tap = 6
+
 pub type Tool = chisel | mortar | boulders | weed | bucket
 
 // What a press goes on doing until it's let go. One that's poised does nothing yet.
@@ -114,8 +117,7 @@ pub fn press(edit seashore: World, tool: Tool, at: Vec2) -> Grip {
 
   if tool == :bucket { use_bucket(edit seashore, at) }
 
-  // A quick tap does as much as a short hold.
-  for _ in 0..6 { grip.work(edit seashore, at) }
+  for _ in 0..strokes_a_tap { grip.work(edit seashore, at) }
   grip
 }
 

@@ -1,18 +1,11 @@
 import shading { vec2 }
 import ./sample
 import ./survey
-
-fn hold(edit seashore: World, tool: Tool, from: Vec2, to: Vec2, steps: Int = 60) {
-  var grip = press(edit seashore, tool, from)
-  for _ in 0..steps {
-    seashore.step()
-    grip.work(edit seashore, to)
-  }
-}
+import ./weather
 
 test "a hollow that's chipped before the tide goes out becomes a refuge" {
   var seashore = World()
-  hold(edit seashore, :chisel, vec2(70, 19), vec2(70, 19))
+  sample.hold(edit seashore, World.step, :chisel, vec2(70, 19), 1s)
   sample.run(edit seashore, 46)
   [_, _, made, _] = survey.reports(seashore) else panic("there should be four pools")
   expect made.pool.has(70) and made.verdict == :livable and made.crab_count >= 5
@@ -29,14 +22,14 @@ test "Chip waits in the sea until it's dragged down to the rock" {
 test "Fill raises a floor by two cells in a fifth of a second from its pool, but not from the sky" {
   (height, rise) = each((F32(20), F32(2.1)), (F32(45), F32(0)))
   var seashore = World()
-  hold(edit seashore, :mortar, vec2(53, height), vec2(53, height), steps: 12)
+  sample.hold(edit seashore, World.step, :mortar, vec2(53, height), 200ms)
   raised = seashore.coast.columns[53].floor - World().coast.columns[53].floor
   expect (slab.to_cells(raised) - rise).abs() < 0.1
 }
 
 test "mortar divides a pool in two" {
   var seashore = World()
-  hold(edit seashore, :mortar, vec2(31, 12), vec2(31, 12), steps: 90)
+  sample.hold(edit seashore, World.step, :mortar, vec2(31, 12), 1500ms)
   sample.run(edit seashore, 36)
   expect survey.reports(seashore).count(report => report.pool.to < 42) == 2
 }
@@ -55,7 +48,7 @@ test "filling in the shallow pool at the second low tide counts its three crabs"
   residents = crabs_between(seashore, 80, 96)
   expect residents.size == 3 and counted(seashore) == []
   for x in [83, 86, 89, 92, 95, 81] {
-    hold(edit seashore, :mortar, vec2(F32(x), 24), vec2(F32(x), 24))
+    sample.hold(edit seashore, World.step, :mortar, vec2(F32(x), 24), 1s)
   }
 
   sample.run(edit seashore, 12)
@@ -64,13 +57,16 @@ test "filling in the shallow pool at the second low tide counts its three crabs"
 }
 
 // Drags a chisel that has already been on the rock from one place to another, and waits for the
-// water and the crabs to follow.
+// water and the crabs to follow. It stops in eleven places, and at each it cuts as much as a press
+// that's held for a third of a second.
 fn after_channel(start: World, from: Vec2, to: Vec2) -> World {
   var seashore = start, chisel = Grip.chipping
   for tenths in 0..=10 {
-    for stroke in 0..26 {
-      if stroke >= 6 { seashore.step() }
-      chisel.work(edit seashore, from.mix(to, F32(tenths) / 10))
+    at = from.mix(to, F32(tenths) / 10)
+    for _ in 0..strokes_a_tap { chisel.work(edit seashore, at) }
+    for _ in 0..weather.steps_a_second / 3 {
+      seashore.step()
+      chisel.work(edit seashore, at)
     }
   }
 
@@ -85,7 +81,7 @@ test "draining a pool counts its crabs, unless it's joined to another that they 
   joined = after_channel(night, vec2(60, 22.6), vec2(90, 24.7))
   expect crabs_between(joined, 80, 96) == [] and counted(joined) == []
 
-  hold(edit night, :chisel, vec2(75, 12), vec2(75, 12), steps: 90)
+  sample.hold(edit night, World.step, :chisel, vec2(75, 12), 1500ms)
   drained = after_channel(night, vec2(78, 22.6), vec2(92, 24.7))
   expect crabs_between(drained, 83, 96) == [] and counted(drained) == residents
 }
@@ -94,8 +90,8 @@ test "deepening a pool or walling it in two drives nobody out" {
   set_time_limit(120s)
   var seashore = sample.after(111)
   expect not crabs_between(seashore, 28, 35).is_empty()
-  hold(edit seashore, :chisel, vec2(88, 18), vec2(88, 18))
-  hold(edit seashore, :mortar, vec2(31, 12), vec2(31, 12), steps: 90)
+  sample.hold(edit seashore, World.step, :chisel, vec2(88, 18), 1s)
+  sample.hold(edit seashore, World.step, :mortar, vec2(31, 12), 1500ms)
   sample.run(edit seashore, 10)
   expect survey.reports(seashore).size == 4 and counted(seashore) == []
 }
@@ -117,7 +113,7 @@ test "a crab that only walks through the briny pool isn't counted" {
 test "a boulder is moved only by a press that lands on it" {
   var seashore = World()
   expect press(edit seashore, :boulders, vec2(55, 40)) == :idle
-  hold(edit seashore, :boulders, vec2(73, 25), vec2(88, 35))
+  sample.drag_boulder(edit seashore, World.step, 73, vec2(88, 35))
   expect seashore.boulders.map(rock => rock.at.x.round()) == [38, 88, 100]
 }
 
@@ -162,14 +158,9 @@ test "no use of the tools cuts through the slab or builds above it" (strokes: Li
   set_time_limit(120s)
   var seashore = World()
   for stroke in strokes[..min(strokes.size, 6)] {
-    (from, to) = (stroke.from, stroke.to)
-    hold(
-      edit seashore,
-      stroke.tool,
-      vec2(F32(from.0), F32(from.1)),
-      vec2(F32(to.0), F32(to.1)),
-      steps: 20,
-    )
+    from = vec2(F32(stroke.from.0), F32(stroke.from.1))
+    to = vec2(F32(stroke.to.0), F32(stroke.to.1))
+    sample.hold(edit seashore, World.step, stroke.tool, from, 1s / 3, to: to)
   }
 
   for column, stack in seashore.coast.columns {

@@ -7,19 +7,13 @@ import ./slab
 import ./weed
 import ./world { World }
 
-fn expect_level_sea(seashore: World) {
-  for stack in seashore.coast.columns[..100] {
-    expect (slab.to_cells(stack.level()) - 30).abs() < 0.5
-  }
-}
-
 test "the sea fills a kept hollow, and the crabs that stood over it sink to its floor" {
   var later = sample.after(80), seashore = World()
-  sample.hold(edit later, :chisel, vec2(88.5, each(17.3, 0)), 3)
+  sample.hold(edit later, World.settle, :chisel, vec2(88.5, each(17.3, 0)), 3s)
   hand.rebuild(edit seashore, later)
   expect sample.floors(seashore) == sample.floors(later)
   sample.settle(edit seashore, 3)
-  expect_level_sea(seashore)
+  sample.expect_level_sea(seashore)
   sample.settle(edit seashore, 7)
   expect seashore.crabs.map(one => one.legs) == World().crabs.map(one => one.legs)
   for one in seashore.crabs {
@@ -29,8 +23,8 @@ test "the sea fills a kept hollow, and the crabs that stood over it sink to its 
 
 test "a kept boulder stirs nothing, just as one that's dragged in the wait" {
   var later = sample.after(20), kept = World(), dragged = World()
-  sample.drag(edit later, vec2(73, 25), vec2(88, 50))
-  sample.drag(edit dragged, vec2(73, 25), vec2(88, 50))
+  sample.drag_boulder(edit later, World.settle, 73, vec2(88, 50))
+  sample.drag_boulder(edit dragged, World.settle, 73, vec2(88, 50))
   hand.rebuild(edit kept, later)
   expect sample.are_alike(kept, dragged)
 }
@@ -54,27 +48,36 @@ test "kept weed is as tall as it was, and what was planted since is a stub, even
 
 test "the sea takes the water off a kept filling, and even a pit's leaves no pool above the tide" {
   var seashore = World()
-  for x in [91, 94, 97] { sample.hold(edit seashore, :chisel, vec2(F32(x), 5), 3) }
-  sample.hold(edit seashore, :chisel, vec2(111, 32), 1)
+  for x in [91, 94, 97] {
+    sample.hold(edit seashore, World.settle, :chisel, vec2(F32(x), 5), 3s)
+  }
+
+  sample.hold(edit seashore, World.settle, :chisel, vec2(111, 32), 1s)
   sample.settle(edit seashore, 10)
 
   var later = copy seashore
-  for x in 82..=104 { sample.hold(edit later, :mortar, vec2(F32(x), 24), 2) }
+  for x in 82..=104 {
+    sample.hold(edit later, World.settle, :mortar, vec2(F32(x), 24), 2s)
+  }
+
   hand.rebuild(edit seashore, later)
   sample.settle(edit seashore, 3)
-  expect_level_sea(seashore)
+  sample.expect_level_sea(seashore)
   expect seashore.coast.columns[106..].all(stack => stack.depth < shore.least_depth)
 }
 
 test "the whole slab can be dug out, or filled back in, and the sea is level in three seconds" {
   set_time_limit(2m)
   var dug = World()
-  for x in 8..slab.width by 4 { sample.hold(edit dug, :chisel, vec2(F32(x), 0), 4) }
+  for x in 8..slab.width by 4 {
+    sample.hold(edit dug, World.settle, :chisel, vec2(F32(x), 0), 4s)
+  }
+
   sample.settle(edit dug, 10)
 
   var (seashore, later) = each((World(), copy dug), (copy dug, World()))
   hand.rebuild(edit seashore, later)
   expect sample.floors(seashore) == sample.floors(later)
   sample.settle(edit seashore, 3)
-  expect_level_sea(seashore)
+  sample.expect_level_sea(seashore)
 }

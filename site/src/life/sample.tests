@@ -1,6 +1,7 @@
-// Worlds for tests.
-import shading { Vec2 }
-import ./hand { Tool }
+// Worlds for tests, and what tests do to them.
+import shading { Vec2, vec2 }
+import ./hand { Grip, Tool }
+import ./session { Session }
 import ./slab
 import ./weather
 import ./world { World }
@@ -32,19 +33,53 @@ pub fn settle(edit waiting: World, seconds: Int) {
   for _ in 0..seconds * weather.steps_a_second { waiting.settle() }
 }
 
-// Holds a tool in one place while the world waits.
-pub fn hold(edit waiting: World, tool: Tool, at: Vec2, seconds: Int) {
-  var grip = hand.press(edit waiting, tool, at)
-  for _ in 0..seconds * weather.steps_a_second {
-    waiting.settle()
-    grip.work(edit waiting, at)
+// ## Using the tools
+
+// What a child's hand can work on.
+pub trait Workplace {
+  begin(edit self, tool: Tool, at: Vec2) -> Grip
+  go_on(edit self, edit grip: Grip, at: Vec2)
+}
+
+World is Workplace {
+  fn begin(edit self, tool: Tool, at: Vec2) -> Grip { hand.press(edit self, tool, at) }
+  fn go_on(edit self, edit grip: Grip, at: Vec2) { grip.work(edit self, at) }
+}
+
+Session is Workplace {
+  fn begin(edit self, tool: Tool, at: Vec2) -> Grip { @press(tool, at) }
+  fn go_on(edit self, edit grip: Grip, at: Vec2) { @work(edit grip, at) }
+}
+
+// Presses with a tool, and holds it there, or at `to`. Meanwhile time passes by `step`, which for a
+// World is `World.step` in a tide and `World.settle` in a wait.
+pub fn hold<T: Workplace>(
+  edit place: T,
+  step: fn(edit T),
+  tool: Tool,
+  at: Vec2,
+  time: Duration,
+  to: Vec2? = none,
+) {
+  var grip = place.begin(tool, at)
+  for _ in 0..(time.ms() * weather.steps_a_second).ceil_div(1000) {
+    step(edit place)
+    place.go_on(edit grip, to else at)
   }
 }
 
-// Carries a boulder to a place, and lets go of it.
-pub fn drag(edit waiting: World, from: Vec2, to: Vec2) {
-  var grip = hand.press(edit waiting, :boulders, from)
-  for _ in 0..weather.steps_a_second { grip.work(edit waiting, to) }
+// Carries the boulder that stands at `from` along the shore to a place, and lets go of it.
+pub fn drag_boulder<T: Workplace>(edit place: T, step: fn(edit T), from: F32, to: Vec2) {
+  hold(edit place, step, :boulders, vec2(from, 26), 1s, to: to)
+}
+
+// ## Checks
+
+// Expects the sea to stand at high water over all that it can reach, give or take its swell.
+pub fn expect_level_sea(seashore: World) {
+  for stack in seashore.coast.columns[..100] {
+    expect (slab.to_cells(stack.level()) - 30).abs() < 0.5
+  }
 }
 
 // Whether two worlds are exactly the same. Random numbers can only be compared by drawing one.

@@ -58,22 +58,13 @@ fn lines_of(visit: Session) -> List<Text> {
   report.lines.map(line => line.words())
 }
 
-fn hold(edit visit: Session, tool: Tool, from: Vec2, to: Vec2, steps: Int) {
-  var grip = visit.press(tool, from)
-  for _ in 0..steps {
-    visit.step(false)
-    visit.work(edit grip, to)
-  }
-}
-
-fn drag_boulder(edit visit: Session, from: F32, to: F32) {
-  hold(edit visit, :boulders, vec2(from, 26), vec2(to, 36), 60)
-}
+// A step with Keep going off.
+fn tick(edit visit: Session) { visit.step(false) }
 
 // Six cells under the shallow pool's floor.
 fn deepen_shallow_pool(edit visit: Session) {
   at = vec2(88.5, slab.ground(visit.seashore.coast, 88.5) - 6)
-  hold(edit visit, :chisel, at, at, 120)
+  sample.hold(edit visit, tick, :chisel, at, 2s)
 }
 
 test "a boulder saves one of the first tide's three crabs, and a deeper pool saves them all" {
@@ -90,7 +81,7 @@ test "a boulder saves one of the first tide's three crabs, and a deeper pool sav
   expect not visit.is_touched()
   visit.try_again()
   expect sample.are_alike(visit.seashore, World()) and lines_of(visit) == first_lines
-  drag_boulder(edit visit, 73, 88)
+  sample.drag_boulder(edit visit, tick, 73, vec2(88, 36))
   pass(edit visit, 2)
   _ = run_tide(edit visit)
   expect lines_of(visit) == ["A · 4 pm · 2 red crabs · too briny"]
@@ -99,7 +90,7 @@ test "a boulder saves one of the first tide's three crabs, and a deeper pool sav
   expect not visit.is_touched()
   visit.try_again()
   expect visit.seashore.boulders[1].at.x.round() == 88
-  drag_boulder(edit visit, 88, 73)
+  sample.drag_boulder(edit visit, tick, 88, vec2(73, 36))
   deepen_shallow_pool(edit visit)
   pass(edit visit, 3)
   expect (slab.to_cells(visit.seashore.coast.columns[88].level()) - 30).abs() < 0.5
@@ -113,7 +104,7 @@ test "a tide that's let go before things have settled goes exactly alike the sec
   var visit = Session()
   deepen_shallow_pool(edit visit)
   if each(false, true) {
-    drag_boulder(edit visit, 73, 60)
+    sample.drag_boulder(edit visit, tick, 73, vec2(60, 36))
     _ = visit.press(:bucket, vec2(50, 60))
   }
 
@@ -206,9 +197,7 @@ test "left alone, the fifth tide drives crabs out of two pools" {
 test "a shore with no pools has no signs, and counts no crab" {
   set_time_limit(5m)
   var visit = Session()
-  for x in 20..=100 by 2 {
-    hold(edit visit, :mortar, vec2(F32(x), 10), vec2(F32(x), 10), 120)
-  }
+  for x in 20..=100 by 2 { sample.hold(edit visit, tick, :mortar, vec2(F32(x), 10), 2s) }
 
   pass(edit visit, 10)
   visit.let_tide_go()
@@ -221,7 +210,7 @@ test "a shore with no pools has no signs, and counts no crab" {
 test "settling ends after ten seconds, and a hollow that's unfilled by then waits for the tide" {
   set_time_limit(5m)
   var visit = after_first_tide()
-  hold(edit visit, :chisel, vec2(111, 17), vec2(111, 17), 240)
+  sample.hold(edit visit, tick, :chisel, vec2(111, 17), 4s)
   pass(edit visit, 10)
   level = slab.to_cells(visit.seashore.coast.columns[111].level())
   expect (level - 22).abs() < 0.5
@@ -234,11 +223,11 @@ test "settling ends after ten seconds, and a hollow that's unfilled by then wait
 
 test "Chip stops five cells up, and leaves the rock where the sea comes in" {
   var dug = Session(), spared = Session()
-  hold(edit dug, :chisel, vec2(31.5, 4), vec2(31.5, 4), 300)
+  sample.hold(edit dug, tick, :chisel, vec2(31.5, 4), 5s)
   expect (slab.to_cells(dug.seashore.coast.columns[31].floor) - 5).abs() < 0.02
 
   spared.let_tide_go()
-  hold(edit spared, :chisel, vec2(2, 2.5), vec2(2, 2.5), 120)
+  sample.hold(edit spared, tick, :chisel, vec2(2, 2.5), 2s)
   expect sample.floors(spared.seashore) == sample.floors(World()) and not spared.is_touched()
 }
 
@@ -277,9 +266,9 @@ test "a boulder does the same whether it's dragged before going back or after" {
   set_time_limit(5m)
   var before = after_first_tide(), after = copy before
   after.try_again()
-  drag_boulder(edit after, 73, 88)
+  sample.drag_boulder(edit after, tick, 73, vec2(88, 36))
   pass(edit after, 2)
-  drag_boulder(edit before, 73, 88)
+  sample.drag_boulder(edit before, tick, 73, vec2(88, 36))
   pass(edit before, 2)
   before.try_again()
   _ = run_tide(edit before)
@@ -338,7 +327,7 @@ test "a boulder that's dragged in a tide that was kept going stays, and lands if
   var visit = Session()
   visit.let_tide_go()
   pass(edit visit, 100, keeps_going: true)
-  drag_boulder(edit visit, 73, 88)
+  sample.drag_boulder(edit visit, tick, 73, vec2(88, 36))
   pass(edit visit, each(0, 2), keeps_going: true)
   boulders = copy visit.seashore.boulders
   visit.try_again()

@@ -17,18 +17,16 @@ test "left alone for five minutes, at any high water, nothing changes" {
 
 test "the sea fills a new hollow within three seconds, give or take its swell" {
   var seashore = sample.after(each(0, 80))
-  sample.hold(edit seashore, :chisel, vec2(88.5, 17.3), 2)
+  sample.hold(edit seashore, World.settle, :chisel, vec2(88.5, 17.3), 2s)
   expect seashore.coast.columns[88].floor < 17 * cell_size
   sample.settle(edit seashore, 3)
-  for stack in seashore.coast.columns[..100] {
-    expect (slab.to_cells(stack.level()) - 30).abs() < 0.5
-  }
+  sample.expect_level_sea(seashore)
 }
 
 test "a crab lands on the floor, whether it's dropped from the sky or the floor is chipped away" {
   var seashore = sample.after(each(0, 80))
   places = seashore.crabs.map(one => one.legs.x)
-  sample.hold(edit seashore, :chisel, vec2(seashore.crabs[0].at().x, 5), 3)
+  sample.hold(edit seashore, World.settle, :chisel, vec2(seashore.crabs[0].at().x, 5), 3s)
   for x in [1, 60, 110] { _ = hand.press(edit seashore, :bucket, vec2(F32(x), 91)) }
   sample.settle(edit seashore, 10)
   expect seashore.crabs.size == 15 and seashore.crabs[..12].map(one => one.legs.x) == places
@@ -40,7 +38,7 @@ test "a crab lands on the floor, whether it's dropped from the sky or the floor 
 test "a rock falls, weed doesn't grow, and neither stirs the water or the crabs" {
   before = sample.after(80)
   var seashore = copy before
-  sample.drag(edit seashore, vec2(73, 25), vec2(88, 50))
+  sample.drag_boulder(edit seashore, World.settle, 73, vec2(88, 50))
   expect seashore.boulders[1].at.y > 49
   _ = hand.press(edit seashore, :weed, vec2(88, 24))
   sample.settle(edit seashore, 60)
@@ -57,7 +55,7 @@ test "pools that the sea can't reach keep all that they have while it fills a ho
   sample.settle(edit seashore, 1)
   stretches = [Pool { from: 21, to: 43 }, Pool { from: 43, to: 70 }, Pool { from: 70, to: 112 }]
   before = stretches.map(stretch => contents(seashore, stretch))
-  sample.hold(edit seashore, :chisel, vec2(12, 5), 1)
+  sample.hold(edit seashore, World.settle, :chisel, vec2(12, 5), 1s)
   sample.settle(edit seashore, 10)
   expect slab.to_cells(seashore.coast.columns[12].level()) > 29
   expect stretches.map(stretch => contents(seashore, stretch)) == before
