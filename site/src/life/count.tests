@@ -42,25 +42,13 @@ test "a crab that's scooped up within its second isn't counted, even if it's let
   expect world.driven_out.keys() == [other.id]
 }
 
-fn heat(edit world: World, from: Int, to: Int, degrees: u8) {
-  for column in from..to {
-    for row in 0..36 { world.coast.change(column, :warm(row, degrees, cell_size)) }
-  }
-}
-
-fn stifle(edit world: World, from: Int, to: Int) {
-  for column in from..to {
-    for row in 0..36 { world.coast.change(column, :aerate(row, 0, cell_size)) }
-  }
-}
-
 test "a crab keeps the step and reason of the loss that first counted it" {
   var world = World { ..sample.calm_night(), crabs: [Crab(0, vec2(88.5, 23))] }
   world.step()
   first_bad_step = world.sky.steps + 1
   for step in 0..61 {
-    heat(edit world, 78, 98, if step == 0 { 40 } else { 14 })
-    stifle(edit world, 78, 98)
+    sample.heat(edit world.coast, 78, 98, if step == 0 { 40 } else { 14 })
+    sample.stifle(edit world.coast, 78, 98)
     world.step()
   }
 
@@ -73,7 +61,7 @@ test "a crab keeps the step and reason of the loss that first counted it" {
   world.step()
   expect world.crabs.map(one => (one.id, one.legs.home is not none)) == [(0, true)]
   for _ in 0..61 {
-    stifle(edit world, 20, 43)
+    sample.stifle(edit world.coast, 20, 43)
     world.step()
   }
 
@@ -84,7 +72,7 @@ test "a pool has to fail for more than 60 steps, and its crabs then count in the
   bad_steps = each(1, 3, 30, 59, 60, 61, 62, 90)
   var world = sample.calm_night()
   for step in 1..=120 {
-    heat(edit world, 78, 98, if step <= bad_steps { 40 } else { 14 })
+    sample.heat(edit world.coast, 78, 98, if step <= bad_steps { 40 } else { 14 })
     world.step()
     expect world.driven_out.size == (if bad_steps > 60 and step > 60 { 5 } else { 0 })
   }
@@ -99,7 +87,12 @@ test "a crab whose cut-off corner fails isn't counted if it's soon back in the r
 
   is_rest_good = each(true, false)
   for _ in 0..120 {
-    if is_rest_good { heat(edit world, 88, 89, 40) } else { heat(edit world, 78, 98, 40) }
+    if is_rest_good {
+      sample.heat(edit world.coast, 88, 89, 40)
+    } else {
+      sample.heat(edit world.coast, 78, 98, 40)
+    }
+
     world.step()
   }
 
@@ -116,7 +109,7 @@ test "a crab's second runs on while it falls" {
       for column in 78..98 { world.coast.change(column, :reshape(5 * cell_size)) }
     }
 
-    heat(edit world, 70, 105, 40)
+    sample.heat(edit world.coast, 70, 105, 40)
     world.step()
   }
 
@@ -132,7 +125,7 @@ test "a crab counts in the tide in which its second ends" {
   run_to(edit world, first_bad_step - 1)
   before = copy world.driven_out
   for _ in 0..=60 {
-    heat(edit world, 22, 41, 40)
+    sample.heat(edit world.coast, 22, 41, 40)
     world.step()
   }
 
@@ -231,9 +224,9 @@ test "whatever befalls the pools, and for however long, the count is the model's
     (middle, reach) = (20 + Int(spell.place) % 76, 1 + Int(spell.reach) % 16)
     for _ in 0..Int(spell.steps) % 80 {
       match spell.mishap {
-        :scald => heat(edit world, middle - reach, middle + reach, 40)
-        :cool => heat(edit world, middle - reach, middle + reach, 14)
-        :stifle => stifle(edit world, middle - reach, middle + reach)
+        :scald => sample.heat(edit world.coast, middle - reach, middle + reach, 40)
+        :cool => sample.heat(edit world.coast, middle - reach, middle + reach, 14)
+        :stifle => sample.stifle(edit world.coast, middle - reach, middle + reach)
         :fill => trowel.work(edit world, vec2(F32(middle), 20))
         :chip => chisel.work(edit world, vec2(F32(middle), F32(reach + 5)))
       }

@@ -1,4 +1,5 @@
 import ../rules/limits { Verdict }
+import ./sample
 
 // What a crab thinks of the water that it's in.
 pub fn verdict(one: Crab, coast: Shore) -> Verdict {
@@ -21,10 +22,7 @@ test "in the same water, each species stays or leaves by its own limits" {
   var coast = slab.shore_at_tide(10)
   var leavers = List<List<Species>>()
   for degrees in [26, 27, 30, 33] {
-    for column in 78..98 {
-      for row in 22..27 { coast.change(column, :warm(row, degrees, cell_size)) }
-    }
-
+    sample.heat(edit coast, 78, 98, degrees)
     var rng = random.new(1), crabs = List.filled_by(3, id => Crab(id, vec2(88, 24)))
     for edit one in crabs { _ = one.step(coast, Weather(), [], edit rng) }
     leavers.push(crabs.filter(one => one.legs.is_leaving).map(one => one.species))
@@ -57,12 +55,7 @@ test "at high tide, crabs come up from the sea and spread over all the hollows" 
 
 test "a crab paddles up out of stale water" {
   var coast = slab.shore_at_tide(10)
-  for column in 22..42 {
-    for row in coast.columns[column].bottom_row()..15 {
-      coast.change(column, :aerate(row, 0, cell_size))
-    }
-  }
-
+  sample.stifle(edit coast, 22, 42, under: 15)
   crab = Crab(2, vec2(31, 10))
   expect verdict(crab, coast) == :stale
   expect verdict(after(3, coast, crab), coast) == :livable

@@ -1,5 +1,7 @@
 // Worlds for tests, and what tests do to them.
 import shading { Vec2, vec2 }
+import ../rules/shore { Shore }
+import ../rules/water { Amount, cell_size }
 import ./hand { Grip, Tool }
 import ./session { Session }
 import ./slab
@@ -31,6 +33,30 @@ pub fn calm_night() -> World {
 // Lets the world wait.
 pub fn settle(edit waiting: World, seconds: Int) {
   for _ in 0..seconds * weather.steps_a_second { waiting.settle() }
+}
+
+// ## Upsetting the water
+
+// Brings all the water in a stretch to a temperature.
+pub fn heat(edit coast: Shore, from: Int, to: Int, degrees: Amount) {
+  for (x, row) in cells_in(coast, from, to) { coast.change(x, :warm(row, degrees, cell_size)) }
+}
+
+// Takes the oxygen out of all the water in a stretch, or out of the rows that are `under` one.
+pub fn stifle(edit coast: Shore, from: Int, to: Int, under: Int = Int.max_value()) {
+  for (x, row) in cells_in(coast, from, to) {
+    if row < under { coast.change(x, :aerate(row, 0, cell_size)) }
+  }
+}
+
+// The column and the row of each cell in a stretch.
+fn cells_in(coast: Shore, from: Int, to: Int) -> List<(Int, Int)> {
+  var cells = List<(Int, Int)>()
+  for x in from..to {
+    for row in coast.columns[x].bottom_row()..=coast.columns[x].top_row() { cells.push((x, row)) }
+  }
+
+  cells
 }
 
 // ## Using the tools

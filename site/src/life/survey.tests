@@ -29,12 +29,7 @@ test "rain freshens every pool, but leaves a refuge under it in the deep one" {
 test "a sign names just the crabs that stay in its pool" {
   var world = World { ..World(), coast: slab.shore_at_tide(10) }, signs = List<Text>()
   for degrees in [26, 27, 30, 33] {
-    for column in 78..98 {
-      for row in 22..27 {
-        world.coast.change(column, :warm(row, degrees, water.cell_size))
-      }
-    }
-
+    sample.heat(edit world.coast, 78, 98, degrees)
     shallow = reports(world)[2]
     signs.push(shallow.who_can_stay())
     for id in 0..3 {

@@ -49,12 +49,10 @@ fn upset(start: World, stretch: Pool, how: Upset) -> World {
   for x in stretch.from..stretch.to {
     if how == :boiled or how == :diluted { world.coast.change(x, :evaporate(water.cell_size / 4)) }
     if how == :diluted { world.coast.change(x, :rain(water.cell_size / 4)) }
-    for row in 0..36 {
-      if how == :warmed { world.coast.change(x, :warm(row, 40, water.cell_size)) }
-      if how == :stifled { world.coast.change(x, :aerate(row, 0, water.cell_size)) }
-    }
   }
 
+  if how == :warmed { sample.heat(edit world.coast, stretch.from, stretch.to, 40) }
+  if how == :stifled { sample.stifle(edit world.coast, stretch.from, stretch.to) }
   world
 }
 
