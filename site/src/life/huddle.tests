@@ -1,9 +1,10 @@
-import ../life/hand
-import ../life/sample
-import ../life/slab
-import ../life/world { World }
-import ../life/weather
-import ../rules/shore { Pool }
+// A heap is only in the picture, so these go by the figures that are drawn.
+import ../draw/crabs { Figure }
+import ../draw/light { Light }
+import ./hand
+import ./sample
+import ./weather
+import ./world { World }
 
 // Points on a crab's eyes and across its shell.
 const features = [
@@ -112,7 +113,7 @@ fn can_stand_in_a_row(seen: World, pool: Pool) -> Bool {
     width = waiting.map(one => seen.heap.pose_of(one).scale * 2.6).max() else panic("there's one")
     column = slab.column_at(edge + width / 2)
     next = waiting
-      .filter(one => column < pool.to and suits(seen, one, column))
+      .filter(one => column < pool.to and has_cell_for(seen, one, column))
       .min_by(one => last_suited(seen, one, pool))
     if next is some(placed) {
       waiting.retain(one => one.id != placed.id)
@@ -125,12 +126,13 @@ fn can_stand_in_a_row(seen: World, pool: Pool) -> Bool {
   waiting.is_empty()
 }
 
-fn suits(seen: World, one: Crab, column: Int) -> Bool {
+fn has_cell_for(seen: World, one: Crab, column: Int) -> Bool {
   seen.coast.columns[column].cells.any(cell => one.legs.bounds.judge(cell) == :livable)
 }
 
 fn last_suited(seen: World, one: Crab, pool: Pool) -> Int {
-  List.filled_by(pool.to, x => x).find_last_where(x => suits(seen, one, x)) else panic("one suits")
+  List.filled_by(pool.to, x => x).find_last_where(x => has_cell_for(seen, one, x))
+    else panic("one suits")
 }
 
 // Runs the world, and expects no crab to be held out of the water for over half a second while
