@@ -19,6 +19,22 @@ const crab_height: F32 = 1.7
 const pull: F32 = 0.1
 const shoves_a_step = 16
 
+// Two crabs aren't shoved if their feet are so far apart that they can't touch, however they lean,
+// or if they overlap too little to see.
+const out_of_reach = elbow_room + 2
+const least_overlap: F32 = 0.01
+
+// Two that are shown on the wrong sides of each other slip past once their true places are this far
+// apart. That's sooner if there's no room to climb over.
+const slip_distance = elbow_room * 1.5
+const cramped_slip_distance = elbow_room * 1.25
+
+// A shove leans up or down, so that a row can become a heap, and a little to one side, so that two
+// in the very same place can part. Heights that are `level_within` of each other count as level.
+const climb: F32 = 0.3
+const sidestep: F32 = 0.01
+const level_within: F32 = 0.1
+
 // How a crab is shown.
 pub data Pose { feet: Vec2, tilt: F32, scale: F32 }
 
@@ -39,16 +55,9 @@ pub fn Huddle.pose_of(self, one: Crab) -> Pose {
 }
 
 pub fn Huddle.step(edit self, crabs: [Crab], coast: Shore) {
-  var bodies = crabs.map(one => Body(one, @pose_of(one), crabs, coast))
-
-  // Crabs that have room side by side don't climb out of the water. One that's already out sinks
-  // back as it's pulled toward its true place.
-  for index, one in crabs {
-    if not has_room(bodies[index], bodies) { continue }
-    pose = bodies[index].pose
-    surface = slab.to_cells(coast.columns[one.legs.column()].level())
-    bodies[index].ceiling = max(surface - crab_height * pose.scale, pose.feet.y)
-  }
+  lodgers = crabs.map(one => Lodger(one, @pose_of(one), crabs, coast))
+  var bodies =
+    List.filled_by(crabs.size, index => Body(crabs[index], lodgers[index], lodgers, coast))
 
   // The last rounds lift a tall heap off those at its bottom, which it would otherwise squash.
   for round in 0..shoves_a_step {
@@ -65,20 +74,21 @@ pub fn Huddle.step(edit self, crabs: [Crab], coast: Shore) {
   }
 }
 
-// It isn't shoved past `left` or `right`, which are the ends of its pool, or lifted past any
-// `ceiling`. `haven` is the stretch of its pool that suits it.
-data Body {
-  pose: Pose,
-  true_x: F32,
-  left: F32,
-  right: F32,
-  pool: Pool,
-  haven: Pool?,
-  ceiling: F32? = none,
+// ## Who has room
+
+// From the first column of a pool that has a cell for some crab, to the last.
+data Haven { first: Int, last: Int }
+
+// A crab before any shoving, and the water that it has to share.
+data Lodger { pose: Pose, pool: Pool, haven: Haven? }
+
+fn Lodger.new(one: Crab, last: Pose, crabs: [Crab], coast: Shore) -> Lodger {
+  pool = coast.pool_at(one.legs.column())
+  Lodger { pose: eased(one, last, crabs, coast), pool, haven: haven_in(pool, one, coast) }
 }
 
 // Eases a crab from how it was last shown toward how it should be.
-fn Body.new(one: Crab, last: Pose, crabs: [Crab], coast: Shore) -> Body {
+fn eased(one: Crab, last: Pose, crabs: [Crab], coast: Shore) -> Pose {
   var crowd: F32 = -1
   for other in crabs { crowd += smoothstep(5, 2, (other.at() - one.at()).length()) }
 
@@ -87,30 +97,18 @@ fn Body.new(one: Crab, last: Pose, crabs: [Crab], coast: Shore) -> Body {
   lean = slab.slope(coast, last.feet.x).atan() * smoothstep(1.5, 0.5, last.feet.y - ground)
   tilt = mix(one.tilt, lean, saturate((last.feet - one.at()).length()))
 
-  pose = Pose {
+  Pose {
     feet: last.feet.mix(one.at(), pull),
     tilt: mix(last.tilt, tilt, pull),
     scale: mix(last.scale, mix(1, least_scale, smoothstep(0, 3, crowd)), pull),
   }
-
-  pool = coast.pool_at(one.legs.column())
-  (from, to) = if one.legs.is_leaving { (0, slab.width) } else { (pool.from, pool.to) }
-  Body {
-    pose,
-    true_x: one.at().x,
-    left: min(F32(from) + 0.5, pose.feet.x),
-    right: max(F32(to) - 0.5, pose.feet.x),
-    pool,
-    haven: haven_in(pool, one, coast),
-  }
 }
 
-// From the first column of a pool that has a cell for this crab, to the last.
-fn haven_in(pool: Pool, one: Crab, coast: Shore) -> Pool? {
+fn haven_in(pool: Pool, one: Crab, coast: Shore) -> Haven? {
   columns = coast.columns[pool.from..pool.to]
   first = try columns.find_where(stack => suits(stack, one))
   last = try columns.find_last_where(stack => suits(stack, one))
-  Pool { from: pool.from + first, to: pool.from + last + 1 }
+  Haven { first: pool.from + first, last: pool.from + last }
 }
 
 fn suits(stack: Column, one: Crab) -> Bool {
@@ -119,68 +117,95 @@ fn suits(stack: Column, one: Crab) -> Bool {
 
 // Whether its pool is wide enough for all the crabs in it, and its haven for those that have no
 // other water to go to.
-fn has_room(body: Body, bodies: [Body]) -> Bool {
-  haven = body.haven else return false
+fn Lodger.has_room(self, lodgers: [Lodger]) -> Bool {
+  haven = @haven else return false
   var in_pool: F32 = 0, in_haven: F32 = 0
-  for other in bodies {
-    if other.pool != body.pool { continue }
+  for other in lodgers {
+    if other.pool != @pool { continue }
     in_pool += other.pose.scale
-    if other.haven is some(own) and haven.from <= own.from and own.to <= haven.to {
+    if other.haven is some(own) and haven.first <= own.first and own.last <= haven.last {
       in_haven += other.pose.scale
     }
   }
 
   // A row is measured between the middles of the crabs at its two ends.
-  (in_pool - body.pose.scale) * elbow_room <= F32(body.pool.to - body.pool.from - 1)
-    and (in_haven - body.pose.scale) * elbow_room <= F32(haven.to - haven.from)
+  (in_pool - @pose.scale) * elbow_room <= F32(@pool.to - @pool.from - 1)
+    and (in_haven - @pose.scale) * elbow_room <= F32(haven.last + 1 - haven.first)
 }
 
-// It slides along its ceiling, or the rock that it's shoved into. In a crowd it stands a little
-// clear of the rock, so that a refuge's mark doesn't hide it.
+// ## One body
+
+// A crab as it's shoved about. Its feet stay from `left` to `right`, which are the ends of its
+// pool, and under its `ceiling`, which is infinite if it may climb out of the water.
+data Body { pose: Pose, true_x: F32, left: F32, right: F32, ceiling: F32 }
+
+fn Body.new(one: Crab, lodger: Lodger, lodgers: [Lodger], coast: Shore) -> Body {
+  (pose, pool) = (lodger.pose, lodger.pool)
+  (from, to) = if one.legs.is_leaving { (0, slab.width) } else { (pool.from, pool.to) }
+
+  // Crabs that have room side by side don't climb out of the water. One that's already out sinks
+  // back as it's pulled toward its true place.
+  surface = slab.to_cells(coast.columns[one.legs.column()].level())
+  highest = max(surface - crab_height * pose.scale, pose.feet.y)
+
+  Body {
+    pose,
+    true_x: one.at().x,
+    left: min(F32(from) + 0.5, pose.feet.x),
+    right: max(F32(to) - 0.5, pose.feet.x),
+    ceiling: if lodger.has_room(lodgers) { highest } else { F32.infinity() },
+  }
+}
+
+// In a crowd it stands a little clear of the rock, so that a refuge's mark doesn't hide it.
+fn Body.floor_at(self, x: F32, coast: Shore) -> F32 { slab.ground(coast, x) + (1 - @pose.scale) }
+
+fn Body.has_headroom(self) -> Bool { @ceiling > @pose.feet.y + 1 }
+
 fn Body.shove(edit self, by: Vec2, coast: Shore) {
-  var feet = @pose.feet + by
-  if @ceiling is some(highest) and by.y > 0 {
-    feet += vec2(shading.sign(by.x), -1) * clamp(feet.y - highest, 0, by.y)
-  }
-
-  sunk = slab.ground(coast, feet.x) + (1 - @pose.scale) - feet.y
-  if sunk > 0 {
-    outward = vec2(-slab.slope(coast, feet.x), 1)
-    feet += outward * (sunk / outward.length_squared())
-  }
-
-  // The rock beyond the pool's end mustn't lever it up.
-  feet.x = clamp(feet.x, @left, @right)
-  if @ceiling is some(highest) {
-    feet.y = min(feet.y, max(highest, slab.ground(coast, feet.x) + (1 - @pose.scale)))
-  }
-
-  @pose.feet = feet
+  @glide(by)
+  @rise_from_rock(coast)
+  @keep_in_bounds(coast)
 }
 
-fn Body.has_headroom(self) -> Bool { @ceiling is not some(highest) or highest > @pose.feet.y + 1 }
+// As much of a lift as would pass the ceiling goes sideways instead, so that a heap spreads out.
+fn Body.glide(edit self, by: Vec2) {
+  @pose.feet += by
+  excess = min(@pose.feet.y - @ceiling, by.y)
+  if excess > 0 { @pose.feet += vec2(shading.sign(by.x), -1) * excess }
+}
 
-// Returns whether any two were too close. If it `only_lifts`, the upper of two gives way.
+// It comes out square to the slope, and so slides along rock that it's shoved into.
+fn Body.rise_from_rock(edit self, coast: Shore) {
+  sunk = @floor_at(@pose.feet.x, coast) - @pose.feet.y
+  if sunk > 0 {
+    outward = vec2(-slab.slope(coast, @pose.feet.x), 1)
+    @pose.feet += outward * (sunk / outward.length_squared())
+  }
+}
+
+// Only the rock that it ends up on may hold it above its ceiling. The rock beyond its pool's end
+// mustn't lever it up.
+fn Body.keep_in_bounds(edit self, coast: Shore) {
+  @pose.feet.x = clamp(@pose.feet.x, @left, @right)
+  if @pose.feet.y <= @ceiling { return }
+  @pose.feet.y = min(@pose.feet.y, max(@ceiling, @floor_at(@pose.feet.x, coast)))
+}
+
+// ## Two bodies
+
+// Returns whether any two were shoved. If it `only_lifts`, the upper of two gives way.
 fn shove_apart(edit bodies: List<Body>, coast: Shore, only_lifts: Bool) -> Bool {
   var is_crowded = false
   for later in 1..bodies.size {
     for earlier in 0..later {
       (a, b) = (bodies[earlier].pose, bodies[later].pose)
-      if (b.feet.x - a.feet.x).abs() > elbow_room + 2 { continue }
+      if (b.feet.x - a.feet.x).abs() > out_of_reach { continue }
       gap = b.middle() - a.middle()
       overlap = elbow_room * (a.scale + b.scale) / 2 - gap.length()
-      if overlap < 0.01 { continue }
+      if overlap < least_overlap or slip_past(bodies[earlier], bodies[later], gap) { continue }
 
-      // Two that block each other's way slip past, and sooner if there's no room to climb over.
-      can_climb = bodies[earlier].has_headroom() and bodies[later].has_headroom()
-      apart = bodies[later].true_x - bodies[earlier].true_x
-      if apart.abs() > elbow_room * (if can_climb { 1.5 } else { 1.25 }) and apart * gap.x < 0 {
-        continue
-      }
-
-      // Of two that are level, the later one climbs.
-      climb = vec2(0.01, if gap.y < -0.1 { -0.3 } else { 0.3 })
-      way = (gap + climb).normalize_or_zero()
+      way = way_out(gap)
       later_share = if only_lifts { (1 + way.y) / 2 } else { 0.5 }
       bodies[earlier].shove(way * (overlap * (later_share - 1)), coast)
       bodies[later].shove(way * (overlap * later_share), coast)
@@ -189,4 +214,18 @@ fn shove_apart(edit bodies: List<Body>, coast: Shore, only_lifts: Bool) -> Bool 
   }
 
   is_crowded
+}
+
+// Whether two that block each other's way are let through. `gap` runs from a to b, as shown.
+fn slip_past(a: Body, b: Body, gap: Vec2) -> Bool {
+  can_climb = a.has_headroom() and b.has_headroom()
+  true_gap = b.true_x - a.true_x
+  true_gap * gap.x < 0
+    and true_gap.abs() > (if can_climb { slip_distance } else { cramped_slip_distance })
+}
+
+// The way that the later of two is shoved. If they're about level, it's the one that climbs.
+fn way_out(gap: Vec2) -> Vec2 {
+  is_lower = gap.y < -level_within
+  (gap + vec2(sidestep, if is_lower { -climb } else { climb })).normalize_or_zero()
 }
