@@ -91,7 +91,7 @@ pub fn Dye.follow(edit self, seen: World, lens: Lens, seconds: F32) {
       top_row: i32(stack.top_row()),
     })
 
-    may_be_refuge = stack.depth >= shore.least_depth and not is_wall(seen, x)
+    may_be_refuge = shore.is_pool_deep(stack) and not is_wall(seen, x)
     for cell in stack.cells {
       color = lens.color(cell)
       colors.push(if color == refuge and not may_be_refuge { undyed } else { color.opaque() })
@@ -112,7 +112,7 @@ fn Dye.fade_toward(edit self, colors: gpu.Buffer<Rgba>, runs: gpu.Buffer<Run>, a
 
 // A pool's edge is drawn over the dry column beside it, which has to have the pool's color too.
 fn wettest_near(seen: World, x: Int) -> Int {
-  if seen.coast.columns[x].depth >= shore.least_depth { return x }
+  if shore.is_pool_deep(seen.coast.columns[x]) { return x }
   [x, max(x - 1, 0), min(x + 1, slab.width - 1)].max_by(other => seen.coast.columns[other].depth)
     else x
 }
@@ -120,5 +120,5 @@ fn wettest_near(seen: World, x: Int) -> Int {
 // A column that parts two pools is drawn in the edges of both, and only one may have a refuge.
 fn is_wall(seen: World, x: Int) -> Bool {
   around = seen.coast.columns[max(x - 1, 0)..min(x + 2, slab.width)]
-  around.map(stack => stack.depth >= shore.least_depth) == [true, false, true]
+  around.map(shore.is_pool_deep) == [true, false, true]
 }

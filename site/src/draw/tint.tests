@@ -62,12 +62,7 @@ test "a film of good water that's too thin for a crab isn't turquoise" {
 
 fn has_refuge_for_all(seen: World, x: Int) -> Bool {
   pool = seen.coast.pool_at(x)
-  Species.all.all(
-    species => walker.nearest_refuge(seen.coast, species.bounds(), pool, walker.Spot {
-      column: x,
-      row: 0,
-    }) is not none
-  )
+  Species.all.all(species => walker.can_live_in(seen.coast, species.bounds(), pool))
 }
 
 type Patch = wall | film | good_pool | hot_pool

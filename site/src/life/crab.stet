@@ -193,8 +193,7 @@ fn Crab.finds_shelter(self, coast: Shore, lost: Pool, must_last: Bool) -> Bool {
 fn Crab.can_shelter_in(self, coast: Shore, pool: Pool, must_last: Bool) -> Bool {
   claim result == is_shelter(self, pool, coast, must_last)
 
-  walker.nearest_refuge(coast, @legs.bounds, pool, @legs.goal) is not none
-    and (not must_last or coast.is_lasting(pool))
+  walker.can_live_in(coast, @legs.bounds, pool) and (not must_last or coast.is_lasting(pool))
 }
 
 // Returns true at the moment when it loses its home.

@@ -113,7 +113,7 @@ fn report_on(world: World, pool: Pool) -> Report {
     pool,
     extent,
     verdict: if extent == :little { :livable } else { commonest_trouble(cells) },
-    suits: Species.all.filter(species => can_stay(world.coast, species, pool)),
+    suits: Species.all.filter(species => walker.can_live_in(world.coast, species.bounds(), pool)),
     crab_count: world.crabs.count(one => pool.has(one.legs.column())),
     floors: columns.map(stack => slab.to_cells(stack.floor)),
     surface: slab.to_cells(columns[0].level()),
@@ -132,13 +132,8 @@ fn extent_of_trouble(cells: [Water]) -> Extent {
 
 // Whether a sign promises a refuge that its pool no longer has.
 pub fn Report.promises_too_much(self, coast: Shore) -> Bool {
-  @suits.any(species => not can_stay(coast, species, @pool))
+  @suits.any(species => not walker.can_live_in(coast, species.bounds(), @pool))
     or (@extent != :all and refuge_bottoms(coast, @pool).is_empty())
-}
-
-fn can_stay(coast: Shore, species: Species, pool: Pool) -> Bool {
-  walker.nearest_refuge(coast, species.bounds(), pool, Spot { column: pool.from, row: 0 })
-    is not none
 }
 
 // The words on a pool's sign.
@@ -190,7 +185,7 @@ pub fn refuge_bottoms(coast: Shore, pool: Pool) -> List<Spot> {
   var found = List<Spot>()
   for column in pool.from..pool.to {
     stack = coast.columns[column]
-    if stack.depth < shore.least_depth { continue }
+    if not shore.is_pool_deep(stack) { continue }
     for index, cell in stack.cells {
       invariant every done in pool.from..=column {
         every row in 0..=coast.columns[done].top_row() {

@@ -16,7 +16,7 @@ const night_contact = 230
 // before.
 pub data Weed { column: Int, height: F32 = stub_height, touch: Int = 0 }
 
-pub fn Weed.is_wet(self, coast: Shore) -> Bool { coast.columns[@column].depth >= shore.least_depth }
+pub fn Weed.is_wet(self, coast: Shore) -> Bool { shore.is_pool_deep(coast.columns[@column]) }
 
 pub fn Weed.step(edit self, edit coast: Shore, daylight: F32) {
   claim shore.keeps_salt(old coast, coast) and shore.keeps_rock(old coast, coast)

@@ -26,14 +26,14 @@ fn breaks(cell: Water, bounds: Limits, reason: Reason) -> Bool {
 // How many drops of a pool break one limit. A film that's too thin to be a pool doesn't count.
 fn drops_breaking(coast: Shore, pool: Pool, bounds: Limits, reason: Reason) -> Int {
   coast.columns[pool.from..pool.to].sum(stack => {
-    if stack.depth < shore.least_depth { return 0 }
+    if not shore.is_pool_deep(stack) { return 0 }
     stack.cells.sum(cell => if breaks(cell, bounds, reason) { cell.volume } else { 0 })
   })
 }
 
 fn is_gone(coast: Shore, pool: Pool) -> Bool {
   for x in pool.from..pool.to {
-    if coast.columns[x].depth >= shore.least_depth and coast.is_hollow(x) { return false }
+    if shore.is_pool_deep(coast.columns[x]) and coast.is_hollow(x) { return false }
   }
 
   true

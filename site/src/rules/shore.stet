@@ -67,6 +67,13 @@ pub fn Shore.new(floors: [Amount], tide: Amount) -> Shore {
 
 // ## Pools
 
+// Whether a column's water is deep enough to be part of a pool.
+pub fn is_pool_deep(stack: Column) -> Bool {
+  claim result == (stack.depth * 4 >= cell_size)
+
+  stack.depth >= least_depth
+}
+
 // The height of the rock that water has to clear to pass between two neighbors.
 fn sill(a: Column, b: Column) -> Int { max(a.floor, b.floor) }
 

@@ -17,7 +17,7 @@ pub fn is_refuge(coast: Shore, bounds: Limits, spot: Spot) -> Bool {
 
   stack = coast.columns.get(spot.column) else return false
   cell = stack.cell_at(spot.row) else return false
-  stack.depth >= shore.least_depth and bounds.judge(cell) == :livable
+  shore.is_pool_deep(stack) and bounds.judge(cell) == :livable
 }
 
 pub spec fn has_refuge(coast: Shore, bounds: Limits, pool: Pool) -> Bool {
@@ -28,8 +28,23 @@ pub spec fn has_refuge(coast: Shore, bounds: Limits, pool: Pool) -> Bool {
   }
 }
 
+// Whether a stretch of the shore has any cell that's within these limits.
+pub fn can_live_in(coast: Shore, bounds: Limits, stretch: Pool) -> Bool {
+  require 0 <= stretch.from and stretch.to <= coast.columns.size
+  claim result == has_refuge(coast, bounds, stretch)
+
+  for column in stretch.from..stretch.to {
+    stack = coast.columns[column]
+    if shore.is_pool_deep(stack) and stack.cells.any(cell => bounds.judge(cell) == :livable) {
+      return true
+    }
+  }
+
+  false
+}
+
 // The refuge in a stretch of the shore that's nearest to a spot.
-pub fn nearest_refuge(coast: Shore, bounds: Limits, stretch: Pool, near: Spot) -> Spot? {
+fn nearest_refuge(coast: Shore, bounds: Limits, stretch: Pool, near: Spot) -> Spot? {
   require 0 <= stretch.from and stretch.to <= coast.columns.size
   claim (result is none) == not has_refuge(coast, bounds, stretch)
   claim if result is some(found) {
@@ -39,7 +54,7 @@ pub fn nearest_refuge(coast: Shore, bounds: Limits, stretch: Pool, near: Spot) -
   var nearest: Spot? = none, least_distance = 0
   for column in stretch.from..stretch.to {
     stack = coast.columns[column]
-    if stack.depth < shore.least_depth { continue }
+    if not shore.is_pool_deep(stack) { continue }
     for index, cell in stack.cells {
       row = stack.bottom_row() + index
       distance = (column - near.column).abs() + (row - near.row).abs()
@@ -166,17 +181,8 @@ fn Walker.settle(edit self, coast: Shore, pool: Pool) {
   claim self == Walker { ..old self, home: @home }
   claim @home == (old self).home_after_settling(coast, pool)
 
-  if pool.from == 0 {
-    @home = none
-    return
-  }
-
-  for x in pool.from..pool.to {
-    if coast.is_hollow(x) {
-      @home = pool
-      return
-    }
-  }
+  // The sea lasts, but it's nobody's home.
+  if pool.from == 0 { @home = none } else if coast.is_lasting(pool) { @home = pool }
 }
 
 fn choose(coast: Shore, bounds: Limits, stretch: Pool, wish: Spot, here: Spot) -> Spot? {
