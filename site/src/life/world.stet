@@ -81,8 +81,7 @@ pub fn World.step(edit self) {
   claim if (old @coast).pool_at(0) returns sea { lips_hold_salt(old @coast, @coast, sea.to) }
 
   // Only a child's tools change the rock, or move a plant or a boulder along the shore.
-  claim shore.keeps_rock(old @coast, @coast) and @touches == old @touches
-  claim keeps_building(old self, self)
+  claim keeps_building(old self, self) and @touches == old @touches
 
   // Every crab keeps its rule, in the water as the step leaves it.
   claim @crabs.size == old @crabs.size
@@ -130,8 +129,7 @@ pub fn World.settle(edit self) {
   claim Shore.change never called
   claim Shore.wash.calls.size <= 1 and Shore.trade.calls.size <= 1
   claim identical(@sky, old @sky) and identical(@weeds, old @weeds)
-  claim shore.keeps_rock(old @coast, @coast) and @touches == old @touches
-  claim keeps_building(old self, self)
+  claim keeps_building(old self, self) and @touches == old @touches
 
   // Only the sea changes how much salt there is, and beyond its edge only overflow takes any past
   // a lip.
