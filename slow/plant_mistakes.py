@@ -44,8 +44,8 @@ MISTAKES = [
     ("frozen wait", "play.stet", "ripple_seconds(@steps_drawn)", "ripple_seconds(@visit.seashore.sky.steps + @steps_drawn * 0)", "goes on moving"),
     ("no heap", "draw/crabs.stet", "feet: pose.feet", "feet: one.at()", "can be made out"),
     ("stray stems", "signs.stet", "{found.stem.left}px", "{found.stem.left + 60}px", "walled in two"),
-    ("heat through dry rock", "life/exposure.stet", "coast.change(x, :settle)", "coast.change(x, :settle)\n  if coast.columns.get(x + 22) is some(far) and far.depth >= shore.least_depth {\n    degrees = far.cells[0].heat / far.cells[0].volume\n    coast.change(x, :warm(top, degrees, 2))\n  }", "through dry rock"),
-    ("oxygen up through dry rock", "life/exposure.stet", "coast.change(x, :settle)", "coast.change(x, :settle)\n  if coast.columns.get(x - 22) is some(far) and far.depth >= shore.least_depth {\n    percent = far.cells[0].oxygen / far.cells[0].volume\n    coast.change(x, :aerate(top, percent, 2))\n  }", "through dry rock"),
+    ("heat through dry rock", "life/exposure.stet", "coast.change(x, :layer)", "coast.change(x, :layer)\n  if coast.columns.get(x + 22) is some(far) and far.depth >= shore.least_depth {\n    degrees = far.cells[0].heat / far.cells[0].volume\n    coast.change(x, :warm(top, degrees, 2))\n  }", "through dry rock"),
+    ("oxygen up through dry rock", "life/exposure.stet", "coast.change(x, :layer)", "coast.change(x, :layer)\n  if coast.columns.get(x - 22) is some(far) and far.depth >= shore.least_depth {\n    percent = far.cells[0].oxygen / far.cells[0].volume\n    coast.change(x, :aerate(top, percent, 2))\n  }", "through dry rock"),
     ("rain wears the rock", "life/exposure.stet", "  if coast.columns[x].depth == 0", "  if @rain > 0.5 { coast.change(x, :reshape(coast.columns[x].floor - 3)) }\n  if coast.columns[x].depth == 0", "every floor stays"),
 ]
 

@@ -17,8 +17,8 @@ import ./signs
 import ./taps
 
 // No handler or task goes around the steps and strokes that are proved to keep the rules.
-claim never uses shore.Shore.wash except [world.World.step, world.World.settle]
-claim never uses shore.Shore.trade except [world.World.step, world.World.settle]
+claim never uses shore.Shore.wash except [world.World.step, world.World.wait]
+claim never uses shore.Shore.trade except [world.World.step, world.World.wait]
 
 claim never uses shore.Shore.change except [
   world.World.step,

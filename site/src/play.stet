@@ -10,7 +10,7 @@ import ./draw/tint { Dye, Lens }
 import ./life/hand { Grip, Tool }
 import ./life/session { Session }
 import ./life/slab
-import ./life/survey { Report }
+import ./life/survey { Sign }
 import ./life/weather
 import ./presses { ControlPresses, Press }
 
@@ -24,7 +24,7 @@ pub table Pace | steps: Int {
 
 pub var visit = Session()
 pub var keeps_going = false
-pub var reports: List<Report> = []
+pub var signs: List<Sign> = []
 pub var tool = Tool.chisel
 pub var pace = Pace.steady
 pub var pan_percent = 30
@@ -167,7 +167,7 @@ task survey_pools {
   }
 }
 
-fn renew_signs() { @reports = survey.reports(@visit.seashore) }
+fn renew_signs() { @signs = survey.signs(@visit.seashore) }
 
 task animate {
   run while @has_gpu == true and @screen is some(canvas)
@@ -186,7 +186,7 @@ task animate {
       unspent -= step_ms
     }
 
-    if @reports.any(report => report.promises_too_much(@visit.seashore.coast)) { renew_signs() }
+    if @signs.any(sign => sign.promises_too_much(@visit.seashore.coast)) { renew_signs() }
 
     dye.follow(@visit.seashore, @lens, F32(gap / 1000.0))
     draw(canvas, dye)

@@ -7,7 +7,7 @@ import ./draw/framing
 import ./draw/layout { Area, Place, Request, Room }
 import ./life/crab { Species }
 import ./life/slab
-import ./life/survey { Report }
+import ./life/survey { Sign }
 import ./life/weather { Weather }
 import ./play
 
@@ -132,14 +132,14 @@ fn measure(count: Int) -> Measures? {
   }
 }
 
-fn places_of(reports: [Report], measures: Measures?, camera: Camera2d) -> List<Place?> {
+fn places_of(signs: [Sign], measures: Measures?, camera: Camera2d) -> List<Place?> {
   known = measures else return []
-  if known.sizes.size != reports.size { return [] }
+  if known.sizes.size != signs.size { return [] }
   window = vec2(F32(known.room.width), known.window_height)
   known.room.arrange(
     List.filled_by(
-      reports.size,
-      index => request_for(reports[index], known.sizes[index], camera, window),
+      signs.size,
+      index => request_for(signs[index], known.sizes[index], camera, window),
     )
   )
 }
@@ -149,53 +149,53 @@ fn pixel_of(x: F32, y: F32, camera: Camera2d, window: Vec2) -> (Int, Int) {
   (pixel.x.to_int_clamped(), pixel.y.to_int_clamped())
 }
 
-fn request_for(report: Report, size: (Int, Int), camera: Camera2d, window: Vec2) -> Request {
-  (from, to) = (F32(report.pool.from), F32(report.pool.to))
-  (left, top) = pixel_of(from, report.surface, camera, window)
-  (right, bottom) = pixel_of(to, report.floors.min() else report.surface, camera, window)
+fn request_for(sign: Sign, size: (Int, Int), camera: Camera2d, window: Vec2) -> Request {
+  (from, to) = (F32(sign.pool.from), F32(sign.pool.to))
+  (left, top) = pixel_of(from, sign.surface, camera, window)
+  (right, bottom) = pixel_of(to, sign.floors.min() else sign.surface, camera, window)
 
   // The stem stands in the middle of as much of the pool as shows, if that's enough to point at.
   (first, last) = (max(from, camera.top_left.x), min(to, camera.top_left.x + camera.size.x))
   middle = if last - first >= 3 { (first + last) / 2 } else { (from + to) / 2 }
   (x, floor) =
-    pixel_of(middle, report.floors[slab.column_at(middle) - report.pool.from], camera, window)
+    pixel_of(middle, sign.floors[slab.column_at(middle) - sign.pool.from], camera, window)
   Request { width: size.0, height: size.1, pool: Area { left, top, right, bottom }, x, floor }
 }
 
 pub view PoolSigns() {
   var measures: Measures? = none
-  live places = places_of(play.reports, @measures, play.camera)
+  live places = places_of(play.signs, @measures, play.camera)
 
   // This is done before the browser paints, so a sign never shows in a place that it has outgrown.
   // They're only arranged again when something has changed.
   task keep_measuring {
-    restart on play.reports
+    restart on play.signs
 
     loop {
       await next_draw()
-      latest = measure(play.reports.size)
+      latest = measure(play.signs.size)
       if latest != @measures { @measures = latest }
       _ = await Window.next_frame()
     }
   }
 
   <ul class="signs" aria-label="Pools">
-    for index, report in play.reports key index {
-      <PoolSign report={report} place={@places.get(index) else none}/>
+    for index, sign in play.signs key index {
+      <PoolSign sign={sign} place={@places.get(index) else none}/>
     }
   </ul>
 }
 
 // One that has no place is hidden, but is still there to be measured.
-view PoolSign(report: Report, place: Place?) {
+view PoolSign(sign: Sign, place: Place?) {
   <li
-    class="{report.verdict.name}"
+    class="{sign.verdict.name}"
     class.unplaced={place is none}
     style.left="{place?.sign.left else 0}px"
     style.top="{place?.sign.top else 0}px"
   >
-    <strong>"{report.heading()} · {report.crab_count.with_noun("crab", "crabs")}"</strong>
-    <small>{report.who_can_stay()}</small>
+    <strong>"{sign.heading()} · {sign.crab_count.with_noun("crab", "crabs")}"</strong>
+    <small>{sign.who_can_stay()}</small>
     if place is some(found) {
       <i
         class="stem"

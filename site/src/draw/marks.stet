@@ -15,7 +15,7 @@ data Point { at: Vec2, is_on_floor: Bool }
 
 pub fn gather(seen: World, lens: Lens) -> List<Mark> {
   if lens != :refuges { return [] }
-  spots = survey.reports(seen).flat_map(report => survey.refuge_bottoms(seen.coast, report.pool))
+  spots = survey.signs(seen).flat_map(sign => survey.refuge_bottoms(seen.coast, sign.pool))
   points = spots.map(spot => {
     floor = slab.to_cells(seen.coast.columns[spot.column].floor)
     Point {

@@ -4,7 +4,7 @@ import ../rules/column { Column }
 import ../rules/shore { Pool }
 import ../rules/water { cell_size }
 import ../rules/reason { Reason }
-import ./crab { Crab, Species }
+import ./crab { Crab, Loss, Species }
 import ./hand
 import ./sample
 import ./slab
@@ -137,9 +137,9 @@ test "a crab counts in the tide in which its second ends" {
 
 // ## A slow model, from the rule's words
 
-// `step` is when its second last began, and `note` is what the report should say.
-data Loss { pool: Pool, step: Int, note: crab.Loss }
-data Tally { losses: Map<Int, Loss> = Map(), counted: Map<Int, crab.Loss> = Map() }
+// A crab's second of grace: the step in which it last began, and what the report should then say.
+data Grace { began: Int, loss: Loss }
+data Tally { graces: Map<Int, Grace> = Map(), counted: Map<Int, Loss> = Map() }
 
 // The columns of all the water that lies over any of these, or is joined to it.
 fn water_over(world: World, from: Int, to: Int) -> List<Int> {
@@ -187,24 +187,24 @@ fn Tally.check_step(edit self, edit world: World) {
   for index, one in world.crabs {
     if homes[index] is some(pool) and one.legs.home is none and one.legs.is_leaving {
       (species, step) = (one.species, world.sky.steps)
-      note = crab.Loss { species, pool, step, why: reason_now(world, pool, species) }
-      @losses[one.id] = Loss { pool, step, note }
+      loss = Loss { species, pool, step, why: reason_now(world, pool, species) }
+      @graces[one.id] = Grace { began: step, loss }
     }
 
-    loss = copy @losses.get(one.id) else continue
-    var waters: List<List<Int>> = [water_over(world, loss.pool.from, loss.pool.to)]
+    grace = copy @graces.get(one.id) else continue
+    var waters: List<List<Int>> = [water_over(world, grace.loss.pool.from, grace.loss.pool.to)]
     if not one.is_falling() {
       waters.push(water_over(world, one.legs.column(), one.legs.column() + 1))
     }
 
     waters.retain(columns => columns.any(x => has_cell(world.coast.columns[x], one)))
     if waters.any(columns => columns.any(x => x == 0 or world.coast.is_hollow(x))) {
-      _ = @losses.swap_remove(one.id)
+      _ = @graces.swap_remove(one.id)
     } else if not waters.is_empty() {
-      @losses[one.id] = Loss { ..loss, step: world.sky.steps + 1 }
-    } else if world.sky.steps == loss.step + 60 {
-      _ = @counted.get_or_insert(one.id, loss.note)
-      _ = @losses.swap_remove(one.id)
+      @graces[one.id] = Grace { ..grace, began: world.sky.steps + 1 }
+    } else if world.sky.steps == grace.began + 60 {
+      _ = @counted.get_or_insert(one.id, grace.loss)
+      _ = @graces.swap_remove(one.id)
     }
   }
 

@@ -30,7 +30,7 @@ pub fn Exposure.apply(self, edit coast: Shore, x: Int) {
   coast.change(x, :warm(bottom, rock_degrees, rock_contact))
   coast.change(x, :aerate(top, 100, breeze_contact))
   coast.change(x, :evaporate(share(fastest_evaporation, 0.1 + 0.9 * @sunshine)))
-  coast.change(x, :settle)
+  coast.change(x, :layer)
 }
 
 // The sky does the same to a column whatever the rest of the shore is like, so it carries nothing

@@ -7,7 +7,7 @@ test "a hollow that's chipped before the tide goes out becomes a refuge" {
   var seashore = World()
   sample.hold(edit seashore, World.step, :chisel, vec2(70, 19), 1s)
   sample.run(edit seashore, 46)
-  [_, _, made, _] = survey.reports(seashore) else panic("there should be four pools")
+  [_, _, made, _] = survey.signs(seashore) else panic("there should be four pools")
   expect made.pool.has(70) and made.verdict == :livable and made.crab_count >= 5
 }
 
@@ -31,7 +31,7 @@ test "mortar divides a pool in two" {
   var seashore = World()
   sample.hold(edit seashore, World.step, :mortar, vec2(31, 12), 1500ms)
   sample.run(edit seashore, 36)
-  expect survey.reports(seashore).count(report => report.pool.to < 42) == 2
+  expect survey.signs(seashore).count(sign => sign.pool.to < 42) == 2
 }
 
 fn crabs_between(seashore: World, from: Int, to: Int) -> List<Int> {
@@ -93,7 +93,7 @@ test "deepening a pool or walling it in two drives nobody out" {
   sample.hold(edit seashore, World.step, :chisel, vec2(88, 18), 1s)
   sample.hold(edit seashore, World.step, :mortar, vec2(31, 12), 1500ms)
   sample.run(edit seashore, 10)
-  expect survey.reports(seashore).size == 4 and counted(seashore) == []
+  expect survey.signs(seashore).size == 4 and counted(seashore) == []
 }
 
 test "a crab that only walks through the briny pool isn't counted" {

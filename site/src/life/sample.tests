@@ -22,7 +22,7 @@ pub fn after_steps(steps: Int) -> World {
 }
 
 // A new shore, on the ebb of the second night. All of its water suits every crab, and five have
-// settled in the shallow pool.
+// made their home in the shallow pool.
 pub fn calm_night() -> World {
   var night = World { ..World(), coast: slab.shore_at_tide(12) }
   for _ in 0..111 * weather.steps_a_second { night.sky.step() }
@@ -30,9 +30,8 @@ pub fn calm_night() -> World {
   night
 }
 
-// Lets the world wait.
-pub fn settle(edit waiting: World, seconds: Int) {
-  for _ in 0..seconds * weather.steps_a_second { waiting.settle() }
+pub fn wait(edit waiting: World, seconds: Int) {
+  for _ in 0..seconds * weather.steps_a_second { waiting.wait() }
 }
 
 // ## Upsetting the water
@@ -78,7 +77,7 @@ Session is Workplace {
 }
 
 // Presses with a tool, and holds it there, or at `to`. Meanwhile time passes by `step`, which for a
-// World is `World.step` in a tide and `World.settle` in a wait.
+// World is `World.step` in a tide and `World.wait` in a wait.
 pub fn hold<T: Workplace>(
   edit place: T,
   step: fn(edit T),

@@ -35,7 +35,7 @@ pub fn Session.new() -> Session { Session { seashore: World() } }
 // Moves on by a sixtieth of a second. At high water it begins to wait, unless it `keeps_going`.
 pub fn Session.step(edit self, keeps_going: Bool) {
   claim World.step.calls.size == (if old @is_waiting { 0 } else { 1 })
-  claim World.settle.calls.size == (if old @is_waiting { 1 } else { 0 })
+  claim World.wait.calls.size == (if old @is_waiting { 1 } else { 0 })
   claim @is_waiting == (old @is_waiting or (@seashore.sky.is_high_water() and not keeps_going))
   claim world.keeps_building(old @seashore, @seashore)
 
@@ -64,7 +64,7 @@ pub fn Session.step(edit self, keeps_going: Bool) {
   }
 
   if @is_waiting {
-    @seashore.settle()
+    @seashore.wait()
     return
   }
 

@@ -202,7 +202,7 @@ test "a shore with no pools has no signs, and counts no crab" {
   pass(edit visit, 10)
   visit.let_tide_go()
   pass(edit visit, 40)
-  expect survey.reports(visit.seashore).is_empty()
+  expect survey.signs(visit.seashore).is_empty()
   _ = run_tide(edit visit)
   expect visit.report?.crab_count == 0 and visit.list_of_tries() == "Tries: 0"
 }

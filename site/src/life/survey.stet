@@ -34,9 +34,9 @@ pub fn trouble_in(cell: Water) -> Trouble {
 // How much of a pool's water doesn't suit all three species.
 pub type Extent = little | part | most | all
 
-// `verdict` is the pool's commonest trouble, unless it has little, and `suits` has the species that
-// could stay in it.
-pub data Report {
+// What a pool's sign says. `verdict` is the pool's commonest trouble, unless it has little, and
+// `suits` has the species that could stay in it.
+pub data Sign {
   pool: Pool,
   extent: Extent,
   verdict: Verdict,
@@ -46,10 +46,10 @@ pub data Report {
   surface: F32,
 }
 
-// Whether a report names just the species that the crabs' own rule would keep in its pool.
-spec fn agrees_with_crabs(report: Report, coast: Shore) -> Bool {
+// Whether a sign names just the species that the crabs' own rule would keep in its pool.
+spec fn agrees_with_crabs(sign: Sign, coast: Shore) -> Bool {
   every species: Species {
-    report.suits.has(species) == walker.has_refuge(coast, species.bounds(), report.pool)
+    sign.suits.has(species) == walker.has_refuge(coast, species.bounds(), sign.pool)
   }
 }
 
@@ -69,37 +69,37 @@ spec fn suits_all(cell: Water) -> Bool {
   every species: Species { species.bounds().judge(cell) == :livable }
 }
 
-// The pools that are cut off from the sea, from the lowest to the highest.
-pub fn reports(world: World) -> List<Report> {
-  claim every report in result { agrees_with_crabs(report, world.coast) }
-  claim every report in result {
-    0 <= report.pool.from <= report.pool.to <= world.coast.columns.size
+// A sign for each pool that's cut off from the sea, from the lowest to the highest.
+pub fn signs(world: World) -> List<Sign> {
+  claim every sign in result { agrees_with_crabs(sign, world.coast) }
+  claim every sign in result {
+    0 <= sign.pool.from <= sign.pool.to <= world.coast.columns.size
       and is_true_of(
-        report.extent,
-        world.coast.columns[report.pool.from..report.pool.to].flat_map(stack => stack.cells),
+        sign.extent,
+        world.coast.columns[sign.pool.from..sign.pool.to].flat_map(stack => stack.cells),
       )
   }
 
   // Each is about a whole pool, which is the one that a crab anywhere in it goes by.
-  claim every report in result {
-    0 < report.pool.from
-      and report.pool.to <= world.coast.columns.size
-      and every x in report.pool.from..report.pool.to {
-        if world.coast.pool_at(x) returns pool { pool == report.pool }
+  claim every sign in result {
+    0 < sign.pool.from
+      and sign.pool.to <= world.coast.columns.size
+      and every x in sign.pool.from..sign.pool.to {
+        if world.coast.pool_at(x) returns pool { pool == sign.pool }
       }
   }
 
-  var found = List<Report>(), column = world.coast.sea().to
+  var found = List<Sign>(), column = world.coast.sea().to
   while column < slab.width {
     pool = world.coast.pool_at(column)
-    if pool.to - pool.from >= narrowest_pool { found.push(report_on(world, pool)) }
+    if pool.to - pool.from >= narrowest_pool { found.push(sign_for(world, pool)) }
     column = pool.to
   }
 
   found
 }
 
-fn report_on(world: World, pool: Pool) -> Report {
+fn sign_for(world: World, pool: Pool) -> Sign {
   claim result.pool == pool and agrees_with_crabs(result, world.coast)
   claim is_true_of(
     result.extent,
@@ -109,7 +109,7 @@ fn report_on(world: World, pool: Pool) -> Report {
   columns = world.coast.columns[pool.from..pool.to]
   cells = columns.flat_map(stack => stack.cells)
   extent = extent_of_trouble(cells)
-  Report {
+  Sign {
     pool,
     extent,
     verdict: if extent == :little { :livable } else { commonest_trouble(cells) },
@@ -131,13 +131,13 @@ fn extent_of_trouble(cells: [Water]) -> Extent {
 }
 
 // Whether a sign promises a refuge that its pool no longer has.
-pub fn Report.promises_too_much(self, coast: Shore) -> Bool {
+pub fn Sign.promises_too_much(self, coast: Shore) -> Bool {
   @suits.any(species => not walker.can_live_in(coast, species.bounds(), @pool))
     or (@extent != :all and refuge_bottoms(coast, @pool).is_empty())
 }
 
 // The words on a pool's sign.
-pub fn Report.heading(self) -> Text {
+pub fn Sign.heading(self) -> Text {
   trouble = @verdict.name
   match @extent {
     :little => "Refuge"
@@ -147,7 +147,7 @@ pub fn Report.heading(self) -> Text {
   }
 }
 
-pub fn Report.who_can_stay(self) -> Text {
+pub fn Sign.who_can_stay(self) -> Text {
   claim (result == "All can stay") == every species: Species { @suits.has(species) }
   claim (result == "None can stay") == @suits.is_empty()
 

@@ -3,17 +3,17 @@ import ../rules/water { Amount }
 import ./crab { Crab }
 import ./sample
 
-fn verdicts(world: World) -> List<Verdict> { reports(world).map(report => report.verdict) }
+fn verdicts(world: World) -> List<Verdict> { signs(world).map(sign => sign.verdict) }
 
 test "at noon the shallow pool turns briny, and the crabs crowd into the others" {
   noon = sample.after(46)
-  [deep, weedy, shallow] = reports(noon) else panic("there should be three pools")
+  [deep, weedy, shallow] = signs(noon) else panic("there should be three pools")
   expect deep.verdict == :livable and deep.suits.size == 3
   expect shallow.verdict == :briny and shallow.suits.is_empty()
   expect deep.crab_count + weedy.crab_count == noon.crabs.size
 }
 
-test "the high tide leaves no pools" { expect reports(sample.after(80)).is_empty() }
+test "the high tide leaves no pools" { expect signs(sample.after(80)).is_empty() }
 
 test "at night only the weedy pool grows stale" {
   expect verdicts(sample.after(129)) == [:livable, :stale, :livable]
@@ -23,15 +23,15 @@ test "rain freshens every pool, but leaves a refuge under it in the deep one" {
   set_time_limit(120s)
   rainy = sample.after(207)
   expect verdicts(rainy) == [:fresh, :fresh, :fresh]
-  expect reports(rainy).map(report => report.suits.has(:red)) == [true, true, false]
+  expect signs(rainy).map(sign => sign.suits.has(:red)) == [true, true, false]
 }
 
 test "a sign names just the crabs that stay in its pool" {
-  var world = World { ..World(), coast: slab.shore_at_tide(10) }, signs = List<Text>()
+  var world = World { ..World(), coast: slab.shore_at_tide(10) }, lines = List<Text>()
   for degrees in [26, 27, 30, 33] {
     sample.heat(edit world.coast, 78, 98, degrees)
-    shallow = reports(world)[2]
-    signs.push(shallow.who_can_stay())
+    shallow = signs(world)[2]
+    lines.push(shallow.who_can_stay())
     for id in 0..3 {
       var one = Crab(id, vec2(88, 24))
       _ = one.step(world.coast, world.sky, [], edit world.rng)
@@ -39,14 +39,14 @@ test "a sign names just the crabs that stay in its pool" {
     }
   }
 
-  expect signs
+  expect lines
     == ["All can stay", "Only green and purple can stay", "Only green can stay", "None can stay"]
 }
 
 // The heading of a pool that has these cells.
 fn heading_of(cells: [Water]) -> Text {
-  Report {
-    ..reports(sample.calm_night())[0],
+  Sign {
+    ..signs(sample.calm_night())[0],
     extent: extent_of_trouble(cells),
     verdict: commonest_trouble(cells),
   }.heading()

@@ -124,7 +124,7 @@ pub fn World.step(edit self) {
 }
 
 // A sixtieth of a second in which the clock stands still. Only what a tool has upset moves.
-pub fn World.settle(edit self) {
+pub fn World.wait(edit self) {
   // Nothing warms, dries, breathes or grows, since the water only gets a wash and a trade.
   claim Shore.change never called
   claim Shore.wash.calls.size <= 1 and Shore.trade.calls.size <= 1

@@ -27,7 +27,7 @@ test "in the rain, a pool overflows into the one below, and gets nothing back" {
   set_time_limit(120s)
   rainy = sample.after(200)
   expect rainy.coast.columns.all(stack => stack.depth > 0)
-  pools = survey.reports(rainy).map(report => report.pool)
+  pools = survey.signs(rainy).map(sign => sign.pool)
   expect pools.size == 3
 
   calm = after_boiling(rainy, 0, 0)
@@ -59,7 +59,7 @@ fn upset(start: World, stretch: Pool, how: Upset) -> World {
 test "by day or night, no heat, water, salt or oxygen passes up or down the shore through dry rock" {
   set_time_limit(5m)
   start = sample.after(each(40, 120))
-  pools = survey.reports(start).map(report => report.pool)
+  pools = survey.signs(start).map(sign => sign.pool)
   expect pools.size == 3
   var calm = World { ..start, crabs: [] }
   sample.run(edit calm, 10)
@@ -138,7 +138,7 @@ test "the first tide drives crabs out, unless the child shades their pools" {
 }
 
 // The sign under the pool that a crab is in, if there is one, and whether it says that it can stay.
-fn sign_lets_stay(signs: [survey.Report], one: Crab) -> Bool? {
+fn sign_lets_stay(signs: [survey.Sign], one: Crab) -> Bool? {
   signs
     .first_where(sign => sign.pool.has(one.legs.column()))
     .map(sign => sign.suits.has(one.species))
@@ -151,7 +151,7 @@ test "each tide's count is of the crabs whose sign has said for a second that th
   while counts.size < 3 {
     before = copy world.crabs
     world.step()
-    signs = survey.reports(world)
+    signs = survey.signs(world)
     for one in before {
       match sign_lets_stay(signs, one) {
         some(true) => {

@@ -128,8 +128,8 @@ test "in sun, dark and rain, each column's refuge shows, and a pool that has non
     sample.run(edit before, seconds - 1)
     var after = copy before
     sample.run(edit after, 2)
-    for report in survey.reports(before) {
-      columns = List.filled_by(report.pool.to - report.pool.from, x => report.pool.from + x)
+    for sign in survey.signs(before) {
+      columns = List.filled_by(sign.pool.to - sign.pool.from, x => sign.pool.from + x)
       is_barren =
         columns.all(x => lowest_refuge(before, x) is none and lowest_refuge(after, x) is none)
       if is_barren { barren += 1 }

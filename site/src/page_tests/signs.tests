@@ -31,7 +31,7 @@ test "in no frame does a sign say that a crab can stay where it can't" {
 
     // The shallow pool only gets worse.
     line = tab.texts(css(".signs small")).last() else panic("it has a sign")
-    expect survey.reports(seen).last()?.who_can_stay() == line
+    expect survey.signs(seen).last()?.who_can_stay() == line
     _ = lines.add(line)
   }
 

@@ -120,7 +120,7 @@ pub fn Column.evaporate(edit self, volume: Amount) {
   @pour(Water { salt: vapor.salt })
 }
 
-// Moves the floor up or down. The water settles on it again, in the same order.
+// Moves the floor up or down. The water is stacked on it again, in the same order.
 pub fn Column.reshape(edit self, floor: Amount) {
   claim @floor == floor
   claim every stuff: Stuff { @amount(stuff) == (old self).amount(stuff) }
@@ -131,7 +131,7 @@ pub fn Column.reshape(edit self, floor: Amount) {
 
 // Each cell trades with the one above. Heavy water sinks quickly, but light water stays on top and
 // barely mixes, which is why rain floats.
-pub fn Column.settle(edit self) {
+pub fn Column.layer(edit self) {
   claim every stuff: Stuff { @amount(stuff) == (old self).amount(stuff) }
 
   for upper in 1..@cells.size {

@@ -28,8 +28,8 @@ test "rain floats on seawater, and brine sinks through it" {
   rained_on.pour(water.rainwater(cell_size))
   salted.pour(Water(cell_size, salinity: 73))
   for _ in 0..240 {
-    rained_on.settle()
-    salted.settle()
+    rained_on.layer()
+    salted.layer()
   }
 
   expect salinities(rained_on) == [34, 33, 27, 8]

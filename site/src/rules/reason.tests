@@ -11,7 +11,7 @@ fn spoil(edit coast: Shore, x: Int, reason: Reason) {
   depth = coast.columns[x].depth
   if reason == :briny or reason == :fresh { coast.change(x, :evaporate(depth / 2)) }
   if reason == :fresh { coast.change(x, :rain(depth * 2)) }
-  for _ in 0..200 { coast.change(x, :settle) }
+  for _ in 0..200 { coast.change(x, :layer) }
   for row in 0..9 {
     if reason == :hot { coast.change(x, :warm(row, 27, cell_size)) }
     if reason == :stale { coast.change(x, :aerate(row, 44, cell_size)) }

@@ -316,7 +316,7 @@ spec fn is_within(columns: [Column], to: Int, least: u16, most: u16) -> Bool {
 
 // All else that can happen to a column.
 pub type Change =
-  | settle
+  | layer
   | evaporate(volume: Amount)
   | rain(volume: Amount)
   | reshape(floor: Amount)
@@ -343,7 +343,7 @@ pub fn Shore.change(edit self, x: Int, change: Change) {
 
   edit changed = @columns[x]
   match change {
-    :settle => changed.settle()
+    :layer => changed.layer()
     :evaporate(volume) => changed.evaporate(volume)
     :rain(volume) => changed.pour(water.rainwater(volume))
     :reshape(floor) => changed.reshape(floor)

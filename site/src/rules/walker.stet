@@ -68,7 +68,7 @@ fn nearest_refuge(coast: Shore, bounds: Limits, stretch: Pool, near: Spot) -> Sp
 }
 
 // A crab's place along the shore, and the spot that it's making for. It `is_leaving` while it has
-// no refuge in the water that it's in. `home` is the stranded pool that it has settled in, as that
+// no refuge in the water that it's in. `home` is the stranded pool that it lives in, as that
 // was when it last had a refuge there.
 pub type Walker {
   pub readonly bounds: Limits,
@@ -91,7 +91,7 @@ pub spec fn Walker.distance_to(self, spot: Spot) -> Int {
   (spot.column * cell_size + cell_size / 2 - @x).abs()
 }
 
-// Whether it had settled in a pool, and has no refuge left, either there or where it stands.
+// Whether it had a home, and has no refuge left, either there or where it stands.
 pub spec fn Walker.is_driven_out(self, coast: Shore) -> Bool {
   @home is some(home)
     and @x / cell_size < coast.columns.size
@@ -99,15 +99,15 @@ pub spec fn Walker.is_driven_out(self, coast: Shore) -> Bool {
     and not has_refuge(coast, @bounds, coast.pool_at(@x / cell_size))
 }
 
-spec fn Walker.home_after_settling(self, coast: Shore, pool: Pool) -> Pool? {
+spec fn Walker.home_in(self, coast: Shore, pool: Pool) -> Pool? {
   if pool.from == 0 { return none }
   if any x in pool.from..pool.to { coast.is_hollow(x) } { some(pool) } else { @home }
 }
 
-// It settles wherever it has a refuge in a hollow, until the sea comes or it's driven out. So water
-// that it only wades through is never its home, and it's driven out of each home just once.
+// Its home is wherever it has a refuge in a hollow, until the sea comes or it's driven out. So
+// water that it only wades through is never its home, and it's driven out of each home just once.
 pub spec fn Walker.next_home(self, coast: Shore, pool: Pool) -> Pool? {
-  if has_refuge(coast, @bounds, pool) { return @home_after_settling(coast, pool) }
+  if has_refuge(coast, @bounds, pool) { return @home_in(coast, pool) }
   if @home is some(home) and has_refuge(coast, @bounds, home) { some(home) } else { none }
 }
 
@@ -169,7 +169,7 @@ pub fn Walker.step(edit self, coast: Shore, wish: Spot, stride: Amount) -> Bool 
   is_driven_out = in_reach is none and @home is not none
   @is_leaving = in_pool is none
   if is_driven_out { @home = none }
-  if not @is_leaving { @settle(coast, around) }
+  if not @is_leaving { @make_home(coast, around) }
 
   everywhere = Pool { from: 0, to: coast.columns.size }
   @goal = in_reach else choose(coast, @bounds, everywhere, wish, here) else here
@@ -177,9 +177,9 @@ pub fn Walker.step(edit self, coast: Shore, wish: Spot, stride: Amount) -> Bool 
   is_driven_out
 }
 
-fn Walker.settle(edit self, coast: Shore, pool: Pool) {
+fn Walker.make_home(edit self, coast: Shore, pool: Pool) {
   claim self == Walker { ..old self, home: @home }
-  claim @home == (old self).home_after_settling(coast, pool)
+  claim @home == (old self).home_in(coast, pool)
 
   // The sea lasts, but it's nobody's home.
   if pool.from == 0 { @home = none } else if coast.is_lasting(pool) { @home = pool }
