@@ -5,11 +5,13 @@ import widgets/dialog
 import widgets/shortcuts
 import widgets/tooltips
 import ./controls
+import ./heading
 import ./life/hand
 import ./life/session
 import ./life/world
 import ./play
 import ./presses
+import ./probe
 import ./report_card
 import ./rules/shore
 import ./rules/walker
@@ -102,10 +104,10 @@ view Page() {
     } else {
       <report_card.Pins/>
       <signs.PoolSigns/>
-      <signs.Probe/>
+      <probe.Probe/>
       <controls.Cursor/>
       <div class="top">
-        <signs.Heading/>
+        <heading.Heading/>
         <controls.Time/>
         <div class="desk">
           <controls.Turn/>

@@ -1,102 +1,11 @@
-// The words on the page: the state of the tide, a sign under each pool, and the probe's reading.
+// The pools' signs. This measures them and shows them, and draw/layout.stet finds their places.
 import page
 import shading { Camera2d, Vec2, vec2 }
-import widgets/floating
-import widgets/tooltips { HoverCard }
 import ./draw/framing
 import ./draw/layout { Area, Place, Request, Room }
-import ./life/crab { Species }
 import ./life/slab
 import ./life/survey { Sign }
-import ./life/weather { Weather }
 import ./play
-
-fn clock_and_tide(sky: Weather) -> Text {
-  tide = match (sky.tide_phase() * 10).to_int_clamped(0, 9) {
-    1..=3 => "The tide is going out"
-    4 | 5 => "Low tide"
-    6..=8 => "The tide is coming in"
-    else => "High tide"
-  }
-
-  "{weather.clock_at(sky.steps)} · {tide}"
-}
-
-fn score(driven_out: Int, last_tide: Int?) -> Text {
-  so_far = "{driven_out.with_noun("crab", "crabs")} driven out"
-  if last_tide is some(count) { return "{so_far} · {count} last tide" }
-  if driven_out == 0 { "Can every crab keep its pool?" } else { so_far }
-}
-
-pub view Heading() {
-  live phase = play.visit.seashore.sky.tide_phase()
-
-  <header class="heading">
-    <h1>"Between Two Tides"</h1>
-    <p class="tide">{clock_and_tide(play.visit.seashore.sky)}</p>
-    <svg viewBox="-4 -35 208 30" aria-hidden="true">
-      <TideCurve/>
-      <circle cx={F64(@phase) * 200.0} cy={-F64(weather.tide_at(@phase))} r="4"/>
-    </svg>
-    <p class="score">
-      {score(play.visit.seashore.driven_out.size, play.visit.seashore.last_driven_out?.size)}
-    </p>
-    <p class="species">
-      for species in Species.all { <SpeciesCard species={species}/> }
-    </p>
-  </header>
-}
-
-view TideCurve() {
-  points = List.filled_by(
-    41,
-    index => "{index * 5},{(-F64(weather.tide_at(F32(index) / 40))).to_fixed(1)}",
-  )
-
-  <polyline points={points.join(" ")}/>
-}
-
-// A finger can't point without pressing, so a tap on a name holds its card open.
-var tapped: Species? = none
-
-task close_tapped_card {
-  run while @tapped is some(species)
-
-  await Window.wait_for_press_outside("#name-{species.name}")
-  @tapped = none
-}
-
-view SpeciesCard(species: Species) {
-  <HoverCard popup_label={species.title} delay={100ms}>
-    view label() {
-      <button
-        id="name-{species.name}"
-        class="plain"
-        on.click={
-          if event.touch {
-            @tapped = if @tapped == species { none } else { species }
-          }
-        }
-        on.pointerenter={if not event.touch { @tapped = none }}
-      >
-        <i class="crab crab-{species.name}"></i>{species.title}
-      </button>
-    }
-    <Needs species={species}/>
-  </HoverCard>
-  if @tapped == species {
-    <floating.Panel id="tapped-card" anchor={:element("#name-{species.name}")}>
-      <div role="dialog" aria-label={species.title}><Needs species={species}/></div>
-    </floating.Panel>
-  }
-}
-
-view Needs(species: Species) {
-  <p>
-    "It needs {species.least_salt} to {species.most_salt}‰ salt, at most {species.most_degrees}°C, "
-    "and at least {species.least_oxygen}% oxygen."
-  </p>
-}
 
 // What the signs have to fit into, and the size of each, as the browser has laid them out.
 data Measures { room: Room, window_height: F32, sizes: List<(Int, Int)> }
@@ -205,18 +114,4 @@ view PoolSign(sign: Sign, place: Place?) {
       ></i>
     }
   </li>
-}
-
-pub view Probe() {
-  place = play.pointer else return
-  cell = survey.water_at(play.visit.seashore, framing.to_world(play.camera, place)) else return
-  reading = survey.Reading(cell)
-
-  <p
-    class="probe {survey.trouble_in(cell).verdict.name}"
-    style.--x="{F64(place.x) * 100.0}%"
-    style.top="{F64(place.y) * 100.0}%"
-  >
-    "{reading.degrees}°C · {reading.salinity}‰ salt · {reading.oxygen}% oxygen"
-  </p>
 }
