@@ -30,13 +30,10 @@ table tool_icon(tool: Tool) -> icons.Drawing {
   :bucket   => icons.paint_bucket
 }
 
-pub const commands: List<Command<Tool>> = [
-  Command { id: Tool.chisel, label: "Chip", keys: "1" },
-  Command { id: Tool.mortar, label: "Fill", keys: "2" },
-  Command { id: Tool.boulders, label: "Rocks", keys: "3" },
-  Command { id: Tool.weed, label: "Weed", keys: "4" },
-  Command { id: Tool.bucket, label: "Crabs", keys: "5" },
-]
+fn tool_key(tool: Tool) -> Text { "{Int(tool) + 1}" }
+
+pub const commands: List<Command<Tool>> =
+  Tool.all.map(tool => Command { id: tool, label: tool_label(tool), keys: tool_key(tool) })
 
 pub view Tools() {
   live in_bucket = hand.crabs_in_bucket(play.visit.seashore)
@@ -49,7 +46,7 @@ pub view Tools() {
           aria-label={tool_label(tool)}
           aria-pressed={play.tool == tool}
           data-tip={tool_label(tool)}
-          data-tip-keys="{Int(tool) + 1}"
+          data-tip-keys={tool_key(tool)}
           on.click={play.choose_tool(tool)}
         >
           <Icon name={tool_icon(tool)}/>
