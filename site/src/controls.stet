@@ -1,10 +1,10 @@
 // The tools, the dyes, and the buttons for time and weather.
 import icons { Icon }
-import widgets/dialog
 import widgets/shortcuts { Command }
 import ./draw/tint { Lens }
 import ./life/hand { Tool }
 import ./play
+import ./questions
 
 table tool_label(tool: Tool) -> Str {
   :chisel   => "Chip"
@@ -83,20 +83,6 @@ pub view Dyes() {
   </section>
 }
 
-action ask_to_start_over() {
-  skip if running
-
-  is_sure = await dialog.confirm(
-    "Start over?",
-    detail: "The pools that you've made will be gone.",
-    accept: "Get a new shore",
-    decline: "Keep this one",
-    is_destructive: true,
-  )
-
-  if is_sure { play.start_over() }
-}
-
 pub view Time() {
   <section class="time tray" aria-label="Time and weather">
     <IconButton
@@ -117,7 +103,11 @@ pub view Time() {
       aria-pressed={play.pace == :hurried}
       on.click={play.toggle_pace(:hurried)}
     />
-    <IconButton label="Start over" icon={icons.rotate_ccw} on.click={ask_to_start_over()}/>
+    <IconButton
+      label="Start over"
+      icon={icons.rotate_ccw}
+      on.click={questions.ask_to_start_over()}
+    />
   </section>
 }
 
@@ -129,7 +119,11 @@ pub view Turn() {
       <button
         disabled={not play.visit.can_try_again() and not play.visit.can_undo_changes()}
         on.click={
-          if play.visit.is_rewound { play.ask_to_undo_changes() } else { play.ask_to_try_again() }
+          if play.visit.is_rewound {
+            questions.ask_to_undo_changes()
+          } else {
+            questions.ask_to_try_again()
+          }
         }
       >
         if play.visit.is_rewound { "Undo my changes" } else { "Try that tide again" }

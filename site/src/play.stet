@@ -3,7 +3,6 @@ import browser
 import gpu
 import graphics
 import shading { Vec2, vec2 }
-import widgets/dialog
 import ./draw/framing
 import ./draw/scene
 import ./draw/tint { Dye, Lens }
@@ -13,6 +12,7 @@ import ./life/slab
 import ./life/survey { Sign }
 import ./life/weather
 import ./presses { ControlPresses, Press }
+import ./questions
 
 const step_ms = 1000.0 / F64(weather.steps_a_second)
 
@@ -66,40 +66,9 @@ pub fn let_tide_go() {
   if @pace == :paused { @pace = :steady }
 }
 
-pub action ask_to_try_again() {
-  skip if running
+pub fn try_again(may_undo: Bool = false) { @visit.try_again(may_undo: may_undo) }
 
-  if @visit.has_used_bucket {
-    is_sure = await dialog.confirm(
-      "Try that tide again?",
-      detail: "The crabs that you've let out or scooped up will go back too. What you've built stays.",
-      accept: "Go back to high water",
-      decline: "Keep my changes",
-      is_destructive: true,
-    )
-
-    if is_sure { @visit.try_again(may_undo: true) }
-  } else {
-    @visit.try_again()
-  }
-
-  renew_signs()
-}
-
-pub action ask_to_undo_changes() {
-  skip if running
-
-  is_sure = await dialog.confirm(
-    "Undo your changes?",
-    detail: "The shore will be just as it was when you last let the tide go.",
-    accept: "Undo them",
-    decline: "Keep my changes",
-    is_destructive: true,
-  )
-
-  if is_sure { @visit.undo_changes() }
-  renew_signs()
-}
+pub fn undo_changes() { @visit.undo_changes() }
 
 pub fn start_over() {
   @visit = Session()
@@ -167,7 +136,7 @@ task survey_pools {
   }
 }
 
-fn renew_signs() { @signs = survey.signs(@visit.seashore) }
+pub fn renew_signs() { @signs = survey.signs(@visit.seashore) }
 
 task animate {
   run while @has_gpu == true and @screen is some(canvas)
@@ -196,8 +165,7 @@ task animate {
 // The tools work at the same rate however fast time runs, and even while it's paused. So does what
 // settles in a wait.
 fn step() {
-  // What's being asked about mustn't change before the answer comes.
-  if ask_to_try_again.running or ask_to_undo_changes.running { return }
+  if questions.is_holding_time() { return }
 
   steps = if @visit.is_waiting { 1 } else { @pace.steps }
   for _ in 0..steps { @visit.step(@keeps_going) }
