@@ -37,11 +37,11 @@ MISTAKES = [
     ("clear chips", "draw/specks.stet", "smoothstep(1, 0.7, flown)", "0", "among the specks"),
     ("dead slider", "play.stet", "F32(@pan_percent) / 100", "F32(@pan_percent) / 100000", "a narrow window"),
     ("slider in a wide window", "play.stet", "F32(slab.width) - 1", "F32(slab.width) + 1", "a narrow window"),
-    ("tools ignore the slider", "play.stet", "@tool, framing.to_world(@camera,", "@tool, framing.to_world(framing.camera(@aspect, 0.3),", "a narrow window"),
+    ("tools ignore the slider", "pointers.stet", "play.press(in_world(place))", "play.press(framing.to_world(framing.camera(-play.camera.size.x / play.camera.size.y, 0.3), place))", "a narrow window"),
     ("no marks", "draw/marks.stet", "tint.refuge.with_alpha(glow", "tint.refuge.with_alpha(0 * glow", "thin refuge"),
     ("marks under every tint", "draw/marks.stet", "lens != :refuges", "lens == :oxygen", "refuge shows, and"),
     ("crabs under the bold line", "draw/scene.stet", "underlines.map(mark => mark.thread())", "underlines", "show through its underline"),
-    ("frozen wait", "play.stet", "ripple_seconds(@steps_drawn)", "ripple_seconds(@visit.seashore.sky.steps + @steps_drawn * 0)", "goes on moving"),
+    ("frozen wait", "frames.stet", "ripple_seconds(@steps_drawn)", "ripple_seconds(play.visit.seashore.sky.steps + @steps_drawn * 0)", "goes on moving"),
     ("no heap", "draw/crabs.stet", "feet: pose.feet", "feet: one.at()", "can be made out"),
     ("stray stems", "signs.stet", "{found.stem.left}px", "{found.stem.left + 60}px", "walled in two"),
     ("heat through dry rock", "life/exposure.stet", "coast.change(x, :layer)", "coast.change(x, :layer)\n  if coast.columns.get(x + 22) is some(far) and far.depth >= shore.least_depth {\n    degrees = far.cells[0].heat / far.cells[0].volume\n    coast.change(x, :warm(top, degrees, 2))\n  }", "through dry rock"),

@@ -165,14 +165,3 @@ pub view Pan() {
     />
   }
 }
-
-// Where the keys point. It shows while the shore has the focus.
-pub view Cursor() {
-  <p
-    class="cursor"
-    style.left="{F64(play.cursor.x) * 100.0}%"
-    style.top="{F64(play.cursor.y) * 100.0}%"
-  >
-    <small>"Arrows move, Space presses"</small>
-  </p>
-}

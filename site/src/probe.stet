@@ -2,9 +2,10 @@
 import ./draw/framing
 import ./life/survey
 import ./play
+import ./pointers
 
 pub view Probe() {
-  place = play.pointer else return
+  place = pointers.last_place else return
   cell = survey.water_at(play.visit.seashore, framing.to_world(play.camera, place)) else return
   reading = survey.Reading(cell)
 
