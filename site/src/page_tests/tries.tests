@@ -171,3 +171,17 @@ test "time runs while Start over asks, and a yes leaves the tool, the tint and t
   expect tab.is_visible("Let the tide go") and tab.is_checked("Keep going")
   expect is_on(tab, "Weed") and is_on(tab, "Heat") and is_on(tab, "Hurry")
 }
+
+test "README.md's example saves the first tide's three crabs" {
+  set_time_limit(40m)
+  tab = open_page(1280, 800)
+  tab.click("Let the tide go")
+  finish_tide(tab)
+  expect report_on(tab) == first_report
+  pin = tab.bounding_box(css(".pin"))
+  mouse.press(tab, :picture(pin.x, (pin.y + pin.height + 800.0) / 2.0), time: 2s)
+  tab.click("Try that tide again")
+  tab.click("Let the tide go")
+  finish_tide(tab)
+  expect report_on(tab) == ["No crab was driven out", "Tries: 3, 0"]
+}
